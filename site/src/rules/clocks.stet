@@ -1,0 +1,58 @@
+// A ticket's clock knows its customer and nothing about the team. So no change of owner, shift or
+// leave can reach a deadline.
+import ./slots { Slot, Span, slots_per_day, slots_per_hour }
+import ./zones { Zone }
+
+// Support runs from the hour `opens` to the hour `closes` in the customer's own zone, on the first
+// `days` days of the week.
+pub table Customer | label: Str       | zone: Zone | opens: Int | closes: Int | days: Int {
+  orchid           | "Orchid Freight" | :singapore | 9          | 18          | 5
+  monsoon          | "Monsoon Tea"    | :bengaluru | 10         | 18          | 5
+  kranich          | "Kranich Bikes"  | :berlin    | 9          | 17          | 5
+  azulejo          | "Azulejo Hotels" | :lisbon    | 8          | 20          | 7
+  harbor           | "Harbor Clinic"  | :toronto   | 0          | 24          | 7
+  maple            | "Maple Books"    | :toronto   | 9          | 17          | 5
+  prairie          | "Prairie Seeds"  | :chicago   | 8          | 16          | 5
+}
+
+pub fn Customer.is_supported(self, slot: Int) -> Bool {
+  is_open = @opens * slots_per_hour <= @zone.time_of_day(slot) < @closes * slots_per_hour
+  is_open and @zone.weekday(slot) < @days
+}
+
+// Clocks are followed through the weekend, since some run out then, with nobody at work.
+pub const horizon = 7 * slots_per_day
+
+pub const max_allowance = 96 * slots_per_hour
+pub type Allowance = Int where 1 <= it <= max_allowance
+
+// The promise is to finish within `allowance` slots of support time, counted from `starts`.
+pub data TicketClock { customer: Customer, starts: Slot, allowance: Allowance }
+
+spec fn ticks_before(clock: TicketClock, end: Int) -> Int {
+  range_list(clock.starts, end).count(slot => clock.customer.is_supported(slot))
+}
+
+// The moment at which the clock runs out, or none if it lasts into the following week.
+pub fn TicketClock.deadline(self) -> Int? {
+  claim match result {
+    some(due) => ticks_before(self, due) == @allowance and @customer.is_supported(due - 1)
+    none => ticks_before(self, horizon) < @allowance
+  }
+
+  var used = 0
+  for slot in @starts..horizon {
+    if @customer.is_supported(slot) { used += 1 }
+    if used == @allowance { return slot + 1 }
+  }
+
+  none
+}
+
+// The time in which work on the ticket keeps the promise. It includes the clock's pauses.
+pub fn TicketClock.window(self) -> Span { Span { from: @starts, to: @deadline() else horizon } }
+
+// The stretches in which the clock ticks. It's paused between them.
+pub fn TicketClock.ticking(self) -> List<Span> {
+  @window().parts_where(slot => @customer.is_supported(slot))
+}

@@ -1,0 +1,60 @@
+// All time is counted in half-hour slots from Monday 00:00 UTC, so a slot is the same moment for
+// everybody.
+
+pub const slots_per_hour = 2
+pub const slots_per_day = 24 * slots_per_hour
+pub const workdays = 5
+
+// Nobody can be scheduled after this, which is Friday evening at the westernmost office.
+pub const week_end = workdays * slots_per_day
+
+pub type Slot = Int where 0 <= it < week_end
+
+// Monday is 0.
+pub type Day = Int where 0 <= it < workdays
+
+// The slots from `from` up to, but not including, `to`.
+pub data Span { from: Int, to: Int }
+
+pub const whole_week = Span { from: 0, to: week_end }
+
+pub fn Span.length(self) -> Int { @to - @from }
+
+pub fn Span.has(self, slot: Int) -> Bool { @from <= slot < @to }
+
+pub fn Span.covers(self, other: Span) -> Bool { @from <= other.from and other.to <= @to }
+
+pub fn Span.overlap(self, other: Span) -> Span? {
+  claim every slot: Int {
+    (result is some(shared) and shared.has(slot)) == (@has(slot) and other.has(slot))
+  }
+
+  (from, to) = (max(@from, other.from), min(@to, other.to))
+  if from < to { Span { from, to } } else { none }
+}
+
+pub fn Span.meets(self, other: Span) -> Bool { @overlap(other) is not none }
+
+// Joins slots, which are given in order, into unbroken stretches.
+pub fn stretches(slots: [Int]) -> List<Span> {
+  var found = List<Span>()
+  for slot in slots {
+    if found.last() is some(last) and last.to == slot {
+      found[found.size - 1].to = slot + 1
+    } else {
+      found.push(Span { from: slot, to: slot + 1 })
+    }
+  }
+
+  found
+}
+
+// The unbroken stretches of this span in which `holds` is true.
+pub fn Span.parts_where(self, holds: fn(Int) -> Bool) -> List<Span> {
+  var slots = List<Int>()
+  for slot in @from..@to {
+    if holds(slot) { slots.push(slot) }
+  }
+
+  stretches(slots)
+}
