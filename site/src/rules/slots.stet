@@ -16,6 +16,9 @@ pub type Day = Int where 0 <= it < workdays
 // The slots from `from` up to, but not including, `to`.
 pub data Span { from: Int, to: Int }
 
+// A span that isn't empty, and lies within the planned week.
+pub type Period = Span where 0 <= it.from < it.to <= week_end
+
 pub const whole_week = Span { from: 0, to: week_end }
 
 pub fn Span.length(self) -> Int { @to - @from }

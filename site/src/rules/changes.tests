@@ -1,0 +1,42 @@
+import ./examples { block, hours, ticket, week_of }
+
+fn monday() -> Week {
+  week_of(
+    [
+      block(:ines, :shift, 8, 16), block(:ines, :rest, 12, 13), block(:ines, :phones, 9, 12),
+      block(:marta, :rest, 12, 13),
+    ],
+    [ticket(:ines, 0, 20, 2)],
+  )
+}
+
+fn spans(week: Week) -> List<Span> { week.blocks.map((_, it) => it.span) }
+
+test "a shift that slides takes its own break along, and nothing else" {
+  week = changed(monday(), :place_block(1, hours(10, 18)))
+  expect spans(week) == [hours(10, 18), hours(14, 15), hours(9, 12), hours(12, 13)]
+}
+
+test "a shift that's resized leaves its break" {
+  week = changed(monday(), :place_block(1, hours(10, 16)))
+  expect spans(week) == [hours(10, 16), hours(12, 13), hours(9, 12), hours(12, 13)]
+}
+
+test "cover in the middle of a phone duty splits it" {
+  week = changed(monday(), :cover_phones(:tomas, hours(10, 11)))
+  expect week.blocks.values().filter(it => it.kind == :phones).sorted_by(it => it.span.from)
+    == [block(:ines, :phones, 9, 10), block(:tomas, :phones, 10, 11), block(:ines, :phones, 11, 12)]
+}
+
+test "leave that's toggled twice is no leave" {
+  toggle = Change.toggle_leave(Leave { agent: :ines, day: 0 })
+  expect changed(monday(), toggle).leave.size == 1
+  expect changed(changed(monday(), toggle), toggle) == monday()
+}
+
+test "a ticket changes hands when the handover ends, and reassigning it cancels that" {
+  var week = changed(monday(), :hand_over(:ticket(1), Handover { to: :marta, at: 20 }))
+  expect (week.tickets[1].holder_at(20), week.tickets[1].holder_at(21)) == (:ines, :marta)
+  apply(edit week, :reassign(:ticket(1), :noor))
+  expect week.tickets[1] == ticket(:noor, 0, 20, 2)
+}

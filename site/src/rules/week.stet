@@ -1,0 +1,68 @@
+import ./clocks { Customer, TicketClock }
+import ./slots { Day, Period, Slot, Span, slots_per_hour }
+import ./team { Agent, Skill }
+
+// A job's owner and a colleague meet for the half hour `at`, and then the job is the colleague's.
+// A job has at most one handover, so planning another replaces it.
+pub data Handover { to: Agent, at: Slot }
+
+pub fn Handover.span(self) -> Span { Span { from: @at, to: @at + 1 } }
+
+pub type Kind = shift | phones | rest | callback(customer: Customer, skill: Skill)
+
+// Something in an agent's lane. Of the kinds, only a callback is handed over.
+pub data Block { owner: Agent, kind: Kind, span: Period, handover: Handover? = none }
+
+// Whose lane the block is in.
+pub fn Block.holder(self) -> Agent { @handover?.to else @owner }
+
+pub const max_effort = 40 * slots_per_hour
+pub type Effort = Int where 1 <= it <= max_effort
+
+pub data Ticket {
+  title: Text,
+  skill: Skill,
+  clock: TicketClock,
+  effort: Effort,
+  owner: Agent,
+  handover: Handover? = none,
+}
+
+pub fn Ticket.holder_at(self, slot: Int) -> Agent {
+  if @handover is some(handover) and handover.at < slot { handover.to } else { @owner }
+}
+
+// A day off, by the calendar of the agent's own office.
+pub data Leave { agent: Agent, day: Day }
+
+pub fn Leave.span(self) -> Span { @agent.office.day(@day) }
+
+pub type Job = ticket(id: Int) | block(id: Int)
+
+pub data Week {
+  blocks: Map<Int, Block> = Map(),
+  tickets: Map<Int, Ticket> = Map(),
+  leave: Set<Leave> = Set(),
+}
+
+pub fn Week.owner_of(self, job: Job) -> Agent? {
+  match job {
+    :ticket(id) => @tickets.get(id)?.owner
+    :block(id) => @blocks.get(id)?.owner
+  }
+}
+
+pub fn Week.handover_of(self, job: Job) -> Handover? {
+  match job {
+    :ticket(id) => (try @tickets.get(id)).handover
+    :block(id) => (try @blocks.get(id)).handover
+  }
+}
+
+// The skill that a job needs, if it needs one.
+pub fn Week.skill_for(self, job: Job) -> Skill? {
+  match job {
+    :ticket(id) => @tickets.get(id)?.skill
+    :block(id) => if (try @blocks.get(id)).kind is :callback(_, skill) { skill } else { none }
+  }
+}
