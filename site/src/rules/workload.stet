@@ -1,0 +1,73 @@
+// Plays the week forward to see which tickets get done. In each half hour at the desk, an agent
+// works on whichever of their unfinished tickets is due first.
+import ./diaries { diary }
+import ./slots { week_end }
+import ./team { Agent }
+import ./week { Ticket, Week }
+
+// `worked` has the slots that are spent on the ticket before its clock runs out.
+pub data Progress { key id: Int, ticket: Ticket, deadline: Int?, worked: List<Int> = [] }
+
+// The slots of work that there's no time for.
+pub fn Progress.left(self) -> Int { @ticket.effort - @worked.size }
+
+pub fn Progress.is_late(self) -> Bool { @deadline is not none and @left() > 0 }
+
+fn Progress.occupies(self, agent: Agent, slot: Int) -> Bool {
+  @ticket.holder_at(slot) == agent and @worked.has(slot)
+}
+
+// The work that's counted could really be done: no more than is needed, each half hour once,
+// before the deadline, and while whoever holds the ticket is at their desk.
+spec fn is_possible(week: Week, progress: Progress) -> Bool {
+  (ticket, worked) = (progress.ticket, progress.worked)
+  progress.deadline == ticket.clock.deadline()
+    and worked.size <= ticket.effort
+    and (every i in 1..worked.size { worked[i - 1] < worked[i] })
+    and every slot in worked {
+      ticket.clock.window().has(slot) and diary(week, ticket.holder_at(slot)).is_at_desk(slot)
+    }
+}
+
+spec fn are_apart(first: Progress, second: Progress) -> Bool {
+  every slot in second.worked { not first.occupies(second.ticket.holder_at(slot), slot) }
+}
+
+// Every ticket's progress, the most urgent first. Letting each ticket in turn take the earliest
+// time that's left comes to the same as giving each half hour to the most urgent ticket.
+pub fn forecast(week: Week) -> List<Progress> {
+  claim every progress in result { is_possible(week, progress) }
+
+  // Nobody works on two tickets at once.
+  claim every j in 0..result.size {
+    every i in 0..j { are_apart(result[i], result[j]) }
+  }
+
+  queue = week.tickets.map((id, ticket) => (ticket.clock.deadline() else Int.max_value(), id))
+  var done = List<Progress>()
+  for (_, id) in queue.sorted() { done.push(work_on(week, id, week.tickets[id], done)) }
+
+  done
+}
+
+fn work_on(week: Week, id: Int, ticket: Ticket, more_urgent: [Progress]) -> Progress {
+  claim is_possible(week, result)
+  claim every other in more_urgent { are_apart(other, result) }
+
+  window = ticket.clock.window()
+  (owner, colleague) = (diary(week, ticket.owner), diary(week, ticket.holder_at(week_end)))
+  var worked = List<Int>()
+  for slot in window.from..window.to {
+    if worked.size == ticket.effort { break }
+    holder = ticket.holder_at(slot)
+    is_at_desk = if holder == ticket.owner {
+      owner.is_at_desk(slot)
+    } else {
+      colleague.is_at_desk(slot)
+    }
+
+    if is_at_desk and not more_urgent.any(it => it.occupies(holder, slot)) { worked.push(slot) }
+  }
+
+  Progress { id, ticket, deadline: ticket.clock.deadline(), worked }
+}
