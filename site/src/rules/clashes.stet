@@ -1,0 +1,80 @@
+import ./diaries { Diary, Purpose, diary }
+import ./slots { Span, whole_week }
+import ./team { Agent, is_line_open }
+import ./week { Week }
+import ./workload { forecast }
+
+pub type Trouble =
+  // The clock runs out with `short` slots of work left to do.
+  | late(ticket_id: Int, short: Int)
+  | double_booked(agent: Agent, first: Purpose, second: Purpose)
+  // A callback or a handover falls outside the agent's working time.
+  | absent(agent: Agent, purpose: Purpose)
+  | uncovered
+
+// A late ticket's span is the last half hour on its clock.
+pub data Clash { trouble: Trouble, span: Span }
+
+// Whether this is the other clash, or what's left of it. One that has grown or moved isn't.
+pub fn Clash.is_part_of(self, other: Clash) -> Bool {
+  other.span.covers(@span) and match (@trouble, other.trouble) {
+    (:late(id, short), :late(other_id, other_short)) => id == other_id and short <= other_short
+    (:double_booked(agent, first, second), trouble) => {
+      trouble == @trouble or trouble == :double_booked(agent, second, first)
+    }
+    else => @trouble == other.trouble
+  }
+}
+
+pub fn Clash.is_new(self, earlier: [Clash]) -> Bool { not earlier.any(other => @is_part_of(other)) }
+
+// All that's wrong with a week, the earliest first.
+pub fn clashes(week: Week) -> List<Clash> {
+  var found = late_tickets(week) + phone_gaps(week)
+  for agent in Agent.all {
+    own = diary(week, agent)
+    found += double_bookings(agent, own) + absences(agent, own)
+  }
+
+  found.sorted_by(clash => clash.span.from)
+}
+
+fn late_tickets(week: Week) -> List<Clash> {
+  forecast(week).filter(it => it.is_late()).map(it => {
+    due = it.ticket.clock.window().to
+    Clash { trouble: :late(it.id, it.left()), span: Span { from: due - 1, to: due } }
+  })
+}
+
+fn phone_gaps(week: Week) -> List<Clash> {
+  diaries = Agent.all.map(agent => diary(week, agent))
+  gaps = whole_week.parts_where(
+    slot => is_line_open(slot) and not diaries.any(it => it.is_on_phones(slot))
+  )
+  gaps.map(span => Clash { trouble: :uncovered, span })
+}
+
+// Bookings that overlap while the agent is away aren't counted, since neither of them happens.
+fn double_bookings(agent: Agent, own: Diary) -> List<Clash> {
+  var found = List<Clash>()
+  for i, second in own.bookings {
+    for first in own.bookings[..i] {
+      span = first.span.overlap(second.span) else continue
+      for part in span.parts_where(slot => own.is_working(slot)) {
+        found.push(Clash {
+          trouble: :double_booked(agent, first.purpose, second.purpose),
+          span: part,
+        })
+      }
+    }
+  }
+
+  found
+}
+
+// Nobody misses a break, and a missed phone duty is only a clash if it leaves a gap.
+fn absences(agent: Agent, own: Diary) -> List<Clash> {
+  promises = own.bookings.filter(it => it.purpose is :callback(_) | :handover(_))
+  missed = promises.filter(it => not own.works_through(it.span))
+  missed.map(it => Clash { trouble: :absent(agent, it.purpose), span: it.span })
+}

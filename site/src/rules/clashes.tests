@@ -1,0 +1,66 @@
+import ./changes { changed }
+import ./examples { block, hours, week_of }
+import ./sample { sample_week }
+import ./week { Leave, Kind }
+
+fn late(id: Int, short: Int, due: Int) -> Clash {
+  Clash { trouble: :late(id, short), span: Span { from: due * 2 - 1, to: due * 2 } }
+}
+
+fn apart_from_phones(week: Week) -> List<Clash> {
+  clashes(week).filter(it => it.trouble != :uncovered)
+}
+
+const call = Kind.callback(:maple, :network)
+
+test "an empty week has no one on the phones, on each of five days" {
+  expect clashes(Week {}).map(it => it.span)
+    == [hours(5, 19), hours(29, 43), hours(53, 67), hours(77, 91), hours(101, 115)]
+}
+
+test "bookings clash where they overlap, and not where they touch" {
+  week = week_of(
+    [
+      block(:ines, :shift, 8, 16),
+      block(:ines, :phones, 9, 12),
+      block(:ines, call, 11, 13),
+      block(:ines, :rest, 13, 14),
+    ],
+    [],
+  )
+  expect apart_from_phones(week)
+    == [Clash { trouble: :double_booked(:ines, :phones, :callback(3)), span: hours(11, 12) }]
+
+  away = changed(week, :toggle_leave(Leave { agent: :ines, day: 0 }))
+  expect apart_from_phones(away)
+    == [Clash { trouble: :absent(:ines, :callback(3)), span: hours(11, 13) }]
+}
+
+test "a callback that runs past the shift is missed, and such a phone duty leaves a gap" {
+  week = week_of(
+    [block(:ines, :shift, 8, 16), block(:ines, :phones, 5, 15), block(:ines, call, 15, 17)],
+    [],
+  )
+  expect clashes(week)[..3] == [
+    Clash { trouble: :uncovered, span: hours(5, 8) },
+    Clash { trouble: :uncovered, span: hours(15, 19) },
+    Clash { trouble: :absent(:ines, :callback(3)), span: hours(15, 17) },
+  ]
+}
+
+test "a clash that has grown is new, and one that has shrunk isn't" {
+  expect late(1, 3, 10).is_new([late(1, 2, 10), late(2, 3, 10)])
+  expect not late(1, 1, 10).is_new([late(1, 2, 10)])
+  gap = Clash { trouble: :uncovered, span: hours(5, 8) }
+  expect Clash { ..gap, span: hours(6, 9) }.is_new([gap])
+  expect not Clash { ..gap, span: hours(6, 8) }.is_new([gap])
+}
+
+test "a Wednesday off for Inês breaks a callback, the phones and a clock" {
+  before = clashes(sample_week())
+  after = clashes(changed(sample_week(), :toggle_leave(Leave { agent: :ines, day: 2 })))
+
+  // Ticket 406 takes 6 hours by Thursday noon. She has 3 on Tuesday and half of one on Thursday.
+  expect after.filter(it => it.is_new(before)).map(it => it.trouble)
+    is [:uncovered, :absent(:ines, :callback(_)), :late(406, 5)]
+}

@@ -1,0 +1,95 @@
+// The invented week that the planner opens with. It has three clashes to practice on.
+import ./changes { apply }
+import ./clocks { Customer, TicketClock }
+import ./slots { Span, slots_per_hour, workdays }
+import ./team { Agent, Skill }
+import ./week { Block, Kind, Ticket, Week }
+import ./zones { Zone }
+
+// Times are written as on a local clock, so that 1030 is half past ten.
+table usual_hours(agent: Agent) -> (Int, Int) {
+  :asha  => (900, 1700)
+  :ravi  => (1030, 1830)
+  :ines  => (800, 1600)
+  :tomas => (830, 1630)
+  :marta => (1000, 1800)
+  :noor  => (800, 1600)
+  :leo   => (1000, 1800)
+}
+
+// Who has the phones on each day, and from when to when.
+const phone_rota: List<(List<Agent>, Int, Int)> = [
+  ([:asha, :ravi, :asha, :ravi, :ravi], 1030, 1400),
+  ([:ines, :tomas, :ines, :ines, :tomas], 830, 1200),
+  ([:marta, :marta, :tomas, :marta, :marta], 1200, 1530),
+  ([:leo, :noor, :leo, :noor, :leo], 1030, 1400),
+]
+
+pub fn sample_week() -> Week {
+  var week = Week {}
+  for day in 0..workdays { add_routine(edit week, day) }
+
+  add(edit week, :asha, :callback(:orchid, :billing), 1, 1400, 1500)
+  add(edit week, :marta, :callback(:kranich, :billing), 1, 1400, 1500)
+  add(edit week, :ines, :callback(:azulejo, :devices), 2, 1430, 1530)
+  add(edit week, :ravi, :callback(:monsoon, :network), 3, 1600, 1700)
+  add(edit week, :leo, :callback(:prairie, :billing), 3, 1100, 1200)
+  add(edit week, :tomas, :callback(:maple, :billing), 4, 1500, 1600)
+  add_tickets(edit week.tickets)
+  week
+}
+
+fn add_routine(edit week: Week, day: Int) {
+  for agent in Agent.all {
+    starts_late = agent == :leo and day == 4
+    (from, to) = if starts_late { (1130, 1800) } else { usual_hours(agent) }
+    add(edit week, agent, :shift, day, from, to)
+
+    // Lunch is four hours into the shift, or else straight after the phones.
+    var lunch = from + 400
+    if phone_rota.first_where(turn => turn.0[day] == agent) is some((_, starts, ends)) {
+      add(edit week, agent, :phones, day, starts, ends)
+      lunch = ends
+    }
+
+    add(edit week, agent, :rest, day, lunch, lunch + 100)
+  }
+}
+
+fn add_tickets(edit tickets: Map<Int, Ticket>) {
+  tickets[401] = ticket("Scanner won't pair", :devices, :asha, 5, clock(:orchid, 0, 900, 16))
+  tickets[402] = ticket("Tax missing on invoices", :billing, :asha, 6, clock(:monsoon, 2, 1000, 20))
+  tickets[403] = ticket("Depot VPN drops", :network, :ravi, 8, clock(:orchid, 0, 900, 24))
+  tickets[404] = ticket("Move the firewall", :network, :ravi, 4, clock(:kranich, 2, 1300, 16))
+  tickets[405] = ticket("Key cards rejected", :devices, :ines, 6, clock(:azulejo, 0, 800, 20))
+  tickets[406] = ticket("Shop Wi-Fi is slow", :network, :ines, 6, clock(:kranich, 1, 1300, 16))
+  tickets[407] = ticket("Charged twice", :billing, :tomas, 5, clock(:kranich, 0, 900, 24))
+  tickets[408] = ticket("Year-end statement", :billing, :tomas, 4, clock(:azulejo, 2, 800, 32))
+  tickets[409] = ticket("Mail is bouncing", :network, :marta, 5, clock(:maple, 0, 900, 20))
+  tickets[410] = ticket("Change of plan", :billing, :marta, 3, clock(:prairie, 3, 800, 24))
+  tickets[411] = ticket("Ward router swap", :network, :noor, 5, clock(:harbor, 2, 1800, 24))
+  tickets[412] = ticket("Till printer jams", :devices, :noor, 7, clock(:maple, 0, 900, 16))
+  tickets[413] = ticket("Refund is stuck", :billing, :leo, 6, clock(:prairie, 0, 800, 16))
+  tickets[414] = ticket("Tablets won't update", :devices, :leo, 7, clock(:maple, 2, 900, 20))
+}
+
+fn slot_at(zone: Zone, day: Int, time: Int) -> Int {
+  zone.day(day).from + time / 100 * slots_per_hour + time % 100 / 30
+}
+
+fn add(edit week: Week, owner: Agent, kind: Kind, day: Int, from: Int, to: Int) {
+  span = Span { from: slot_at(owner.office, day, from), to: slot_at(owner.office, day, to) }
+  apply(edit week, :add_block(Block { owner, kind, span }))
+}
+
+fn clock(customer: Customer, day: Int, time: Int, hours: Int) -> TicketClock {
+  TicketClock {
+    customer,
+    starts: slot_at(customer.zone, day, time),
+    allowance: hours * slots_per_hour,
+  }
+}
+
+fn ticket(title: Str, skill: Skill, owner: Agent, hours: Int, promise: TicketClock) -> Ticket {
+  Ticket { title, skill, owner, effort: hours * slots_per_hour, clock: promise }
+}
