@@ -37,9 +37,10 @@ pub fn apply(edit week: Week, change: Change) {
   }
 }
 
-pub fn changed(take week: Week, change: Change) -> Week {
-  apply(edit week, change)
-  week
+pub fn changed(week: Week, change: Change) -> Week {
+  var tried = week
+  apply(edit tried, change)
+  tried
 }
 
 // The id that the next ticket or block will get.

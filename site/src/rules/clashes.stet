@@ -15,6 +15,11 @@ pub type Trouble =
 // A late ticket's span is the last half hour on its clock.
 pub data Clash { trouble: Trouble, span: Span }
 
+// How many slots of work or of cover are missing.
+pub fn Clash.size(self) -> Int {
+  if @trouble is :late(_, short) { short } else { @span.length() }
+}
+
 // Whether this is the other clash, or what's left of it. One that has grown or moved isn't.
 pub fn Clash.is_part_of(self, other: Clash) -> Bool {
   other.span.covers(@span) and match (@trouble, other.trouble) {

@@ -1,0 +1,160 @@
+// Looks for colleagues who could take something over to settle a clash. The search only proposes.
+// Each proposal is played out on a copy of the week, and is dropped if it does any harm.
+import ./changes { Change, changed }
+import ./clashes { Clash, clashes }
+import ./diaries { Purpose, diary }
+import ./slots { Period, Span }
+import ./team { Agent, Skill, has_skill }
+import ./week { Handover, Job, Week }
+
+// The phones have no history to pass on, so covering them needs no meeting.
+pub type Need = job(Job) | phones(Span)
+
+// `stretch` is the free working time that the two people share, or else the time on the phones.
+// `remains` is what would be left of the clash.
+pub data Offer { change: Change, stretch: Span, remains: Clash? }
+
+pub type Answer =
+  | offer(Offer)
+  | lacks_skill(Skill)
+  | no_shared_time
+  | not_free
+  | too_little_time
+  | would_cause(Clash)
+
+// What could change hands to settle a clash. Any one of them would do.
+pub fn needs(clash: Clash) -> List<Need> {
+  purposes: List<Purpose> = match clash.trouble {
+    :late(id, _) => return [:job(:ticket(id))]
+    :double_booked(_, first, second) => if first == second { [first] } else { [first, second] }
+    :absent(_, purpose) => [purpose]
+    :uncovered => [:phones]
+  }
+
+  purposes.filter_map(purpose => need_behind(purpose, clash.span))
+}
+
+fn need_behind(purpose: Purpose, span: Span) -> Need? {
+  match purpose {
+    :phones => :phones(span)
+    :rest => none
+    :callback(id) => :job(:block(id))
+    :handover(job) => :job(job)
+  }
+}
+
+// Everyone who might be asked, which leaves out whoever the work would come from.
+pub fn colleagues(week: Week, clash: Clash, need: Need) -> List<Agent> {
+  giver: Agent? = match (need, clash.trouble) {
+    (:job(job), _) => week.owner_of(job)
+    (_, :double_booked(agent, _, _)) => agent
+    else => none
+  }
+
+  Agent.all.filter(agent => agent != giver)
+}
+
+// The change adds no clash, makes none worse, and doesn't leave this one as it was.
+spec fn only_helps(week: Week, clash: Clash, change: Change) -> Bool {
+  (before, after) = (clashes(week), clashes(changed(week, change)))
+  after.size <= before.size and every left in after {
+    (any earlier in before { left.is_part_of(earlier) }) and not clash.is_part_of(left)
+  }
+}
+
+pub fn ask(week: Week, clash: Clash, need: Need, colleague: Agent) -> Answer {
+  claim if result is :offer(offer) { only_helps(week, clash, offer.change) }
+
+  match need {
+    :job(job) => ask_to_take(week, clash, job, colleague)
+    :phones(span) => ask_to_cover(week, clash, span, colleague)
+  }
+}
+
+data Proposal { change: Change, stretch: Span }
+
+fn ask_to_take(week: Week, clash: Clash, job: Job, colleague: Agent) -> Answer {
+  claim if result is :offer(offer) { only_helps(week, clash, offer.change) }
+  claim if result is :offer(_) and week.skill_for(job) is some(skill) {
+    has_skill(colleague, skill)
+  }
+
+  if week.skill_for(job) is some(skill) and not has_skill(colleague, skill) {
+    return :lacks_skill(skill)
+  }
+
+  // The new handover would replace the job's old one, whose half hour is then free again.
+  unplanned = changed(week, :hand_over(job, none))
+  giver = diary(unplanned, week.owner_of(job) else panic("a clash names a job that's gone"))
+  taker = diary(unplanned, colleague)
+  if job is :block(id) and not taker.works_through(week.blocks[id].span) { return :not_free }
+
+  shared =
+    time_before(week, job).parts_where(slot => giver.is_at_desk(slot) and taker.is_at_desk(slot))
+  if shared.is_empty() { return :no_shared_time }
+  best_of(week, clash, meetings(job, colleague, shared))
+}
+
+// A handover is of no use once the clock has run out, or the callback has begun.
+fn time_before(week: Week, job: Job) -> Span {
+  match job {
+    :ticket(id) => Span { from: 0, to: week.tickets[id].clock.window().to }
+    :block(id) => Span { from: 0, to: week.blocks[id].span.from }
+  }
+}
+
+fn meetings(job: Job, colleague: Agent, shared: [Span]) -> List<Proposal> {
+  var proposals = List<Proposal>()
+  for stretch in shared {
+    for at in stretch.from..stretch.to {
+      proposals.push(Proposal { change: :hand_over(job, Handover { to: colleague, at }), stretch })
+    }
+  }
+
+  proposals
+}
+
+fn ask_to_cover(week: Week, clash: Clash, span: Span, colleague: Agent) -> Answer {
+  own = diary(week, colleague)
+  free = span.parts_where(slot => own.is_at_desk(slot))
+  if free.is_empty() { return :not_free }
+  best_of(week, clash, free.map(stretch => Proposal {
+    change: :cover_phones(colleague, stretch),
+    stretch,
+  }))
+}
+
+// Offers the first harmless proposal that settles the clash, or else the one that leaves least.
+fn best_of(week: Week, clash: Clash, proposals: [Proposal]) -> Answer {
+  claim if result is :offer(offer) { only_helps(week, clash, offer.change) }
+
+  before = clashes(week)
+  var best = Answer.too_little_time
+  for proposal in proposals {
+    answer = judge(clash, proposal, before, clashes(changed(week, proposal.change)))
+    if answer.rank() < best.rank() { best = answer }
+    if best is :offer(offer) and offer.remains is none { break }
+  }
+
+  best
+}
+
+fn judge(clash: Clash, proposal: Proposal, before: [Clash], after: [Clash]) -> Answer {
+  if after.any(left => clash.is_part_of(left)) { return :too_little_time }
+  if after.first_where(left => left.is_new(before)) is some(harm) { return :would_cause(harm) }
+
+  // Covering only the middle of a gap would turn one clash into two.
+  if after.size > before.size { return :too_little_time }
+  remains = after.first_where(left => left.is_part_of(clash))
+  :offer(Offer { change: proposal.change, stretch: proposal.stretch, remains })
+}
+
+// The more useful an answer is, the lower it ranks.
+pub fn Answer.rank(self) -> (Int, Int) {
+  match self {
+    :offer(offer) => (0, offer.remains?.size() else 0)
+    :would_cause(_) => (1, 0)
+    :too_little_time | :no_shared_time | :not_free => (2, 0)
+    :lacks_skill(_) => (3, 0)
+  }
+}

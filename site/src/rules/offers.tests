@@ -1,0 +1,120 @@
+import ./examples { block, hours, ticket, week_of }
+import ./sample { sample_week }
+import ./slots { week_end }
+import ./team { is_line_open }
+import ./week { Block, Leave, Ticket }
+import ./workload { forecast }
+
+// Inês works from 8 to 12, and has 5 hours to do by 20.
+fn answer_for_late_ticket(colleague: Agent, from: Int, to: Int, others: List<Ticket>) -> Answer {
+  week = week_of(
+    [block(:ines, :shift, 8, 12), block(colleague, :shift, from, to)],
+    [ticket(:ines, 0, 20, 5)] + others,
+  )
+  clash = clashes(week).first_where(it => it.trouble is :late(1, _)) else panic("it should be late")
+  ask(week, clash, :job(:ticket(1)), colleague)
+}
+
+test "a colleague with the skill is offered, at the start of the shared time" {
+  change = Change.hand_over(:ticket(1), Handover { to: :marta, at: 20 })
+  expect answer_for_late_ticket(:marta, 10, 18, [])
+    == :offer(Offer { change, stretch: hours(10, 12), remains: none })
+}
+
+test "a colleague who can't help says why" {
+  expect answer_for_late_ticket(:tomas, 10, 18, []) == :lacks_skill(:network)
+  expect answer_for_late_ticket(:marta, 12, 18, []) == :no_shared_time
+  expect answer_for_late_ticket(:marta, 10, 12, []) == :too_little_time
+  expect answer_for_late_ticket(:marta, 10, 18, [ticket(:marta, 0, 22, 7)])
+    is :would_cause(Clash { trouble: :late(2, _), .. })
+}
+
+test "an offer that only eases the clash says what would be left" {
+  // Between them they have 5 hours, of which the handover takes half of one.
+  expect answer_for_late_ticket(:marta, 10, 13, []) is :offer(offer) and offer.remains?.size() == 1
+}
+
+test "phone cover isn't offered if it would split the gap in two" {
+  week = week_of([block(:ines, :shift, 8, 12), block(:noor, :shift, 13, 21)], [])
+  gap = clashes(week)[0]
+  expect ask(week, gap, :phones(gap.span), :ines) == :too_little_time
+  expect ask(week, gap, :phones(gap.span), :leo) == :not_free
+  expect ask(week, gap, :phones(gap.span), :noor) is :offer(offer)
+    and offer.remains?.span == hours(5, 13)
+}
+
+// What follows judges a week half an hour at a time, without the diaries or the list of clashes.
+
+fn is_in(week: Week, agent: Agent, slot: Int) -> Bool {
+  day = (slot + agent.office.offset).floor_div(48)
+  week.blocks.any((_, it) => it.kind == :shift and it.owner == agent and it.span.has(slot))
+    and not week.leave.any(it => it.agent == agent and it.day == day)
+}
+
+// Who is expected to do what, in which slot.
+fn duties(week: Week) -> List<(Agent, Int, Str)> {
+  var found = List<(Agent, Int, Str)>()
+  for _, it in week.blocks {
+    what = match it.kind {
+      :shift => continue
+      :phones => "phones"
+      :rest => "rest"
+      :callback(_, _) => "promise"
+    }
+
+    for slot in it.span.from..it.span.to { found.push((it.handover?.to else it.owner, slot, what)) }
+  }
+
+  jobs = week.blocks.map((_, it) => (it.owner, it.handover))
+    + week.tickets.map((_, it) => (it.owner, it.handover))
+  for (owner, planned) in jobs {
+    handover = planned else continue
+    for agent in [owner, handover.to] { found.push((agent, handover.at, "promise")) }
+  }
+
+  found
+}
+
+fn harms(week: Week) -> List<Text> {
+  var found = List<Text>(), busy = Set<(Agent, Int)>(), answered = Set<Int>()
+  for (agent, slot, what) in duties(week) {
+    if is_in(week, agent, slot) {
+      if busy.has((agent, slot)) { found.push("{agent.name} is in two places at {slot}") }
+      busy.add((agent, slot))
+      if what == "phones" { answered.add(slot) }
+    } else if what == "promise" {
+      found.push("{agent.name} isn't there at {slot}")
+    }
+  }
+
+  for slot in 0..week_end {
+    if is_line_open(slot) and not answered.has(slot) { found.push("no answer at {slot}") }
+  }
+
+  for it in forecast(week).filter(it => it.is_late()) {
+    for missing in 0..it.left() { found.push("{it.id} lacks half hour {missing}") }
+  }
+
+  found
+}
+
+test "whoever takes whichever day off, no offer does any harm" {
+  set_time_limit(120s)
+  week =
+    changed(sample_week(), :toggle_leave(Leave { agent: Agent.all[each(0..7)], day: each(0..5) }))
+  before = harms(week)
+  var offers = 0
+  for clash in clashes(week) {
+    for need in needs(clash) {
+      for colleague in colleagues(week, clash, need) {
+        :offer(offer) = ask(week, clash, need, colleague) else continue
+        offers += 1
+        after = harms(changed(week, offer.change))
+        expect after.filter(harm => not before.has(harm)) == []
+        expect after.size < before.size
+      }
+    }
+  }
+
+  expect offers > 0
+}
