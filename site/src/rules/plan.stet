@@ -1,0 +1,33 @@
+import ./changes { Change, changed }
+import ./week { Week }
+
+// The agreed week, and the trial that's laid over it, if there is one. A change only ever reaches
+// the trial, and only `keep` replaces the agreed week.
+pub type Plan { pub readonly agreed: Week, trial: Week? = none }
+
+pub fn Plan.new(take agreed: Week) -> Plan { Plan { agreed } }
+
+// The week that the planner shows.
+pub fn Plan.week(self) -> Week { @trial else @agreed }
+
+pub fn Plan.is_on_trial(self) -> Bool { @trial is not none }
+
+// A trial that's changed back to the agreed week ends by itself.
+pub fn Plan.try_out(edit self, change: Change) {
+  claim identical(@agreed, old @agreed)
+
+  tried = changed(@week(), change)
+  @trial = if tried == @agreed { none } else { tried }
+}
+
+pub fn Plan.keep(edit self) {
+  claim identical(@agreed, old @week()) and not @is_on_trial()
+
+  self = Plan(@week())
+}
+
+pub fn Plan.abandon(edit self) {
+  claim identical(@week(), old @agreed) and not @is_on_trial()
+
+  @trial = none
+}
