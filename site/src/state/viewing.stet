@@ -1,0 +1,22 @@
+// How the week is looked at. No rule reads any of this.
+import ../rules/slots { Day, Span, slots_per_day, whole_week }
+import ../rules/zones { Zone }
+
+pub var zone = Zone.lisbon
+
+// The desk's day runs from morning in Bengaluru to evening in Toronto, whichever zone it's shown
+// in. None is the whole week.
+pub var day: Day? = none
+
+pub live visible: Span = if @day is some(chosen) { desk_day(chosen) } else { whole_week }
+
+pub fn show_zone(chosen: Zone) { @zone = chosen }
+
+pub fn show_day(chosen: Day?) { @day = chosen }
+
+pub fn desk_day(index: Int) -> Span {
+  Span { from: index * slots_per_day, to: (index + 1) * slots_per_day }
+}
+
+// Where a moment is on the board, as a percentage of its width.
+pub fn position(slot: Int) -> F64 { F64(slot - @visible.from) * 100.0 / F64(@visible.length()) }

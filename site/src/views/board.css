@@ -1,0 +1,16 @@
+.board { border: 1px solid var(--border); border-radius: 14px; background: var(--card); overflow: clip }
+.board :global([role=tablist]) { padding: 2px 14px 0; margin: 0 }
+.scroller { overflow-x: auto; margin: 0; padding: 0 }
+.lanes { position: relative; isolation: isolate; min-width: 860px; overflow: clip; user-select: none }
+.heading { height: 38px; font-size: 12px }
+
+/* The ruler lies over all the lanes, so that its lines run down the whole board. */
+.ruler { position: absolute; inset: 0 0 0 var(--names); pointer-events: none }
+.day, .hour { overflow: clip; text-indent: 4px }
+.day { border-left: 1px solid color-mix(in srgb, var(--foreground) 20%, transparent); padding-top: 3px; font-size: 12px }
+.hour {
+  top: 21px;
+  border-left: 1px solid color-mix(in srgb, var(--foreground) 5%, transparent);
+  color: var(--muted-foreground);
+  font-size: 10px;
+}

@@ -1,0 +1,53 @@
+import avatar { Avatar }
+import icons { Icon }
+import ../rules/team { Agent, Skill, has_skill }
+import ../rules/week { Block, Kind }
+import ../state/planner
+import ../state/viewing
+import ../words
+import ./bar { Bar }
+
+pub view Lane(agent: Agent) {
+  skills = Skill.all.filter(skill => has_skill(agent, skill)).map(skill => skill.label)
+
+  <div class="lane agent {agent.name}" role="group" aria-label="{agent.label}’s lane">
+    <div class="line">
+      <div class="name person">
+        <Avatar name={agent.label}/>
+        <div>
+          <b>{agent.label}</b> <small>" {agent.office.city}"</small>
+          <small class="skills">{skills.join(" · ")}</small>
+        </div>
+      </div>
+      <div class="track">
+        for id, block in planner.week.blocks key id {
+          if block.holder() == agent { <Piece block={block}/> }
+        }
+      </div>
+    </div>
+  </div>
+}
+
+table kind_class(kind: Kind) -> Literal {
+  :shift          => "shift"
+  :phones         => "phones"
+  :rest           => "rest"
+  :callback(_, _) => "callback"
+}
+
+view Piece(block: Block) {
+  label = "{words.block_name(block)}, {words.period(viewing.zone, block.span)}"
+
+  <Bar over={block.span} class="piece {kind_class(block.kind)}">
+    <button class="plain" aria-label={label} data-tip={label}>
+      match block.kind {
+        :shift => <span class="hours">
+          "{words.time(viewing.zone, block.span.from)}–{words.time(viewing.zone, block.span.to)}"
+        </span>
+        :phones => <Icon name={icons.headset}/>
+        :rest => <Icon name={icons.coffee}/>
+        :callback(_, _) => <Icon name={icons.phone_outgoing}/>
+      }
+    </button>
+  </Bar>
+}

@@ -1,0 +1,48 @@
+// Puts times and lengths into words. This is the only use of the zone that's chosen for display.
+import ./rules/slots { Span, slots_per_hour }
+import ./rules/week { Block, Kind }
+import ./rules/zones { Zone }
+
+const weekdays: List<Text> = [
+  "Monday", "Tuesday", "Wednesday", "Thursday", "Friday", "Saturday", "Sunday",
+]
+
+pub fn day_name(day: Int) -> Text { weekdays[day] }
+
+pub fn short_day(day: Int) -> Text { weekdays[day].first_bytes(3) }
+
+pub fn time(zone: Zone, slot: Int) -> Text {
+  since_midnight = zone.time_of_day(slot)
+  minutes = since_midnight % slots_per_hour * 30
+  "{(since_midnight / slots_per_hour).zero_pad(2)}:{minutes.zero_pad(2)}"
+}
+
+pub fn moment(zone: Zone, slot: Int) -> Text {
+  "{short_day(zone.weekday(slot))} {time(zone, slot)}"
+}
+
+pub fn period(zone: Zone, span: Span) -> Text {
+  is_one_day = zone.weekday(span.from) == zone.weekday(span.to - 1)
+  end = if is_one_day { time(zone, span.to) } else { moment(zone, span.to) }
+  "{moment(zone, span.from)}–{end}"
+}
+
+pub fn length(slots: Int) -> Text {
+  if slots == 1 { return "30 min" }
+  "{slots / slots_per_hour}{if slots % slots_per_hour == 1 { "½" } else { "" }} h"
+}
+
+pub fn kind_name(kind: Kind) -> Text {
+  match kind {
+    :shift => "shift"
+    :phones => "phone duty"
+    :rest => "break"
+    :callback(customer, _) => "callback to {customer.label}"
+  }
+}
+
+pub fn block_name(block: Block) -> Text { "{block.holder().label}’s {kind_name(block.kind)}" }
+
+expect period(:bengaluru, Span { from: 0, to: 3 }) == "Mon 05:30–07:00"
+expect period(:toronto, Span { from: 7, to: 23 }) == "Sun 22:30–Mon 06:30"
+expect [0, 1, 2, 5].map(slots => length(slots)) == ["0 h", "30 min", "1 h", "2½ h"]
