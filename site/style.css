@@ -10,7 +10,7 @@
   --names: 212px;
 }
 
-body { background: var(--paper) }
+html, body { background: var(--paper) }
 
 /* Each agent has a hue, from which all the colors of their lane follow. */
 .asha { --hue: 60 }

@@ -32,6 +32,10 @@ pub fn length(slots: Int) -> Text {
   "{slots / slots_per_hour}{if slots % slots_per_hour == 1 { "½" } else { "" }} h"
 }
 
+pub fn due(zone: Zone, deadline: Int?) -> Text {
+  if deadline is some(slot) { "Due {moment(zone, slot)}" } else { "Due the week after" }
+}
+
 pub fn kind_name(kind: Kind) -> Text {
   match kind {
     :shift => "shift"

@@ -1,6 +1,8 @@
 import ../rules/plan { Plan }
 import ../rules/sample { sample_week }
+import ../rules/workload { forecast }
 
 pub var plan = Plan(sample_week())
 
 pub live week = @plan.week()
+pub live progress = forecast(@week)

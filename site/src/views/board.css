@@ -1,5 +1,6 @@
 .board { border: 1px solid var(--border); border-radius: 14px; background: var(--card); overflow: clip }
-.board :global([role=tablist]) { padding: 2px 14px 0; margin: 0 }
+header { display: flex; flex-wrap: wrap; align-items: center; justify-content: space-between; border-bottom: 1px solid var(--border) }
+header :global([role=tablist]) { margin: 0; padding: 2px 14px 0; border: 0; box-shadow: none }
 .scroller { overflow-x: auto; margin: 0; padding: 0 }
 .lanes { position: relative; isolation: isolate; min-width: 860px; overflow: clip; user-select: none }
 .heading { height: 38px; font-size: 12px }

@@ -5,22 +5,13 @@ import ../state/viewing
 import ../words
 import ./bar { Bar }
 import ./lane { Lane }
+import ./legend { Legend }
 
 const ranges: List<Day?> = [none, 0, 1, 2, 3, 4]
 
 pub view Board() {
   <section class="board" aria-label="Lanes">
-    <tabs.Tabs
-      id="range"
-      aria-label="Days shown"
-      items={ranges}
-      selected={viewing.day}
-      on.select={viewing.show_day(value)}
-    >
-      view label(range) {
-        if range is some(day) { {words.short_day(day)} } else { "Week" }
-      }
-    </tabs.Tabs>
+    <header><DayTabs/><Legend/></header>
     <tabs.Panel id="range" class="scroller">
       <div class="lanes" class.one-day={viewing.day is not none}>
         <Ruler/>
@@ -28,6 +19,20 @@ pub view Board() {
       </div>
     </tabs.Panel>
   </section>
+}
+
+view DayTabs() {
+  <tabs.Tabs
+    id="range"
+    aria-label="Days shown"
+    items={ranges}
+    selected={viewing.day}
+    on.select={viewing.show_day(value)}
+  >
+    view label(range) {
+      if range is some(day) { {words.short_day(day)} } else { "Week" }
+    }
+  </tabs.Tabs>
 }
 
 // Choosing another zone slides the ruler's marks, and leaves everything under them in place.

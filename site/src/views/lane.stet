@@ -6,6 +6,7 @@ import ../state/planner
 import ../state/viewing
 import ../words
 import ./bar { Bar }
+import ./ribbon { Ribbon }
 
 pub view Lane(agent: Agent) {
   skills = Skill.all.filter(skill => has_skill(agent, skill)).map(skill => skill.label)
@@ -25,6 +26,11 @@ pub view Lane(agent: Agent) {
         }
       </div>
     </div>
+    for progress in planner.progress.sorted_by(it => it.id) {
+      if agent == progress.ticket.owner or progress.ticket.handover?.to == agent {
+        <Ribbon agent={agent} progress={progress}/>
+      }
+    }
   </div>
 }
 

@@ -1,0 +1,12 @@
+pub view Legend() {
+  <ul class="legend agent noor" aria-label="Key">
+    <li><i class="key-shift"></i>"Shift"</li>
+    <li><i class="key-phones"></i>"Phones"</li>
+    <li><i class="key-rest"></i>"Break"</li>
+    <li><i class="key-callback"></i>"Callback"</li>
+    <li><i class="key-ticking"></i>"Clock ticking"</li>
+    <li><i class="key-paused"></i>"Paused"</li>
+    <li><i class="key-work"></i>"Work on it"</li>
+    <li><i class="key-deadline"></i>"Deadline"</li>
+  </ul>
+}

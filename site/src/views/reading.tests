@@ -1,0 +1,10 @@
+// Reads drawings back from the page.
+import test_tabs { BrowserTab, css }
+
+// The hours that a bar covers, counted from the board's left edge, by where it's really drawn.
+pub fn drawn_hours(tab: BrowserTab, selector: Str, hours_shown: F64 = 120.0) -> (F64, F64) {
+  (ruler, bar) = (tab.bounding_box(css(".ruler")), tab.bounding_box(css(selector)))
+  slots_per_pixel = hours_shown * 2.0 / ruler.width
+  from = (bar.x - ruler.x) * slots_per_pixel
+  (from.round() / 2.0, (from + bar.width * slots_per_pixel).round() / 2.0)
+}

@@ -1,0 +1,48 @@
+import ../rules/slots { Span, stretches }
+import ../rules/team { Agent }
+import ../rules/workload { Progress }
+import ../state/viewing
+import ../words
+import ./bar { Bar }
+
+// A ticket's clock as it appears in one agent's lane. A ticket that's handed over is in both lanes,
+// and is faint for the time that it's with the other person.
+pub view Ribbon(agent: Agent, progress: Progress) {
+  ticket = progress.ticket
+  window = ticket.clock.window()
+  held = window.parts_where(slot => ticket.holder_at(slot) == agent)
+
+  <button
+    class="plain line ribbon"
+    class.late={progress.is_late()}
+    data-ticket={progress.id}
+    aria-label="#{progress.id} {ticket.title}, in {agent.label}’s lane"
+    data-tip="{ticket.clock.customer.label} · {words.due(viewing.zone, progress.deadline)}"
+  >
+    <span class="name">
+      <small>"#{progress.id}"</small><span class="title">{ticket.title}</span>
+    </span>
+    <span class="track">
+      <Bar over={window} class="thread"/>
+      for run in ticket.clock.ticking() key run.from {
+        <Bar over={run} class="ticking"/>
+        for part in held.filter_map(it => it.overlap(run)) key part.from {
+          <Bar over={part} class="held"/>
+        }
+      }
+      for work in stretches(progress.worked.filter(slot => ticket.holder_at(slot) == agent))
+          key work.from {
+        <Bar over={work} class="work"/>
+      }
+      if progress.deadline is some(due) {
+        <Bar over={Span { from: due - 1, to: due }} class="deadline">
+          room_needed = if progress.is_late() { 14.0 } else { 4.5 }
+          <span class="when" class.inward={viewing.position(due) + room_needed > 100.0}>
+            {words.time(viewing.zone, due)}
+            if progress.is_late() { " · {words.length(progress.left())} short" }
+          </span>
+        </Bar>
+      }
+    </span>
+  </button>
+}

@@ -1,0 +1,28 @@
+import test_tabs { css, open_tab }
+import ./reading { drawn_hours }
+
+with test_tabs
+
+test "a ribbon pauses outside its customer's hours, and shows when the work is done" {
+  tab = open_tab("/")
+
+  // Ticket 406 has 16 hours of Berlin's time from Tuesday 12:00 UTC, which are 4, 8 and 4.
+  ribbon = ".ines [data-ticket='406']"
+  expect tab.count(css("{ribbon} .ticking")) == 3
+  expect [1, 2, 3].map(n => drawn_hours(tab, "{ribbon} :nth-child({n} of .ticking)"))
+    == [(36.0, 40.0), (56.0, 64.0), (80.0, 84.0)]
+  expect drawn_hours(tab, "{ribbon} .deadline").1 == 84.0
+
+  // Its 6 hours of work go around Wednesday's phones, lunch and callback.
+  expect tab.count(css("{ribbon} .work")) == 5
+  expect [1, 2, 3, 4, 5].map(n => drawn_hours(tab, "{ribbon} :nth-child({n} of .work)"))
+    == [(37.0, 40.0), (56.0, 56.5), (61.0, 62.5), (63.5, 64.0), (80.0, 80.5)]
+}
+
+test "a clock that runs out says how much work is left" {
+  tab = open_tab("/")
+
+  // Noor has 3½ hours at her desk on Thursday for 5 hours of work.
+  expect tab.texts(css(".ribbon.late .title")) == ["Ward router swap"]
+  expect tab.texts(css(".ribbon.late .when")) == ["23:00 · 1½ h short"]
+}
