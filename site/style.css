@@ -32,6 +32,13 @@ html, body { background: var(--paper) }
 
 .page { max-width: 2000px; margin: auto; padding: 0 20px 32px }
 
+main { display: grid; grid-template-columns: minmax(0, 1fr) 330px; align-items: start; gap: 14px }
+aside { position: sticky; top: 10px; display: grid; gap: 10px; max-height: calc(100dvh - 84px); overflow-y: auto }
+
+.panel { display: grid; grid-template-columns: minmax(0, 1fr); gap: 8px; padding: 14px; border: 1px solid var(--border); border-radius: 14px; background: var(--card); outline: none }
+.panel h2 { margin: 0; font-size: 1.1rem }
+.panel p { margin: 0 }
+
 .masthead { display: flex; flex-wrap: wrap; align-items: center; gap: 10px 12px; padding: 14px 0 10px }
 .masthead hgroup { flex: 1 1 240px }
 .masthead h1 { margin: 0; font-size: 1.35rem; line-height: 1.2 }
@@ -64,4 +71,9 @@ html, body { background: var(--paper) }
   padding: 0 8px 0 14px;
   background: var(--wash, var(--card));
   box-shadow: inset 4px 0 var(--bold, transparent);
+}
+
+@media (width < 1000px) {
+  main { grid-template-columns: minmax(0, 1fr) }
+  aside { position: static; max-height: none }
 }

@@ -3,11 +3,15 @@ import widgets/tooltips
 import ./rules/team { offices }
 import ./state/viewing
 import ./views/board { Board }
+import ./views/clash_list { ClashList }
 
 view Page() {
   <div class="page">
     <Masthead/>
-    <main><Board/></main>
+    <main>
+      <Board/>
+      <aside><ClashList/></aside>
+    </main>
     <tooltips.Tooltips/>
   </div>
 }

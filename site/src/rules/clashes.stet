@@ -34,7 +34,7 @@ pub fn Clash.is_part_of(self, other: Clash) -> Bool {
 pub fn Clash.is_new(self, earlier: [Clash]) -> Bool { not earlier.any(other => @is_part_of(other)) }
 
 // All that's wrong with a week, the earliest first.
-pub fn clashes(week: Week) -> List<Clash> {
+pub fn find_clashes(week: Week) -> List<Clash> {
   var found = late_tickets(week) + phone_gaps(week)
   for agent in Agent.all {
     own = diary(week, agent)

@@ -8,13 +8,13 @@ fn late(id: Int, short: Int, due: Int) -> Clash {
 }
 
 fn apart_from_phones(week: Week) -> List<Clash> {
-  clashes(week).filter(it => it.trouble != :uncovered)
+  find_clashes(week).filter(it => it.trouble != :uncovered)
 }
 
 const call = Kind.callback(:maple, :network)
 
 test "an empty week has no one on the phones, on each of five days" {
-  expect clashes(Week {}).map(it => it.span)
+  expect find_clashes(Week {}).map(it => it.span)
     == [hours(5, 19), hours(29, 43), hours(53, 67), hours(77, 91), hours(101, 115)]
 }
 
@@ -41,7 +41,7 @@ test "a callback that runs past the shift is missed, and such a phone duty leave
     [block(:ines, :shift, 8, 16), block(:ines, :phones, 5, 15), block(:ines, call, 15, 17)],
     [],
   )
-  expect clashes(week)[..3] == [
+  expect find_clashes(week)[..3] == [
     Clash { trouble: :uncovered, span: hours(5, 8) },
     Clash { trouble: :uncovered, span: hours(15, 19) },
     Clash { trouble: :absent(:ines, :callback(3)), span: hours(15, 17) },
@@ -57,8 +57,8 @@ test "a clash that has grown is new, and one that has shrunk isn't" {
 }
 
 test "a Wednesday off for Inês breaks a callback, the phones and a clock" {
-  before = clashes(sample_week())
-  after = clashes(changed(sample_week(), :toggle_leave(Leave { agent: :ines, day: 2 })))
+  before = find_clashes(sample_week())
+  after = find_clashes(changed(sample_week(), :toggle_leave(Leave { agent: :ines, day: 2 })))
 
   // Ticket 406 takes 6 hours by Thursday noon. She has 3 on Tuesday and half of one on Thursday.
   expect after.filter(it => it.is_new(before)).map(it => it.trouble)

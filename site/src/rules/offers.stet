@@ -1,7 +1,7 @@
 // Looks for colleagues who could take something over to settle a clash. The search only proposes.
 // Each proposal is played out on a copy of the week, and is dropped if it does any harm.
 import ./changes { Change, changed }
-import ./clashes { Clash, clashes }
+import ./clashes { Clash, find_clashes }
 import ./diaries { Purpose, diary }
 import ./slots { Period, Span }
 import ./team { Agent, Skill, has_skill }
@@ -56,7 +56,7 @@ pub fn colleagues(week: Week, clash: Clash, need: Need) -> List<Agent> {
 
 // The change adds no clash, makes none worse, and doesn't leave this one as it was.
 spec fn only_helps(week: Week, clash: Clash, change: Change) -> Bool {
-  (before, after) = (clashes(week), clashes(changed(week, change)))
+  (before, after) = (find_clashes(week), find_clashes(changed(week, change)))
   after.size <= before.size and every left in after {
     (any earlier in before { left.is_part_of(earlier) }) and not clash.is_part_of(left)
   }
@@ -128,10 +128,10 @@ fn ask_to_cover(week: Week, clash: Clash, span: Span, colleague: Agent) -> Answe
 fn best_of(week: Week, clash: Clash, proposals: [Proposal]) -> Answer {
   claim if result is :offer(offer) { only_helps(week, clash, offer.change) }
 
-  before = clashes(week)
+  before = find_clashes(week)
   var best = Answer.too_little_time
   for proposal in proposals {
-    answer = judge(clash, proposal, before, clashes(changed(week, proposal.change)))
+    answer = judge(clash, proposal, before, find_clashes(changed(week, proposal.change)))
     if answer.rank() < best.rank() { best = answer }
     if best is :offer(offer) and offer.remains is none { break }
   }

@@ -11,7 +11,8 @@ fn answer_for_late_ticket(colleague: Agent, from: Int, to: Int, others: List<Tic
     [block(:ines, :shift, 8, 12), block(colleague, :shift, from, to)],
     [ticket(:ines, 0, 20, 5)] + others,
   )
-  clash = clashes(week).first_where(it => it.trouble is :late(1, _)) else panic("it should be late")
+  clash =
+    find_clashes(week).first_where(it => it.trouble is :late(1, _)) else panic("it should be late")
   ask(week, clash, :job(:ticket(1)), colleague)
 }
 
@@ -36,7 +37,7 @@ test "an offer that only eases the clash says what would be left" {
 
 test "phone cover isn't offered if it would split the gap in two" {
   week = week_of([block(:ines, :shift, 8, 12), block(:noor, :shift, 13, 21)], [])
-  gap = clashes(week)[0]
+  gap = find_clashes(week)[0]
   expect ask(week, gap, :phones(gap.span), :ines) == :too_little_time
   expect ask(week, gap, :phones(gap.span), :leo) == :not_free
   expect ask(week, gap, :phones(gap.span), :noor) is :offer(offer)
@@ -104,7 +105,7 @@ test "whoever takes whichever day off, no offer does any harm" {
     changed(sample_week(), :toggle_leave(Leave { agent: Agent.all[each(0..7)], day: each(0..5) }))
   before = harms(week)
   var offers = 0
-  for clash in clashes(week) {
+  for clash in find_clashes(week) {
     for need in needs(clash) {
       for colleague in colleagues(week, clash, need) {
         :offer(offer) = ask(week, clash, need, colleague) else continue

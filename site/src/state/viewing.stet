@@ -14,6 +14,10 @@ pub fn show_zone(chosen: Zone) { @zone = chosen }
 
 pub fn show_day(chosen: Day?) { @day = chosen }
 
+pub fn bring_into_view(span: Span) {
+  if not @visible.meets(span) { @day = Day.of(span.from / slots_per_day) }
+}
+
 pub fn desk_day(index: Int) -> Span {
   Span { from: index * slots_per_day, to: (index + 1) * slots_per_day }
 }

@@ -6,6 +6,7 @@ import ../words
 import ./bar { Bar }
 import ./lane { Lane }
 import ./legend { Legend }
+import ./phone_line { PhoneLine }
 
 const ranges: List<Day?> = [none, 0, 1, 2, 3, 4]
 
@@ -15,6 +16,7 @@ pub view Board() {
     <tabs.Panel id="range" class="scroller">
       <div class="lanes" class.one-day={viewing.day is not none}>
         <Ruler/>
+        <PhoneLine/>
         for agent in Agent.all { <Lane agent={agent}/> }
       </div>
     </tabs.Panel>

@@ -6,6 +6,7 @@ import ../state/planner
 import ../state/viewing
 import ../words
 import ./bar { Bar }
+import ./clash_mark { ClashMark }
 import ./ribbon { Ribbon }
 
 pub view Lane(agent: Agent) {
@@ -23,6 +24,11 @@ pub view Lane(agent: Agent) {
       <div class="track">
         for id, block in planner.week.blocks key id {
           if block.holder() == agent { <Piece block={block}/> }
+        }
+        for i, clash in planner.clashes key i {
+          if clash.trouble is :double_booked(who, _, _) | :absent(who, _) and who == agent {
+            <ClashMark clash={clash}/>
+          }
         }
       </div>
     </div>

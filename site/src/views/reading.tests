@@ -8,3 +8,5 @@ pub fn drawn_hours(tab: BrowserTab, selector: Str, hours_shown: F64 = 120.0) -> 
   from = (bar.x - ruler.x) * slots_per_pixel
   (from.round() / 2.0, (from + bar.width * slots_per_pixel).round() / 2.0)
 }
+
+pub fn headlines(tab: BrowserTab) -> List<Text> { tab.texts(css(".clash .headline")) }

@@ -1,0 +1,47 @@
+import ./rules/clashes { Clash }
+import ./rules/diaries { Purpose }
+import ./rules/week { Job, Week }
+import ./rules/zones { Zone }
+import ./words
+
+pub fn headline(clash: Clash) -> Text {
+  match clash.trouble {
+    :late(id, short) => "#{id} runs out {words.length(short)} short"
+    :double_booked(agent, _, _) => "{agent.label} is double-booked"
+    :absent(agent, :handover(_)) => "{agent.label} misses a handover"
+    :absent(agent, _) => "{agent.label} misses a callback"
+    :uncovered => "Nobody is on the phones"
+  }
+}
+
+pub fn detail(week: Week, zone: Zone, clash: Clash) -> Text {
+  when = words.period(zone, clash.span)
+  match clash.trouble {
+    :late(id, _) => {
+      ticket = week.tickets[id]
+      holder = ticket.holder_at(clash.span.from)
+      "{words.due(zone, clash.span.to)} · {holder.label} · {ticket.title}"
+    }
+    :double_booked(_, first, second) => {
+      "{when} · {purpose_name(week, first)} and {purpose_name(week, second)}"
+    }
+    :absent(_, purpose) => "{when} · {purpose_name(week, purpose)}"
+    :uncovered => when
+  }
+}
+
+pub fn job_name(week: Week, job: Job) -> Text {
+  match job {
+    :ticket(id) => "#{id}"
+    :block(id) => "the {words.kind_name(week.blocks[id].kind)}"
+  }
+}
+
+fn purpose_name(week: Week, purpose: Purpose) -> Text {
+  match purpose {
+    :phones => words.kind_name(:phones)
+    :rest => words.kind_name(:rest)
+    :callback(id) => words.kind_name(week.blocks[id].kind)
+    :handover(job) => "handover of {job_name(week, job)}"
+  }
+}

@@ -1,0 +1,52 @@
+import icons { Icon }
+import ../clash_words
+import ../rules/clashes { Clash }
+import ../state/planner
+import ../state/selection
+import ../state/viewing
+
+pub view ClashList() {
+  count = planner.clashes.size
+
+  <section class="panel" aria-label="Clashes" tabindex="-1">
+    <h2 aria-live="polite">
+      if count == 0 { "No clashes" } else { {count.with_noun("clash", "clashes")} }
+    </h2>
+    if count == 0 {
+      <p class="all-clear">
+        <Icon name={icons.party_popper}/>
+        "Every promise due this week is kept, and the phones are covered."
+      </p>
+    } else if selection.clash is none {
+      <p class="muted">"Select one to see who could help."</p>
+    }
+    <ul>
+      for i, clash in planner.clashes key i { <ClashCard clash={clash}/> }
+    </ul>
+  </section>
+}
+
+view ClashCard(clash: Clash) {
+  is_open = selection.clash == clash
+
+  <li class="clash" class.open={is_open} id={if is_open { "open-clash" } else { none }}>
+    <button
+      class="plain summary"
+      aria-expanded={is_open}
+      on.click={if is_open { selection.clear() } else { selection.choose_clash(clash) }}
+    >
+      <span class="symbol">
+        match clash.trouble {
+          :late(_, _) => <Icon name={icons.alarm_clock}/>
+          :double_booked(_, _, _) => <Icon name={icons.layers}/>
+          :absent(_, _) => <Icon name={icons.user_x}/>
+          :uncovered => <Icon name={icons.phone_missed}/>
+        }
+      </span>
+      <span class="text">
+        <b class="headline">{clash_words.headline(clash)}</b>
+        <small class="detail">{clash_words.detail(planner.week, viewing.zone, clash)}</small>
+      </span>
+    </button>
+  </li>
+}
