@@ -7,7 +7,7 @@
   --radius: 10px;
   --paper: light-dark(#faf6ef, #171514);
   --alarm: light-dark(#d61f3a, #ff6b7d);
-  --names: 212px;
+  --names: 226px;
 }
 
 html, body { background: var(--paper) }
@@ -74,6 +74,7 @@ aside { position: sticky; top: 10px; display: grid; gap: 10px; max-height: calc(
 }
 
 @media (width < 1000px) {
+  .page { padding: 0 8px 120px }
   main { grid-template-columns: minmax(0, 1fr) }
   aside { position: static; max-height: none }
 }

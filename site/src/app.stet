@@ -4,13 +4,14 @@ import ./rules/team { offices }
 import ./state/viewing
 import ./views/board { Board }
 import ./views/clash_list { ClashList }
+import ./views/trial_card { TrialCard }
 
 view Page() {
   <div class="page">
     <Masthead/>
     <main>
       <Board/>
-      <aside><ClashList/></aside>
+      <aside><TrialCard/><ClashList/></aside>
     </main>
     <tooltips.Tooltips/>
   </div>

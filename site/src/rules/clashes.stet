@@ -33,6 +33,10 @@ pub fn Clash.is_part_of(self, other: Clash) -> Bool {
 
 pub fn Clash.is_new(self, earlier: [Clash]) -> Bool { not earlier.any(other => @is_part_of(other)) }
 
+pub fn Clash.is_settled(self, later: [Clash]) -> Bool {
+  not later.any(other => other.is_part_of(self) or @is_part_of(other))
+}
+
 // All that's wrong with a week, the earliest first.
 pub fn find_clashes(week: Week) -> List<Clash> {
   var found = late_tickets(week) + phone_gaps(week)

@@ -1,3 +1,4 @@
+import ../rules/changes { Change }
 import ../rules/clashes { find_clashes }
 import ../rules/plan { Plan }
 import ../rules/sample { sample_week }
@@ -8,3 +9,10 @@ pub var plan = Plan(sample_week())
 pub live week = @plan.week()
 pub live progress = forecast(@week)
 pub live clashes = find_clashes(@week)
+pub live agreed_clashes = find_clashes(@plan.agreed)
+
+pub fn try_out(change: Change) { @plan.try_out(change) }
+
+pub fn keep() { @plan.keep() }
+
+pub fn abandon() { @plan.abandon() }

@@ -47,6 +47,12 @@ view ClashCard(clash: Clash) {
         <b class="headline">{clash_words.headline(clash)}</b>
         <small class="detail">{clash_words.detail(planner.week, viewing.zone, clash)}</small>
       </span>
+      if clash.is_new(planner.agreed_clashes) {
+        has_grown = planner.agreed_clashes.any(it => it.is_part_of(clash))
+        <span class="badge danger">
+          if has_grown { "Worse" } else { "New" }
+        </span>
+      }
     </button>
   </li>
 }

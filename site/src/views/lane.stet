@@ -7,23 +7,23 @@ import ../state/viewing
 import ../words
 import ./bar { Bar }
 import ./clash_mark { ClashMark }
+import ./day_chips { DayChips }
 import ./ribbon { Ribbon }
 
 pub view Lane(agent: Agent) {
-  skills = Skill.all.filter(skill => has_skill(agent, skill)).map(skill => skill.label)
-
   <div class="lane agent {agent.name}" role="group" aria-label="{agent.label}’s lane">
     <div class="line">
-      <div class="name person">
-        <Avatar name={agent.label}/>
-        <div>
-          <b>{agent.label}</b> <small>" {agent.office.city}"</small>
-          <small class="skills">{skills.join(" · ")}</small>
-        </div>
-      </div>
+      <Person agent={agent}/>
       <div class="track">
         for id, block in planner.week.blocks key id {
           if block.holder() == agent { <Piece block={block}/> }
+        }
+        for leave in planner.week.leave key (leave.agent, leave.day) {
+          if leave.agent == agent {
+            <Bar over={leave.span()} class="leave">
+              <b><Icon name={icons.tree_palm}/>"On leave"</b>
+            </Bar>
+          }
         }
         for i, clash in planner.clashes key i {
           if clash.trouble is :double_booked(who, _, _) | :absent(who, _) and who == agent {
@@ -37,6 +37,18 @@ pub view Lane(agent: Agent) {
         <Ribbon agent={agent} progress={progress}/>
       }
     }
+  </div>
+}
+
+view Person(agent: Agent) {
+  skills = Skill.all.filter(skill => has_skill(agent, skill)).map(skill => skill.label)
+
+  <div class="name person">
+    <Avatar name={agent.label}/>
+    <div>
+      <p><b>{agent.label}</b><small>{skills.join(", ")}</small></p>
+      <p><DayChips agent={agent}/><small>{agent.office.city}</small></p>
+    </div>
   </div>
 }
 

@@ -1,0 +1,35 @@
+import test_tabs { css, open_tab }
+import ./reading { drawn_hours, headlines }
+
+with test_tabs
+
+test "a day's leave shows what would break, and abandoning it puts everything back" {
+  tab = open_tab("/")
+  before = tab.texts(css("main"))
+  tab.click("Inês off on Wednesday")
+  expect tab.texts(css(".clash:has(.badge) .headline"))
+    == ["Nobody is on the phones", "Inês misses a callback", "#406 runs out 2½ h short"]
+  expect tab.texts(css(".trial .badge")) == ["3 new or worse", "0 settled"]
+  expect tab.is_visible("6 clashes")
+  tab.click("Abandon trial")
+  expect tab.texts(css("main")) == before
+}
+
+test "leave that's kept outlasts the next trial" {
+  tab = open_tab("/")
+  tab.click("Inês off on Wednesday")
+  tab.click("Keep changes")
+  expect headlines(tab).size == 6 and tab.count(css(".badge")) == 0
+  tab.click("Inês off on Wednesday")
+  expect tab.texts(css(".trial .badge")) == ["0 new or worse", "3 settled"]
+  tab.click("Abandon trial")
+  expect headlines(tab).size == 6
+}
+
+test "a clash that gets worse isn't settled, and leave is drawn over the office's own day" {
+  tab = open_tab("/")
+  tab.click("Noor off on Thursday")
+  expect headlines(tab).has("#411 runs out 5 h short")
+  expect tab.texts(css(".trial .badge")) == ["2 new or worse", "0 settled"]
+  expect drawn_hours(tab, ".lane.noor .leave") == (77.0, 101.0)
+}
