@@ -7,6 +7,7 @@
   --radius: 10px;
   --paper: light-dark(#faf6ef, #171514);
   --alarm: light-dark(#d61f3a, #ff6b7d);
+  --handover: #ffd21f;
   --names: 226px;
 }
 

@@ -22,8 +22,32 @@ pub type Answer =
   | too_little_time
   | would_cause(Clash)
 
+// One way to settle a clash, with each colleague's answer, the most useful first.
+pub data Remedy { need: Need, answers: List<(Agent, Answer)> }
+
+pub fn Remedy.offers(self) -> List<(Agent, Offer)> {
+  @answers.filter_map(((colleague, answer)) => if answer is :offer(offer) {
+    some((colleague, offer))
+  } else {
+    none
+  })
+}
+
+pub fn find_remedies(week: Week, clash: Clash) -> List<Remedy> {
+  claim every remedy in result {
+    every reply in remedy.answers {
+      if reply.1 is :offer(offer) { only_helps(week, clash, offer.change) }
+    }
+  }
+
+  needs(clash).map(need => {
+    answers = colleagues(week, clash, need).map(it => (it, ask(week, clash, need, it)))
+    Remedy { need, answers: answers.sorted_by(it => it.1.rank()) }
+  })
+}
+
 // What could change hands to settle a clash. Any one of them would do.
-pub fn needs(clash: Clash) -> List<Need> {
+fn needs(clash: Clash) -> List<Need> {
   purposes: List<Purpose> = match clash.trouble {
     :late(id, _) => return [:job(:ticket(id))]
     :double_booked(_, first, second) => if first == second { [first] } else { [first, second] }
@@ -44,7 +68,7 @@ fn need_behind(purpose: Purpose, span: Span) -> Need? {
 }
 
 // Everyone who might be asked, which leaves out whoever the work would come from.
-pub fn colleagues(week: Week, clash: Clash, need: Need) -> List<Agent> {
+fn colleagues(week: Week, clash: Clash, need: Need) -> List<Agent> {
   giver: Agent? = match (need, clash.trouble) {
     (:job(job), _) => week.owner_of(job)
     (_, :double_booked(agent, _, _)) => agent
@@ -62,7 +86,7 @@ spec fn only_helps(week: Week, clash: Clash, change: Change) -> Bool {
   }
 }
 
-pub fn ask(week: Week, clash: Clash, need: Need, colleague: Agent) -> Answer {
+fn ask(week: Week, clash: Clash, need: Need, colleague: Agent) -> Answer {
   claim if result is :offer(offer) { only_helps(week, clash, offer.change) }
 
   match need {
@@ -89,29 +113,33 @@ fn ask_to_take(week: Week, clash: Clash, job: Job, colleague: Agent) -> Answer {
   taker = diary(unplanned, colleague)
   if job is :block(id) and not taker.works_through(week.blocks[id].span) { return :not_free }
 
-  shared =
-    time_before(week, job).parts_where(slot => giver.is_at_desk(slot) and taker.is_at_desk(slot))
+  (best_time, too_late) = handover_times(week, job)
+  in_time = Span { from: 0, to: too_late }
+  shared = in_time.parts_where(slot => giver.is_at_desk(slot) and taker.is_at_desk(slot))
   if shared.is_empty() { return :no_shared_time }
-  best_of(week, clash, meetings(job, colleague, shared))
+  best_of(week, clash, meetings(job, colleague, shared, best_time))
 }
 
-// A handover is of no use once the clock has run out, or the callback has begun.
-fn time_before(week: Week, job: Job) -> Span {
+// The best time for a job's handover, which is when the job comes up, and the time from which one
+// is of no use, because the clock has run out or the callback has begun.
+fn handover_times(week: Week, job: Job) -> (Int, Int) {
   match job {
-    :ticket(id) => Span { from: 0, to: week.tickets[id].clock.window().to }
-    :block(id) => Span { from: 0, to: week.blocks[id].span.from }
+    :ticket(id) => (week.tickets[id].clock.starts, week.tickets[id].clock.window().to)
+    :block(id) => (week.blocks[id].span.from, week.blocks[id].span.from)
   }
 }
 
-fn meetings(job: Job, colleague: Agent, shared: [Span]) -> List<Proposal> {
-  var proposals = List<Proposal>()
+// Each half hour of the shared time, the nearest to `best_time` first.
+fn meetings(job: Job, colleague: Agent, shared: [Span], best_time: Int) -> List<Proposal> {
+  var times = List<(Int, Span)>()
   for stretch in shared {
-    for at in stretch.from..stretch.to {
-      proposals.push(Proposal { change: :hand_over(job, Handover { to: colleague, at }), stretch })
-    }
+    for at in stretch.from..stretch.to { times.push((at, stretch)) }
   }
 
-  proposals
+  times.sort_by(((at, _)) => (at - best_time).abs())
+  times.map(((at, stretch)) => {
+    Proposal { change: :hand_over(job, Handover { to: colleague, at }), stretch }
+  })
 }
 
 fn ask_to_cover(week: Week, clash: Clash, span: Span, colleague: Agent) -> Answer {
@@ -150,7 +178,7 @@ fn judge(clash: Clash, proposal: Proposal, before: [Clash], after: [Clash]) -> A
 }
 
 // The more useful an answer is, the lower it ranks.
-pub fn Answer.rank(self) -> (Int, Int) {
+fn Answer.rank(self) -> (Int, Int) {
   match self {
     :offer(offer) => (0, offer.remains?.size() else 0)
     :would_cause(_) => (1, 0)

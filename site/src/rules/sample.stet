@@ -21,7 +21,7 @@ table usual_hours(agent: Agent) -> (Int, Int) {
 const phone_rota: List<(List<Agent>, Int, Int)> = [
   ([:asha, :ravi, :asha, :ravi, :ravi], 1030, 1400),
   ([:ines, :tomas, :ines, :ines, :tomas], 830, 1200),
-  ([:marta, :marta, :tomas, :marta, :marta], 1200, 1530),
+  ([:marta, :marta, :tomas, :tomas, :marta], 1200, 1530),
   ([:leo, :noor, :leo, :noor, :leo], 1030, 1400),
 ]
 

@@ -4,6 +4,7 @@ import ../rules/clashes { Clash }
 import ../state/planner
 import ../state/selection
 import ../state/viewing
+import ./remedies { Remedies }
 
 pub view ClashList() {
   count = planner.clashes.size
@@ -54,5 +55,6 @@ view ClashCard(clash: Clash) {
         </span>
       }
     </button>
+    if is_open { <Remedies/> }
   </li>
 }

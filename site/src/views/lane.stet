@@ -8,6 +8,7 @@ import ../words
 import ./bar { Bar }
 import ./clash_mark { ClashMark }
 import ./day_chips { DayChips }
+import ./meetings { Meetings }
 import ./ribbon { Ribbon }
 
 pub view Lane(agent: Agent) {
@@ -18,6 +19,7 @@ pub view Lane(agent: Agent) {
         for id, block in planner.week.blocks key id {
           if block.holder() == agent { <Piece block={block}/> }
         }
+        <Meetings agent={agent}/>
         for leave in planner.week.leave key (leave.agent, leave.day) {
           if leave.agent == agent {
             <Bar over={leave.span()} class="leave">

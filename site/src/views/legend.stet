@@ -4,6 +4,7 @@ pub view Legend() {
     <li><i class="key-phones"></i>"Phones"</li>
     <li><i class="key-rest"></i>"Break"</li>
     <li><i class="key-callback"></i>"Callback"</li>
+    <li><i class="key-handover"></i>"Handover"</li>
     <li><i class="key-ticking"></i>"Clock ticking"</li>
     <li><i class="key-paused"></i>"Paused"</li>
     <li><i class="key-work"></i>"Work on it"</li>

@@ -10,3 +10,5 @@ pub fn drawn_hours(tab: BrowserTab, selector: Str, hours_shown: F64 = 120.0) -> 
 }
 
 pub fn headlines(tab: BrowserTab) -> List<Text> { tab.texts(css(".clash .headline")) }
+
+pub fn select_clash(tab: BrowserTab, headline: Str) { tab.click(css(".headline", text: headline)) }

@@ -1,0 +1,77 @@
+// The colleagues who could settle the selected clash, and why the others can't.
+import avatar { Avatar }
+import ../clash_words
+import ../rules/offers { Answer, Offer, Remedy }
+import ../rules/team { Agent }
+import ../state/planner
+import ../state/selection
+import ../state/viewing
+import ../words
+
+pub view Remedies() {
+  <div class="remedies">
+    for i, remedy in selection.remedies key i { <Colleagues remedy={remedy}/> }
+    if selection.offers.is_empty() {
+      <p class="stuck">
+        "Nobody can take this on as things stand. Try moving or lengthening a shift, or moving the booking."
+      </p>
+    }
+  </div>
+}
+
+view Colleagues(remedy: Remedy) {
+  <h3>
+    match remedy.need {
+      :job(job) => "Hand over {clash_words.job_name(planner.week, job)}"
+      :phones(_) => "Cover the phones"
+    }
+  </h3>
+  for (colleague, answer) in remedy.answers key colleague {
+    if answer is :offer(offer) {
+      <OfferCard colleague={colleague} offer={offer}/>
+    } else {
+      <p class="refusal"><b>{colleague.label}</b>" {outcome(answer)}"</p>
+    }
+  }
+}
+
+view OfferCard(colleague: Agent, offer: Offer) {
+  stretch = words.period(viewing.zone, offer.stretch)
+
+  <div class="offer agent {colleague.name}">
+    <Avatar name={colleague.label}/>
+    <p class="outcome"><b>{colleague.label}</b>" {outcome(:offer(offer))}"</p>
+    if offer.change is :hand_over(_, some(handover)) {
+      <small>
+        "Both are free {stretch}. They’d meet at {words.time(viewing.zone, handover.at)} for 30 min."
+      </small>
+      <button class="small" on.click={accept(offer, event)}>"Hand to {colleague.label}"</button>
+    } else {
+      <small>"Free {stretch}."</small>
+      <button class="small" on.click={accept(offer, event)}>
+        "Put {colleague.label} on the phones"
+      </button>
+    }
+  </div>
+}
+
+// The second half of a double click would land on whichever offer had moved into this one's place.
+fn accept(offer: Offer, click: PointerEvent) {
+  if click.click_count <= 1 { planner.try_out(offer.change) }
+}
+
+fn outcome(answer: Answer) -> Text {
+  match answer {
+    :offer(offer) => if offer.remains is some(left) {
+      "helps, but leaves it {words.length(left.size())} short"
+    } else {
+      "settles it"
+    }
+    :lacks_skill(skill) => "doesn’t do {skill.label}"
+    :no_shared_time => "shares no free time early enough"
+    :not_free => "isn’t free then"
+    :too_little_time => "hasn’t enough time to help"
+    :would_cause(clash) =>
+      "could, but then {clash_words.headline(clash).replace("Nobody", "nobody")}"
+  }
+}

@@ -1,0 +1,76 @@
+import test_tabs { css, open_tab }
+import ./reading { drawn_hours, headlines, select_clash }
+
+with test_tabs
+
+test "a late ticket is handed to a colleague, and its clock doesn't move" {
+  tab = open_tab("/")
+  select_clash(tab, "#411 runs out 1½ h short")
+  expect tab.texts(css(".offer .outcome")) == ["Marta settles it"]
+
+  // Marta is back from lunch at 15:00, and Noor goes to hers at 17:00.
+  expect tab.is_visible("Both are free Wed 15:00–17:00. They’d meet at 16:30 for 30 min.")
+  for lane in ["marta", "noor"] { expect drawn_hours(tab, ".{lane} .offered") == (63.0, 65.0) }
+  expect tab.texts(css(".refusal")) == [
+    "Ravi shares no free time early enough", "Inês hasn’t enough time to help",
+    "Asha doesn’t do Network", "Tomás doesn’t do Network", "Leo doesn’t do Network",
+  ]
+
+  tab.click("Hand to Marta")
+  expect headlines(tab) == ["Marta is double-booked", "Nobody is on the phones"]
+  for lane in ["marta", "noor"] {
+    expect drawn_hours(tab, ".{lane} .handover") == (64.5, 65.0)
+    expect drawn_hours(tab, ".{lane} [data-ticket='411'] .ticking") == (71.0, 95.0)
+  }
+
+  expect tab.count(css(".marta [data-ticket='411'] :is(.work, .held)")) == 3
+  expect tab.count(css(".noor [data-ticket='411'] :is(.work, .held)")) == 0
+}
+
+test "all of the sample week's clashes can be settled" {
+  set_time_limit(120s)
+  tab = open_tab("/")
+  select_clash(tab, "Marta is double-booked")
+  expect tab.texts(css(".remedies h3"))
+    == ["Cover the phones", "Hand over the callback to Kranich Bikes"]
+  tab.click("Hand to Tomás")
+  expect tab.is_visible("Tomás’s callback to Kranich Bikes, Tue 14:00–15:00")
+  select_clash(tab, "#411 runs out 1½ h short")
+  tab.click("Hand to Marta")
+  select_clash(tab, "Nobody is on the phones")
+  tab.double_click("Put Noor on the phones")
+  expect tab.count("Noor’s phone duty, Fri 15:30–16:30") == 1
+  expect tab.is_visible("No clashes")
+  expect tab.texts(css(".trial .badge")) == ["0 new or worse", "3 settled"]
+}
+
+test "a handover that leave has spoiled can be planned again" {
+  tab = open_tab("/")
+  select_clash(tab, "#411 runs out 1½ h short")
+  tab.click("Hand to Marta")
+  tab.click("Noor off on Wednesday")
+  select_clash(tab, "Noor misses a handover")
+  tab.click("Hand to Marta")
+  expect headlines(tab) == ["Marta is double-booked", "Nobody is on the phones"]
+  expect tab.count(css(".lane .handover")) == 2
+}
+
+test "the offers follow the week, and what's left of the clash" {
+  tab = open_tab("/")
+  select_clash(tab, "Nobody is on the phones")
+
+  // The gap is from 15:30 to 16:30. At 16:00 Inês goes home, and Tomás ends a callback.
+  halves: List<Text> = [
+    "Inês helps, but leaves it 30 min short",
+    "Tomás helps, but leaves it 30 min short",
+  ]
+  expect tab.texts(css(".offer .outcome")) == ["Noor settles it"] + halves
+  tab.click("Noor off on Friday")
+  expect tab.texts(css(".offer .outcome")) == halves
+  tab.click("Put Inês on the phones")
+  expect tab.texts(css(".open .detail")) == ["Fri 16:00–16:30"]
+  expect tab.texts(css(".offer .outcome")) == ["Tomás settles it"]
+  tab.click("Tomás off on Friday")
+  tab.click("Nobody is on the phones, Fri 16:00–16:30")
+  expect tab.count(css(".offer")) == 0 and tab.count(css(".stuck")) == 1
+}
