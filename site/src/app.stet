@@ -1,13 +1,19 @@
 import icons { Icon }
 import widgets/tooltips
 import ./rules/team { offices }
+import ./state/dragging
 import ./state/viewing
 import ./views/board { Board }
 import ./views/clash_list { ClashList }
 import ./views/trial_card { TrialCard }
 
 view Page() {
-  <div class="page">
+  <div
+    class="page"
+    on.pointerup={dragging.release(event)}
+    on.pointercancel={dragging.cancel()}
+    on.keydown.escape={dragging.cancel()}
+  >
     <Masthead/>
     <main>
       <Board/>

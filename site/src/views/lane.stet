@@ -1,14 +1,12 @@
 import avatar { Avatar }
 import icons { Icon }
 import ../rules/team { Agent, Skill, has_skill }
-import ../rules/week { Block, Kind }
 import ../state/planner
-import ../state/viewing
-import ../words
 import ./bar { Bar }
 import ./clash_mark { ClashMark }
 import ./day_chips { DayChips }
 import ./meetings { Meetings }
+import ./piece { Piece }
 import ./ribbon { Ribbon }
 
 pub view Lane(agent: Agent) {
@@ -17,7 +15,7 @@ pub view Lane(agent: Agent) {
       <Person agent={agent}/>
       <div class="track">
         for id, block in planner.week.blocks key id {
-          if block.holder() == agent { <Piece block={block}/> }
+          if block.holder() == agent { <Piece id={id} block={block}/> }
         }
         <Meetings agent={agent}/>
         for leave in planner.week.leave key (leave.agent, leave.day) {
@@ -52,28 +50,4 @@ view Person(agent: Agent) {
       <p><DayChips agent={agent}/><small>{agent.office.city}</small></p>
     </div>
   </div>
-}
-
-table kind_class(kind: Kind) -> Literal {
-  :shift          => "shift"
-  :phones         => "phones"
-  :rest           => "rest"
-  :callback(_, _) => "callback"
-}
-
-view Piece(block: Block) {
-  label = "{words.block_name(block)}, {words.period(viewing.zone, block.span)}"
-
-  <Bar over={block.span} class="piece {kind_class(block.kind)}">
-    <button class="plain" aria-label={label} data-tip={label}>
-      match block.kind {
-        :shift => <span class="hours">
-          "{words.time(viewing.zone, block.span.from)}–{words.time(viewing.zone, block.span.to)}"
-        </span>
-        :phones => <Icon name={icons.headset}/>
-        :rest => <Icon name={icons.coffee}/>
-        :callback(_, _) => <Icon name={icons.phone_outgoing}/>
-      }
-    </button>
-  </Bar>
 }
