@@ -40,21 +40,7 @@ aside { position: sticky; top: 10px; display: grid; gap: 10px; max-height: calc(
 .panel h2 { margin: 0; font-size: 1.1rem }
 .panel p { margin: 0 }
 
-.masthead { display: flex; flex-wrap: wrap; align-items: center; gap: 10px 12px; padding: 14px 0 10px }
-.masthead hgroup { flex: 1 1 240px }
-.masthead h1 { margin: 0; font-size: 1.35rem; line-height: 1.2 }
-.masthead p { margin: 0; color: var(--muted-foreground) }
-
-.logo {
-  display: grid;
-  place-items: center;
-  width: 40px;
-  height: 40px;
-  border-radius: 12px;
-  background: linear-gradient(135deg, #f59e42, #e0569b 50%, #5b4bd6);
-  color: white;
-}
-.logo svg { width: 22px; height: 22px }
+.toasts { --toasts-inset: 10px auto auto max(8px, 50% - 220px) }
 
 /* The board is made of lines. Each has a name on the left, and a track on which bars are laid. */
 .line { display: grid; grid-template-columns: var(--names) 1fr }

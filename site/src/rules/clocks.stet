@@ -1,5 +1,6 @@
 // A ticket's clock knows its customer and nothing about the team. So no change of owner, shift or
 // leave can reach a deadline.
+import json { Json }
 import ./slots { Slot, Span, slots_per_day, slots_per_hour }
 import ./zones { Zone }
 
@@ -56,3 +57,6 @@ pub fn TicketClock.window(self) -> Span { Span { from: @starts, to: @deadline() 
 pub fn TicketClock.ticking(self) -> List<Span> {
   @window().parts_where(slot => @customer.is_supported(slot))
 }
+
+pub Customer is Json
+pub TicketClock is Json

@@ -1,3 +1,4 @@
+import json { Json }
 import ./changes { Change, changed }
 import ./week { Week }
 
@@ -31,3 +32,5 @@ pub fn Plan.abandon(edit self) {
 
   @trial = none
 }
+
+pub Plan is Json

@@ -1,5 +1,6 @@
 // All time is counted in half-hour slots from Monday 00:00 UTC, so a slot is the same moment for
 // everybody.
+import json { Json }
 
 pub const slots_per_hour = 2
 pub const slots_per_day = 24 * slots_per_hour
@@ -61,3 +62,5 @@ pub fn Span.parts_where(self, holds: fn(Int) -> Bool) -> List<Span> {
 
   stretches(slots)
 }
+
+pub Span is Json

@@ -1,3 +1,4 @@
+import json { Json }
 import ./slots { slots_per_day, slots_per_hour }
 import ./zones { Zone }
 
@@ -31,3 +32,6 @@ pub table has_skill(agent: Agent, skill: Skill) -> Bool {
 pub fn is_line_open(slot: Int) -> Bool {
   5 * slots_per_hour <= slot.floor_mod(slots_per_day) < 19 * slots_per_hour
 }
+
+pub Skill is Json
+pub Agent is Json

@@ -1,3 +1,4 @@
+import json { Json }
 import ./clocks { Customer, TicketClock }
 import ./slots { Day, Period, Slot, Span, slots_per_hour }
 import ./team { Agent, Skill }
@@ -66,3 +67,10 @@ pub fn Week.skill_for(self, job: Job) -> Skill? {
     :block(id) => if (try @blocks.get(id)).kind is :callback(_, skill) { skill } else { none }
   }
 }
+
+pub Handover is Json
+pub Kind is Json
+pub Block is Json
+pub Ticket is Json
+pub Leave is Json
+pub Week is Json

@@ -1,3 +1,4 @@
+import json { Json }
 import ./slots { Span, slots_per_day }
 
 // `offset` is how many slots a city is ahead of UTC in January, when the planned week is.
@@ -28,3 +29,5 @@ pub fn Zone.day(self, day: Int) -> Span {
 expect (Zone.toronto.weekday(0), Zone.toronto.time_of_day(0)) == (6, 38)
 expect (Zone.bengaluru.weekday(0), Zone.bengaluru.time_of_day(0)) == (0, 11)
 expect Zone.toronto.day(1) == Span { from: 58, to: 106 }
+
+pub Zone is Json

@@ -1,3 +1,7 @@
+// The saved plan, its history, and all that's worked out from it.
+import storage
+import extra/undo
+import widgets/toasts
 import ../rules/changes { Change, changed }
 import ../rules/clashes { find_clashes }
 import ../rules/plan { Plan }
@@ -5,7 +9,10 @@ import ../rules/sample { sample_week }
 import ../rules/workload { forecast }
 import ./dragging
 
-pub var plan = Plan(sample_week())
+live saved = storage.slot("plan", Plan(sample_week()), on.outside_change: forget_history())
+var history = undo.History<Plan>.new(max_steps: 200)
+
+pub live plan = @saved.value
 
 pub live week = match dragging.preview {
   some(change) => changed(@plan.week(), change)
@@ -15,9 +22,40 @@ pub live week = match dragging.preview {
 pub live progress = forecast(@week)
 pub live clashes = find_clashes(@week)
 pub live agreed_clashes = find_clashes(@plan.agreed)
+pub live can_undo = @history.can_undo()
+pub live can_redo = @history.can_redo()
+pub live is_unreadable = @saved.is_unreadable
 
-pub fn try_out(change: Change) { @plan.try_out(change) }
+pub fn try_out(change: Change) { update(it => it.try_out(change)) }
 
-pub fn keep() { @plan.keep() }
+pub fn keep() {
+  update(it => it.keep())
+  toasts.show("Kept. This is now the agreed week.", kind: :success)
+}
 
-pub fn abandon() { @plan.abandon() }
+pub fn abandon() {
+  update(it => it.abandon())
+  toasts.show("The week is back as it was.")
+}
+
+pub fn start_over() { update(it => it = Plan(sample_week())) }
+
+pub fn step_back() {
+  var earlier = copy @plan
+  if @history.undo(edit earlier) { @saved.set(earlier) }
+}
+
+pub fn step_forward() {
+  var later = copy @plan
+  if @history.redo(edit later) { @saved.set(later) }
+}
+
+fn update(make_change: fn(edit Plan)) {
+  @saved.read_again()
+  var next = copy @plan
+  @history.change(edit next, make_change)
+  @saved.set(next)
+}
+
+// Undo would otherwise erase what another tab has just done.
+fn forget_history() { @history.clear() }

@@ -1,8 +1,10 @@
 // How the week is looked at. No rule reads any of this.
+import storage
 import ../rules/slots { Day, Span, slots_per_day, whole_week }
 import ../rules/zones { Zone }
 
-pub var zone = Zone.lisbon
+live saved_zone = storage.slot("zone", Zone.lisbon)
+pub live zone = @saved_zone.value
 
 // The desk's day runs from morning in Bengaluru to evening in Toronto, whichever zone it's shown
 // in. None is the whole week.
@@ -10,7 +12,7 @@ pub var day: Day? = none
 
 pub live visible: Span = if @day is some(chosen) { desk_day(chosen) } else { whole_week }
 
-pub fn show_zone(chosen: Zone) { @zone = chosen }
+pub fn show_zone(chosen: Zone) { @saved_zone.set(chosen) }
 
 pub fn show_day(chosen: Day?) { @day = chosen }
 
