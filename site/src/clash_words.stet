@@ -10,6 +10,7 @@ pub fn headline(clash: Clash) -> Text {
     :double_booked(agent, _, _) => "{agent.label} is double-booked"
     :absent(agent, :handover(_)) => "{agent.label} misses a handover"
     :absent(agent, _) => "{agent.label} misses a callback"
+    :unbriefed(agent, _) => "{agent.label} calls back before the handover"
     :uncovered => "Nobody is on the phones"
   }
 }
@@ -26,6 +27,7 @@ pub fn detail(week: Week, zone: Zone, clash: Clash) -> Text {
       "{when} · {purpose_name(week, first)} and {purpose_name(week, second)}"
     }
     :absent(_, purpose) => "{when} · {purpose_name(week, purpose)}"
+    :unbriefed(_, id) => "{when} · {purpose_name(week, :callback(id))}"
     :uncovered => when
   }
 }

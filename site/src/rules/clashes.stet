@@ -10,6 +10,8 @@ pub type Trouble =
   | double_booked(agent: Agent, first: Purpose, second: Purpose)
   // A callback or a handover falls outside the agent's working time.
   | absent(agent: Agent, purpose: Purpose)
+  // A callback has been moved to before its own handover.
+  | unbriefed(agent: Agent, block_id: Int)
   | uncovered
 
 // A late ticket's span is the last half hour on its clock.
@@ -39,7 +41,7 @@ pub fn Clash.is_settled(self, later: [Clash]) -> Bool {
 
 // All that's wrong with a week, the earliest first.
 pub fn find_clashes(week: Week) -> List<Clash> {
-  var found = late_tickets(week) + phone_gaps(week)
+  var found = late_tickets(week) + phone_gaps(week) + unbriefed_callbacks(week)
   for agent in Agent.all {
     own = diary(week, agent)
     found += double_bookings(agent, own) + absences(agent, own)
@@ -86,4 +88,15 @@ fn absences(agent: Agent, own: Diary) -> List<Clash> {
   promises = own.bookings.filter(it => it.purpose is :callback(_) | :handover(_))
   missed = promises.filter(it => not own.works_through(it.span))
   missed.map(it => Clash { trouble: :absent(agent, it.purpose), span: it.span })
+}
+
+fn unbriefed_callbacks(week: Week) -> List<Clash> {
+  var found = List<Clash>()
+  for id, block in week.blocks {
+    if block.handover is some(handover) and handover.at >= block.span.from {
+      found.push(Clash { trouble: :unbriefed(handover.to, id), span: block.span })
+    }
+  }
+
+  found
 }

@@ -52,6 +52,7 @@ fn needs(clash: Clash) -> List<Need> {
     :late(id, _) => return [:job(:ticket(id))]
     :double_booked(_, first, second) => if first == second { [first] } else { [first, second] }
     :absent(_, purpose) => [purpose]
+    :unbriefed(_, id) => [:callback(id)]
     :uncovered => [:phones]
   }
 

@@ -40,7 +40,7 @@ view ClashCard(clash: Clash) {
         match clash.trouble {
           :late(_, _) => <Icon name={icons.alarm_clock}/>
           :double_booked(_, _, _) => <Icon name={icons.layers}/>
-          :absent(_, _) => <Icon name={icons.user_x}/>
+          :absent(_, _) | :unbriefed(_, _) => <Icon name={icons.user_x}/>
           :uncovered => <Icon name={icons.phone_missed}/>
         }
       </span>

@@ -26,7 +26,8 @@ pub view Lane(agent: Agent) {
           }
         }
         for i, clash in planner.clashes key i {
-          if clash.trouble is :double_booked(who, _, _) | :absent(who, _) and who == agent {
+          if clash.trouble is :double_booked(who, _, _) | :absent(who, _) | :unbriefed(who, _)
+              and who == agent {
             <ClashMark clash={clash}/>
           }
         }

@@ -74,3 +74,16 @@ test "the offers follow the week, and what's left of the clash" {
   tab.click("Nobody is on the phones, Fri 16:00–16:30")
   expect tab.count(css(".offer")) == 0 and tab.count(css(".stuck")) == 1
 }
+
+test "a callback that's moved to before its handover needs an earlier one" {
+  tab = open_tab("/")
+  tab.click("Ravi off on Thursday")
+  select_clash(tab, "Ravi misses a callback")
+  tab.click("Hand to Marta")
+
+  // They share Wednesday until 13:00, but from noon Ravi needs all his time for ticket 404.
+  expect tab.is_visible("Marta’s handover of the callback to Monsoon Tea, Wed 11:30–12:00")
+  tab.drag("Marta’s callback to Monsoon Tea, Thu 10:30–11:30", "Ravi’s shift, Wed 05:00–13:00")
+  select_clash(tab, "Marta calls back before the handover")
+  expect tab.texts(css(".remedies h3")) == ["Hand over the callback to Monsoon Tea"]
+}
