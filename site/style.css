@@ -39,6 +39,7 @@ aside { position: sticky; top: 10px; display: grid; gap: 10px; max-height: calc(
 .panel { display: grid; grid-template-columns: minmax(0, 1fr); gap: 8px; padding: 14px; border: 1px solid var(--border); border-radius: 14px; background: var(--card); outline: none }
 .panel h2 { margin: 0; font-size: 1.1rem }
 .panel p { margin: 0 }
+.pair { display: grid; grid-template-columns: 1fr 1fr; align-items: start; gap: 8px }
 
 .toasts { --toasts-inset: 10px auto auto max(8px, 50% - 220px) }
 

@@ -7,6 +7,7 @@ import ./state/planner
 import ./state/selection
 import ./views/board { Board }
 import ./views/clash_list { ClashList }
+import ./views/inspector { Inspector }
 import ./views/masthead { Masthead }
 import ./views/trial_card { TrialCard }
 
@@ -35,7 +36,7 @@ view Page() {
     }
     <main>
       <Board/>
-      <aside><TrialCard/><ClashList/></aside>
+      <aside><TrialCard/><Inspector/><ClashList/></aside>
     </main>
     <dialog.ConfirmDialog/>
     <toasts.ToastList/>

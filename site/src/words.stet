@@ -1,4 +1,5 @@
-// Puts times and lengths into words. This is the only use of the zone that's chosen for display.
+// Puts times and lengths into words.
+import ./rules/clocks { Customer }
 import ./rules/slots { Span, slots_per_hour }
 import ./rules/week { Block, Kind }
 import ./rules/zones { Zone }
@@ -34,6 +35,12 @@ pub fn length(slots: Int) -> Text {
 
 pub fn due(zone: Zone, deadline: Int?) -> Text {
   if deadline is some(slot) { "Due {moment(zone, slot)}" } else { "Due the week after" }
+}
+
+pub fn support_hours(customer: Customer) -> Text {
+  if customer.days == 7 and customer.closes - customer.opens == 24 { return "Around the clock" }
+  days = if customer.days == 7 { "Daily" } else { "Weekdays" }
+  "{days} {customer.opens.zero_pad(2)}:00–{customer.closes}:00, {customer.zone.city}"
 }
 
 pub fn kind_name(kind: Kind) -> Text {

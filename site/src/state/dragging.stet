@@ -4,6 +4,7 @@ import ../rules/changes { Change }
 import ../rules/slots { Period, week_end }
 import ../rules/stretching { Handle, pulled }
 import ./planner
+import ./selection
 import ./viewing
 
 data Grip {
@@ -47,9 +48,15 @@ pub fn follow(pointer: PointerEvent) {
   @grip = Grip { ..held, span: pulled(held.origin, held.handle, distance, viewing.visible) }
 }
 
+// A block that's let go where it was picked up has been clicked.
 pub fn release(pointer: PointerEvent) {
-  if @grip?.pointer != pointer.id { return }
-  if @preview is some(change) { planner.try_out(change) }
+  held = @grip else return
+  if pointer.id != held.pointer { return }
+  match @preview {
+    some(change) => planner.try_out(change)
+    none => selection.choose_job(:block(held.block_id))
+  }
+
   cancel()
 }
 

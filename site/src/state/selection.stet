@@ -1,12 +1,21 @@
 import ../rules/clashes { Clash }
 import ../rules/offers { find_remedies }
+import ../rules/week { Job }
 import ./planner
 import ./viewing
 
-var chosen_clash: Clash? = none
+type Choice = nothing | clash(Clash) | job(Job)
+
+var choice = Choice.nothing
+
+pub live job: Job? = if @choice is :job(chosen) and planner.week.owner_of(chosen) is not none {
+  chosen
+} else {
+  none
+}
 
 // The selection follows a clash that shrinks, and lapses once it's settled.
-pub live clash: Clash? = if @chosen_clash is some(chosen) { what_is_left(chosen) } else { none }
+pub live clash: Clash? = if @choice is :clash(chosen) { what_is_left(chosen) } else { none }
 
 // These follow the week, so an offer that's on show is never out of date.
 pub live remedies = if @clash is some(clash) { find_remedies(planner.week, clash) } else { [] }
@@ -17,9 +26,14 @@ fn what_is_left(chosen: Clash) -> Clash? {
 }
 
 pub fn choose_clash(chosen: Clash) {
-  @chosen_clash = chosen
+  @choice = :clash(chosen)
   viewing.bring_into_view(chosen.span)
   Window.scroll_into_view("open-clash")
 }
 
-pub fn clear() { @chosen_clash = none }
+pub fn choose_job(chosen: Job) {
+  @choice = :job(chosen)
+  Window.scroll_into_view("inspector")
+}
+
+pub fn clear() { @choice = :nothing }

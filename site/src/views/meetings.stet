@@ -15,7 +15,12 @@ pub view Meetings(agent: Agent) {
     name = clash_words.job_name(planner.week, job)
     label = "{agent.label}’s handover of {name}, {words.period(viewing.zone, booking.span)}"
     <Bar over={booking.span} class="handover">
-      <button class="plain" aria-label={label} data-tip={label}>
+      <button
+        class="plain"
+        aria-label={label}
+        data-tip={label}
+        on.click={selection.choose_job(job)}
+      >
         <Icon name={icons.arrow_up_down}/>
       </button>
     </Bar>

@@ -24,6 +24,7 @@
 
 .backdrop { pointer-events: none }
 .piece:hover { box-shadow: 0 0 0 1px var(--bold) }
+.piece.chosen { box-shadow: 0 0 0 2px var(--primary) }
 .piece.lifted { box-shadow: 0 0 0 1px var(--bold), 0 3px 10px #0005 }
 .lifted button { cursor: grabbing }
 .agreed-place { inset-block: 5px 4px; border: 1px dashed var(--bold); border-radius: 7px }

@@ -3,6 +3,7 @@ import ../rules/stretching { Handle }
 import ../rules/week { Block, Kind }
 import ../state/dragging
 import ../state/planner
+import ../state/selection
 import ../state/viewing
 import ../words
 import ./bar { Bar }
@@ -26,6 +27,7 @@ pub view Piece(id: Int, block: Block) {
     over={block.span}
     class="piece {kind_class(block.kind)}"
     class.backdrop={is_backdrop}
+    class.chosen={selection.job == :block(id)}
     class.lifted={dragging.held_id == id}
   >
     <button
@@ -34,6 +36,7 @@ pub view Piece(id: Int, block: Block) {
       data-tip={if dragging.held_id is none { some(label) } else { none }}
       on.pointerdown={dragging.grab(event, id, :whole)}
       on.pointermove={dragging.follow(event)}
+      on.click={if event.click_count == 0 { selection.choose_job(:block(id)) }}
       on.keydown={dragging.nudge(event, id)}
     >
       <Face block={block}/>

@@ -30,3 +30,6 @@
 .late { --soft: color-mix(in srgb, var(--alarm) 40%, var(--card)); --bold: var(--alarm); --ink: var(--alarm) }
 .late .title { color: var(--alarm); font-weight: 600 }
 .late .when { background: var(--alarm); color: var(--card); font-weight: 700 }
+
+.chosen .name { background: color-mix(in srgb, var(--soft) 45%, var(--wash)) }
+.chosen .track { background: color-mix(in srgb, var(--soft) 30%, transparent) }

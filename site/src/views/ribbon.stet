@@ -1,6 +1,7 @@
 import ../rules/slots { Span, stretches }
 import ../rules/team { Agent }
 import ../rules/workload { Progress }
+import ../state/selection
 import ../state/viewing
 import ../words
 import ./bar { Bar }
@@ -15,6 +16,8 @@ pub view Ribbon(agent: Agent, progress: Progress) {
   <button
     class="plain line ribbon"
     class.late={progress.is_late()}
+    class.chosen={is_chosen(progress.id)}
+    on.click={selection.choose_job(:ticket(progress.id))}
     data-ticket={progress.id}
     aria-label="#{progress.id} {ticket.title}, in {agent.label}’s lane"
     data-tip="{ticket.clock.customer.label} · {words.due(viewing.zone, progress.deadline)}"
@@ -45,4 +48,9 @@ pub view Ribbon(agent: Agent, progress: Progress) {
       }
     </span>
   </button>
+}
+
+fn is_chosen(ticket_id: Int) -> Bool {
+  if selection.clash?.trouble is some(:late(id, _)) { return id == ticket_id }
+  selection.job == :ticket(ticket_id)
 }

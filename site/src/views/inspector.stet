@@ -1,0 +1,121 @@
+// The details of the selected ticket or block, and the controls that change it.
+import icons { Icon }
+import ../rules/slots { Span, week_end }
+import ../rules/week { Block, Job, max_effort }
+import ../rules/workload { Progress }
+import ../state/planner
+import ../state/selection
+import ../state/viewing
+import ../words
+import ./pickers { LengthPicker, OwnerPicker, TimePicker }
+
+pub view Inspector() {
+  job = selection.job else return
+
+  <section id="inspector" class="panel inspector" aria-label="Details">
+    <button class="ghost icon small dismiss" aria-label="Hide details" on.click={selection.clear()}>
+      <Icon name={icons.x}/>
+    </button>
+    match job {
+      :ticket(id) => if planner.progress.first_where(it => it.id == id) is some(progress) {
+        <TicketDetails key={id} progress={progress}/>
+      }
+      :block(id) => if planner.week.blocks.get(id) is some(block) {
+        <BlockDetails key={id} id={id} block={block}/>
+      }
+    }
+  </section>
+}
+
+view TicketDetails(progress: Progress) {
+  (id, ticket, clock) = (progress.id, progress.ticket, progress.ticket.clock)
+
+  <h2>"#{id} {ticket.title}"</h2>
+  <dl>
+    <dt>"Customer"</dt><dd>"{clock.customer.label} · {ticket.skill.label}"</dd>
+    <dt>"Ticks"</dt><dd>{words.support_hours(clock.customer)}</dd>
+    <dt>"Promise"</dt>
+    <dd>"{words.length(clock.allowance)} from {words.moment(viewing.zone, clock.starts)}"</dd>
+  </dl>
+  <p class="outlook" class.late={progress.is_late()}>
+    <b>"{words.due(viewing.zone, progress.deadline)}."</b>" {outlook(progress)}"
+  </p>
+  <div class="pair">
+    <OwnerPicker
+      chosen={ticket.owner}
+      skill={ticket.skill}
+      on.pick={planner.try_out(:reassign(:ticket(id), value))}
+    />
+    <LengthPicker
+      label="Work needed"
+      chosen={ticket.effort}
+      longest={max_effort}
+      on.pick={planner.try_out(:estimate(id, value))}
+    />
+  </div>
+  <PlannedHandover job={:ticket(id)}/>
+  <footer>
+    if planner.clashes.first_where(it => it.trouble == :late(id, progress.left())) is some(clash) {
+      <button class="small" on.click={selection.choose_clash(clash)}>"Find help"</button>
+    }
+    <button class="small" on.click={remove(:ticket(id))}>"Close ticket"</button>
+  </footer>
+}
+
+fn outlook(progress: Progress) -> Text {
+  left = words.length(progress.left())
+  if progress.is_late() { return "There’s no time for {left} of the work." }
+  if progress.left() > 0 { return "That leaves {left} of work to plan then." }
+  finish = progress.worked[progress.worked.size - 1] + 1
+  "The work is done by {words.moment(viewing.zone, finish)}."
+}
+
+view BlockDetails(id: Int, block: Block) {
+  (from, length, office) = (block.span.from, block.span.length(), block.holder().office)
+
+  <h2>{words.block_name(block)}</h2>
+  <p class="muted">"{words.period(office, block.span)} in {office.city}"</p>
+  <div class="pair">
+    <TimePicker
+      label="Starts"
+      chosen={from}
+      latest={week_end - length}
+      on.pick={place(id, value, length)}
+    />
+    <LengthPicker
+      label="Lasts"
+      chosen={length}
+      longest={week_end - from}
+      on.pick={place(id, from, value)}
+    />
+  </div>
+  <OwnerPicker
+    chosen={block.owner}
+    skill={planner.week.skill_for(:block(id))}
+    on.pick={planner.try_out(:reassign(:block(id), value))}
+  />
+  <PlannedHandover job={:block(id)}/>
+  <footer><button class="small" on.click={remove(:block(id))}>"Remove"</button></footer>
+}
+
+view PlannedHandover(job: Job) {
+  handover = planner.week.handover_of(job) else return
+
+  <p>
+    "Goes to {handover.to.label} on {words.moment(viewing.zone, handover.at)}. "
+    <button class="link" on.click={planner.try_out(:hand_over(job, none))}>
+      "Cancel handover"
+    </button>
+  </p>
+}
+
+fn place(block_id: Int, from: Int, length: Int) {
+  span = Span { from, to: from + length }
+  planner.try_out(:place_block(block_id, span))
+  viewing.bring_into_view(span)
+}
+
+fn remove(job: Job) {
+  selection.clear()
+  planner.try_out(:remove(job))
+}

@@ -1,0 +1,56 @@
+import test_tabs { css, open_tab }
+import ./reading { headlines }
+
+with test_tabs
+
+const router = "#411 Ward router swap, in Noor’s lane"
+
+test "reassigning a ticket changes its outlook, but never its deadline" {
+  tab = open_tab("/")
+  tab.click(router)
+  promise: List<Text> = ["Harbor Clinic · Network", "Around the clock", "24 h from Wed 23:00"]
+  expect tab.texts(css(".outlook")) == ["Due Thu 23:00. There’s no time for 1½ h of the work."]
+
+  // Marta works from 10:00, and has lunch at 14:00.
+  tab.type("Owner", "Marta")
+  expect tab.texts(css(".outlook")) == ["Due Thu 23:00. The work is done by Thu 16:00."]
+  expect tab.texts(css(".inspector dd")) == promise
+  expect tab.is_visible("#411 Ward router swap, in Marta’s lane") and not tab.is_visible(router)
+  expect tab.count(css(".pair label:first-child option")) == 4
+}
+
+test "a ticket can be estimated again, and closed" {
+  tab = open_tab("/")
+  tab.click("#410 Change of plan, in Marta’s lane")
+  expect tab.is_visible("Weekdays 08:00–16:00, Chicago")
+
+  // From Thursday 14:00, Marta has 3 hours at her desk that day and 3½ on Friday.
+  tab.type("Work needed", "10 h")
+  expect tab.texts(css(".outlook"))
+    == ["Due the week after. That leaves 3½ h of work to plan then."]
+  tab.click(router)
+  expect tab.texts(css(".inspector h2")) == ["#411 Ward router swap"]
+  tab.click("Close ticket")
+  expect tab.count(css(".ribbon")) == 13 and headlines(tab).size == 2
+}
+
+test "a handover can be found from the ticket, and canceled from the board" {
+  tab = open_tab("/")
+  tab.click(router)
+  tab.click("Find help")
+  tab.click("Hand to Marta")
+  tab.click("Noor’s handover of #411, Wed 16:30–17:00")
+  tab.click("Cancel handover")
+  expect tab.is_visible("What if?")
+}
+
+test "a time that's picked in another zone lands on the same moment" {
+  tab = open_tab("/")
+  tab.click("Toronto")
+  tab.click("Marta’s callback to Kranich Bikes, Tue 09:00–10:00")
+  tab.type("Starts", "Wed 05:00")
+  tab.type("Lasts", "30 min")
+  expect tab.is_visible("Wed 10:00–10:30 in Lisbon") and headlines(tab).size == 2
+  tab.click("Remove")
+  expect tab.count(css(".lane.marta .callback")) == 0 and tab.count(css(".inspector")) == 0
+}

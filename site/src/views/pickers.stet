@@ -1,0 +1,38 @@
+// Each picker lists only what's allowed, and gives slots. So nothing that's entered is ever read
+// back through the zone on display.
+import ../rules/slots { Slot, week_end }
+import ../rules/team { Agent, Skill, has_skill }
+import ../state/viewing
+import ../words
+
+pub view TimePicker(label: Str, chosen: Int, latest: Int = week_end - 1, on.pick: Slot) {
+  <label>
+    {label}
+    <select value={chosen} on.change={on.pick(value)}>
+      for slot in 0..=latest {
+        <option value="{slot}">{words.moment(viewing.zone, slot)}</option>
+      }
+    </select>
+  </label>
+}
+
+pub view LengthPicker(label: Str, chosen: Int, longest: Int, on.pick: Int) {
+  <label>
+    {label}
+    <select value={chosen} on.change={on.pick(value)}>
+      for slots in 1..=longest { <option value="{slots}">{words.length(slots)}</option> }
+    </select>
+  </label>
+}
+
+pub view OwnerPicker(chosen: Agent, skill: Skill?, on.pick: Agent) {
+  <label>
+    "Owner"
+    <select value={chosen} on.change={on.pick(value)}>
+      for agent in Agent.all {
+        if skill is some(needed) and not has_skill(agent, needed) { continue }
+        <option value={agent.name}>{agent.label}</option>
+      }
+    </select>
+  </label>
+}
