@@ -31,6 +31,10 @@ html, body { background: var(--paper) }
 
 .agent .avatar { background: var(--soft); color: var(--ink); font-weight: 700 }
 
+.risk-clear { --risk: var(--success); --risk-soft: var(--success-soft) }
+.risk-phones { --risk: var(--warning); --risk-soft: var(--warning-soft) }
+.risk-promises { --risk: var(--destructive); --risk-soft: var(--destructive-soft) }
+
 .page { max-width: 2000px; margin: auto; padding: 0 20px 32px }
 
 main { display: grid; grid-template-columns: minmax(0, 1fr) 330px; align-items: start; gap: 14px }

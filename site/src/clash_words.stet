@@ -32,6 +32,21 @@ pub fn detail(week: Week, zone: Zone, clash: Clash) -> Text {
   }
 }
 
+// Leave that's already given has no cost to tell.
+pub fn cost_of_leave(cost: read List<Clash>?) -> Text {
+  clashes = cost else return "On leave"
+  if clashes.is_empty() { return "Clear" }
+  counts = [
+    (clashes.count(it => it.trouble is :late(_, _)), "clock"),
+    (clashes.count(it => it.trouble is :absent(_, :callback(_))), "callback"),
+    (clashes.count(it => it.trouble is :absent(_, :handover(_))), "handover"),
+  ]
+  var parts = counts.filter(it => it.0 > 0).map(((count, noun)) => count.with_noun(noun, "{noun}s"))
+  if parts.is_empty() { return "Phones only" }
+  if clashes.any(it => it.trouble == :uncovered) { parts.push("phones") }
+  parts.join(", ")
+}
+
 pub fn job_name(week: Week, job: Job) -> Text {
   match job {
     :ticket(id) => "#{id}"

@@ -1,7 +1,7 @@
 // Puts times and lengths into words.
 import ./rules/clocks { Customer }
 import ./rules/slots { Span, slots_per_hour }
-import ./rules/week { Block, Kind }
+import ./rules/week { Block, Kind, Leave }
 import ./rules/zones { Zone }
 
 const weekdays: List<Text> = [
@@ -51,6 +51,8 @@ pub fn kind_name(kind: Kind) -> Text {
     :callback(customer, _) => "callback to {customer.label}"
   }
 }
+
+pub fn leave_name(leave: Leave) -> Text { "{leave.agent.label} off on {day_name(leave.day)}" }
 
 pub fn block_name(block: Block) -> Text { "{block.holder().label}’s {kind_name(block.kind)}" }
 

@@ -13,7 +13,7 @@ pub fn Progress.left(self) -> Int { @ticket.effort - @worked.size }
 
 pub fn Progress.is_late(self) -> Bool { @deadline is not none and @left() > 0 }
 
-fn Progress.occupies(self, agent: Agent, slot: Int) -> Bool {
+pub fn Progress.occupies(self, agent: Agent, slot: Int) -> Bool {
   @ticket.holder_at(slot) == agent and @worked.has(slot)
 }
 

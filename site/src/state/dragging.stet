@@ -78,7 +78,7 @@ pub fn nudge(key: KeyEvent, block_id: Int) {
 }
 
 task cancel_when_the_board_changes {
-  restart on viewing.day, planner.plan
+  restart on viewing.tab, planner.plan
 
   cancel()
 }

@@ -6,6 +6,7 @@ import ../rules/changes { Change, changed }
 import ../rules/clashes { find_clashes }
 import ../rules/plan { Plan }
 import ../rules/sample { sample_week }
+import ../rules/time_off
 import ../rules/workload { forecast }
 import ./dragging
 
@@ -22,6 +23,10 @@ pub live week = match dragging.preview {
 pub live progress = forecast(@week)
 pub live clashes = find_clashes(@week)
 pub live agreed_clashes = find_clashes(@plan.agreed)
+
+// This plays the week out 35 times, so it doesn't follow a drag until that's let go.
+pub live leave_costs = time_off.leave_costs(@plan.week())
+
 pub live can_undo = @history.can_undo()
 pub live can_redo = @history.can_redo()
 pub live is_unreadable = @saved.is_unreadable

@@ -7,20 +7,24 @@ live saved_zone = storage.slot("zone", Zone.lisbon)
 pub live zone = @saved_zone.value
 
 // The desk's day runs from morning in Bengaluru to evening in Toronto, whichever zone it's shown
-// in. None is the whole week.
-pub var day: Day? = none
+// in.
+pub type Tab = week | day(Day) | leave
+
+pub var tab = Tab.week
+pub live day: Day? = if @tab is :day(chosen) { chosen } else { none }
 
 pub live visible: Span = if @day is some(chosen) { desk_day(chosen) } else { whole_week }
 
 pub fn show_zone(chosen: Zone) { @saved_zone.set(chosen) }
 
-pub fn show_day(chosen: Day?) { @day = chosen }
+pub fn show_tab(chosen: Tab) { @tab = chosen }
 
 pub fn bring_into_view(span: Span) {
-  if not @visible.meets(span) { @day = Day.of(span.from / slots_per_day) }
+  if @visible.meets(span) { return }
+  @tab = if Day.of(span.from / slots_per_day) is some(found) { :day(found) } else { :week }
 }
 
-pub fn desk_day(index: Int) -> Span {
+fn desk_day(index: Int) -> Span {
   Span { from: index * slots_per_day, to: (index + 1) * slots_per_day }
 }
 

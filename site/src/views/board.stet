@@ -1,40 +1,48 @@
 import widgets/tabs
-import ../rules/slots { Day, Span, slots_per_hour, workdays }
+import ../rules/slots { Span, slots_per_hour, workdays }
 import ../rules/team { Agent }
-import ../state/viewing
+import ../state/viewing { Tab }
 import ../words
 import ./bar { Bar }
 import ./lane { Lane }
+import ./leave_table { LeaveTable }
 import ./legend { Legend }
 import ./phone_line { PhoneLine }
 
-const ranges: List<Day?> = [none, 0, 1, 2, 3, 4]
+const all_tabs: List<Tab> = [:week, :day(0), :day(1), :day(2), :day(3), :day(4), :leave]
 
 pub view Board() {
-  <section class="board" aria-label="Lanes">
-    <header><DayTabs/><Legend/></header>
-    <tabs.Panel id="range" class="scroller">
-      <div class="lanes" class.one-day={viewing.day is not none}>
-        <Ruler/>
-        <PhoneLine/>
-        for agent in Agent.all { <Lane agent={agent}/> }
-      </div>
+  <section class="board" aria-label="Board">
+    <header>
+      <tabs.Tabs
+        id="board"
+        aria-label="What’s shown"
+        items={all_tabs}
+        selected={viewing.tab}
+        on.select={viewing.show_tab(value)}
+      >
+        view label(tab) {
+          match tab {
+            :week => "Week"
+            :day(day) => "{words.short_day(day)}"
+            :leave => "Who can be off?"
+          }
+        }
+      </tabs.Tabs>
+    </header>
+    <tabs.Panel id="board" class="scroller">
+      if viewing.tab == :leave { <LeaveTable/> } else { <Lanes/> }
     </tabs.Panel>
+    if viewing.tab != :leave { <Legend/> }
   </section>
 }
 
-view DayTabs() {
-  <tabs.Tabs
-    id="range"
-    aria-label="Days shown"
-    items={ranges}
-    selected={viewing.day}
-    on.select={viewing.show_day(value)}
-  >
-    view label(range) {
-      if range is some(day) { {words.short_day(day)} } else { "Week" }
-    }
-  </tabs.Tabs>
+view Lanes() {
+  <div class="lanes">
+    <Ruler/>
+    <PhoneLine/>
+    for agent in Agent.all { <Lane agent={agent}/> }
+  </div>
 }
 
 // Choosing another zone slides the ruler's marks, and leaves everything under them in place.

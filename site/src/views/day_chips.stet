@@ -1,19 +1,23 @@
+import ../clash_words
 import ../rules/slots { workdays }
 import ../rules/team { Agent }
+import ../rules/time_off { risk }
 import ../rules/week { Leave }
 import ../state/planner
 import ../words
 
+// A button for each day of leave, colored by how much it would break.
 pub view DayChips(agent: Agent) {
   <span class="chips">
     for day in 0..workdays {
       leave = Leave { agent, day }
-      label = "{agent.label} off on {words.day_name(day)}"
+      cost = planner.leave_costs.get(leave)
+      tone = if cost is some(clashes) { risk(clashes).name } else { "given" }
       <button
-        class="plain"
-        aria-label={label}
-        data-tip={label}
-        aria-pressed={planner.week.leave.has(leave)}
+        class="plain risk-{tone}"
+        aria-label={words.leave_name(leave)}
+        data-tip="{words.leave_name(leave)}: {clash_words.cost_of_leave(cost)}"
+        aria-pressed={cost is none}
         on.click={planner.try_out(:toggle_leave(leave))}
       >
         {words.day_name(day).first_bytes(1)}

@@ -1,4 +1,4 @@
-.legend { display: flex; flex-wrap: wrap; gap: 2px 11px; margin: 0; padding: 8px 14px; color: var(--muted-foreground); font-size: 11px }
+.legend { display: flex; flex-wrap: wrap; gap: 2px 16px; margin: 0; padding: 8px 14px; border-top: 1px solid var(--border); color: var(--muted-foreground); font-size: 11px }
 li { display: flex; align-items: center; gap: 4px; margin: 0 }
 i { width: 14px; height: 11px; border-radius: 3px }
 .key-shift { background: var(--soft) }

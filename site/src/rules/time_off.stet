@@ -1,0 +1,41 @@
+// Answers the lead's question for everybody at once: what would this day off cost?
+import ./changes { changed }
+import ./clashes { Clash, find_clashes }
+import ./diaries { diary }
+import ./slots { whole_week, workdays }
+import ./team { Agent }
+import ./week { Leave, Week }
+import ./workload { forecast }
+
+// The clashes that each day of leave would add or worsen. Leave that's already given is left out.
+pub fn leave_costs(week: Week) -> Map<Leave, List<Clash>> {
+  before = find_clashes(week)
+  var costs = Map<Leave, List<Clash>>()
+  for agent in Agent.all {
+    for day in 0..workdays {
+      leave = Leave { agent, day }
+      if week.leave.has(leave) { continue }
+      after = find_clashes(changed(week, :toggle_leave(leave)))
+      costs[leave] = after.filter(clash => clash.is_new(before))
+    }
+  }
+
+  costs
+}
+
+pub type Risk = clear | phones | promises
+
+pub fn risk(cost: [Clash]) -> Risk {
+  if cost.is_empty() { return :clear }
+  if cost.all(clash => clash.trouble == :uncovered) { :phones } else { :promises }
+}
+
+// The slots at the desk that no ticket can use.
+pub fn spare_time(week: Week, agent: Agent) -> Int {
+  (own, work) = (diary(week, agent), forecast(week))
+  idle = whole_week.parts_where(slot => {
+    own.is_at_desk(slot) and not work.any(it => it.occupies(agent, slot))
+  })
+
+  idle.sum(stretch => stretch.length())
+}
