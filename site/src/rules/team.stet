@@ -28,6 +28,13 @@ pub table has_skill(agent: Agent, skill: Skill) -> Bool {
   _                                 | _        => false
 }
 
+// The agent who's wanted if they can do the job, and otherwise the first who can.
+pub fn qualified(wanted: Agent, needed: Skill?) -> Agent {
+  skill = needed else return wanted
+  if has_skill(wanted, skill) { return wanted }
+  Agent.all.first_where(agent => has_skill(agent, skill)) else panic("nobody has this skill")
+}
+
 // The phone line is open from 05:00 to 19:00 UTC.
 pub fn is_line_open(slot: Int) -> Bool {
   5 * slots_per_hour <= slot.floor_mod(slots_per_day) < 19 * slots_per_hour

@@ -3,6 +3,8 @@ import widgets/dialog
 import ../rules/team { offices }
 import ../state/planner
 import ../state/viewing
+import ./block_form { BlockForm }
+import ./ticket_form { TicketForm }
 
 pub view Masthead() {
   <header class="masthead">
@@ -20,6 +22,7 @@ pub view Masthead() {
       </Tool>
       <Tool label="Start over" on.click={await start_over()}><Icon name={icons.eraser}/></Tool>
     </div>
+    <AddButtons/>
     <div class="segmented" role="group" aria-label="Time zone shown">
       for office in offices {
         <button aria-pressed={viewing.zone == office} on.click={viewing.show_zone(office)}>
@@ -28,6 +31,19 @@ pub view Masthead() {
       }
     </div>
   </header>
+}
+
+type Form = closed | ticket | block
+
+view AddButtons() {
+  var form = Form.closed
+
+  <div class="tools">
+    <button on.click={@form = :ticket}><Icon name={icons.ticket_plus}/>"Add ticket"</button>
+    <button on.click={@form = :block}><Icon name={icons.calendar_plus}/>"Add booking"</button>
+  </div>
+  if @form == :ticket { <TicketForm on.close={@form = :closed}/> }
+  if @form == :block { <BlockForm on.close={@form = :closed}/> }
 }
 
 view Tool(label: Str, children: view(), ...button) {

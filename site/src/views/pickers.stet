@@ -1,5 +1,6 @@
 // Each picker lists only what's allowed, and gives slots. So nothing that's entered is ever read
 // back through the zone on display.
+import ../rules/clocks { Customer }
 import ../rules/slots { Slot, week_end }
 import ../rules/team { Agent, Skill, has_skill }
 import ../state/viewing
@@ -33,6 +34,24 @@ pub view OwnerPicker(chosen: Agent, skill: Skill?, on.pick: Agent) {
         if skill is some(needed) and not has_skill(agent, needed) { continue }
         <option value={agent.name}>{agent.label}</option>
       }
+    </select>
+  </label>
+}
+
+pub view CustomerPicker(edit chosen: Customer) {
+  <label>
+    "Customer"
+    <select value={edit @chosen}>
+      for customer in Customer.all { <option value={customer.name}>{customer.label}</option> }
+    </select>
+  </label>
+}
+
+pub view SkillPicker(edit chosen: Skill) {
+  <label>
+    "Skill"
+    <select value={edit @chosen}>
+      for skill in Skill.all { <option value={skill.name}>{skill.label}</option> }
     </select>
   </label>
 }
