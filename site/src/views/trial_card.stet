@@ -1,5 +1,6 @@
 import icons { Icon }
 import ../state/planner
+import ../trial_words
 
 pub view TrialCard() {
   if planner.plan.is_on_trial() { <Trial/> } else { <Invitation/> }
@@ -25,6 +26,8 @@ view Trial() {
       <span class="badge" class.danger={added > 0}>"{added} new or worse"</span>
       <span class="badge" class.success={settled > 0}>"{settled} settled"</span>
     </header>
+    summary = trial_words.summary(planner.plan.agreed, planner.week)
+    <p class="changes" data-tip={summary}>{summary}</p>
     <footer>
       <button class="primary" on.click={planner.keep()}>"Keep changes"</button>
       <button on.click={planner.abandon()}>"Abandon trial"</button>

@@ -1,5 +1,5 @@
 import test_tabs { css, open_tab }
-import ./reading { drawn_hours, headlines }
+import ./reading { drawn_hours, headlines, select_clash }
 
 with test_tabs
 
@@ -32,4 +32,17 @@ test "a clash that gets worse isn't settled, and leave is drawn over the office'
   expect headlines(tab).has("#411 runs out 5 h short")
   expect tab.texts(css(".trial .badge")) == ["2 new or worse", "0 settled"]
   expect drawn_hours(tab, ".lane.noor .leave") == (77.0, 101.0)
+}
+
+test "the trial says what's in it" {
+  tab = open_tab("/")
+  tab.click("Asha off on Friday")
+  tab.click("Keep changes")
+  tab.click("Asha off on Friday")
+  tab.click("Leo off on Monday")
+  tab.press_in("Ravi’s shift, Mon 05:00–13:00", "left")
+  select_clash(tab, "#411 runs out 1½ h short")
+  tab.click("Hand to Marta")
+  expect tab.texts(css(".changes"))
+    == ["Leo off Mon · Asha back Fri · Changes for Ravi, Marta, Noor"]
 }
