@@ -23,11 +23,12 @@ pub fn leave_costs(week: Week) -> Map<Leave, List<Clash>> {
   costs
 }
 
-pub type Risk = clear | phones | promises
+pub type Risk = given | clear | phones | promises
 
-pub fn risk(cost: [Clash]) -> Risk {
-  if cost.is_empty() { return :clear }
-  if cost.all(clash => clash.trouble == :uncovered) { :phones } else { :promises }
+pub fn risk(cost: read List<Clash>?) -> Risk {
+  clashes = cost else return :given
+  if clashes.is_empty() { return :clear }
+  if clashes.all(clash => clash.trouble == :uncovered) { :phones } else { :promises }
 }
 
 // The slots at the desk that no ticket can use.

@@ -11,13 +11,13 @@ pub view DayChips(agent: Agent) {
   <span class="chips">
     for day in 0..workdays {
       leave = Leave { agent, day }
-      cost = planner.leave_costs.get(leave)
-      tone = if cost is some(clashes) { risk(clashes).name } else { "given" }
+      level = risk(planner.leave_costs.get(leave))
+      verdict = clash_words.cost_of_leave(planner.leave_costs.get(leave))
       <button
-        class="plain risk-{tone}"
+        class="plain risk-{level.name}"
         aria-label={words.leave_name(leave)}
-        data-tip="{words.leave_name(leave)}: {clash_words.cost_of_leave(cost)}"
-        aria-pressed={cost is none}
+        data-tip="{words.leave_name(leave)}: {verdict}"
+        aria-pressed={level == :given}
         on.click={planner.try_out(:toggle_leave(leave))}
       >
         {words.day_name(day).first_bytes(1)}

@@ -46,14 +46,13 @@ pub view LeaveTable() {
 }
 
 view Cost(leave: Leave) {
-  cost = planner.leave_costs.get(leave)
-  tone = if cost is some(clashes) { risk(clashes).name } else { "given" }
-  verdict = clash_words.cost_of_leave(cost)
+  level = risk(planner.leave_costs.get(leave))
+  verdict = clash_words.cost_of_leave(planner.leave_costs.get(leave))
 
   <button
-    class="plain cost risk-{tone}"
+    class="plain cost risk-{level.name}"
     aria-label="{words.leave_name(leave)}: {verdict}"
-    aria-pressed={cost is none}
+    aria-pressed={level == :given}
     on.click={planner.try_out(:toggle_leave(leave))}
   >
     {verdict}
