@@ -65,8 +65,13 @@ aside { position: sticky; top: 10px; display: grid; gap: 10px; max-height: calc(
   box-shadow: inset 4px 0 var(--bold, transparent);
 }
 
-@media (width < 1000px) {
+@media (width < 1100px) {
   .page { padding: 0 8px 120px }
   main { grid-template-columns: minmax(0, 1fr) }
   aside { position: static; max-height: none }
+}
+
+@media (width < 640px) {
+  :root { --names: 126px }
+  .name { padding: 0 4px 0 10px }
 }

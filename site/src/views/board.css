@@ -2,7 +2,7 @@
 header { display: flex; flex-wrap: wrap; align-items: center; justify-content: space-between; border-bottom: 1px solid var(--border) }
 header :global([role=tablist]) { margin: 0; padding: 2px 14px 0; border: 0; box-shadow: none }
 .scroller { overflow-x: auto; margin: 0; padding: 0 }
-.lanes { position: relative; isolation: isolate; min-width: 860px; overflow: clip; user-select: none }
+.lanes { position: relative; isolation: isolate; min-width: 800px; overflow: clip; user-select: none }
 .heading { height: 38px; font-size: 12px }
 
 /* The ruler lies over all the lanes, so that its lines run down the whole board. */
@@ -14,4 +14,11 @@ header :global([role=tablist]) { margin: 0; padding: 2px 14px 0; border: 0; box-
   border-left: 1px solid color-mix(in srgb, var(--foreground) 5%, transparent);
   color: var(--muted-foreground);
   font-size: 10px;
+}
+
+.one-day { min-width: 0 }
+
+@media (width < 640px) {
+  header :global([role=tablist]) { flex: 1; justify-content: space-between; gap: 0; padding-inline: 10px }
+  header :global([role=tab]) { font-size: 13px }
 }

@@ -38,7 +38,7 @@ pub view Board() {
 }
 
 view Lanes() {
-  <div class="lanes">
+  <div class="lanes" class.one-day={viewing.day is not none}>
     <Ruler/>
     <PhoneLine/>
     for agent in Agent.all { <Lane agent={agent}/> }

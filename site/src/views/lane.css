@@ -14,3 +14,7 @@
   pointer-events: none;
 }
 .leave b { display: flex; align-items: center; justify-content: center; gap: 3px; background: var(--soft); color: var(--ink); font-size: 11px; line-height: 15px; white-space: nowrap }
+
+@media (width < 640px) {
+  .person :global(.avatar), .person small { display: none }
+}

@@ -10,3 +10,4 @@ i { width: 14px; height: 11px; border-radius: 3px }
 .key-paused { height: 1px; background: repeating-linear-gradient(90deg, var(--bold) 0 2px, transparent 0 4px) }
 .key-work { height: 5px; background: var(--ink) }
 .key-deadline { width: 3px; height: 14px; background: var(--ink) }
+.hint { margin-left: auto }

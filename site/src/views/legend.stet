@@ -1,3 +1,5 @@
+import ../state/viewing
+
 pub view Legend() {
   <ul class="legend agent noor" aria-label="Key">
     <li><i class="key-shift"></i>"Shift"</li>
@@ -9,5 +11,12 @@ pub view Legend() {
     <li><i class="key-paused"></i>"Paused"</li>
     <li><i class="key-work"></i>"Work on it"</li>
     <li><i class="key-deadline"></i>"Deadline"</li>
+    <li class="hint">
+      if viewing.day is none {
+        "Open a day to drag breaks and phone duty."
+      } else {
+        "Drag an edge to resize. The arrow keys work too."
+      }
+    </li>
   </ul>
 }

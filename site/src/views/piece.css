@@ -29,12 +29,14 @@
 .lifted button { cursor: grabbing }
 .agreed-place { inset-block: 5px 4px; border: 1px dashed var(--bold); border-radius: 7px }
 
+.bubble { position: absolute; bottom: calc(100% + 3px); left: 50%; translate: -50%; padding: 1px 6px; border-radius: 5px; background: var(--foreground); color: var(--card); font-size: 12px; white-space: nowrap }
+
 .edge { position: absolute; inset-block: 0; width: 6px; cursor: ew-resize }
 .edge:hover { border-radius: 3px; background: var(--ink) }
 .edge-start { left: 0 }
 .edge-end { right: 0 }
 
-@container (width < 24px) { .edge { display: none } }
+@container (width < 24px) { .edge, .hours { display: none } }
 @container (width > 120px) { .hours { font-size: 11px; letter-spacing: 0 } }
 @container (width < 14px) { .piece :global(svg) { display: none } }
-@container (width < 50px) { .hours { display: none } }
+@container (width < 50px) { .until { display: none } }

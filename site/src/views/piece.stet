@@ -41,6 +41,9 @@ pub view Piece(id: Int, block: Block) {
     >
       <Face block={block}/>
     </button>
+    if dragging.held_id == id {
+      <span class="bubble">{words.period(viewing.zone, block.span)}</span>
+    }
     for handle in [Handle.start, Handle.end] {
       <span
         class="edge edge-{handle.name}"
@@ -54,7 +57,8 @@ pub view Piece(id: Int, block: Block) {
 view Face(block: Block) {
   match block.kind {
     :shift => <span class="hours">
-      "{words.time(viewing.zone, block.span.from)}–{words.time(viewing.zone, block.span.to)}"
+      {words.time(viewing.zone, block.span.from)}
+      <span class="until">"–{words.time(viewing.zone, block.span.to)}"</span>
     </span>
     :phones => <Icon name={icons.headset}/>
     :rest => <Icon name={icons.coffee}/>

@@ -9,7 +9,7 @@ header h2 { display: flex; flex: 1; align-items: center; gap: 6px; color: var(--
 .changes { overflow: hidden; font-size: 13px; text-overflow: ellipsis; white-space: nowrap }
 footer button { flex: 1 }
 
-@media (width < 1000px) {
+@media (width < 1100px) {
   .panel { min-height: 0 }
   .trial { position: fixed; inset: auto 8px 8px; padding: 10px; box-shadow: 0 4px 24px #0004 }
 }
