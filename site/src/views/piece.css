@@ -19,7 +19,7 @@
 .hours { font-size: 9.5px; line-height: 14px; letter-spacing: -0.02em; white-space: nowrap }
 
 .phones { z-index: 2; background: var(--bold); color: var(--card) }
-.rest { z-index: 3; background: var(--card); color: var(--ink) }
+.rest { z-index: 3; background: var(--card); color: var(--ink); box-shadow: inset 0 0 0 1px var(--soft) }
 .callback { z-index: 4; background: var(--foreground); color: var(--card) }
 
 .backdrop { pointer-events: none }

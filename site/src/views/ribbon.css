@@ -33,3 +33,7 @@
 
 .chosen .name { background: color-mix(in srgb, var(--soft) 45%, var(--wash)) }
 .chosen .track { background: color-mix(in srgb, var(--soft) 30%, transparent) }
+
+@media (width < 640px) {
+  .when.past-middle { left: auto; right: 2px }
+}

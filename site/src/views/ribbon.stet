@@ -40,7 +40,11 @@ pub view Ribbon(agent: Agent, progress: Progress) {
       if progress.deadline is some(due) {
         <Bar over={Span { from: due - 1, to: due }} class="deadline">
           room_needed = if progress.is_late() { 14.0 } else { 4.5 }
-          <span class="when" class.inward={viewing.position(due) + room_needed > 100.0}>
+          <span
+            class="when"
+            class.past-middle={viewing.position(due) > 55.0}
+            class.inward={viewing.position(due) + room_needed > 100.0}
+          >
             {words.time(viewing.zone, due)}
             if progress.is_late() { " · {words.length(progress.left())} short" }
           </span>
