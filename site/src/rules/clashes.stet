@@ -1,5 +1,5 @@
 import ./diaries { Diary, Purpose, diary }
-import ./slots { Span, whole_week }
+import ./slots { Span, week_end, whole_week }
 import ./team { Agent, is_line_open }
 import ./week { Week }
 import ./workload { forecast }
@@ -39,6 +39,14 @@ pub fn Clash.is_settled(self, later: [Clash]) -> Bool {
   not later.any(other => other.is_part_of(self) or @is_part_of(other))
 }
 
+pub spec fn reports_late(clashes: [Clash], ticket_id: Int) -> Bool {
+  any clash in clashes { clash.trouble is :late(id, _) and id == ticket_id }
+}
+
+pub spec fn reports_gap(clashes: [Clash], slot: Int) -> Bool {
+  any clash in clashes { clash.trouble == :uncovered and clash.span.has(slot) }
+}
+
 // All that's wrong with a week, the earliest first.
 pub fn find_clashes(week: Week) -> List<Clash> {
   var found = late_tickets(week) + phone_gaps(week) + unbriefed_callbacks(week)
@@ -51,6 +59,10 @@ pub fn find_clashes(week: Week) -> List<Clash> {
 }
 
 fn late_tickets(week: Week) -> List<Clash> {
+  claim every progress in forecast(week) {
+    if progress.is_late() { reports_late(result, progress.id) }
+  }
+
   forecast(week).filter(it => it.is_late()).map(it => {
     due = it.ticket.clock.window().to
     Clash { trouble: :late(it.id, it.left()), span: Span { from: due - 1, to: due } }
@@ -58,6 +70,11 @@ fn late_tickets(week: Week) -> List<Clash> {
 }
 
 fn phone_gaps(week: Week) -> List<Clash> {
+  claim every slot in 0..week_end {
+    is_answered = Agent.all.any(agent => diary(week, agent).is_on_phones(slot))
+    reports_gap(result, slot) == (is_line_open(slot) and not is_answered)
+  }
+
   diaries = Agent.all.map(agent => diary(week, agent))
   gaps = whole_week.parts_where(
     slot => is_line_open(slot) and not diaries.any(it => it.is_on_phones(slot))

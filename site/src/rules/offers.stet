@@ -1,7 +1,7 @@
 // Looks for colleagues who could take something over to settle a clash. The search only proposes.
 // Each proposal is played out on a copy of the week, and is dropped if it does any harm.
 import ./changes { Change, changed }
-import ./clashes { Clash, find_clashes }
+import ./clashes { Clash, find_clashes, reports_gap, reports_late }
 import ./diaries { Purpose, diary }
 import ./slots { Period, Span }
 import ./team { Agent, Skill, has_skill }
@@ -87,6 +87,18 @@ spec fn only_helps(week: Week, clash: Clash, change: Change) -> Bool {
   }
 }
 
+// Nobody is handed a job that they can't do, or is called to a handover when they're off or busy.
+spec fn is_fair(week: Week, job: Job, colleague: Agent, change: Change) -> Bool {
+  unplanned = changed(week, :hand_over(job, none))
+  change is :hand_over(handed, some(handover))
+    and handed == job
+    and handover.to == colleague
+    and (if week.skill_for(job) is some(skill) { has_skill(colleague, skill) })
+    and diary(unplanned, colleague).is_at_desk(handover.at)
+    and week.owner_of(job) is some(owner)
+    and diary(unplanned, owner).is_at_desk(handover.at)
+}
+
 fn ask(week: Week, clash: Clash, need: Need, colleague: Agent) -> Answer {
   claim if result is :offer(offer) { only_helps(week, clash, offer.change) }
 
@@ -100,9 +112,7 @@ data Proposal { change: Change, stretch: Span }
 
 fn ask_to_take(week: Week, clash: Clash, job: Job, colleague: Agent) -> Answer {
   claim if result is :offer(offer) { only_helps(week, clash, offer.change) }
-  claim if result is :offer(_) and week.skill_for(job) is some(skill) {
-    has_skill(colleague, skill)
-  }
+  claim if result is :offer(offer) { is_fair(week, job, colleague, offer.change) }
 
   if week.skill_for(job) is some(skill) and not has_skill(colleague, skill) {
     return :lacks_skill(skill)
@@ -132,6 +142,13 @@ fn handover_times(week: Week, job: Job) -> (Int, Int) {
 
 // Each half hour of the shared time, the nearest to `best_time` first.
 fn meetings(job: Job, colleague: Agent, shared: [Span], best_time: Int) -> List<Proposal> {
+  claim every proposal in result {
+    proposal.change is :hand_over(handed, some(handover))
+      and handed == job
+      and handover.to == colleague
+      and shared.any(stretch => stretch.has(handover.at))
+  }
+
   var times = List<(Int, Span)>()
   for stretch in shared {
     for at in stretch.from..stretch.to { times.push((at, stretch)) }
@@ -156,6 +173,7 @@ fn ask_to_cover(week: Week, clash: Clash, span: Span, colleague: Agent) -> Answe
 // Offers the first harmless proposal that settles the clash, or else the one that leaves least.
 fn best_of(week: Week, clash: Clash, proposals: [Proposal]) -> Answer {
   claim if result is :offer(offer) { only_helps(week, clash, offer.change) }
+  claim if result is :offer(offer) { proposals.any(it => it.change == offer.change) }
 
   before = find_clashes(week)
   var best = Answer.too_little_time
@@ -169,6 +187,19 @@ fn best_of(week: Week, clash: Clash, proposals: [Proposal]) -> Answer {
 }
 
 fn judge(clash: Clash, proposal: Proposal, before: [Clash], after: [Clash]) -> Answer {
+  // No customer who was being looked after is let down for the sake of another.
+  claim if result is :offer(_) {
+    every id: Int {
+      if reports_late(after, id) { reports_late(before, id) }
+    }
+  }
+
+  claim if result is :offer(_) {
+    every slot: Int {
+      if reports_gap(after, slot) { reports_gap(before, slot) }
+    }
+  }
+
   if after.any(left => clash.is_part_of(left)) { return :too_little_time }
   if after.first_where(left => left.is_new(before)) is some(harm) { return :would_cause(harm) }
 

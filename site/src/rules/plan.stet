@@ -16,6 +16,7 @@ pub fn Plan.is_on_trial(self) -> Bool { @trial is not none }
 // A trial that's changed back to the agreed week ends by itself.
 pub fn Plan.try_out(edit self, change: Change) {
   claim identical(@agreed, old @agreed)
+  claim @week() == changed(old @week(), change)
 
   tried = changed(@week(), change)
   @trial = if tried == @agreed { none } else { tried }

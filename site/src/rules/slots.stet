@@ -41,10 +41,17 @@ pub fn Span.meets(self, other: Span) -> Bool { @overlap(other) is not none }
 
 // Joins slots, which are given in order, into unbroken stretches.
 pub fn stretches(slots: [Int]) -> List<Span> {
+  claim every slot: Int { result.any(stretch => stretch.has(slot)) == slots.has(slot) }
+
   var found = List<Span>()
-  for slot in slots {
+  for at, slot in slots {
+    invariant every stretch in found { stretch.from < stretch.to }
+    invariant every seen: Int { found.any(it => it.has(seen)) == slots[..at].has(seen) }
+
     if found.last() is some(last) and last.to == slot {
+      spec before = found
       found[found.size - 1].to = slot + 1
+      prove every i in 0..found.size { found[i].covers(before[i]) }
     } else {
       found.push(Span { from: slot, to: slot + 1 })
     }
@@ -54,9 +61,15 @@ pub fn stretches(slots: [Int]) -> List<Span> {
 }
 
 // The unbroken stretches of this span in which `holds` is true.
-pub fn Span.parts_where(self, holds: fn(Int) -> Bool) -> List<Span> {
+pub fn Span.parts_where(self, holds: pure fn(Int) -> Bool) -> List<Span> {
+  claim every slot: Int {
+    result.any(part => part.has(slot)) == (@has(slot) and holds(slot))
+  }
+
   var slots = List<Int>()
   for slot in @from..@to {
+    invariant every seen: Int { slots.has(seen) == (@from <= seen < slot and holds(seen)) }
+
     if holds(slot) { slots.push(slot) }
   }
 

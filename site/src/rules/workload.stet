@@ -36,6 +36,7 @@ spec fn are_apart(first: Progress, second: Progress) -> Bool {
 // Every ticket's progress, the most urgent first. Letting each ticket in turn take the earliest
 // time that's left comes to the same as giving each half hour to the most urgent ticket.
 pub fn forecast(week: Week) -> List<Progress> {
+  claim every id, ticket in week.tickets { result.any(it => it.id == id and it.ticket == ticket) }
   claim every progress in result { is_possible(week, progress) }
 
   // Nobody works on two tickets at once.
@@ -43,15 +44,23 @@ pub fn forecast(week: Week) -> List<Progress> {
     every i in 0..j { are_apart(result[i], result[j]) }
   }
 
-  queue = week.tickets.map((id, ticket) => (ticket.clock.deadline() else Int.max_value(), id))
+  var queue = week.tickets.map((id, ticket) => (ticket.clock.deadline() else Int.max_value(), id))
+  queue.sort()
   var done = List<Progress>()
-  for (_, id) in queue.sorted() { done.push(work_on(week, id, week.tickets[id], done)) }
+  for at, (_, id) in queue {
+    invariant done.size == at
+    invariant every i in 0..at {
+      done[i].id == queue[i].1 and week.tickets.get(done[i].id) == done[i].ticket
+    }
+
+    done.push(work_on(week, id, week.tickets[id], done))
+  }
 
   done
 }
 
 fn work_on(week: Week, id: Int, ticket: Ticket, more_urgent: [Progress]) -> Progress {
-  claim is_possible(week, result)
+  claim result.id == id and result.ticket == ticket and is_possible(week, result)
   claim every other in more_urgent { are_apart(other, result) }
 
   window = ticket.clock.window()
