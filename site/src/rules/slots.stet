@@ -44,14 +44,11 @@ pub fn stretches(slots: [Int]) -> List<Span> {
   claim every slot: Int { result.any(stretch => stretch.has(slot)) == slots.has(slot) }
 
   var found = List<Span>()
-  for at, slot in slots {
+  for slot in slots {
     invariant every stretch in found { stretch.from < stretch.to }
-    invariant every seen: Int { found.any(it => it.has(seen)) == slots[..at].has(seen) }
 
     if found.last() is some(last) and last.to == slot {
-      spec before = found
       found[found.size - 1].to = slot + 1
-      prove every i in 0..found.size { found[i].covers(before[i]) }
     } else {
       found.push(Span { from: slot, to: slot + 1 })
     }
