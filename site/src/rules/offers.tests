@@ -1,6 +1,7 @@
 import ./examples { block, hours, ticket, week_of }
 import ./sample { sample_week }
-import ./slots { week_end }
+import ./slots { week_end, whole_week }
+import ./stretching { pulled }
 import ./team { is_line_open }
 import ./week { Block, Leave, Ticket }
 import ./workload { forecast }
@@ -118,4 +119,31 @@ test "whoever takes whichever day off, no offer does any harm" {
   }
 
   expect offers > 0
+}
+
+type Step = toggle(Leave) | slide(block: u8, distance: i8) | accept(clash: u8, offer: u8)
+
+test "offers stay harmless as leave, drags and earlier offers pile up" (steps: [Step; 12]) {
+  set_time_limit(120s)
+  var week = sample_week()
+  for step in steps {
+    match step {
+      :toggle(leave) => week = changed(week, :toggle_leave(leave))
+      :slide(index, distance) => {
+        id = week.blocks.keys()[Int(index) % week.blocks.size]
+        span = pulled(week.blocks[id].span, :whole, distance, whole_week)
+        week = changed(week, :place_block(id, span))
+      }
+      :accept(which_clash, which_offer) => {
+        clashes = find_clashes(week)
+        if clashes.is_empty() { continue }
+        clash = clashes[Int(which_clash) % clashes.size]
+        offers = find_remedies(week, clash).flat_map(it => it.offers())
+        if offers.is_empty() { continue }
+        before = harms(week)
+        week = changed(week, offers[Int(which_offer) % offers.size].1.change)
+        expect harms(week).filter(harm => not before.has(harm)) == []
+      }
+    }
+  }
 }
