@@ -76,3 +76,12 @@ test "the arrow keys move a shift, and moving it back ends the trial" {
   tab.press("shift+right")
   expect tab.is_focused("Inês’s shift, Wed 08:00–16:30")
 }
+
+test "an undo in the middle of a drag ends the drag" {
+  tab = open_wide()
+  tab.click("Asha off on Friday")
+  hold_shift_later(tab)
+  tab.press("ctrl+z")
+  tab.pointer_up()
+  expect tab.is_visible(as_agreed) and tab.is_visible("What if?")
+}

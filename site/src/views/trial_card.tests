@@ -31,6 +31,7 @@ test "a clash that gets worse isn't settled, and leave is drawn over the office'
   tab.click("Noor off on Thursday")
   expect headlines(tab).has("#411 runs out 5 h short")
   expect tab.texts(css(".trial .badge")) == ["2 new or worse", "0 settled"]
+  expect tab.texts(css(".clash .badge")) == ["New", "Worse"]
   expect drawn_hours(tab, ".lane.noor .leave") == (77.0, 101.0)
 }
 
