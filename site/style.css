@@ -45,8 +45,6 @@ aside { position: sticky; top: 10px; display: grid; gap: 10px; max-height: calc(
 .panel p { margin: 0 }
 .pair { display: grid; grid-template-columns: 1fr 1fr; align-items: start; gap: 8px }
 
-.toasts { --toasts-inset: 10px auto auto max(8px, 50% - 220px) }
-
 /* The board is made of lines. Each has a name on the left, and a track on which bars are laid. */
 .line { display: grid; grid-template-columns: var(--names) 1fr }
 .track { position: relative }
@@ -69,6 +67,7 @@ aside { position: sticky; top: 10px; display: grid; gap: 10px; max-height: calc(
   .page { padding: 0 8px 120px }
   main { grid-template-columns: minmax(0, 1fr) }
   aside { position: static; max-height: none }
+  .toasts { --toasts-inset: auto 8px 124px auto }
 }
 
 @media (width < 640px) {
