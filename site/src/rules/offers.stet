@@ -40,6 +40,14 @@ pub fn find_remedies(week: Week, clash: Clash) -> List<Remedy> {
     }
   }
 
+  claim every remedy in result {
+    every reply in remedy.answers {
+      if remedy.need is :job(job) and reply.1 is :offer(offer) {
+        is_fair(week, job, reply.0, offer.change)
+      }
+    }
+  }
+
   needs(clash).map(need => {
     answers = colleagues(week, clash, need).map(it => (it, ask(week, clash, need, it)))
     Remedy { need, answers: answers.sorted_by(it => it.1.rank()) }
@@ -101,6 +109,9 @@ spec fn is_fair(week: Week, job: Job, colleague: Agent, change: Change) -> Bool 
 
 fn ask(week: Week, clash: Clash, need: Need, colleague: Agent) -> Answer {
   claim if result is :offer(offer) { only_helps(week, clash, offer.change) }
+  claim if need is :job(job) and result is :offer(offer) {
+    is_fair(week, job, colleague, offer.change)
+  }
 
   match need {
     :job(job) => ask_to_take(week, clash, job, colleague)
