@@ -40,3 +40,12 @@ test "a ticket changes hands when the handover ends, and reassigning it cancels 
   apply(edit week, :reassign(:ticket(1), :noor))
   expect week.tickets[1] == ticket(:noor, 0, 20, 2)
 }
+
+test "a callback's handover goes when it's canceled, and when the callback is reassigned" {
+  call = block(:ines, :callback(:maple, :network), 14, 15)
+  week = week_of([call], [])
+  handed = changed(week, :hand_over(:block(1), Handover { to: :marta, at: 20 }))
+  expect handed.blocks[1].holder() == :marta
+  expect changed(handed, :hand_over(:block(1), none)) == week
+  expect changed(handed, :reassign(:block(1), :noor)).blocks[1] == Block { ..call, owner: :noor }
+}

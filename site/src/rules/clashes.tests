@@ -1,7 +1,7 @@
 import ./changes { changed }
-import ./examples { block, hours, week_of }
+import ./examples { block, hours, ticket, week_of }
 import ./sample { sample_week }
-import ./week { Leave, Kind }
+import ./week { Handover, Job, Kind, Leave }
 
 fn late(id: Int, short: Int, due: Int) -> Clash {
   Clash { trouble: :late(id, short), span: Span { from: due * 2 - 1, to: due * 2 } }
@@ -46,6 +46,42 @@ test "a callback that runs past the shift is missed, and such a phone duty leave
     Clash { trouble: :uncovered, span: hours(15, 19) },
     Clash { trouble: :absent(:ines, :callback(3)), span: hours(15, 17) },
   ]
+}
+
+// Inês has a ticket and a callback at 14:00, which is block 1. Marta has the phones until noon.
+fn handed_to_marta(meetings: [(Job, Int)]) -> List<Clash> {
+  var week = week_of(
+    [
+      block(:ines, call, 14, 15),
+      block(:ines, :shift, 8, 16),
+      block(:marta, :shift, 10, 18),
+      block(:marta, :phones, 10, 12),
+    ],
+    [ticket(:ines, 0, 20, 1)],
+  )
+  for (job, at) in meetings {
+    week = changed(week, :hand_over(job, Handover { to: :marta, at }))
+  }
+
+  apart_from_phones(week)
+}
+
+test "a handover can be double-booked, with phone duty or with another handover" {
+  (of_call, of_ticket) = (Purpose.handover(:block(1)), Purpose.handover(:ticket(1)))
+  span = Span { from: 23, to: 24 }
+  expect handed_to_marta([(:ticket(1), 23)])
+    == [Clash { trouble: :double_booked(:marta, :phones, of_ticket), span }]
+  expect handed_to_marta([(:block(1), 23)])
+    == [Clash { trouble: :double_booked(:marta, of_call, :phones), span }]
+  expect handed_to_marta([(:block(1), 24), (:ticket(1), 24)]).map(it => it.trouble)
+    == [:double_booked(:ines, of_call, of_ticket), :double_booked(:marta, of_call, of_ticket)]
+  expect handed_to_marta([(:block(1), 24), (:ticket(1), 25)]) == []
+}
+
+test "a handover may end as its callback begins, but not begin with it" {
+  expect handed_to_marta([(:block(1), 27)]) == []
+  expect handed_to_marta([(:block(1), 28)]).map(it => it.trouble)
+    == [:unbriefed(:marta, 1), :double_booked(:marta, :handover(:block(1)), :callback(1))]
 }
 
 test "a clash that has grown is new, and one that has shrunk isn't" {

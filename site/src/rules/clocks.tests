@@ -19,3 +19,31 @@ test "a weekday clock sleeps through the weekend, and a clinic's doesn't" {
   expect TicketClock { customer: :maple, starts: friday_evening, allowance: 16 }.deadline() is none
   expect TicketClock { customer: :harbor, starts: friday_evening, allowance: 16 }.deadline() == 248
 }
+
+// No claim can know a customer's hours, so they're worked out here by hand, in half hours from
+// Monday 00:00 UTC: when Monday's support opens and closes, and on how many days it's given.
+table monday_in_utc(customer: Customer) -> (Int, Int, Int) {
+  :orchid  => (2, 20, 5)
+  :monsoon => (9, 25, 5)
+  :kranich => (16, 32, 5)
+  :azulejo => (16, 40, 7)
+  :harbor  => (0, 48, 7)
+  :maple   => (28, 44, 5)
+  :prairie => (28, 44, 5)
+}
+
+test "each customer has support in just its own hours, through to Sunday night" {
+  for customer in Customer.all {
+    (opens, closes, days) = monday_in_utc(customer)
+    expect Span { from: 0, to: horizon }.parts_where(slot => customer.is_supported(slot))
+      == Span { from: 0, to: days * 48 }.parts_where(slot => opens <= slot % 48 < closes)
+  }
+}
+
+test "a hotel's clock runs out on Saturday or Sunday, and then lasts into the next week" {
+  // From Friday 19:00 there's an hour that day, and 12 on each day of the weekend.
+  allowances: List<Allowance> = [2, 3, 50, 51]
+  expect allowances.map(
+    it => TicketClock { customer: :azulejo, starts: 230, allowance: it }.deadline()
+  ) == [some(232), some(257), some(328), none]
+}
