@@ -1,9 +1,10 @@
 // Builds small weeks for the rules' tests. Times are whole hours from Monday 00:00 UTC.
+import random
 import ./changes { apply }
-import ./clocks { TicketClock }
+import ./clocks { Customer, TicketClock }
 import ./slots { Period, Span }
-import ./team { Agent }
-import ./week { Block, Kind, Ticket, Week }
+import ./team { Agent, Skill }
+import ./week { Block, Handover, Kind, Leave, Ticket, Week }
 
 pub fn hours(from: Int, to: Int) -> Period { Span { from: from * 2, to: to * 2 } }
 
@@ -24,4 +25,46 @@ pub fn week_of(blocks: [Block], tickets: [Ticket]) -> Week {
   for opened in tickets { apply(edit week, :open_ticket(opened)) }
 
   week
+}
+
+// Four agents with their work crammed into Tuesday's first hours, so that it often ties, touches
+// and overlaps. At 05:00 UTC the phones open, and Toronto's day changes.
+pub fn crowded_week(seed: u64) -> Week {
+  var dice = random.new(seed)
+  var blocks = List<Block>()
+  var tickets = List<Ticket>()
+  var leave = Set<Leave>()
+  team: List<Agent> = [:ines, :tomas, :marta, :noor]
+  for index, owner in team {
+    if dice.below(5) == 0 { leave.add(Leave { agent: owner, day: dice.below(2) }) }
+    for turn in 0..2 + dice.below(7) {
+      from = 52 + dice.below(16)
+      span = Span { from, to: from + 1 + dice.below(5) }
+      skill = Skill.all[dice.below(2)]
+      handover: Handover? = if dice.below(3) == 0 {
+        Handover { to: team[(index + 1 + dice.below(3)) % 4], at: from - 4 + dice.below(7) }
+      } else {
+        none
+      }
+
+      match if turn == 0 { 0 } else { dice.below(9) } {
+        0 => blocks.push(Block {
+          owner,
+          kind: :shift,
+          span: Span { from: from - 8, to: span.to + 6 },
+        })
+        1 | 2 => blocks.push(Block { owner, kind: :phones, span })
+        3 => blocks.push(Block { owner, kind: :rest, span })
+        4 | 5 => blocks.push(Block { owner, kind: :callback(:maple, skill), span, handover })
+        else => {
+          customer = Customer.all[dice.below(7)]
+          clock = TicketClock { customer, starts: from - 4, allowance: 1 + dice.below(8) }
+          effort = 1 + dice.below(8)
+          tickets.push(Ticket { title: "No signal", skill, clock, effort, owner, handover })
+        }
+      }
+    }
+  }
+
+  Week { ..week_of(blocks, tickets), leave }
 }

@@ -1,10 +1,10 @@
-import ./examples { block, hours, ticket, week_of }
+import ./examples { block, crowded_week, hours, ticket, week_of }
+import ./model
 import ./sample { sample_week }
 import ./slots { week_end, whole_week }
 import ./stretching { pulled }
 import ./team { is_line_open }
 import ./week { Block, Leave, Ticket }
-import ./workload { forecast }
 
 // Inês works from 8 to 12, and has 5 hours to do by 20.
 fn answer_for_late_ticket(colleague: Agent, from: Int, to: Int, others: List<Ticket>) -> Answer {
@@ -45,47 +45,23 @@ test "phone cover isn't offered if it would split the gap in two" {
     and offer.remains?.span == hours(5, 13)
 }
 
-// What follows judges a week half an hour at a time, without the diaries or the list of clashes.
-
-fn is_in(week: Week, agent: Agent, slot: Int) -> Bool {
-  day = (slot + agent.office.offset).floor_div(48)
-  week.blocks.any((_, it) => it.kind == :shift and it.owner == agent and it.span.has(slot))
-    and not week.leave.any(it => it.agent == agent and it.day == day)
-}
-
-// Who is expected to do what, in which slot.
-fn duties(week: Week) -> List<(Agent, Int, Str)> {
-  var found = List<(Agent, Int, Str)>()
-  for _, it in week.blocks {
-    what = match it.kind {
-      :shift => continue
-      :phones => "phones"
-      :rest => "rest"
-      :callback(_, _) => "promise"
-    }
-
-    for slot in it.span.from..it.span.to { found.push((it.handover?.to else it.owner, slot, what)) }
-  }
-
-  jobs = week.blocks.map((_, it) => (it.owner, it.handover))
-    + week.tickets.map((_, it) => (it.owner, it.handover))
-  for (owner, planned) in jobs {
-    handover = planned else continue
-    for agent in [owner, handover.to] { found.push((agent, handover.at, "promise")) }
-  }
-
-  found
-}
-
+// Judges a week by the model, without the diaries, the forecast or the list of clashes.
 fn harms(week: Week) -> List<Text> {
   var found = List<Text>(), busy = Set<(Agent, Int)>(), answered = Set<Int>()
-  for (agent, slot, what) in duties(week) {
-    if is_in(week, agent, slot) {
-      if busy.has((agent, slot)) { found.push("{agent.name} is in two places at {slot}") }
-      busy.add((agent, slot))
-      if what == "phones" { answered.add(slot) }
-    } else if what == "promise" {
-      found.push("{agent.name} isn't there at {slot}")
+  for duty in model.duties(week) {
+    agent = duty.agent
+    for slot in duty.from..duty.to {
+      if model.is_in(week, agent, slot) {
+        if busy.has((agent, slot)) { found.push("{agent.name} is in two places at {slot}") }
+        busy.add((agent, slot))
+        if duty.purpose == :phones { answered.add(slot) }
+      } else if duty.purpose is :callback(_) | :handover(_) {
+        found.push("{agent.name} isn't there at {slot}")
+      }
+    }
+
+    if duty.purpose is :handover(:block(id)) and duty.to > week.blocks[id].span.from {
+      found.push("{agent.name} meets too late for callback {id}")
     }
   }
 
@@ -93,8 +69,9 @@ fn harms(week: Week) -> List<Text> {
     if is_line_open(slot) and not answered.has(slot) { found.push("no answer at {slot}") }
   }
 
-  for it in forecast(week).filter(it => it.is_late()) {
-    for missing in 0..it.left() { found.push("{it.id} lacks half hour {missing}") }
+  for it in model.late_tickets(week) {
+    :late(id, short) = it.trouble else panic("it should be late")
+    for missing in 0..short { found.push("{id} lacks half hour {missing}") }
   }
 
   found
@@ -119,6 +96,19 @@ test "whoever takes whichever day off, no offer does any harm" {
   }
 
   expect offers > 0
+}
+
+test "no offer does any harm in a crowded week" (seed: u64) {
+  set_time_limit(120s)
+  week = crowded_week(seed)
+  before = harms(week)
+  for clash in find_clashes(week) {
+    for (_, offer) in find_remedies(week, clash).flat_map(it => it.offers()) {
+      after = harms(changed(week, offer.change))
+      expect after.filter(harm => not before.has(harm)) == []
+      expect after.size < before.size
+    }
+  }
 }
 
 type Step = toggle(Leave) | slide(block: u8, distance: i8) | accept(clash: u8, offer: u8)

@@ -1,0 +1,164 @@
+// A slow, plain reading of the rules, which goes through a week half an hour at a time. Of the code
+// that it checks, it uses only the types and the tables.
+import ./clashes { Clash, Trouble, find_clashes }
+import ./clocks { TicketClock }
+import ./diaries { Purpose }
+import ./examples { crowded_week }
+import ./sample { sample_week }
+import ./slots { Span }
+import ./team { Agent }
+import ./week { Handover, Job, Leave, Week }
+import ./workload { forecast }
+
+const sunday_night = 7 * 48
+
+fn deadline(clock: TicketClock) -> Int? {
+  var left: Int = clock.allowance
+  customer = clock.customer
+  for slot in clock.starts..sunday_night {
+    local_hour = (sunday_night + slot + customer.zone.offset) / 2
+    is_open = customer.opens <= local_hour % 24 < customer.closes
+    if is_open and local_hour / 24 % 7 < customer.days { left -= 1 }
+    if left == 0 { return slot + 1 }
+  }
+
+  none
+}
+
+pub fn is_in(week: Week, agent: Agent, slot: Int) -> Bool {
+  day = (slot + agent.office.offset).floor_div(48)
+  week.blocks.any(
+    (_, it) => it.kind == :shift and it.owner == agent and it.span.from <= slot < it.span.to
+  ) and not week.leave.any(it => it.agent == agent and it.day == day)
+}
+
+pub data Duty { agent: Agent, purpose: Purpose, from: Int, to: Int }
+
+// Who is expected to do what, and when.
+pub fn duties(week: Week) -> List<Duty> {
+  var found = List<Duty>()
+  for id, it in week.blocks {
+    found += meeting(:block(id), it.owner, it.handover)
+    purpose: Purpose = match it.kind {
+      :shift => continue
+      :phones => :phones
+      :rest => :rest
+      :callback(_, _) => :callback(id)
+    }
+
+    agent = it.handover?.to else it.owner
+    found.push(Duty { agent, purpose, from: it.span.from, to: it.span.to })
+  }
+
+  for id, it in week.tickets { found += meeting(:ticket(id), it.owner, it.handover) }
+
+  found
+}
+
+fn meeting(job: Job, owner: Agent, planned: Handover?) -> List<Duty> {
+  Handover { to, at } = planned else return []
+  [owner, to].map(agent => Duty { agent, purpose: :handover(job), from: at, to: at + 1 })
+}
+
+// The slots that are spent on each ticket.
+fn work(week: Week) -> Map<Int, List<Int>> {
+  booked = duties(week)
+  queue = week.tickets.map((id, it) => (deadline(it.clock) else (sunday_night + 1), id)).sorted()
+  var worked = Map.of(queue, it => (it.1, List<Int>()))
+  for slot in 0..sunday_night {
+    for agent in Agent.all {
+      if not is_in(week, agent, slot) { continue }
+      if booked.any(it => it.agent == agent and it.from <= slot < it.to) { continue }
+      for (due, id) in queue {
+        ticket = week.tickets[id]
+        holder = if ticket.handover is some(it) and slot > it.at { it.to } else { ticket.owner }
+        if holder == agent
+            and ticket.clock.starts <= slot < due
+            and worked[id].size < ticket.effort {
+          worked[id].push(slot)
+          break
+        }
+      }
+    }
+  }
+
+  worked
+}
+
+pub fn late_tickets(week: Week) -> List<Clash> {
+  var found = List<Clash>()
+  for id, worked in work(week) {
+    due = deadline(week.tickets[id].clock) else continue
+    short = week.tickets[id].effort - worked.size
+    if short > 0 { found += runs(:late(id, short), slot => slot == due - 1) }
+  }
+
+  found
+}
+
+fn clashes(week: Week) -> List<Clash> {
+  booked = duties(week)
+  var found = late_tickets(week) + runs(:uncovered, slot => {
+    slot < 5 * 48 and 10 <= slot % 48 < 38 and not booked.any(it => {
+      it.purpose == :phones and it.from <= slot < it.to and is_in(week, it.agent, slot)
+    })
+  })
+
+  for id, it in week.blocks {
+    handover = it.handover else continue
+    if handover.at + 1 <= it.span.from { continue }
+    found.push(Clash { trouble: :unbriefed(handover.to, id), span: it.span })
+  }
+
+  for index, duty in booked {
+    Duty { agent, purpose, from, to } = duty
+    absent = Trouble.absent(agent, purpose)
+    missed = runs(absent, slot => from <= slot < to and not is_in(week, agent, slot))
+    if purpose is :callback(_) | :handover(_) and missed != [] {
+      found.push(Clash { trouble: absent, span: Span { from, to } })
+    }
+
+    for later in booked[index + 1..].filter(it => it.agent == agent) {
+      found += runs(:double_booked(agent, purpose, later.purpose), slot => {
+        from <= slot < to and later.from <= slot < later.to and is_in(week, agent, slot)
+      })
+    }
+  }
+
+  found
+}
+
+// A clash for each unbroken run of slots that has the trouble.
+fn runs(trouble: Trouble, has_it: fn(Int) -> Bool) -> List<Clash> {
+  var found = List<Clash>(), from = 0
+  for to in 0..=sunday_night {
+    if has_it(to) { continue }
+    if from < to { found.push(Clash { trouble, span: Span { from, to } }) }
+    from = to + 1
+  }
+
+  found
+}
+
+fn expect_agreement(week: Week) {
+  expect Map.of(forecast(week), it => (it.id, it.worked)) == work(week)
+  (found, expected) = (find_clashes(week), clashes(week))
+  expect expected.filter(it => not found.has(it)) == []
+  expect found.filter(it => not expected.has(it)) == []
+  expect found.map(it => it.span.from) == expected.map(it => it.span.from).sorted()
+}
+
+test "any clock runs out when the model's does" (clock: TicketClock) {
+  expect clock.deadline() == deadline(clock)
+}
+
+test "a crowded week has the model's forecast and clashes" (seed: u32) {
+  for variation in 0..5 {
+    expect_agreement(crowded_week(u64(seed) * 5 + u64(variation)))
+  }
+}
+
+test "so has the sample week, whoever takes whichever day off" {
+  leave = Leave { agent: Agent.all[each(0..7)], day: each(0..5) }
+  expect_agreement(Week { ..sample_week(), leave: Set.of([leave]) })
+}
