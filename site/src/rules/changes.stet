@@ -14,11 +14,83 @@ pub type Change =
   | hand_over(job: Job, handover: Handover?)
   | remove(Job)
 
+// All that a change may do to a ticket that's already open.
+spec fn ticket_after(change: Change, id: Int, ticket: Ticket) -> Ticket? {
+  match change {
+    :estimate(named, effort) if named == id => Ticket { ..ticket, effort }
+    :reassign(job, owner) if job == :ticket(id) => Ticket { ..ticket, owner, handover: none }
+    :hand_over(job, handover) if job == :ticket(id) => Ticket { ..ticket, handover }
+    :remove(job) if job == :ticket(id) => none
+    else => ticket
+  }
+}
+
+spec fn is_relieved(block: Block, cover: Span) -> Bool {
+  block.kind == :phones and block.span.meets(cover)
+}
+
+// All that a change may do to a block, unless that's a phone duty and is relieved.
+spec fn block_after(week: Week, change: Change, id: Int, block: Block) -> Block? {
+  match change {
+    :place_block(named, span) if named == id => Block { ..block, span }
+    :place_block(named, span) => {
+      shift = week.blocks.get(named) else return block
+      slides = shift.kind == :shift and span.to - span.from == shift.span.to - shift.span.from
+      is_its_break =
+        block.kind == :rest and block.owner == shift.owner and shift.span.covers(block.span)
+      if not (slides and is_its_break) { return block }
+      distance = span.from - shift.span.from
+      Block {
+        ..block,
+        span: Span { from: block.span.from + distance, to: block.span.to + distance },
+      }
+    }
+    :reassign(job, owner) if job == :block(id) => Block { ..block, owner, handover: none }
+    :hand_over(job, handover) if job == :block(id) => Block { ..block, handover }
+    :remove(job) if job == :block(id) => none
+    else => block
+  }
+}
+
 // A change to a job that's gone does nothing.
 pub fn apply(edit week: Week, change: Change) {
   // No change resets or extends a clock, or loses a ticket other than by closing it.
   claim every id, ticket in old week.tickets {
     change == :remove(:ticket(id)) or week.tickets.get(id)?.clock == ticket.clock
+  }
+
+  // A job that changes hands is the same job, and no change touches what it isn't about.
+  claim every id, ticket in old week.tickets {
+    week.tickets.get(id) == ticket_after(change, id, ticket)
+  }
+
+  claim every id, block in old week.blocks {
+    (change is :cover_phones(_, span) and is_relieved(block, span))
+      or week.blocks.get(id) == block_after(old week, change, id, block)
+  }
+
+  claim every day_off: Leave {
+    (week.leave.has(day_off) != (old week.leave).has(day_off)) == (change == :toggle_leave(day_off))
+  }
+
+  // What's asked for is added, and nothing else is.
+  claim match change {
+    :open_ticket(ticket) => week.tickets.get(unused_id(old week.tickets)) == ticket
+    :add_block(block) => week.blocks.get(unused_id(old week.blocks)) == block
+    :cover_phones(owner, span) => any _, block in week.blocks {
+      block == Block { owner, kind: :phones, span }
+    }
+    else => true
+  }
+
+  claim every id, ticket in week.tickets {
+    (old week.tickets).has(id) or change == :open_ticket(ticket)
+  }
+
+  claim every id, block in week.blocks {
+    (old week.blocks).has(id)
+      or change == :add_block(block)
+      or (change is :cover_phones(_, _) and block.kind == :phones)
   }
 
   match change {
@@ -87,7 +159,16 @@ fn place(edit blocks: Map<Int, Block>, id: Int, span: Period) {
 
 // Whoever had the phones in this span is relieved, and keeps the rest of their duty.
 fn cover_phones(edit blocks: Map<Int, Block>, agent: Agent, span: Period) {
-  for id, duty in copy blocks {
+  claim every id, block in old blocks { is_relieved(block, span) or blocks.get(id) == block }
+  claim every id, block in blocks { block.kind == :phones or (old blocks).get(id) == block }
+  claim any _, block in blocks { block == Block { owner: agent, kind: :phones, span } }
+
+  before = copy blocks
+  for id, duty in before {
+    invariant every kept, block in old blocks {
+      (is_relieved(block, span) and not _rest.has(kept)) or blocks.get(kept) == block
+    }
+
     if duty.kind != :phones or not duty.span.meets(span) { continue }
     _ = blocks.swap_remove(id)
     for left in [Span { ..duty.span, to: span.from }, Span { ..duty.span, from: span.to }] {

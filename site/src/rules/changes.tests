@@ -1,4 +1,4 @@
-import ./examples { block, hours, ticket, week_of }
+import ./examples { block, crowded_week, hours, ticket, week_of }
 
 fn monday() -> Week {
   week_of(
@@ -26,6 +26,25 @@ test "cover in the middle of a phone duty splits it" {
   week = changed(monday(), :cover_phones(:tomas, hours(10, 11)))
   expect week.blocks.values().filter(it => it.kind == :phones).sorted_by(it => it.span.from)
     == [block(:ines, :phones, 9, 10), block(:tomas, :phones, 10, 11), block(:ines, :phones, 11, 12)]
+}
+
+fn on_phone_duty(week: Week, slot: Int) -> List<Int> {
+  duties = week.blocks.values().filter(it => it.kind == :phones and it.span.has(slot))
+  duties.map(it => Int(it.owner)).sorted()
+}
+
+test "cover changes who has the phones in its own span, and at no other time" (
+  seed: u64,
+  start: u8,
+  length: u8,
+) {
+  (week, from) = (crowded_week(seed), 52 + Int(start) % 16)
+  span = Span { from, to: from + 1 + Int(length) % 4 }
+  covered = changed(week, :cover_phones(:leo, span))
+  for slot in 48..80 {
+    expected: List<Int> = if span.has(slot) { [Int(Agent.leo)] } else { on_phone_duty(week, slot) }
+    expect on_phone_duty(covered, slot) == expected
+  }
 }
 
 test "leave that's toggled twice is no leave" {

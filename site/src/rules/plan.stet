@@ -5,6 +5,7 @@ import ./week { Week }
 // The agreed week, and the trial that's laid over it, if there is one. A change only ever reaches
 // the trial, and only `keep` replaces the agreed week.
 pub type Plan { pub readonly agreed: Week, trial: Week? = none }
+  claim every method except [keep] { identical(@agreed, old @agreed) }
 
 pub fn Plan.new(take agreed: Week) -> Plan { Plan { agreed } }
 
