@@ -1,44 +1,167 @@
 // A diary is one agent's side of the week: when they're at work, and what they're booked for.
 import ./slots { Span }
 import ./team { Agent }
-import ./week { Handover, Job, Week }
+import ./week { Block, Handover, Job, Week }
 
 pub type Purpose = phones | rest | callback(block_id: Int) | handover(Job)
 
-pub data Booking { purpose: Purpose, span: Span }
+// `source` is the block or ticket that it's for, which tells two breaks at one time apart.
+pub data Booking { source: Job, purpose: Purpose, span: Span }
 
 pub data Diary { shifts: List<Span> = [], days_off: List<Span> = [], bookings: List<Booking> = [] }
 
-pub fn diary(week: Week, agent: Agent) -> Diary {
-  var found = Diary {}
-  for leave in week.leave {
-    if leave.agent == agent { found.days_off.push(leave.span()) }
-  }
+// These say what a week asks of an agent. They read the week itself, so that no claim has to take a
+// diary's word for it.
+pub spec fn is_at_work(week: Week, agent: Agent, slot: Int) -> Bool {
+  not is_on_leave(week, agent, slot)
+    and any _, block in week.blocks { is_shift_of(block, agent) and block.span.has(slot) }
+}
 
-  for id, block in week.blocks {
-    found.note_handover(agent, :block(id), block.owner, block.handover)
-    if block.holder() != agent { continue }
-    match block.kind {
-      :shift => found.shifts.push(block.span)
-      :phones => found.book(:phones, block.span)
-      :rest => found.book(:rest, block.span)
-      :callback(_, _) => found.book(:callback(id), block.span)
+spec fn is_on_leave(week: Week, agent: Agent, slot: Int) -> Bool {
+  any leave in week.leave { leave.agent == agent and leave.span().has(slot) }
+}
+
+spec fn is_shift_of(block: Block, agent: Agent) -> Bool {
+  block.kind == :shift and agent == (block.handover?.to else block.owner)
+}
+
+pub spec fn is_booked(week: Week, agent: Agent, booking: Booking) -> Bool {
+  match booking.source {
+    :ticket(id) => week.tickets.get(id) is some(ticket)
+      and is_meeting(booking, agent, ticket.owner, ticket.handover)
+    :block(id) => week.blocks.get(id) is some(block)
+      and (is_duty(booking, agent, id, block)
+        or is_meeting(booking, agent, block.owner, block.handover))
+  }
+}
+
+spec fn is_duty(booking: Booking, agent: Agent, id: Int, block: Block) -> Bool {
+  agent == (block.handover?.to else block.owner)
+    and booking.span == block.span
+    and match block.kind {
+      :shift => false
+      :phones => booking.purpose == :phones
+      :rest => booking.purpose == :rest
+      :callback(_, _) => booking.purpose == :callback(id)
     }
+}
+
+spec fn is_meeting(booking: Booking, agent: Agent, owner: Agent, planned: Handover?) -> Bool {
+  planned is some(handover)
+    and (agent == owner or agent == handover.to)
+    and booking.purpose == :handover(booking.source)
+    and booking.span == Span { from: handover.at, to: handover.at + 1 }
+}
+
+pub spec fn is_free(week: Week, agent: Agent, slot: Int) -> Bool {
+  is_at_work(week, agent, slot) and every booking: Booking {
+    not (is_booked(week, agent, booking) and booking.span.has(slot))
+  }
+}
+
+pub spec fn answers_phones(week: Week, agent: Agent, slot: Int) -> Bool {
+  is_at_work(week, agent, slot) and any booking: Booking {
+    is_booked(week, agent, booking) and booking.purpose == :phones and booking.span.has(slot)
+  }
+}
+
+pub spec fn has_no_repeats(bookings: [Booking]) -> Bool {
+  every j in 0..bookings.size {
+    every i in 0..j { bookings[i] != bookings[j] }
+  }
+}
+
+pub fn diary(week: Week, agent: Agent) -> Diary {
+  claim every slot: Int { result.is_working(slot) == is_at_work(week, agent, slot) }
+  claim every booking: Booking {
+    result.bookings.has(booking) == is_booked(week, agent, booking)
   }
 
+  claim has_no_repeats(result.bookings)
+  claim every slot: Int { result.is_at_desk(slot) == is_free(week, agent, slot) }
+  claim every slot: Int {
+    result.is_on_phones(slot) == answers_phones(week, agent, slot)
+  }
+
+  var found = Diary { days_off: days_off(week, agent) }
+  for id, block in week.blocks {
+    invariant found.days_off == days_off(week, agent) and has_no_repeats(found.bookings)
+    invariant every span in found.shifts {
+      any _, seen in week.blocks { is_shift_of(seen, agent) and seen.span == span }
+    }
+
+    invariant every seen_id, seen in week.blocks {
+      if is_shift_of(seen, agent) and not _rest.has(seen_id) { found.shifts.has(seen.span) }
+    }
+
+    invariant every booking: Booking {
+      is_seen = booking.source is :block(seen_id) and not _rest.has(seen_id)
+      found.bookings.has(booking) == (is_seen and is_booked(week, agent, booking))
+    }
+
+    found.note_block(agent, id, block)
+  }
+
+  spec from_blocks = found
   for id, ticket in week.tickets {
+    invariant found.days_off == from_blocks.days_off and found.shifts == from_blocks.shifts
+    invariant has_no_repeats(found.bookings)
+    invariant every booking: Booking {
+      is_unseen = booking.source is :ticket(unseen_id) and _rest.has(unseen_id)
+      found.bookings.has(booking) == (not is_unseen and is_booked(week, agent, booking))
+    }
+
     found.note_handover(agent, :ticket(id), ticket.owner, ticket.handover)
   }
 
   found
 }
 
-fn Diary.book(edit self, purpose: Purpose, span: Span) { @bookings.push(Booking { purpose, span }) }
+fn days_off(week: Week, agent: Agent) -> List<Span> {
+  claim every slot: Int {
+    result.any(day => day.has(slot)) == is_on_leave(week, agent, slot)
+  }
+
+  var found = List<Span>()
+  for leave in week.leave {
+    if leave.agent == agent { found.push(leave.span()) }
+  }
+
+  found
+}
+
+fn Diary.note_block(edit self, agent: Agent, id: Int, block: Block) {
+  claim @days_off == old @days_off
+  claim @shifts == if is_shift_of(block, agent) { old @shifts + [block.span] } else { old @shifts }
+  claim every booking: Booking {
+    is_added = booking.source == :block(id)
+      and (is_duty(booking, agent, id, block)
+        or is_meeting(booking, agent, block.owner, block.handover))
+    @bookings.has(booking) == (is_added or (old @bookings).has(booking))
+  }
+
+  claim if has_no_repeats(old @bookings) and (old @bookings).all(it => it.source != :block(id)) {
+    has_no_repeats(@bookings)
+  }
+
+  @note_handover(agent, :block(id), block.owner, block.handover)
+  if block.holder() != agent { return }
+  match block.kind {
+    :shift => @shifts.push(block.span)
+    :phones => @book(:block(id), :phones, block.span)
+    :rest => @book(:block(id), :rest, block.span)
+    :callback(_, _) => @book(:block(id), :callback(id), block.span)
+  }
+}
+
+fn Diary.book(edit self, source: Job, purpose: Purpose, span: Span) {
+  @bookings.push(Booking { source, purpose, span })
+}
 
 // A handover takes up the time of both people.
 fn Diary.note_handover(edit self, agent: Agent, job: Job, owner: Agent, planned: Handover?) {
   handover = planned else return
-  if agent == owner or agent == handover.to { @book(:handover(job), handover.span()) }
+  if agent == owner or agent == handover.to { @book(job, :handover(job), handover.span()) }
 }
 
 pub fn Diary.is_working(self, slot: Int) -> Bool {

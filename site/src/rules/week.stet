@@ -1,6 +1,6 @@
 import json { Json }
 import ./clocks { Customer, TicketClock }
-import ./slots { Day, Period, Slot, Span, slots_per_hour }
+import ./slots { Day, Period, Slot, Span, slots_per_day, slots_per_hour }
 import ./team { Agent, Skill }
 
 // A job's owner and a colleague meet for the half hour `at`, and then the job is the colleague's.
@@ -36,7 +36,13 @@ pub fn Ticket.holder_at(self, slot: Int) -> Agent {
 // A day off, by the calendar of the agent's own office.
 pub data Leave { agent: Agent, day: Day }
 
-pub fn Leave.span(self) -> Span { @agent.office.day(@day) }
+pub fn Leave.span(self) -> Span {
+  claim every slot: Int {
+    result.has(slot) == ((slot + @agent.office.offset).floor_div(slots_per_day) == @day)
+  }
+
+  @agent.office.day(@day)
+}
 
 pub type Job = ticket(id: Int) | block(id: Int)
 
