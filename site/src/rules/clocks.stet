@@ -41,6 +41,8 @@ pub fn TicketClock.deadline(self) -> Int? {
     none => ticks_before(self, horizon) < @allowance
   }
 
+  claim if result is some(due) { @starts < due <= horizon }
+
   var used = 0
   for slot in @starts..horizon {
     if @customer.is_supported(slot) { used += 1 }
@@ -50,11 +52,24 @@ pub fn TicketClock.deadline(self) -> Int? {
   none
 }
 
+// The clock has started and hasn't run out, though it may be paused.
+pub spec fn is_running(clock: TicketClock, slot: Int) -> Bool {
+  clock.starts <= slot < (clock.deadline() else horizon)
+}
+
 // The time in which work on the ticket keeps the promise. It includes the clock's pauses.
-pub fn TicketClock.window(self) -> Span { Span { from: @starts, to: @deadline() else horizon } }
+pub fn TicketClock.window(self) -> Span {
+  claim every slot: Int { result.has(slot) == is_running(self, slot) }
+
+  Span { from: @starts, to: @deadline() else horizon }
+}
 
 // The stretches in which the clock ticks. It's paused between them.
 pub fn TicketClock.ticking(self) -> List<Span> {
+  claim every slot: Int {
+    result.any(run => run.has(slot)) == (is_running(self, slot) and @customer.is_supported(slot))
+  }
+
   @window().parts_where(slot => @customer.is_supported(slot))
 }
 

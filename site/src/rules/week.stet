@@ -30,6 +30,11 @@ pub data Ticket {
 }
 
 pub fn Ticket.holder_at(self, slot: Int) -> Agent {
+  claim match @handover {
+    some(meeting) if meeting.span().to <= slot => result == meeting.to
+    else => result == @owner
+  }
+
   if @handover is some(handover) and handover.at < slot { handover.to } else { @owner }
 }
 

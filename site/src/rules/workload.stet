@@ -1,6 +1,7 @@
 // Plays the week forward to see which tickets get done. In each half hour at the desk, an agent
 // works on whichever of their unfinished tickets is due first.
-import ./diaries { diary }
+import ./clocks { is_running }
+import ./diaries { diary, is_free }
 import ./slots { week_end }
 import ./team { Agent }
 import ./week { Ticket, Week }
@@ -17,6 +18,10 @@ pub fn Progress.occupies(self, agent: Agent, slot: Int) -> Bool {
   @ticket.holder_at(slot) == agent and @worked.has(slot)
 }
 
+spec fn could_work(week: Week, ticket: Ticket, slot: Int) -> Bool {
+  is_running(ticket.clock, slot) and is_free(week, ticket.holder_at(slot), slot)
+}
+
 // The work that's counted could really be done: no more than is needed, each half hour once,
 // before the deadline, and while whoever holds the ticket is at their desk.
 spec fn is_possible(week: Week, progress: Progress) -> Bool {
@@ -24,20 +29,46 @@ spec fn is_possible(week: Week, progress: Progress) -> Bool {
   progress.deadline == ticket.clock.deadline()
     and worked.size <= ticket.effort
     and (every i in 1..worked.size { worked[i - 1] < worked[i] })
-    and every slot in worked {
-      ticket.clock.window().has(slot) and diary(week, ticket.holder_at(slot)).is_at_desk(slot)
-    }
+    and every slot in worked { could_work(week, ticket, slot) }
 }
 
 spec fn are_apart(first: Progress, second: Progress) -> Bool {
-  every slot in second.worked { not first.occupies(second.ticket.holder_at(slot), slot) }
+  every slot in second.worked { not takes_holder(first, second.ticket, slot) }
+}
+
+// Whoever holds the ticket in this slot is working on the other one.
+spec fn takes_holder(other: Progress, ticket: Ticket, slot: Int) -> Bool {
+  other.worked.has(slot) and other.ticket.holder_at(slot) == ticket.holder_at(slot)
+}
+
+// A ticket gets each half hour that it could use, unless it's done by then or a more urgent one
+// has that half hour.
+spec fn wastes_no_time(week: Week, progress: Progress, more_urgent: [Progress]) -> Bool {
+  (ticket, worked) = (progress.ticket, progress.worked)
+  every slot: Int {
+    if could_work(week, ticket, slot) and not worked.has(slot) {
+      (worked.size == ticket.effort and worked.all(it => it < slot))
+        or any other in more_urgent { takes_holder(other, ticket, slot) }
+    }
+  }
+}
+
+// A tie goes to the older ticket.
+spec fn is_more_urgent(first: Progress, second: Progress) -> Bool {
+  if first.deadline == second.deadline { return first.id < second.id }
+  first.deadline is some(due) and if second.deadline is some(other_due) { due < other_due }
 }
 
 // Every ticket's progress, the most urgent first. Letting each ticket in turn take the earliest
 // time that's left comes to the same as giving each half hour to the most urgent ticket.
 pub fn forecast(week: Week) -> List<Progress> {
   claim every id, ticket in week.tickets { result.any(it => it.id == id and it.ticket == ticket) }
+  claim every progress in result { week.tickets.get(progress.id) == progress.ticket }
   claim every progress in result { is_possible(week, progress) }
+  claim every i in 0..result.size { wastes_no_time(week, result[i], result[..i]) }
+  claim every j in 0..result.size {
+    every i in 0..j { is_more_urgent(result[i], result[j]) }
+  }
 
   // Nobody works on two tickets at once.
   claim every j in 0..result.size {
@@ -62,6 +93,7 @@ pub fn forecast(week: Week) -> List<Progress> {
 fn work_on(week: Week, id: Int, ticket: Ticket, more_urgent: [Progress]) -> Progress {
   claim result.id == id and result.ticket == ticket and is_possible(week, result)
   claim every other in more_urgent { are_apart(other, result) }
+  claim wastes_no_time(week, result, more_urgent)
 
   window = ticket.clock.window()
   (owner, colleague) = (diary(week, ticket.owner), diary(week, ticket.holder_at(week_end)))
