@@ -1,4 +1,6 @@
-import ./diaries { Diary, Purpose, diary }
+import ./diaries {
+  Booking, Diary, Purpose, answers_phones, diary, has_no_repeats, is_at_work, is_booked,
+}
 import ./slots { Span, week_end, whole_week }
 import ./team { Agent, is_line_open }
 import ./week { Week }
@@ -14,8 +16,60 @@ pub type Trouble =
   | unbriefed(agent: Agent, block_id: Int)
   | uncovered
 
+// Whether a week really has this trouble in this half hour. The list of clashes and the offers are
+// both judged by this. A ticket that's three slots short also counts as two short, and as one.
+pub spec fn goes_wrong(week: Week, trouble: Trouble, slot: Int) -> Bool {
+  match trouble {
+    :late(id, short) => any progress in forecast(week) {
+      missing = progress.ticket.effort - progress.worked.size
+      progress.id == id
+        and progress.deadline is some(due)
+        and slot == due - 1
+        and max(short, 1) <= missing
+    }
+    :double_booked(agent, first, second) => is_at_work(week, agent, slot) and any one: Booking {
+      is_booked(week, agent, one) and is_for(one, first, slot) and any other: Booking {
+        other != one and is_booked(week, agent, other) and is_for(other, second, slot)
+      }
+    }
+    :absent(agent, purpose) => purpose is :callback(_) | :handover(_) and any promise: Booking {
+      is_booked(week, agent, promise)
+        and is_for(promise, purpose, slot)
+        and any missed in promise.span.from..promise.span.to { not is_at_work(week, agent, missed) }
+    }
+    :unbriefed(agent, id) => week.blocks.get(id) is some(block)
+      and block.span.has(slot)
+      and block.handover is some(handover)
+      and handover.to == agent
+      and handover.at + 1 > block.span.from
+    :uncovered => 0 <= slot < week_end
+      and is_line_open(slot)
+      and every agent: Agent { not answers_phones(week, agent, slot) }
+  }
+}
+
+spec fn is_for(booking: Booking, purpose: Purpose, slot: Int) -> Bool {
+  booking.purpose == purpose and booking.span.has(slot)
+}
+
 // A late ticket's span is the last half hour on its clock.
 pub data Clash { trouble: Trouble, span: Span }
+
+pub spec fn Clash.tells_of(self, trouble: Trouble, slot: Int) -> Bool {
+  @span.has(slot) and match @trouble {
+    :late(id, short) =>
+      trouble is :late(told_id, told_short) and told_id == id and told_short <= short
+    :double_booked(agent, first, second) => {
+      trouble == :double_booked(agent, first, second)
+        or trouble == :double_booked(agent, second, first)
+    }
+    else => trouble == @trouble
+  }
+}
+
+pub spec fn reports(clashes: [Clash], trouble: Trouble, slot: Int) -> Bool {
+  any clash in clashes { clash.tells_of(trouble, slot) }
+}
 
 // How many slots of work or of cover are missing.
 pub fn Clash.size(self) -> Int {
@@ -24,6 +78,18 @@ pub fn Clash.size(self) -> Int {
 
 // Whether this is the other clash, or what's left of it. One that has grown or moved isn't.
 pub fn Clash.is_part_of(self, other: Clash) -> Bool {
+  claim if @span.from < @span.to {
+    result == every trouble: Trouble {
+      every slot: Int {
+        if @tells_of(trouble, slot) { other.tells_of(trouble, slot) }
+      }
+    }
+  }
+
+  prove if @span.from < @span.to {
+    @tells_of(@trouble, @span.from) and @tells_of(@trouble, @span.to - 1)
+  }
+
   other.span.covers(@span) and match (@trouble, other.trouble) {
     (:late(id, short), :late(other_id, other_short)) => id == other_id and short <= other_short
     (:double_booked(agent, first, second), trouble) => {
@@ -47,20 +113,45 @@ pub spec fn reports_gap(clashes: [Clash], slot: Int) -> Bool {
   any clash in clashes { clash.trouble == :uncovered and clash.span.has(slot) }
 }
 
+// Of the troubles that are asked about, none is missed and none is made up.
+spec fn is_exact(clashes: [Clash], week: Week, is_asked: pure fn(Trouble) -> Bool) -> Bool {
+  (every clash in clashes { clash.span.from < clash.span.to }) and every trouble: Trouble {
+    every slot: Int {
+      reports(clashes, trouble, slot) == (is_asked(trouble) and goes_wrong(week, trouble, slot))
+    }
+  }
+}
+
 // All that's wrong with a week, the earliest first.
 pub fn find_clashes(week: Week) -> List<Clash> {
+  claim is_exact(result, week, _ => true)
+
   var found = late_tickets(week) + phone_gaps(week) + unbriefed_callbacks(week)
-  for agent in Agent.all {
-    own = diary(week, agent)
-    found += double_bookings(agent, own) + absences(agent, own)
+  for at, agent in Agent.all {
+    invariant is_exact(found, week, it => match it {
+      :double_booked(who, _, _) | :absent(who, _) => Int(who) < at
+      else => true
+    })
+
+    found += diary_clashes(week, agent)
   }
 
   found.sorted_by(clash => clash.span.from)
 }
 
 fn late_tickets(week: Week) -> List<Clash> {
+  claim is_exact(result, week, it => it is :late(_, _))
   claim every progress in forecast(week) {
     if progress.is_late() { reports_late(result, progress.id) }
+  }
+
+  // Only a ticket that's late is called late, and it's just as short as is said.
+  claim every clash in result {
+    clash.trouble is :late(id, short) and short > 0 and any progress in forecast(week) {
+      progress.id == id
+        and progress.deadline == clash.span.to
+        and progress.worked.size + short == progress.ticket.effort
+    }
   }
 
   forecast(week).filter(it => it.is_late()).map(it => {
@@ -70,6 +161,7 @@ fn late_tickets(week: Week) -> List<Clash> {
 }
 
 fn phone_gaps(week: Week) -> List<Clash> {
+  claim is_exact(result, week, it => it == :uncovered)
   claim every slot in 0..week_end {
     is_answered = Agent.all.any(agent => diary(week, agent).is_on_phones(slot))
     reports_gap(result, slot) == (is_line_open(slot) and not is_answered)
@@ -82,34 +174,115 @@ fn phone_gaps(week: Week) -> List<Clash> {
   gaps.map(span => Clash { trouble: :uncovered, span })
 }
 
+fn diary_clashes(week: Week, agent: Agent) -> List<Clash> {
+  claim is_exact(
+    result,
+    week,
+    it => it is :double_booked(who, _, _) | :absent(who, _) and who == agent,
+  )
+
+  own = diary(week, agent)
+  double_bookings(agent, own) + absences(agent, own)
+}
+
+// The booking at `later` and one of the first `earlier` bookings make this trouble.
+spec fn collides(
+  agent: Agent,
+  own: Diary,
+  later: Int,
+  earlier: Int,
+  trouble: Trouble,
+  slot: Int,
+) -> Bool {
+  require 0 <= earlier <= later < own.bookings.size
+
+  second = own.bookings[later]
+  own.is_working(slot) and second.span.has(slot) and any i in 0..earlier {
+    first = own.bookings[i]
+    Clash {
+      trouble: :double_booked(agent, first.purpose, second.purpose),
+      span: first.span,
+    }.tells_of(trouble, slot)
+  }
+}
+
 // Bookings that overlap while the agent is away aren't counted, since neither of them happens.
 fn double_bookings(agent: Agent, own: Diary) -> List<Clash> {
+  claim every clash in result { clash.span.from < clash.span.to }
+  claim every trouble: Trouble {
+    every slot: Int {
+      reports(result, trouble, slot)
+        == any k in 0..own.bookings.size { collides(agent, own, k, k, trouble, slot) }
+    }
+  }
+
   var found = List<Clash>()
-  for i, second in own.bookings {
-    for first in own.bookings[..i] {
-      span = first.span.overlap(second.span) else continue
-      for part in span.parts_where(slot => own.is_working(slot)) {
-        found.push(Clash {
-          trouble: :double_booked(agent, first.purpose, second.purpose),
-          span: part,
-        })
+  for j, second in own.bookings {
+    invariant every trouble: Trouble {
+      every slot: Int {
+        reports(found, trouble, slot) == any k in 0..j { collides(agent, own, k, k, trouble, slot) }
       }
+    }
+
+    spec so_far = found
+    for i, first in own.bookings[..j] {
+      invariant every trouble: Trouble {
+        every slot: Int {
+          reports(found, trouble, slot)
+            == (reports(so_far, trouble, slot) or collides(agent, own, j, i, trouble, slot))
+        }
+      }
+
+      span = first.span.overlap(second.span) else continue
+      found += while_working(own, Clash {
+        trouble: :double_booked(agent, first.purpose, second.purpose),
+        span,
+      })
     }
   }
 
   found
 }
 
+fn while_working(own: Diary, clash: Clash) -> List<Clash> {
+  claim every part in result { part.span.from < part.span.to }
+  claim every trouble: Trouble {
+    every slot: Int {
+      reports(result, trouble, slot) == (clash.tells_of(trouble, slot) and own.is_working(slot))
+    }
+  }
+
+  clash.span.parts_where(slot => own.is_working(slot)).map(span => Clash { ..clash, span })
+}
+
 // Nobody misses a break, and a missed phone duty is only a clash if it leaves a gap.
 fn absences(agent: Agent, own: Diary) -> List<Clash> {
+  claim every trouble: Trouble {
+    every slot: Int {
+      reports(result, trouble, slot)
+        == (trouble is :absent(who, purpose)
+          and who == agent
+          and purpose is :callback(_) | :handover(_)
+          and any promise in own.bookings {
+            is_for(promise, purpose, slot) and not own.works_through(promise.span)
+          })
+    }
+  }
+
+  claim every clash in result { clash.span.from < clash.span.to }
+
   promises = own.bookings.filter(it => it.purpose is :callback(_) | :handover(_))
   missed = promises.filter(it => not own.works_through(it.span))
   missed.map(it => Clash { trouble: :absent(agent, it.purpose), span: it.span })
 }
 
 fn unbriefed_callbacks(week: Week) -> List<Clash> {
+  claim is_exact(result, week, it => it is :unbriefed(_, _))
+
   var found = List<Clash>()
   for id, block in week.blocks {
+    invariant is_exact(found, week, it => it is :unbriefed(_, seen) and not _rest.has(seen))
+
     if block.handover is some(handover) and handover.at >= block.span.from {
       found.push(Clash { trouble: :unbriefed(handover.to, id), span: block.span })
     }

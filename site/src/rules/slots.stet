@@ -42,6 +42,7 @@ pub fn Span.meets(self, other: Span) -> Bool { @overlap(other) is not none }
 // Joins slots, which are given in order, into unbroken stretches.
 pub fn stretches(slots: [Int]) -> List<Span> {
   claim every slot: Int { result.any(stretch => stretch.has(slot)) == slots.has(slot) }
+  claim every stretch in result { stretch.from < stretch.to }
 
   var found = List<Span>()
   for slot in slots {
@@ -62,6 +63,8 @@ pub fn Span.parts_where(self, holds: pure fn(Int) -> Bool) -> List<Span> {
   claim every slot: Int {
     result.any(part => part.has(slot)) == (@has(slot) and holds(slot))
   }
+
+  claim every part in result { part.from < part.to }
 
   var slots = List<Int>()
   for slot in @from..@to {
