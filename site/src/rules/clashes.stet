@@ -19,6 +19,8 @@ pub type Trouble =
 // Whether a week really has this trouble in this half hour. The list of clashes and the offers are
 // both judged by this. A ticket that's three slots short also counts as two short, and as one.
 pub spec fn goes_wrong(week: Week, trouble: Trouble, slot: Int) -> Bool {
+  opaque
+
   match trouble {
     :late(id, short) => any progress in forecast(week) {
       missing = progress.ticket.effort - progress.worked.size
@@ -45,6 +47,16 @@ pub spec fn goes_wrong(week: Week, trouble: Trouble, slot: Int) -> Bool {
     :uncovered => 0 <= slot < week_end
       and is_line_open(slot)
       and every agent: Agent { not answers_phones(week, agent, slot) }
+  }
+}
+
+pub spec fn is_no_worse(after: Week, before: Week) -> Bool {
+  opaque
+
+  every trouble: Trouble {
+    every slot: Int {
+      if goes_wrong(after, trouble, slot) { goes_wrong(before, trouble, slot) }
+    }
   }
 }
 

@@ -1,7 +1,7 @@
 // Looks for colleagues who could take something over to settle a clash. The search only proposes.
 // Each proposal is played out on a copy of the week, and is dropped if it does any harm.
 import ./changes { Change, changed }
-import ./clashes { Clash, find_clashes, reports_gap, reports_late }
+import ./clashes { Clash, find_clashes, is_no_worse, reports_gap, reports_late }
 import ./diaries { Purpose, diary }
 import ./slots { Period, Span }
 import ./team { Agent, Skill, has_skill }
@@ -87,10 +87,13 @@ fn colleagues(week: Week, clash: Clash, need: Need) -> List<Agent> {
   Agent.all.filter(agent => agent != giver)
 }
 
-// The change adds no clash, makes none worse, and doesn't leave this one as it was.
+// Nothing goes wrong after the change that didn't before. In the list too, it adds no clash, makes
+// none worse, and doesn't leave this one as it was.
 spec fn only_helps(week: Week, clash: Clash, change: Change) -> Bool {
+  opaque
+
   (before, after) = (find_clashes(week), find_clashes(changed(week, change)))
-  after.size <= before.size and every left in after {
+  is_no_worse(changed(week, change), week) and after.size <= before.size and every left in after {
     (any earlier in before { left.is_part_of(earlier) }) and not clash.is_part_of(left)
   }
 }
@@ -189,7 +192,11 @@ fn best_of(week: Week, clash: Clash, proposals: [Proposal]) -> Answer {
   before = find_clashes(week)
   var best = Answer.too_little_time
   for proposal in proposals {
-    answer = judge(clash, proposal, before, find_clashes(changed(week, proposal.change)))
+    invariant if best is :offer(offer) { only_helps(week, clash, offer.change) }
+
+    tried = changed(week, proposal.change)
+    answer = judge(clash, proposal, before, find_clashes(tried))
+    prove if answer is :offer(_) { is_no_worse(tried, week) }
     if answer.rank() < best.rank() { best = answer }
     if best is :offer(offer) and offer.remains is none { break }
   }

@@ -1,6 +1,6 @@
 // Answers the lead's question for everybody at once: what would this day off cost?
 import ./changes { changed }
-import ./clashes { Clash, find_clashes }
+import ./clashes { Clash, find_clashes, is_no_worse }
 import ./diaries { diary }
 import ./slots { whole_week, workdays }
 import ./team { Agent }
@@ -9,6 +9,11 @@ import ./workload { forecast }
 
 // The clashes that each day of leave would add or worsen. Leave that's already given is left out.
 pub fn leave_costs(week: Week) -> Map<Leave, List<Clash>> {
+  // A day that's shown as clear breaks nothing.
+  claim every leave: Leave {
+    if risk(result.get(leave)) == :clear { is_no_worse(changed(week, :toggle_leave(leave)), week) }
+  }
+
   before = find_clashes(week)
   var costs = Map<Leave, List<Clash>>()
   for agent in Agent.all {
