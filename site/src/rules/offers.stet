@@ -21,6 +21,7 @@ pub type Answer =
   | not_free
   | too_little_time
   | would_cause(Clash)
+  | would_split
 
 // One way to settle a clash, with each colleague's answer, the most useful first.
 pub data Remedy { need: Need, answers: List<(Agent, Answer)> }
@@ -221,9 +222,12 @@ fn judge(clash: Clash, proposal: Proposal, before: [Clash], after: [Clash]) -> A
   if after.any(left => clash.is_part_of(left)) { return :too_little_time }
   if after.first_where(left => left.is_new(before)) is some(harm) { return :would_cause(harm) }
 
-  // Covering only the middle of a gap would turn one clash into two.
-  if after.size > before.size { return :too_little_time }
-  remains = after.first_where(left => left.is_part_of(clash))
+  // Covering only the middle of a clash would turn it into two. The count alone may not show that,
+  // since the same cover can settle another clash.
+  parts = after.filter(left => left.is_part_of(clash))
+  remains = parts.first_where(whole => parts.all(part => part.is_part_of(whole)))
+  is_split = remains is none and not parts.is_empty()
+  if is_split or after.size > before.size { return :would_split }
   :offer(Offer { change: proposal.change, stretch: proposal.stretch, remains })
 }
 
@@ -231,7 +235,7 @@ fn judge(clash: Clash, proposal: Proposal, before: [Clash], after: [Clash]) -> A
 fn Answer.rank(self) -> (Int, Int) {
   match self {
     :offer(offer) => (0, offer.remains?.size() else 0)
-    :would_cause(_) => (1, 0)
+    :would_cause(_) | :would_split => (1, 0)
     :too_little_time | :no_shared_time | :not_free => (2, 0)
     :lacks_skill(_) => (3, 0)
   }

@@ -39,10 +39,34 @@ test "an offer that only eases the clash says what would be left" {
 test "phone cover isn't offered if it would split the gap in two" {
   week = week_of([block(:ines, :shift, 8, 12), block(:noor, :shift, 13, 21)], [])
   gap = find_clashes(week)[0]
-  expect ask(week, gap, :phones(gap.span), :ines) == :too_little_time
+  expect ask(week, gap, :phones(gap.span), :ines) == :would_split
   expect ask(week, gap, :phones(gap.span), :leo) == :not_free
   expect ask(week, gap, :phones(gap.span), :noor) is :offer(offer)
     and offer.remains?.span == hours(5, 13)
+}
+
+// Inês has the phones from 9 to 15, and these bookings too. Marta can cover from 11 to 12.
+fn answer_for_double_booking(bookings: List<Block>, selected: Span) -> Answer {
+  usual: List<Block> = [
+    block(:ines, :shift, 8, 18), block(:ines, :phones, 9, 15), block(:marta, :shift, 11, 12),
+  ]
+  week = week_of(usual + bookings, [])
+  clash = find_clashes(week).first_where(it => it.span == selected) else panic("it should clash")
+  ask(week, clash, :phones(selected), :marta)
+}
+
+test "nor if it would split one clash while it settles another" {
+  bookings: List<Block> = [
+    block(:ines, :callback(:maple, :network), 10, 14),
+    block(:ines, :rest, 11, 12),
+  ]
+  expect answer_for_double_booking(bookings, hours(10, 14)) == :would_split
+}
+
+test "what's said to be left is the whole of it, and not a shorter clash inside it" {
+  breaks: List<Block> = [block(:ines, :rest, 12, 13), block(:ines, :rest, 11, 15)]
+  expect answer_for_double_booking(breaks, hours(11, 15)) is :offer(offer)
+    and offer.remains?.span == hours(12, 15)
 }
 
 // Judges a week by the model, without the diaries, the forecast or the list of clashes.

@@ -71,6 +71,7 @@ fn outcome(answer: Answer) -> Text {
     :no_shared_time => "shares no free time early enough"
     :not_free => "isn’t free then"
     :too_little_time => "hasn’t enough time to help"
+    :would_split => "could, but that would split a clash in two"
     :would_cause(clash) =>
       "could, but then {clash_words.headline(clash).replace("Nobody", "nobody")}"
   }

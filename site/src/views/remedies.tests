@@ -87,3 +87,14 @@ test "a callback that's moved to before its handover needs an earlier one" {
   select_clash(tab, "Marta calls back before the handover")
   expect tab.texts(css(".remedies h3")) == ["Hand over the callback to Monsoon Tea"]
 }
+
+test "a colleague who's free only in the middle of a gap is told why that won't do" {
+  tab = open_tab("/")
+  tab.click("Inês off on Wednesday")
+
+  // The gap is from 08:30 to 12:00, and Marta now works from 10:00 to 11:00.
+  tab.press_in("Marta’s shift, Wed 10:00–18:00", "enter")
+  tab.type("Lasts", "1 h")
+  tab.click("Nobody is on the phones, Wed 08:30–12:00")
+  expect tab.texts(css(".refusal")).has("Marta could, but that would split a clash in two")
+}
