@@ -1,5 +1,6 @@
 // Looks for colleagues who could take something over to settle a clash. The search only proposes.
 // Each proposal is played out on a copy of the week, and is dropped if it does any harm.
+import ./answers { is_all_that_remains, is_fair, only_helps }
 import ./changes { Change, changed }
 import ./clashes { Clash, find_clashes, is_no_worse, reports_gap, reports_late }
 import ./diaries { Purpose, diary }
@@ -37,14 +38,14 @@ pub fn Remedy.offers(self) -> List<(Agent, Offer)> {
 pub fn find_remedies(week: Week, clash: Clash) -> List<Remedy> {
   claim every remedy in result {
     every reply in remedy.answers {
-      if reply.1 is :offer(offer) { only_helps(week, clash, offer.change) }
+      if reply.1 is :offer(offer) { only_helps(week, clash, offer) }
     }
   }
 
   claim every remedy in result {
     every reply in remedy.answers {
-      if remedy.need is :job(job) and reply.1 is :offer(offer) {
-        is_fair(week, job, reply.0, offer.change)
+      if reply.1 is :offer(offer) {
+        is_fair(week, remedy.need, reply.0, offer.change, offer.stretch)
       }
     }
   }
@@ -88,34 +89,9 @@ fn colleagues(week: Week, clash: Clash, need: Need) -> List<Agent> {
   Agent.all.filter(agent => agent != giver)
 }
 
-// Nothing goes wrong after the change that didn't before. In the list too, it adds no clash, makes
-// none worse, and doesn't leave this one as it was.
-spec fn only_helps(week: Week, clash: Clash, change: Change) -> Bool {
-  opaque
-
-  (before, after) = (find_clashes(week), find_clashes(changed(week, change)))
-  is_no_worse(changed(week, change), week) and after.size <= before.size and every left in after {
-    (any earlier in before { left.is_part_of(earlier) }) and not clash.is_part_of(left)
-  }
-}
-
-// Nobody is handed a job that they can't do, or is called to a handover when they're off or busy.
-spec fn is_fair(week: Week, job: Job, colleague: Agent, change: Change) -> Bool {
-  unplanned = changed(week, :hand_over(job, none))
-  change is :hand_over(handed, some(handover))
-    and handed == job
-    and handover.to == colleague
-    and (if week.skill_for(job) is some(skill) { has_skill(colleague, skill) })
-    and diary(unplanned, colleague).is_at_desk(handover.at)
-    and week.owner_of(job) is some(owner)
-    and diary(unplanned, owner).is_at_desk(handover.at)
-}
-
 fn ask(week: Week, clash: Clash, need: Need, colleague: Agent) -> Answer {
-  claim if result is :offer(offer) { only_helps(week, clash, offer.change) }
-  claim if need is :job(job) and result is :offer(offer) {
-    is_fair(week, job, colleague, offer.change)
-  }
+  claim if result is :offer(offer) { only_helps(week, clash, offer) }
+  claim if result is :offer(offer) { is_fair(week, need, colleague, offer.change, offer.stretch) }
 
   match need {
     :job(job) => ask_to_take(week, clash, job, colleague)
@@ -126,8 +102,10 @@ fn ask(week: Week, clash: Clash, need: Need, colleague: Agent) -> Answer {
 data Proposal { change: Change, stretch: Span }
 
 fn ask_to_take(week: Week, clash: Clash, job: Job, colleague: Agent) -> Answer {
-  claim if result is :offer(offer) { only_helps(week, clash, offer.change) }
-  claim if result is :offer(offer) { is_fair(week, job, colleague, offer.change) }
+  claim if result is :offer(offer) { only_helps(week, clash, offer) }
+  claim if result is :offer(offer) {
+    is_fair(week, :job(job), colleague, offer.change, offer.stretch)
+  }
 
   if week.skill_for(job) is some(skill) and not has_skill(colleague, skill) {
     return :lacks_skill(skill)
@@ -161,7 +139,8 @@ fn meetings(job: Job, colleague: Agent, shared: [Span], best_time: Int) -> List<
     proposal.change is :hand_over(handed, some(handover))
       and handed == job
       and handover.to == colleague
-      and shared.any(stretch => stretch.has(handover.at))
+      and shared.has(proposal.stretch)
+      and proposal.stretch.has(handover.at)
   }
 
   var times = List<(Int, Span)>()
@@ -176,6 +155,11 @@ fn meetings(job: Job, colleague: Agent, shared: [Span], best_time: Int) -> List<
 }
 
 fn ask_to_cover(week: Week, clash: Clash, span: Span, colleague: Agent) -> Answer {
+  claim if result is :offer(offer) { only_helps(week, clash, offer) }
+  claim if result is :offer(offer) {
+    is_fair(week, :phones(span), colleague, offer.change, offer.stretch)
+  }
+
   own = diary(week, colleague)
   free = span.parts_where(slot => own.is_at_desk(slot))
   if free.is_empty() { return :not_free }
@@ -187,13 +171,15 @@ fn ask_to_cover(week: Week, clash: Clash, span: Span, colleague: Agent) -> Answe
 
 // Offers the first harmless proposal that settles the clash, or else the one that leaves least.
 fn best_of(week: Week, clash: Clash, proposals: [Proposal]) -> Answer {
-  claim if result is :offer(offer) { only_helps(week, clash, offer.change) }
-  claim if result is :offer(offer) { proposals.any(it => it.change == offer.change) }
+  claim if result is :offer(offer) { only_helps(week, clash, offer) }
+  claim if result is :offer(offer) {
+    proposals.any(it => it.change == offer.change and it.stretch == offer.stretch)
+  }
 
   before = find_clashes(week)
   var best = Answer.too_little_time
   for proposal in proposals {
-    invariant if best is :offer(offer) { only_helps(week, clash, offer.change) }
+    invariant if best is :offer(offer) { only_helps(week, clash, offer) }
 
     tried = changed(week, proposal.change)
     answer = judge(clash, proposal, before, find_clashes(tried))
@@ -206,6 +192,8 @@ fn best_of(week: Week, clash: Clash, proposals: [Proposal]) -> Answer {
 }
 
 fn judge(clash: Clash, proposal: Proposal, before: [Clash], after: [Clash]) -> Answer {
+  claim if result is :offer(offer) { is_all_that_remains(offer.remains, clash, after) }
+
   // No customer who was being looked after is let down for the sake of another.
   claim if result is :offer(_) {
     every id: Int {

@@ -58,6 +58,14 @@ pub data Week {
 }
 
 pub fn Week.owner_of(self, job: Job) -> Agent? {
+  claim every id, ticket in @tickets {
+    if job == :ticket(id) { result == ticket.owner }
+  }
+
+  claim every id, block in @blocks {
+    if job == :block(id) { result == block.owner }
+  }
+
   match job {
     :ticket(id) => @tickets.get(id)?.owner
     :block(id) => @blocks.get(id)?.owner
@@ -73,6 +81,14 @@ pub fn Week.handover_of(self, job: Job) -> Handover? {
 
 // The skill that a job needs, if it needs one.
 pub fn Week.skill_for(self, job: Job) -> Skill? {
+  claim every id, ticket in @tickets {
+    if job == :ticket(id) { result == ticket.skill }
+  }
+
+  claim every id, block in @blocks {
+    if job == :block(id) and block.kind is :callback(_, skill) { result == skill }
+  }
+
   match job {
     :ticket(id) => @tickets.get(id)?.skill
     :block(id) => if (try @blocks.get(id)).kind is :callback(_, skill) { skill } else { none }

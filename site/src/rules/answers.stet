@@ -1,0 +1,86 @@
+// What each of a colleague's answers has to mean. offers.stet is proved against these.
+import ./changes { Change, changed }
+import ./clashes { Clash, find_clashes, is_no_worse }
+import ./clocks { horizon }
+import ./diaries { is_at_work, is_free }
+import ./offers { Need, Offer }
+import ./slots { Span }
+import ./team { Agent, has_skill }
+import ./week { Job, Week }
+
+// Nothing goes wrong after the offer that didn't before. In the list too, it adds no clash, makes
+// none worse, and doesn't leave this one as it was.
+pub spec fn only_helps(week: Week, clash: Clash, offer: Offer) -> Bool {
+  opaque
+
+  tried = changed(week, offer.change)
+  (before, after) = (find_clashes(week), find_clashes(tried))
+  is_no_worse(tried, week)
+    and after.size <= before.size
+    and is_all_that_remains(offer.remains, clash, after)
+    and every left in after {
+      (any earlier in before { left.is_part_of(earlier) }) and not clash.is_part_of(left)
+    }
+}
+
+pub spec fn is_all_that_remains(remains: Clash?, clash: Clash, after: [Clash]) -> Bool {
+  (if remains is some(whole) { after.has(whole) and whole.is_part_of(clash) })
+    and every left in after {
+      if left.is_part_of(clash) { remains is some(whole) and left.is_part_of(whole) }
+    }
+}
+
+// Nobody is given work that they can't do, and all of the stretch that's shown is really free.
+pub spec fn is_fair(
+  week: Week,
+  need: Need,
+  colleague: Agent,
+  change: Change,
+  stretch: Span,
+) -> Bool {
+  opaque
+
+  (every slot in stretch.from..stretch.to { has_time(week, need, colleague, slot) })
+    and match need {
+      :job(job) => change is :hand_over(handed, some(handover))
+        and handed == job
+        and handover.to == colleague
+        and stretch.has(handover.at)
+        and (if week.skill_for(job) is some(skill) { has_skill(colleague, skill) })
+        and not would_miss(week, job, colleague)
+      :phones(_) => change is :cover_phones(agent, span) and agent == colleague and span == stretch
+    }
+}
+
+// The colleague could take the phones in this slot, or meet the job's owner before it's too late.
+pub spec fn has_time(week: Week, need: Need, colleague: Agent, slot: Int) -> Bool {
+  match need {
+    :job(job) => {
+      is_in_time(week, job, slot)
+        and is_free(unplanned(week, job), colleague, slot)
+        and week.owner_of(job) is some(owner)
+        and is_free(unplanned(week, job), owner, slot)
+    }
+    :phones(span) => span.has(slot) and is_free(week, colleague, slot)
+  }
+}
+
+// A new handover replaces the job's old one, so that doesn't count as being busy.
+spec fn unplanned(week: Week, job: Job) -> Week { changed(week, :hand_over(job, none)) }
+
+// A meeting in this slot is over by the time that the clock runs out, or the callback begins.
+spec fn is_in_time(week: Week, job: Job, slot: Int) -> Bool {
+  match job {
+    :ticket(id) =>
+      week.tickets.get(id) is some(it) and slot + 1 <= (it.clock.deadline() else horizon)
+    :block(id) => week.blocks.get(id) is some(it) and slot + 1 <= it.span.from
+  }
+}
+
+spec fn would_miss(week: Week, job: Job, colleague: Agent) -> Bool {
+  job is :block(id)
+    and week.blocks.get(id) is some(call)
+    and any slot in call.span.from..call.span.to {
+      not is_at_work(unplanned(week, job), colleague, slot)
+    }
+}
