@@ -3,10 +3,10 @@ import ./changes { Change, changed }
 import ./clashes { Clash, find_clashes, is_no_worse }
 import ./clocks { horizon }
 import ./diaries { is_at_work, is_free }
-import ./offers { Need, Offer }
-import ./slots { Span }
+import ./offers { Answer, Need, Offer, Proposal }
+import ./slots { Slot, Span }
 import ./team { Agent, has_skill }
-import ./week { Job, Week }
+import ./week { Handover, Job, Week }
 
 // Nothing goes wrong after the offer that didn't before. In the list too, it adds no clash, makes
 // none worse, and doesn't leave this one as it was.
@@ -83,4 +83,76 @@ spec fn would_miss(week: Week, job: Job, colleague: Agent) -> Bool {
     and any slot in call.span.from..call.span.to {
       not is_at_work(unplanned(week, job), colleague, slot)
     }
+}
+
+// A refusal gives a reason that's true. So a search that refused everybody couldn't be proved.
+pub spec fn is_truthful(
+  week: Week,
+  clash: Clash,
+  need: Need,
+  colleague: Agent,
+  answer: Answer,
+) -> Bool {
+  opaque
+
+  match (answer, need) {
+    (:offer(_), _) => true
+    (:lacks_skill(skill), :job(job)) =>
+      week.skill_for(job) == skill and not has_skill(colleague, skill)
+    (:not_free, :job(job)) => would_miss(week, job, colleague)
+    (:not_free, :phones(_)) | (:no_shared_time, :job(_)) => every slot: Int {
+      not has_time(week, need, colleague, slot)
+    }
+    (_, :phones(_)) => was_tried(week, clash, need, colleague, answer)
+    (_, :job(job)) => was_tried(week, clash, need, colleague, answer) and every at: Slot {
+      if has_time(week, need, colleague, at) {
+        does_no_better(week, clash, :hand_over(job, Handover { to: colleague, at }), answer)
+      }
+    }
+  }
+}
+
+spec fn was_tried(week: Week, clash: Clash, need: Need, colleague: Agent, refusal: Answer) -> Bool {
+  any proposal: Proposal {
+    is_fair(week, need, colleague, proposal.change, proposal.stretch)
+      and ends_in(week, clash, proposal.change, refusal)
+  }
+}
+
+// The change would turn out as the refusal says.
+pub spec fn ends_in(week: Week, clash: Clash, change: Change, refusal: Answer) -> Bool {
+  opaque
+
+  (before, after) = (find_clashes(week), find_clashes(changed(week, change)))
+  match refusal {
+    :too_little_time => is_among(clash, after)
+    :would_cause(harm) =>
+      not is_among(clash, after) and after.has(harm) and not is_among(harm, before)
+    :would_split =>
+      not is_among(clash, after) and not adds(before, after) and splits(clash, before, after)
+    else => false
+  }
+}
+
+// The change couldn't be offered either, and wouldn't even help if that's the reason given.
+pub spec fn does_no_better(week: Week, clash: Clash, change: Change, refusal: Answer) -> Bool {
+  opaque
+
+  (before, after) = (find_clashes(week), find_clashes(changed(week, change)))
+  is_among(clash, after)
+    or (refusal != :too_little_time and (adds(before, after) or splits(clash, before, after)))
+}
+
+spec fn is_among(clash: Clash, clashes: [Clash]) -> Bool {
+  any other in clashes { clash.is_part_of(other) }
+}
+
+spec fn adds(before: [Clash], after: [Clash]) -> Bool {
+  any left in after { not is_among(left, before) }
+}
+
+spec fn splits(clash: Clash, before: [Clash], after: [Clash]) -> Bool {
+  after.size > before.size
+    or not (is_all_that_remains(none, clash, after)
+      or any whole in after { is_all_that_remains(whole, clash, after) })
 }

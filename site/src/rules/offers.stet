@@ -1,10 +1,12 @@
 // Looks for colleagues who could take something over to settle a clash. The search only proposes.
 // Each proposal is played out on a copy of the week, and is dropped if it does any harm.
-import ./answers { is_all_that_remains, is_fair, only_helps }
+import ./answers {
+  does_no_better, ends_in, has_time, is_all_that_remains, is_fair, is_truthful, only_helps,
+}
 import ./changes { Change, changed }
 import ./clashes { Clash, find_clashes, is_no_worse, reports_gap, reports_late }
 import ./diaries { Purpose, diary }
-import ./slots { Period, Span }
+import ./slots { Period, Slot, Span, week_end }
 import ./team { Agent, Skill, has_skill }
 import ./week { Handover, Job, Week }
 
@@ -28,6 +30,10 @@ pub type Answer =
 pub data Remedy { need: Need, answers: List<(Agent, Answer)> }
 
 pub fn Remedy.offers(self) -> List<(Agent, Offer)> {
+  claim every found: (Agent, Offer) {
+    result.has(found) == @answers.has((found.0, :offer(found.1)))
+  }
+
   @answers.filter_map(((colleague, answer)) => if answer is :offer(offer) {
     some((colleague, offer))
   } else {
@@ -48,6 +54,10 @@ pub fn find_remedies(week: Week, clash: Clash) -> List<Remedy> {
         is_fair(week, remedy.need, reply.0, offer.change, offer.stretch)
       }
     }
+  }
+
+  claim every remedy in result {
+    every reply in remedy.answers { is_truthful(week, clash, remedy.need, reply.0, reply.1) }
   }
 
   needs(clash).map(need => {
@@ -80,6 +90,10 @@ fn need_behind(purpose: Purpose, span: Span) -> Need? {
 
 // Everyone who might be asked, which leaves out whoever the work would come from.
 fn colleagues(week: Week, clash: Clash, need: Need) -> List<Agent> {
+  claim if need is :job(job) {
+    every agent: Agent { result.has(agent) == (week.owner_of(job) != agent) }
+  }
+
   giver: Agent? = match (need, clash.trouble) {
     (:job(job), _) => week.owner_of(job)
     (_, :double_booked(agent, _, _)) => agent
@@ -90,6 +104,7 @@ fn colleagues(week: Week, clash: Clash, need: Need) -> List<Agent> {
 }
 
 fn ask(week: Week, clash: Clash, need: Need, colleague: Agent) -> Answer {
+  claim is_truthful(week, clash, need, colleague, result)
   claim if result is :offer(offer) { only_helps(week, clash, offer) }
   claim if result is :offer(offer) { is_fair(week, need, colleague, offer.change, offer.stretch) }
 
@@ -99,9 +114,10 @@ fn ask(week: Week, clash: Clash, need: Need, colleague: Agent) -> Answer {
   }
 }
 
-data Proposal { change: Change, stretch: Span }
+pub data Proposal { change: Change, stretch: Span }
 
 fn ask_to_take(week: Week, clash: Clash, job: Job, colleague: Agent) -> Answer {
+  claim is_truthful(week, clash, :job(job), colleague, result)
   claim if result is :offer(offer) { only_helps(week, clash, offer) }
   claim if result is :offer(offer) {
     is_fair(week, :job(job), colleague, offer.change, offer.stretch)
@@ -120,8 +136,17 @@ fn ask_to_take(week: Week, clash: Clash, job: Job, colleague: Agent) -> Answer {
   (best_time, too_late) = handover_times(week, job)
   in_time = Span { from: 0, to: too_late }
   shared = in_time.parts_where(slot => giver.is_at_desk(slot) and taker.is_at_desk(slot))
+  prove every slot: Int {
+    shared.any(it => it.has(slot)) == has_time(week, :job(job), colleague, slot)
+  }
+
   if shared.is_empty() { return :no_shared_time }
-  best_of(week, clash, meetings(job, colleague, shared, best_time))
+  proposals = meetings(job, colleague, shared, best_time)
+  prove shared[0].has(shared[0].from)
+  prove 0 <= shared[0].from < week_end
+  prove not proposals.is_empty()
+  prove every it in proposals { is_fair(week, :job(job), colleague, it.change, it.stretch) }
+  best_of(week, clash, proposals)
 }
 
 // The best time for a job's handover, which is when the job comes up, and the time from which one
@@ -143,9 +168,27 @@ fn meetings(job: Job, colleague: Agent, shared: [Span], best_time: Int) -> List<
       and proposal.stretch.has(handover.at)
   }
 
+  claim every at: Slot {
+    if shared.any(stretch => stretch.has(at)) {
+      result.any(it => it.change == :hand_over(job, Handover { to: colleague, at }))
+    }
+  }
+
   var times = List<(Int, Span)>()
-  for stretch in shared {
-    for at in stretch.from..stretch.to { times.push((at, stretch)) }
+  for index, stretch in shared {
+    invariant every time in times { shared.has(time.1) and time.1.has(time.0) }
+    invariant every done in shared[..index] {
+      every slot in done.from..done.to { times.has((slot, done)) }
+    }
+
+    spec so_far = times
+    for at in stretch.from..stretch.to {
+      invariant every time in times { shared.has(time.1) and time.1.has(time.0) }
+      invariant every time in so_far { times.has(time) }
+      invariant every slot in stretch.from..at { times.has((slot, stretch)) }
+
+      times.push((at, stretch))
+    }
   }
 
   times.sort_by(((at, _)) => (at - best_time).abs())
@@ -155,6 +198,7 @@ fn meetings(job: Job, colleague: Agent, shared: [Span], best_time: Int) -> List<
 }
 
 fn ask_to_cover(week: Week, clash: Clash, span: Span, colleague: Agent) -> Answer {
+  claim is_truthful(week, clash, :phones(span), colleague, result)
   claim if result is :offer(offer) { only_helps(week, clash, offer) }
   claim if result is :offer(offer) {
     is_fair(week, :phones(span), colleague, offer.change, offer.stretch)
@@ -176,14 +220,30 @@ fn best_of(week: Week, clash: Clash, proposals: [Proposal]) -> Answer {
     proposals.any(it => it.change == offer.change and it.stretch == offer.stretch)
   }
 
+  claim result is :offer(_)
+    or proposals.is_empty()
+    or any it in proposals { ends_in(week, clash, it.change, result) }
+  claim result is :offer(_)
+    or every it in proposals { does_no_better(week, clash, it.change, result) }
+
   before = find_clashes(week)
   var best = Answer.too_little_time
-  for proposal in proposals {
+  for at, proposal in proposals {
+    invariant if at == 0 {
+      best == :too_little_time
+    } else {
+      best is :offer(_) or any it in proposals[..at] { ends_in(week, clash, it.change, best) }
+    }
+
+    invariant best is :offer(_)
+      or every it in proposals[..at] { does_no_better(week, clash, it.change, best) }
     invariant if best is :offer(offer) { only_helps(week, clash, offer) }
 
     tried = changed(week, proposal.change)
     answer = judge(clash, proposal, before, find_clashes(tried))
     prove if answer is :offer(_) { is_no_worse(tried, week) }
+    prove answer is :offer(_) or ends_in(week, clash, proposal.change, answer)
+    prove answer is :offer(_) or does_no_better(week, clash, proposal.change, answer)
     if answer.rank() < best.rank() { best = answer }
     if best is :offer(offer) and offer.remains is none { break }
   }
