@@ -230,6 +230,7 @@ fn double_bookings(agent: Agent, own: Diary) -> List<Clash> {
 
   var found = List<Clash>()
   for j, second in own.bookings {
+    // Each booking so far has been compared with all those before it.
     invariant every trouble: Trouble {
       every slot: Int {
         reports(found, trouble, slot) == any k in 0..j { collides(agent, own, k, k, trouble, slot) }

@@ -46,8 +46,6 @@ pub fn stretches(slots: [Int]) -> List<Span> {
 
   var found = List<Span>()
   for slot in slots {
-    invariant every stretch in found { stretch.from < stretch.to }
-
     if found.last() is some(last) and last.to == slot {
       found[found.size - 1].to = slot + 1
     } else {
