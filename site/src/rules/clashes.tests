@@ -92,6 +92,11 @@ test "a clash that has grown is new, and one that has shrunk isn't" {
   expect not Clash { ..gap, span: hours(6, 8) }.is_new([gap])
 }
 
+test "a clash isn't settled by shrinking or by growing" {
+  expect [late(1, 1, 10), late(1, 3, 10), late(2, 2, 10)].map(it => late(1, 2, 10).is_settled([it]))
+    == [false, false, true]
+}
+
 test "a Wednesday off for Inês breaks a callback, the phones and a clock" {
   before = find_clashes(sample_week())
   after = find_clashes(changed(sample_week(), :toggle_leave(Leave { agent: :ines, day: 2 })))

@@ -1,3 +1,4 @@
+import ./clashes { Trouble }
 import ./examples { block, crowded_week, hours, ticket, week_of }
 import ./model
 import ./sample { sample_week }
@@ -67,6 +68,45 @@ test "what's said to be left is the whole of it, and not a shorter clash inside 
   breaks: List<Block> = [block(:ines, :rest, 12, 13), block(:ines, :rest, 11, 15)]
   expect answer_for_double_booking(breaks, hours(11, 15)) is :offer(offer)
     and offer.remains?.span == hours(12, 15)
+}
+
+fn needs_of(trouble: Trouble) -> List<Need> { needs(Clash { trouble, span: hours(9, 10) }) }
+
+test "anything in a clash may change hands, apart from a break" {
+  (phones, call, work) = (Need.phones(hours(9, 10)), Need.job(:block(1)), Need.job(:ticket(1)))
+  expect needs_of(:late(1, 2)) == [work]
+  expect needs_of(:uncovered) == [phones]
+  expect needs_of(:unbriefed(:ines, 1)) == [call]
+  expect needs_of(:absent(:ines, :handover(:ticket(1)))) == [work]
+  expect needs_of(:double_booked(:ines, :phones, :callback(1))) == [phones, call]
+  expect needs_of(:double_booked(:ines, :phones, :phones)) == [phones]
+  expect needs_of(:double_booked(:ines, :rest, :rest)) == []
+}
+
+test "everybody is asked to cover a gap, and everybody else to relieve someone" {
+  gap = Clash { trouble: :uncovered, span: hours(9, 10) }
+  booked = Clash { ..gap, trouble: :double_booked(:ines, :phones, :rest) }
+  expect colleagues(Week {}, gap, :phones(gap.span)) == Agent.all
+  expect colleagues(Week {}, booked, :phones(gap.span))
+    == [:asha, :ravi, :tomas, :marta, :noor, :leo]
+}
+
+test "of two ways to help, the one that leaves less is offered" {
+  week = week_of([block(:ines, :shift, 5, 6), block(:ines, :shift, 15, 19)], [])
+  gap = find_clashes(week)[0]
+  expect ask(week, gap, :phones(gap.span), :ines) is :offer(offer)
+    and offer.stretch == hours(15, 19)
+}
+
+test "shared time is early enough if it ends on the deadline, but not if it starts then" {
+  for (from, expected) in [(11, Answer.too_little_time), (12, Answer.no_shared_time)] {
+    week = week_of(
+      [block(:ines, :shift, 8, 16), block(:marta, :shift, from, 16)],
+      [ticket(:ines, 0, 12, 5)],
+    )
+    clash = Clash { trouble: :late(1, 2), span: Span { from: 23, to: 24 } }
+    expect find_clashes(week).has(clash) and ask(week, clash, :job(:ticket(1)), :marta) == expected
+  }
 }
 
 // Judges a week by the model, without the diaries, the forecast or the list of clashes.

@@ -1,0 +1,23 @@
+import ./examples { block, ticket, week_of }
+import ./week { Block, Handover, Ticket }
+
+fn risk_of_monday_off(bookings: List<Block>, tickets: [Ticket]) -> Risk {
+  shifts: List<Block> = [block(:ines, :shift, 8, 16), block(:marta, :shift, 8, 16)]
+  risk(leave_costs(week_of(shifts + bookings, tickets)).get(Leave { agent: :ines, day: 0 }))
+}
+
+test "a day off is amber for the phones alone, and red for any promise" {
+  phones = block(:ines, :phones, 9, 12)
+  handed = Ticket { ..ticket(:ines, 0, 20, 1), handover: Handover { to: :marta, at: 16 } }
+  expect risk_of_monday_off([block(:ines, :rest, 12, 13)], []) == :clear
+  expect risk_of_monday_off([phones], []) == :phones
+  expect risk_of_monday_off([phones], [ticket(:ines, 0, 20, 1)]) == :promises
+  expect risk_of_monday_off([phones], [handed]) == :promises
+  expect risk_of_monday_off([phones, block(:ines, :callback(:maple, :network), 14, 15)], [])
+    == :promises
+}
+
+test "a day off that only shortens a clash is clear" {
+  night = block(:ines, :rest, 23, 25)
+  expect risk_of_monday_off([block(:ines, :shift, 20, 28), night, night], []) == :clear
+}
