@@ -60,6 +60,13 @@ pub fn find_remedies(week: Week, clash: Clash) -> List<Remedy> {
     every reply in remedy.answers { is_truthful(week, clash, remedy.need, reply.0, reply.1) }
   }
 
+  // A late ticket is put to everybody but its owner, so an empty list won't do.
+  claim if clash.trouble is :late(id, _) {
+    result.size == 1 and result[0].need == :job(:ticket(id)) and every agent: Agent {
+      result[0].answers.any(it => it.0 == agent) == (week.owner_of(:ticket(id)) != agent)
+    }
+  }
+
   needs(clash).map(need => {
     answers = colleagues(week, clash, need).map(it => (it, ask(week, clash, need, it)))
     Remedy { need, answers: answers.sorted_by(it => it.1.rank()) }
@@ -142,6 +149,8 @@ fn ask_to_take(week: Week, clash: Clash, job: Job, colleague: Agent) -> Answer {
 
   if shared.is_empty() { return :no_shared_time }
   proposals = meetings(job, colleague, shared, best_time)
+
+  // There's at least one meeting to try, so a refusal is about something that was tried.
   prove shared[0].has(shared[0].from)
   prove 0 <= shared[0].from < week_end
   prove not proposals.is_empty()
