@@ -21,31 +21,61 @@ experimental, and has only been tried in Chromium.
 
 ## The rules that it keeps
 
-The proofs are about the code in site/src/rules, for calls that return. What the page draws, its
-handlers and its saving are only tested.
+The proofs are about the code in site/src/rules, for calls that return. What the page draws and how
+it words things, its handlers, undo and saving are only tested.
 
 **Reassigning a ticket never resets or extends its clock.** It's proved that no change of any kind
 alters an open ticket's clock, and that a deadline falls just when the promised support time is used
-up. Turning a customer's local hours into UTC, and drawing the ribbon, are only tested.
+up. It's also proved that reassigning a ticket or a callback, handing it over or canceling that sets
+its owner and handover as asked, and alters nothing else, so its effort and skill stay too. Turning
+a customer's local hours into UTC is only tested.
 
-**Changing the displayed time zone changes no deadline or clash.** The rules count half hours in
-UTC, and are never given the displayed zone. That's tested through the page, and isn't a proof.
+**Changing the displayed time zone changes no deadline or clash.** This is tested, and isn't a
+proof. The rules count half hours in UTC, and the compiler lets only the views use the displayed
+zone (package.stet). The tests switch zones on the sample week, on crowded weeks that are on trial,
+on a weekend deadline, and between edits.
 
 **A suggested handover never creates a new clash.** This is checked on every call: each suggestion
-is played out on a copy of the week first. It's proved that one that's offered adds no clash, makes
-none worse and eases the selected one, so no other ticket is reported late and no new gap opens on
-the phones. It's also proved that a handover goes to someone with the skill, at a time when both
-people's diaries have them free. That the search finds offers at all is only tested.
+is played out on a copy of the week first. That check is proved: after an offer, nothing goes wrong
+in any half hour that didn't before, no ticket is further behind, the list of clashes is no longer,
+and the selected one is gone or smaller. These are proved too:
+
+- A handover goes to someone with the skill, who for a callback is at work all through it. The
+  meeting ends by the deadline or by the start of the callback.
+- Both people are free for all of the stretch that's shown, not counting a handover that this one
+  replaces. So is someone who's offered for the phones.
+- An offer that's said to settle the clash does, and otherwise it names all that would be left.
+- A refusal's reason is true. A colleague who has the skill, and could make the callback, is refused
+  a handover only if no meeting time would make an offer.
+- A late ticket is put to everybody but its owner.
+
+What's asked of whom for other clashes, and choosing the best of several offers, are only tested.
 
 **Abandoning a trial leaves the week exactly as it was.** It's proved that a change never touches
-the agreed week, and that abandoning shows that week again.
+the agreed week, and that abandoning shows that week again. Undo and starting over replace the whole
+plan, and are outside that proof.
 
-Under those, it's proved that the forecast covers every ticket, counts only work that fits its
-holder's diary before the deadline, and has nobody work on two tickets at once. The phone gaps are
-proved to be just the open times when no diary has someone on the phones. Building the diaries from
-the shifts, bookings and leave is only tested. So is finding double bookings and missed callbacks,
-gathering the clashes into one list, and that nobody has a late ticket if another order of their own
-work would avoid it.
+Those rest on the following, which are proved:
+
+- **The list of clashes misses nothing and makes nothing up,** for late tickets and how short they
+  are, double bookings, missed callbacks and handovers, callbacks before their handover, and gaps on
+  the phones. `goes_wrong` in clashes.stet says what each means.
+- **A diary** has just the working time and bookings that the week gives its agent.
+- **The forecast** covers every ticket, counts only work that its holder is free for between the
+  clock's start and its deadline, and has nobody on two tickets at once. A ticket gets every such
+  half hour until it's done, unless a more urgent one has it.
+- **A green day off** adds no clash and makes none worse.
+- **A change** alters no ticket, block or leave that it isn't about.
+
+These are only tested:
+
+- The fixed tables of support hours, offsets, offices, skills and phone hours, which the proofs take
+  as given. The tests have them worked out by hand.
+- That each clash is listed once, unbroken and in order. The deadlines, the forecast and the whole
+  list are compared with a plain model, in model.tests, on generated weeks.
+- That nobody has a late ticket if another order of their own work would avoid it.
+- What's left of a phone duty once part of it is covered, amber and red days, spare time, and the
+  trial's counts of new and settled clashes.
 
 ## Choices where the brief is silent
 
@@ -54,13 +84,17 @@ work would avoid it.
 - A day's tab shows the desk's day, from Bengaluru's morning to Toronto's evening, in any zone.
   Leave runs from midnight to midnight in the agent's own office.
 - Agents spend unbooked shift time on whichever ticket is due first, even while its clock is paused,
-  but not before it starts. Work that's left when a clock runs out is reported, and not scheduled.
+  but not before it starts. A tie goes to the older ticket. Work that's left when a clock runs out
+  is reported, and not scheduled.
 - A clock that runs out at the weekend can be a clash. One that lasts into the next week never is,
   and its details say how much work is carried over.
 - A handover takes 30 minutes of both people's time. A ticket or a callback has at most one, so a
   new one replaces the old. If someone would miss it, that's a clash of its own, and the forecast
   still has the job change hands. Picking another owner by hand books no handover, and may clash.
-- Anybody can answer the phones, and covering them needs no handover.
+- A callback counts as missed if any part of it is outside working time.
+- Anybody can answer the phones, and covering them needs no handover. A colleague is tried for each
+  whole stretch in which they're free. Cover isn't offered if it would leave the selected clash in
+  two pieces, or make the list longer.
 - A shift that's dragged takes its breaks along. Phone duty and callbacks stay where they were
   promised.
 
