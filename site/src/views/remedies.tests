@@ -1,4 +1,9 @@
+import json
 import test_tabs { css, open_tab }
+import ../rules/changes { changed }
+import ../rules/plan { Plan }
+import ../rules/sample { sample_week }
+import ../rules/week { Leave }
 import ./reading { drawn_hours, headlines, select_clash }
 
 with test_tabs
@@ -97,4 +102,28 @@ test "a colleague who's free only in the middle of a gap is told why that won't 
   tab.type("Lasts", "1 h")
   tab.click("Nobody is on the phones, Wed 08:30–12:00")
   expect tab.texts(css(".refusal")).has("Marta could, but that would split a clash in two")
+}
+
+test "an offer that relies on a drag can't be taken before that's let go" {
+  tab = open_tab("/")
+  tab.resize(1440, 900)
+  before = headlines(tab)
+  select_clash(tab, "#411 runs out 1½ h short")
+  tab.point_at("Marta’s shift, Wed 10:00–18:00", 20.0, 5.0)
+  tab.pointer_down()
+  tab.point_at("Marta’s shift, Wed 10:00–18:00", 40.0, 5.0)
+  expect tab.is_visible("Both are free Wed 18:00–21:00. They’d meet at 20:30 for 30 min.")
+  tab.press_in("Hand to Marta", "enter")
+  tab.press("escape")
+  expect headlines(tab) == before
+}
+
+test "nor can one that another tab has just spoiled" {
+  tab = open_tab("/")
+  before = headlines(tab)
+  select_clash(tab, "#411 runs out 1½ h short")
+  elsewhere = Plan(changed(sample_week(), :toggle_leave(Leave { agent: :marta, day: 2 })))
+  tab.store(:local, "plan", json.encode(elsewhere), is_heard: false)
+  tab.click("Hand to Marta")
+  expect headlines(tab) == before
 }
