@@ -1,5 +1,8 @@
 import json { Json }
+import ./answers { only_helps }
 import ./changes { Change, changed }
+import ./clashes { Clash, is_no_worse }
+import ./offers { Offer }
 import ./week { Week }
 
 // The agreed week, and the trial that's laid over it, if there is one. A change only ever reaches
@@ -21,6 +24,17 @@ pub fn Plan.try_out(edit self, change: Change) {
 
   tried = changed(@week(), change)
   @trial = if tried == @agreed { none } else { tried }
+}
+
+// Takes up an offer to settle a clash, and says whether it did.
+pub fn Plan.accept(edit self, clash: Clash, offer: Offer) -> Bool {
+  claim if result { is_no_worse(@week(), old @week()) } else { identical(self, old self) }
+  claim if result {
+    @week() == changed(old @week(), offer.change) and only_helps(old @week(), clash, offer)
+  }
+
+  @try_out(offer.change)
+  true
 }
 
 pub fn Plan.keep(edit self) {

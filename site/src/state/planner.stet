@@ -3,7 +3,8 @@ import storage
 import extra/undo
 import widgets/toasts
 import ../rules/changes { Change, changed }
-import ../rules/clashes { find_clashes }
+import ../rules/clashes { Clash, find_clashes }
+import ../rules/offers { Offer }
 import ../rules/plan { Plan }
 import ../rules/sample { sample_week }
 import ../rules/time_off
@@ -32,6 +33,8 @@ pub live can_redo = @history.can_redo()
 pub live is_unreadable = @saved.is_unreadable
 
 pub fn try_out(change: Change) { update(it => it.try_out(change)) }
+
+pub fn accept(clash: Clash, offer: Offer) { update(it => _ = it.accept(clash, offer)) }
 
 pub fn keep() {
   update(it => it.keep())

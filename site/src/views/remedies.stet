@@ -57,7 +57,7 @@ view OfferCard(colleague: Agent, offer: Offer) {
 
 // The second half of a double click would land on whichever offer had moved into this one's place.
 fn accept(offer: Offer, click: PointerEvent) {
-  if click.click_count <= 1 { planner.try_out(offer.change) }
+  if click.click_count <= 1 and selection.clash is some(clash) { planner.accept(clash, offer) }
 }
 
 fn outcome(answer: Answer) -> Text {
