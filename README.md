@@ -36,9 +36,10 @@ zone (package.stet). The tests switch zones on the sample week, on crowded weeks
 on a weekend deadline, and between edits.
 
 **A suggested handover never creates a new clash.** This is checked on every call: each suggestion
-is played out on a copy of the week first. That check is proved: after an offer, nothing goes wrong
-in any half hour that didn't before, no ticket is further behind, the list of clashes is no longer,
-and the selected one is gone or smaller. These are proved too:
+is played out on a copy of the week before it's shown, and again as it's taken. That check is
+proved: after an offer, nothing goes wrong in any half hour that didn't before, no late ticket is
+further behind, the list of clashes is no longer, and the selected one is gone or smaller. These are
+proved too:
 
 - A handover goes to someone with the skill, who for a callback is at work all through it. The
   meeting ends by the deadline or by the start of the callback.

@@ -73,6 +73,16 @@ pub fn find_remedies(week: Week, clash: Clash) -> List<Remedy> {
   })
 }
 
+pub fn is_on_offer(week: Week, clash: Clash, offer: Offer) -> Bool {
+  claim if result { only_helps(week, clash, offer) }
+  claim every remedy in find_remedies(week, clash) {
+    if find_clashes(week).has(clash) and remedy.offers().any(it => it.1 == offer) { result }
+  }
+
+  find_clashes(week).has(clash)
+    and find_remedies(week, clash).any(remedy => remedy.answers.any(it => it.1 == :offer(offer)))
+}
+
 // What could change hands to settle a clash. Any one of them would do.
 fn needs(clash: Clash) -> List<Need> {
   purposes: List<Purpose> = match clash.trouble {

@@ -2,7 +2,7 @@ import json { Json }
 import ./answers { only_helps }
 import ./changes { Change, changed }
 import ./clashes { Clash, is_no_worse }
-import ./offers { Offer }
+import ./offers { Offer, is_on_offer }
 import ./week { Week }
 
 // The agreed week, and the trial that's laid over it, if there is one. A change only ever reaches
@@ -26,13 +26,17 @@ pub fn Plan.try_out(edit self, change: Change) {
   @trial = if tried == @agreed { none } else { tried }
 }
 
-// Takes up an offer to settle a clash, and says whether it did.
+// Takes up an offer to settle a clash, and says whether it did. It may have been worked out for
+// another week, such as one with a drag in it, or one that another tab has changed since.
 pub fn Plan.accept(edit self, clash: Clash, offer: Offer) -> Bool {
-  claim if result { is_no_worse(@week(), old @week()) } else { identical(self, old self) }
+  spec after = changed(old @week(), offer.change)
+  claim result == is_on_offer(old @week(), clash, offer)
+  claim if result { @week() == after } else { identical(self, old self) }
   claim if result {
-    @week() == changed(old @week(), offer.change) and only_helps(old @week(), clash, offer)
+    is_no_worse(after, old @week()) and only_helps(old @week(), clash, offer)
   }
 
+  if not is_on_offer(@week(), clash, offer) { return false }
   @try_out(offer.change)
   true
 }

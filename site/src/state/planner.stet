@@ -34,7 +34,13 @@ pub live is_unreadable = @saved.is_unreadable
 
 pub fn try_out(change: Change) { update(it => it.try_out(change)) }
 
-pub fn accept(clash: Clash, offer: Offer) { update(it => _ = it.accept(clash, offer)) }
+pub fn accept(clash: Clash, offer: Offer) {
+  var is_taken = false
+  update(it => is_taken = it.accept(clash, offer))
+  if not is_taken {
+    toasts.show("That offer doesn’t fit the week as it stands, so it wasn’t taken.")
+  }
+}
 
 pub fn keep() {
   update(it => it.keep())

@@ -126,4 +126,5 @@ test "nor can one that another tab has just spoiled" {
   tab.store(:local, "plan", json.encode(elsewhere), is_heard: false)
   tab.click("Hand to Marta")
   expect headlines(tab) == before
+  expect tab.is_visible("That offer doesn’t fit the week as it stands, so it wasn’t taken.")
 }
