@@ -21,3 +21,8 @@ test "a day off that only shortens a clash is clear" {
   night = block(:ines, :rest, 23, 25)
   expect risk_of_monday_off([block(:ines, :shift, 20, 28), night, night], []) == :clear
 }
+
+test "a day off isn't clear just because its callback already runs over" {
+  overrun = block(:ines, :callback(:maple, :network), 13, 17)
+  expect risk_of_monday_off([overrun], []) == :promises
+}
