@@ -65,7 +65,8 @@ Those rest on the following, which are proved:
 - **The forecast** covers every ticket, counts only work that its holder is free for between the
   clock's start and its deadline, and has nobody on two tickets at once. A ticket gets every such
   half hour until it's done, unless a more urgent one has it.
-- **A green day off** adds no clash and makes none worse.
+- **A green day off** adds no clash and makes none worse. A day that would lose any more of a
+  callback or a handover is red.
 - **A change** alters no ticket, block or leave that it isn't about.
 
 These are only tested:
@@ -75,8 +76,8 @@ These are only tested:
 - That each clash is listed once, unbroken and in order. The deadlines, the forecast and the whole
   list are compared with a plain model, in model.tests, on generated weeks.
 - That nobody has a late ticket if another order of their own work would avoid it.
-- What's left of a phone duty once part of it is covered, amber and red days, spare time, and the
-  trial's counts of new and settled clashes.
+- What's left of a phone duty once part of it is covered, which other days are amber or red, spare
+  time, and the trial's counts of new and settled clashes.
 
 ## Choices where the brief is silent
 
@@ -92,7 +93,8 @@ These are only tested:
 - A handover takes 30 minutes of both people's time. A ticket or a callback has at most one, so a
   new one replaces the old. If someone would miss it, that's a clash of its own, and the forecast
   still has the job change hands. Picking another owner by hand books no handover, and may clash.
-- A callback counts as missed if any part of it is outside working time.
+- A callback counts as missed if any part of it is outside working time. The clash covers that part,
+  so it gets worse as more is lost.
 - Anybody can answer the phones, and covering them needs no handover. A colleague is tried for each
   whole stretch in which they're free. Cover isn't offered if it would leave the selected clash in
   two pieces, or make the list longer.

@@ -10,7 +10,7 @@ pub type Trouble =
   // The clock runs out with `short` slots of work left to do.
   | late(ticket_id: Int, short: Int)
   | double_booked(agent: Agent, first: Purpose, second: Purpose)
-  // A callback or a handover falls outside the agent's working time.
+  // This much of a callback or a handover falls outside the agent's working time.
   | absent(agent: Agent, purpose: Purpose)
   // A callback has been moved to before its own handover.
   | unbriefed(agent: Agent, block_id: Int)
@@ -34,11 +34,11 @@ pub spec fn goes_wrong(week: Week, trouble: Trouble, slot: Int) -> Bool {
         other != one and is_booked(week, agent, other) and is_for(other, second, slot)
       }
     }
-    :absent(agent, purpose) => purpose is :callback(_) | :handover(_) and any promise: Booking {
-      is_booked(week, agent, promise)
-        and is_for(promise, purpose, slot)
-        and any missed in promise.span.from..promise.span.to { not is_at_work(week, agent, missed) }
-    }
+    :absent(agent, purpose) => purpose is :callback(_) | :handover(_)
+      and not is_at_work(week, agent, slot)
+      and any promise: Booking {
+        is_booked(week, agent, promise) and is_for(promise, purpose, slot)
+      }
     :unbriefed(agent, id) => week.blocks.get(id) is some(block)
       and block.span.has(slot)
       and block.handover is some(handover)
@@ -247,25 +247,23 @@ fn double_bookings(agent: Agent, own: Diary) -> List<Clash> {
       }
 
       span = first.span.overlap(second.span) else continue
-      found += while_working(own, Clash {
-        trouble: :double_booked(agent, first.purpose, second.purpose),
-        span,
-      })
+      both = Clash { trouble: :double_booked(agent, first.purpose, second.purpose), span }
+      found += both.parts_where(slot => own.is_working(slot))
     }
   }
 
   found
 }
 
-fn while_working(own: Diary, clash: Clash) -> List<Clash> {
+fn Clash.parts_where(self, holds: pure fn(Int) -> Bool) -> List<Clash> {
   claim every part in result { part.span.from < part.span.to }
   claim every trouble: Trouble {
     every slot: Int {
-      reports(result, trouble, slot) == (clash.tells_of(trouble, slot) and own.is_working(slot))
+      reports(result, trouble, slot) == (@tells_of(trouble, slot) and holds(slot))
     }
   }
 
-  clash.span.parts_where(slot => own.is_working(slot)).map(span => Clash { ..clash, span })
+  @span.parts_where(holds).map(span => Clash { ..self, span })
 }
 
 // Nobody misses a break, and a missed phone duty is only a clash if it leaves a gap.
@@ -276,17 +274,19 @@ fn absences(agent: Agent, own: Diary) -> List<Clash> {
         == (trouble is :absent(who, purpose)
           and who == agent
           and purpose is :callback(_) | :handover(_)
-          and any promise in own.bookings {
-            is_for(promise, purpose, slot) and not own.works_through(promise.span)
-          })
+          and not own.is_working(slot)
+          and any promise in own.bookings { is_for(promise, purpose, slot) })
     }
   }
 
   claim every clash in result { clash.span.from < clash.span.to }
 
   promises = own.bookings.filter(it => it.purpose is :callback(_) | :handover(_))
-  missed = promises.filter(it => not own.works_through(it.span))
-  missed.map(it => Clash { trouble: :absent(agent, it.purpose), span: it.span })
+  promises.flat_map(it => {
+    Clash { trouble: :absent(agent, it.purpose), span: it.span }.parts_where(
+      slot => not own.is_working(slot)
+    )
+  })
 }
 
 fn unbriefed_callbacks(week: Week) -> List<Clash> {

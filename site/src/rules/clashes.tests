@@ -44,7 +44,7 @@ test "a callback that runs past the shift is missed, and such a phone duty leave
   expect find_clashes(week)[..3] == [
     Clash { trouble: :uncovered, span: hours(5, 8) },
     Clash { trouble: :uncovered, span: hours(15, 19) },
-    Clash { trouble: :absent(:ines, :callback(3)), span: hours(15, 17) },
+    Clash { trouble: :absent(:ines, :callback(3)), span: hours(16, 17) },
   ]
 }
 

@@ -112,10 +112,11 @@ fn clashes(week: Week) -> List<Clash> {
 
   for index, duty in booked {
     Duty { agent, purpose, from, to } = duty
-    absent = Trouble.absent(agent, purpose)
-    missed = runs(absent, slot => from <= slot < to and not is_in(week, agent, slot))
-    if purpose is :callback(_) | :handover(_) and missed != [] {
-      found.push(Clash { trouble: absent, span: Span { from, to } })
+    if purpose is :callback(_) | :handover(_) {
+      found += runs(
+        :absent(agent, purpose),
+        slot => from <= slot < to and not is_in(week, agent, slot),
+      )
     }
 
     for later in booked[index + 1..].filter(it => it.agent == agent) {

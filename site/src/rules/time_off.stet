@@ -1,7 +1,7 @@
 // Answers the lead's question for everybody at once: what would this day off cost?
 import ./changes { changed }
-import ./clashes { Clash, find_clashes, is_no_worse }
-import ./diaries { Booking, diary, is_at_work, is_booked }
+import ./clashes { Clash, find_clashes, goes_wrong, is_no_worse }
+import ./diaries { Booking, Purpose, diary, is_at_work, is_booked }
 import ./slots { whole_week, workdays }
 import ./team { Agent }
 import ./week { Leave, Week }
@@ -32,16 +32,50 @@ pub fn leave_costs(week: Week) -> Map<Leave, List<Clash>> {
 
   before = find_clashes(week)
   var costs = Map<Leave, List<Clash>>()
-  for agent in Agent.all {
+  for at, agent in Agent.all {
+    invariant every seen: Leave {
+      if Int(seen.agent) < at and loses_a_meeting(week, seen) { risk(costs.get(seen)) == :promises }
+    }
+
     for day in 0..workdays {
+      invariant every seen: Leave {
+        is_done = Int(seen.agent) < at or (seen.agent == agent and seen.day < day)
+        if is_done and loses_a_meeting(week, seen) { risk(costs.get(seen)) == :promises }
+      }
+
       leave = Leave { agent, day }
       if week.leave.has(leave) { continue }
-      after = find_clashes(changed(week, :toggle_leave(leave)))
-      costs[leave] = after.filter(clash => clash.is_new(before))
+      costs[leave] = added_clashes(week, leave, before)
     }
   }
 
   costs
+}
+
+fn added_clashes(week: Week, leave: Leave, before: [Clash]) -> List<Clash> {
+  proved require before == find_clashes(week) and not week.leave.has(leave)
+  claim if result.is_empty() { is_no_worse(changed(week, :toggle_leave(leave)), week) }
+  claim if loses_a_meeting(week, leave) { result.any(it => it.trouble is :absent(_, _)) }
+
+  away = changed(week, :toggle_leave(leave))
+  prove every promise: Booking {
+    is_booked(away, leave.agent, promise) == is_booked(week, leave.agent, promise)
+  }
+
+  prove every slot: Int {
+    if leave.span().has(slot) { not is_at_work(away, leave.agent, slot) }
+  }
+
+  prove if loses_a_meeting(week, leave) {
+    any purpose: Purpose {
+      any slot: Int {
+        goes_wrong(away, :absent(leave.agent, purpose), slot)
+          and not goes_wrong(week, :absent(leave.agent, purpose), slot)
+      }
+    }
+  }
+
+  find_clashes(away).filter(clash => clash.is_new(before))
 }
 
 pub type Risk = given | clear | phones | promises
