@@ -1,4 +1,7 @@
-import test_tabs { css, open_tab, role }
+import json
+import test_tabs { BrowserTab, css, open_tab, role }
+import ../rules/plan { Plan }
+import ../rules/week { Leave }
 
 with test_tabs
 
@@ -32,6 +35,28 @@ test "two tabs add to one trial, and neither can undo the other's work" {
   expect first.count(css(".leave")) == 2 and first.is_disabled("Undo")
   second.click("Undo")
   expect first.count(css(".leave")) == 1 and second.is_disabled("Undo")
+}
+
+const noors_monday = Leave { agent: :noor, day: 0 }
+
+fn saved_plan(tab: BrowserTab) -> Plan {
+  json.decode<Plan>(tab.stored(:local, "plan") else panic("nothing was saved"))
+}
+
+// Another tab agrees to some leave, and this one hasn't heard of it yet.
+fn agree_elsewhere(tab: BrowserTab) {
+  var theirs = saved_plan(tab)
+  theirs.try_out(:toggle_leave(noors_monday))
+  theirs.keep()
+  tab.store(:local, "plan", json.encode(theirs), is_heard: false)
+}
+
+test "undo doesn't erase what another tab has only just saved" {
+  tab = open_tab("/")
+  tab.click("Asha off on Friday")
+  agree_elsewhere(tab)
+  tab.click("Undo")
+  expect saved_plan(tab).agreed.leave.has(noors_monday)
 }
 
 test "starting over asks first" {
