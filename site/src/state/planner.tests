@@ -59,6 +59,27 @@ test "undo doesn't erase what another tab has only just saved" {
   expect saved_plan(tab).agreed.leave.has(noors_monday)
 }
 
+test "nor does any other control that saves without asking" {
+  set_time_limit(120s)
+  tab = open_tab("/")
+  tab.click("Asha off on Friday")
+  tab.click("Inês off on Friday")
+  tab.click("Undo")
+  tab.click("Nobody is on the phones, Fri 15:30–16:30")
+  agree_elsewhere(tab)
+  tab.click(
+    each(
+      "Undo",
+      "Redo",
+      "Keep changes",
+      "Abandon trial",
+      "Leo off on Monday",
+      "Put Noor on the phones",
+    )
+  )
+  expect saved_plan(tab).agreed.leave.has(noors_monday)
+}
+
 test "starting over asks first" {
   tab = open_tab("/")
   tab.click("Inês off on Wednesday")
