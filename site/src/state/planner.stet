@@ -54,21 +54,23 @@ pub fn abandon() {
 
 pub fn start_over() { update(it => it = Plan(sample_week())) }
 
-pub fn step_back() {
-  var earlier = copy @plan
-  if @history.undo(edit earlier) { @saved.set(earlier) }
-}
+pub fn step_back() { save(it => @history.undo(edit it)) }
 
-pub fn step_forward() {
-  var later = copy @plan
-  if @history.redo(edit later) { @saved.set(later) }
-}
+pub fn step_forward() { save(it => @history.redo(edit it)) }
 
 fn update(make_change: fn(edit Plan)) {
+  save(it => {
+    @history.change(edit it, make_change)
+    true
+  })
+}
+
+// Another tab may have saved since this one last heard, so every save starts from what's stored.
+// `make_change` says whether there's anything to save.
+fn save(make_change: fn(edit Plan) -> Bool) {
   @saved.read_again()
   var next = copy @plan
-  @history.change(edit next, make_change)
-  @saved.set(next)
+  if make_change(edit next) { @saved.set(next) }
 }
 
 // Undo would otherwise erase what another tab has just done.
