@@ -47,3 +47,18 @@ test "the trial says what's in it" {
   expect tab.texts(css(".changes"))
     == ["Leo off Mon · Asha back Fri · Changes for Ravi, Marta, Noor"]
 }
+
+test "a clash that only moves a little isn't settled, and stays selected" {
+  tab = open_tab("/")
+  select_clash(tab, "Marta is double-booked")
+  tab.press_in("Marta’s callback to Kranich Bikes, Tue 14:00–15:00", "left")
+  expect tab.texts(css(".trial .badge")) == ["1 new or worse", "0 settled"]
+  expect tab.texts(css(".open :is(.headline, .badge)")) == ["Marta is double-booked", "Moved"]
+}
+
+test "so does one that gets worse" {
+  tab = open_tab("/")
+  select_clash(tab, "#411 runs out 1½ h short")
+  tab.click("Noor off on Thursday")
+  expect tab.texts(css(".open .headline")) == ["#411 runs out 5 h short"]
+}
