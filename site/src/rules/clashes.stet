@@ -113,7 +113,14 @@ pub fn Clash.is_part_of(self, other: Clash) -> Bool {
 
 pub fn Clash.is_new(self, earlier: [Clash]) -> Bool { not earlier.any(other => @is_part_of(other)) }
 
+// A clash is settled once none of what it told of is so.
 pub fn Clash.is_settled(self, later: [Clash]) -> Bool {
+  claim not result or every trouble: Trouble {
+    every slot: Int {
+      not (@tells_of(trouble, slot) and reports(later, trouble, slot))
+    }
+  }
+
   not later.any(other => other.is_part_of(self) or @is_part_of(other))
 }
 
