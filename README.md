@@ -67,6 +67,7 @@ Those rest on the following, which are proved:
   half hour until it's done, unless a more urgent one has it.
 - **A green day off** adds no clash and makes none worse. A day that would lose any more of a
   callback or a handover is red.
+- **A clash that a trial counts as settled** has no half hour left.
 - **A change** alters no ticket, block or leave that it isn't about.
 
 These are only tested:

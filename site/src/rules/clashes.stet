@@ -111,17 +111,30 @@ pub fn Clash.is_part_of(self, other: Clash) -> Bool {
   }
 }
 
+// Whether the two share a half hour of the same trouble, as a clash does with what it has shrunk,
+// grown or slid into.
+pub fn Clash.overlaps(self, other: Clash) -> Bool {
+  claim result == any trouble: Trouble {
+    any slot: Int { @tells_of(trouble, slot) and other.tells_of(trouble, slot) }
+  }
+
+  span = @span.overlap(other.span) else return false
+  (mine, theirs) = (Clash { ..self, span }, Clash { ..other, span })
+  prove @tells_of(@trouble, span.from) and other.tells_of(other.trouble, span.from)
+  mine.is_part_of(theirs) or theirs.is_part_of(mine)
+}
+
 pub fn Clash.is_new(self, earlier: [Clash]) -> Bool { not earlier.any(other => @is_part_of(other)) }
 
 // A clash is settled once none of what it told of is so.
 pub fn Clash.is_settled(self, later: [Clash]) -> Bool {
-  claim not result or every trouble: Trouble {
+  claim result == every trouble: Trouble {
     every slot: Int {
       not (@tells_of(trouble, slot) and reports(later, trouble, slot))
     }
   }
 
-  not later.any(other => other.is_part_of(self) or @is_part_of(other))
+  not later.any(other => @overlaps(other))
 }
 
 pub spec fn reports_late(clashes: [Clash], ticket_id: Int) -> Bool {

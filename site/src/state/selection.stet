@@ -14,7 +14,7 @@ pub live job: Job? = if @choice is :job(chosen) and planner.week.owner_of(chosen
   none
 }
 
-// The selection follows a clash that shrinks, and lapses once it's settled.
+// The selection follows a clash that shrinks, grows or slides, and lapses once it's settled.
 pub live clash: Clash? = if @choice is :clash(chosen) { what_is_left(chosen) } else { none }
 
 // These follow the week, so an offer that's on show is never out of date.
@@ -22,7 +22,7 @@ pub live remedies = if @clash is some(clash) { find_remedies(planner.week, clash
 pub live offers = @remedies.flat_map(remedy => remedy.offers())
 
 fn what_is_left(chosen: Clash) -> Clash? {
-  planner.clashes.filter(it => it.is_part_of(chosen)).max_by(it => it.size())
+  planner.clashes.filter(it => it.overlaps(chosen)).max_by(it => (it.is_part_of(chosen), it.size()))
 }
 
 pub fn choose_clash(chosen: Clash) {

@@ -49,12 +49,14 @@ view ClashCard(clash: Clash) {
         <small class="detail">{clash_words.detail(planner.week, viewing.zone, clash)}</small>
       </span>
       if clash.is_new(planner.agreed_clashes) {
-        has_grown = planner.agreed_clashes.any(it => it.is_part_of(clash))
-        <span class="badge danger">
-          if has_grown { "Worse" } else { "New" }
-        </span>
+        <span class="badge danger">{novelty(clash, planner.agreed_clashes)}</span>
       }
     </button>
     if is_open { <Remedies/> }
   </li>
+}
+
+fn novelty(clash: Clash, agreed: [Clash]) -> Text {
+  if agreed.any(it => it.is_part_of(clash)) { return "Worse" }
+  if agreed.any(it => it.overlaps(clash)) { "Moved" } else { "New" }
 }
