@@ -128,3 +128,17 @@ test "nor can one that another tab has just spoiled" {
   expect headlines(tab) == before
   expect tab.is_visible("That offer doesn’t fit the week as it stands, so it wasn’t taken.")
 }
+
+test "a callback whose new holder is away can be left with its owner" {
+  tab = open_tab("/")
+  before = headlines(tab)
+  tab.click("Leo off on Thursday")
+  select_clash(tab, "Leo misses a callback")
+  tab.click("Hand to Marta")
+  tab.click("Leo off on Thursday")
+  tab.click("Marta off on Thursday")
+  select_clash(tab, "Marta misses a callback")
+  expect tab.texts(css(".offer .outcome, .stuck")) == ["Leo settles it"]
+  tab.click("Leave it with Leo")
+  expect headlines(tab) == before and tab.count(css(".lane .handover")) == 0
+}
