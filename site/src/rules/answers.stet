@@ -2,11 +2,32 @@
 import ./changes { Change, changed }
 import ./clashes { Clash, find_clashes, is_no_worse }
 import ./clocks { horizon }
-import ./diaries { is_at_work, is_free }
+import ./diaries { Purpose, is_at_work, is_free }
 import ./offers { Answer, Need, Offer, Proposal }
 import ./slots { Slot, Span }
 import ./team { Agent, has_skill }
 import ./week { Handover, Job, Week }
+
+pub spec fn is_about(clash: Clash, job: Job) -> Bool {
+  match clash.trouble {
+    :late(id, _) => job == :ticket(id)
+    :double_booked(_, first, second) => is_for(first, job) or is_for(second, job)
+    :absent(_, purpose) => is_for(purpose, job)
+    :unbriefed(_, id) => job == :block(id)
+    :uncovered => false
+  }
+}
+
+spec fn is_for(purpose: Purpose, job: Job) -> Bool {
+  purpose == :handover(job) or (job is :block(id) and purpose == :callback(id))
+}
+
+pub spec fn has_to_themselves(week: Week, job: Job, agent: Agent) -> Bool {
+  match job {
+    :ticket(id) => week.tickets.get(id) is some(it) and it.owner == agent and it.handover is none
+    :block(id) => week.blocks.get(id) is some(it) and it.owner == agent and it.handover is none
+  }
+}
 
 // Nothing goes wrong after the offer that didn't before. In the list too, it adds no clash, makes
 // none worse, and doesn't leave this one as it was.

@@ -1,7 +1,8 @@
 // Looks for colleagues who could take something over to settle a clash. The search only proposes.
 // Each proposal is played out on a copy of the week, and is dropped if it does any harm.
 import ./answers {
-  does_no_better, ends_in, has_time, is_all_that_remains, is_fair, is_truthful, only_helps,
+  does_no_better, ends_in, has_time, has_to_themselves, is_about, is_all_that_remains, is_fair,
+  is_truthful, only_helps,
 }
 import ./changes { Change, changed }
 import ./clashes { Clash, find_clashes, is_no_worse, reports_gap, reports_late }
@@ -60,10 +61,16 @@ pub fn find_remedies(week: Week, clash: Clash) -> List<Remedy> {
     every reply in remedy.answers { is_truthful(week, clash, remedy.need, reply.0, reply.1) }
   }
 
-  // A late ticket is put to everybody but its owner, so an empty list won't do.
-  claim if clash.trouble is :late(id, _) {
-    result.size == 1 and result[0].need == :job(:ticket(id)) and every agent: Agent {
-      result[0].answers.any(it => it.0 == agent) == (week.owner_of(:ticket(id)) != agent)
+  // Nobody who might help with a ticket or a callback is overlooked, so an empty list won't do.
+  claim every job: Job {
+    result.any(it => it.need == :job(job)) == is_about(clash, job)
+  }
+
+  claim every remedy in result {
+    if remedy.need is :job(job) {
+      every agent: Agent {
+        remedy.answers.any(it => it.0 == agent) != has_to_themselves(week, job, agent)
+      }
     }
   }
 
