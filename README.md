@@ -48,9 +48,10 @@ proved too:
 - An offer that's said to settle the clash does, and otherwise it names all that would be left.
 - A refusal's reason is true. A colleague who has the skill, and could make the callback, is refused
   a handover only if no meeting time would make an offer.
-- A late ticket is put to everybody but its owner.
+- Each ticket or callback in a clash is put to every colleague. If it's already being handed over,
+  its owner is asked too, who could keep it.
 
-What's asked of whom for other clashes, and choosing the best of several offers, are only tested.
+Who's asked to cover the phones, and choosing the best of several offers, are only tested.
 
 **Abandoning a trial leaves the week exactly as it was.** It's proved that a change never touches
 the agreed week, and that abandoning shows that week again. Undo and starting over replace the whole

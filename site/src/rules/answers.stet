@@ -52,15 +52,21 @@ pub spec fn is_all_that_remains(remains: Clash?, clash: Clash, after: [Clash]) -
 }
 
 // Nobody is given work that they can't do, and all of the stretch that's shown is really free.
+// All that a job's owner can offer is to keep it.
 pub spec fn is_fair(
   week: Week,
   need: Need,
   colleague: Agent,
   change: Change,
-  stretch: Span,
+  shown: Span?,
 ) -> Bool {
   opaque
 
+  if need is :job(kept) and week.owner_of(kept) == colleague {
+    return change == :hand_over(kept, none) and shown is none
+  }
+
+  stretch = shown else return false
   (every slot in stretch.from..stretch.to { has_time(week, need, colleague, slot) })
     and match need {
       :job(job) => change is :hand_over(handed, some(handover))
@@ -118,6 +124,7 @@ pub spec fn is_truthful(
 
   match (answer, need) {
     (:offer(_), _) => true
+    (_, :job(job)) if week.owner_of(job) == colleague => ends_in(week, clash, :hand_over(job, none), answer)
     (:lacks_skill(skill), :job(job)) =>
       week.skill_for(job) == skill and not has_skill(colleague, skill)
     (:not_free, :job(job)) => would_miss(week, job, colleague)

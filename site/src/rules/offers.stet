@@ -15,8 +15,8 @@ import ./week { Handover, Job, Week }
 pub type Need = job(Job) | phones(Span)
 
 // `stretch` is the free working time that the two people share, or else the time on the phones.
-// `remains` is what would be left of the clash.
-pub data Offer { change: Change, stretch: Span, remains: Clash? }
+// Leaving a job with its owner needs none. `remains` is what would be left of the clash.
+pub data Offer { change: Change, stretch: Span?, remains: Clash? }
 
 pub type Answer =
   | offer(Offer)
@@ -112,14 +112,15 @@ fn need_behind(purpose: Purpose, span: Span) -> Need? {
   }
 }
 
-// Everyone who might be asked, which leaves out whoever the work would come from.
+// Everyone who might be asked, which leaves out whoever the work would come from. A job's owner is
+// asked if it's being handed over, since they could keep it instead.
 fn colleagues(week: Week, clash: Clash, need: Need) -> List<Agent> {
   claim if need is :job(job) {
-    every agent: Agent { result.has(agent) == (week.owner_of(job) != agent) }
+    every agent: Agent { result.has(agent) != has_to_themselves(week, job, agent) }
   }
 
   giver: Agent? = match (need, clash.trouble) {
-    (:job(job), _) => week.owner_of(job)
+    (:job(job), _) => if week.handover_of(job) is none { week.owner_of(job) } else { none }
     (_, :double_booked(agent, _, _)) => agent
     else => none
   }
@@ -133,14 +134,20 @@ fn ask(week: Week, clash: Clash, need: Need, colleague: Agent) -> Answer {
   claim if result is :offer(offer) { is_fair(week, need, colleague, offer.change, offer.stretch) }
 
   match need {
+    :job(job) if week.owner_of(job) == colleague => ask_to_keep(week, clash, job)
     :job(job) => ask_to_take(week, clash, job, colleague)
     :phones(span) => ask_to_cover(week, clash, span, colleague)
   }
 }
 
-pub data Proposal { change: Change, stretch: Span }
+pub data Proposal { change: Change, stretch: Span? }
+
+fn ask_to_keep(week: Week, clash: Clash, job: Job) -> Answer {
+  best_of(week, clash, [Proposal { change: :hand_over(job, none), stretch: none }])
+}
 
 fn ask_to_take(week: Week, clash: Clash, job: Job, colleague: Agent) -> Answer {
+  proved require week.owner_of(job) != colleague
   claim is_truthful(week, clash, :job(job), colleague, result)
   claim if result is :offer(offer) { only_helps(week, clash, offer) }
   claim if result is :offer(offer) {
@@ -190,8 +197,9 @@ fn meetings(job: Job, colleague: Agent, shared: [Span], best_time: Int) -> List<
     proposal.change is :hand_over(handed, some(handover))
       and handed == job
       and handover.to == colleague
-      and shared.has(proposal.stretch)
-      and proposal.stretch.has(handover.at)
+      and proposal.stretch is some(stretch)
+      and shared.has(stretch)
+      and stretch.has(handover.at)
   }
 
   claim every at: Slot {

@@ -26,7 +26,8 @@ pub view Meetings(agent: Agent) {
     </Bar>
   }
   for i, (colleague, offer) in selection.offers key i {
+    stretch = offer.stretch else continue
     is_giver = offer.change is :hand_over(job, _) and planner.week.owner_of(job) == agent
-    if is_giver or colleague == agent { <Bar over={offer.stretch} class="offered"/> }
+    if is_giver or colleague == agent { <Bar over={stretch} class="offered"/> }
   }
 }

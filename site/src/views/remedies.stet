@@ -36,23 +36,26 @@ view Colleagues(remedy: Remedy) {
 }
 
 view OfferCard(colleague: Agent, offer: Offer) {
-  stretch = words.period(viewing.zone, offer.stretch)
+  (terms, label) = offer_words(colleague.label, offer)
 
   <div class="offer agent {colleague.name}">
     <Avatar name={colleague.label}/>
     <p class="outcome"><b>{colleague.label}</b>" {outcome(:offer(offer))}"</p>
-    if offer.change is :hand_over(_, some(handover)) {
-      <small>
-        "Both are free {stretch}. They’d meet at {words.time(viewing.zone, handover.at)} for 30 min."
-      </small>
-      <button class="small" on.click={accept(offer, event)}>"Hand to {colleague.label}"</button>
-    } else {
-      <small>"Free {stretch}."</small>
-      <button class="small" on.click={accept(offer, event)}>
-        "Put {colleague.label} on the phones"
-      </button>
-    }
+    <small>{terms}</small>
+    <button class="small" on.click={accept(offer, event)}>{label}</button>
   </div>
+}
+
+// An offer's terms, and the label of the button that takes it.
+fn offer_words(name: Str, offer: Offer) -> (Text, Text) {
+  stretch = offer.stretch else return ("That cancels the handover.", "Leave it with {name}")
+  when = words.period(viewing.zone, stretch)
+  if offer.change is :hand_over(_, some(handover)) {
+    meeting = words.time(viewing.zone, handover.at)
+    ("Both are free {when}. They’d meet at {meeting} for 30 min.", "Hand to {name}")
+  } else {
+    ("Free {when}.", "Put {name} on the phones")
+  }
 }
 
 // The second half of a double click would land on whichever offer had moved into this one's place.
