@@ -70,6 +70,20 @@ test "what's said to be left is the whole of it, and not a shorter clash inside 
     and offer.remains?.span == hours(12, 15)
 }
 
+test "relieving Inês doesn't take Tomás off the phones" {
+  second_line = block(:tomas, :phones, 9, 15)
+  week = week_of(
+    [
+      block(:ines, :shift, 8, 16), block(:ines, :phones, 9, 15), block(:ines, :rest, 11, 12),
+      block(:tomas, :shift, 8, 16), second_line, block(:marta, :shift, 8, 16),
+    ],
+    [],
+  )
+  clash = Clash { trouble: :double_booked(:ines, :phones, :rest), span: hours(11, 12) }
+  expect ask(week, clash, :phones(clash.span), :marta) is :offer(offer)
+    and changed(week, offer.change).blocks.values().has(second_line)
+}
+
 fn needs_of(trouble: Trouble) -> List<Need> { needs(Clash { trouble, span: hours(9, 10) }) }
 
 test "anything in a clash may change hands, apart from a break" {
