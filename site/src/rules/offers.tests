@@ -189,6 +189,41 @@ test "no offer does any harm in a crowded week" (seed: u64) {
   }
 }
 
+// Who would really do what, in each half hour.
+fn work_done(week: Week) -> List<(Agent, Purpose, Int)> {
+  var found = List<(Agent, Purpose, Int)>()
+  for duty in model.duties(week) {
+    for slot in duty.from..duty.to {
+      if model.is_in(week, duty.agent, slot) { found.push((duty.agent, duty.purpose, slot)) }
+    }
+  }
+
+  found
+}
+
+test "an offer takes away no booking but the one that it's for" (seed: u64) {
+  set_time_limit(120s)
+  week = crowded_week(seed)
+  for clash in find_clashes(week) {
+    for remedy in find_remedies(week, clash) {
+      for (_, offer) in remedy.offers() {
+        after = work_done(changed(week, offer.change))
+        for (agent, purpose, slot) in work_done(week).filter(it => not after.has(it)) {
+          expect match purpose {
+            :phones => remedy.need is :phones(_)
+              and clash.span.has(slot)
+              and clash.trouble is :double_booked(who, _, _)
+              and who == agent
+            :rest => false
+            :callback(id) => remedy.need == :job(:block(id))
+            :handover(job) => remedy.need == :job(job)
+          }
+        }
+      }
+    }
+  }
+}
+
 type Step = toggle(Leave) | slide(block: u8, distance: i8) | accept(clash: u8, offer: u8)
 
 test "offers stay harmless as leave, drags and earlier offers pile up" (steps: [Step; 12]) {
