@@ -78,6 +78,7 @@ These are only tested:
 - That each clash is listed once, unbroken and in order. The deadlines, the forecast and the whole
   list are compared with a plain model, in model.tests, on generated weeks.
 - That nobody has a late ticket if another order of their own work would avoid it.
+- That an offer takes away no booking but the one that it's for.
 - What's left of a phone duty once part of it is covered, which other days are amber or red, spare
   time, and the trial's counts of new and settled clashes.
 

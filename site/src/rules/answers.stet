@@ -75,7 +75,8 @@ pub spec fn is_fair(
         and stretch.has(handover.at)
         and (if week.skill_for(job) is some(skill) { has_skill(colleague, skill) })
         and not would_miss(week, job, colleague)
-      :phones(_) => change is :cover_phones(agent, span) and agent == colleague and span == stretch
+      :phones(_) =>
+        change is :cover_phones(agent, span, _) and agent == colleague and span == stretch
     }
 }
 
@@ -124,7 +125,8 @@ pub spec fn is_truthful(
 
   match (answer, need) {
     (:offer(_), _) => true
-    (_, :job(job)) if week.owner_of(job) == colleague => ends_in(week, clash, :hand_over(job, none), answer)
+    (_, :job(job)) if week.owner_of(job) == colleague =>
+      ends_in(week, clash, :hand_over(job, none), answer)
     (:lacks_skill(skill), :job(job)) =>
       week.skill_for(job) == skill and not has_skill(colleague, skill)
     (:not_free, :job(job)) => would_miss(week, job, colleague)

@@ -7,7 +7,7 @@ pub type Change =
   | toggle_leave(Leave)
   | add_block(Block)
   | place_block(id: Int, span: Period)
-  | cover_phones(agent: Agent, span: Period)
+  | cover_phones(agent: Agent, span: Period, relieved: List<Agent>)
   | open_ticket(Ticket)
   | estimate(id: Int, effort: Effort)
   | reassign(job: Job, owner: Agent)
@@ -25,8 +25,8 @@ spec fn ticket_after(change: Change, id: Int, ticket: Ticket) -> Ticket? {
   }
 }
 
-spec fn is_relieved(block: Block, cover: Span) -> Bool {
-  block.kind == :phones and block.span.meets(cover)
+spec fn is_relieved(block: Block, cover: Span, relieved: [Agent]) -> Bool {
+  block.kind == :phones and relieved.has(block.owner) and block.span.meets(cover)
 }
 
 // All that a change may do to a block, unless that's a phone duty and is relieved.
@@ -65,7 +65,7 @@ pub fn apply(edit week: Week, change: Change) {
   }
 
   claim every id, block in old week.blocks {
-    (change is :cover_phones(_, span) and is_relieved(block, span))
+    (change is :cover_phones(_, span, relieved) and is_relieved(block, span, relieved))
       or week.blocks.get(id) == block_after(old week, change, id, block)
   }
 
@@ -77,7 +77,7 @@ pub fn apply(edit week: Week, change: Change) {
   claim match change {
     :open_ticket(ticket) => week.tickets.get(unused_id(old week.tickets)) == ticket
     :add_block(block) => week.blocks.get(unused_id(old week.blocks)) == block
-    :cover_phones(owner, span) => any _, block in week.blocks {
+    :cover_phones(owner, span, _) => any _, block in week.blocks {
       block == Block { owner, kind: :phones, span }
     }
     else => true
@@ -90,7 +90,7 @@ pub fn apply(edit week: Week, change: Change) {
   claim every id, block in week.blocks {
     (old week.blocks).has(id)
       or change == :add_block(block)
-      or (change is :cover_phones(_, _) and block.kind == :phones)
+      or (change is :cover_phones(_, _, _) and block.kind == :phones)
   }
 
   match change {
@@ -99,7 +99,7 @@ pub fn apply(edit week: Week, change: Change) {
     }
     :add_block(block) => week.blocks[unused_id(week.blocks)] = block
     :place_block(id, span) => place(edit week.blocks, id, span)
-    :cover_phones(agent, span) => cover_phones(edit week.blocks, agent, span)
+    :cover_phones(agent, span, relieved) => cover_phones(edit week.blocks, agent, span, relieved)
     :open_ticket(ticket) => week.tickets[unused_id(week.tickets)] = ticket
     :estimate(id, effort) => if edit week.tickets.get(id) is some(ticket) { ticket.effort = effort }
     :reassign(job, owner) => assign(edit week, job, owner, none)
@@ -157,19 +157,25 @@ fn place(edit blocks: Map<Int, Block>, id: Int, span: Period) {
   }
 }
 
-// Whoever had the phones in this span is relieved, and keeps the rest of their duty.
-fn cover_phones(edit blocks: Map<Int, Block>, agent: Agent, span: Period) {
-  claim every id, block in old blocks { is_relieved(block, span) or blocks.get(id) == block }
+// Those who are relieved lose this span of their phone duty, and keep the rest.
+fn cover_phones(edit blocks: Map<Int, Block>, agent: Agent, span: Period, relieved: [Agent]) {
+  claim every id, block in old blocks {
+    is_relieved(block, span, relieved) or blocks.get(id) == block
+  }
+
   claim every id, block in blocks { block.kind == :phones or (old blocks).get(id) == block }
   claim any _, block in blocks { block == Block { owner: agent, kind: :phones, span } }
 
   before = copy blocks
   for id, duty in before {
     invariant every kept, block in old blocks {
-      (is_relieved(block, span) and not _rest.has(kept)) or blocks.get(kept) == block
+      (is_relieved(block, span, relieved) and not _rest.has(kept)) or blocks.get(kept) == block
     }
 
-    if duty.kind != :phones or not duty.span.meets(span) { continue }
+    if duty.kind != :phones or not relieved.has(duty.owner) or not duty.span.meets(span) {
+      continue
+    }
+
     _ = blocks.swap_remove(id)
     for left in [Span { ..duty.span, to: span.from }, Span { ..duty.span, from: span.to }] {
       blocks[unused_id(blocks)] = Block { ..duty, span: Period.of(left) else continue }

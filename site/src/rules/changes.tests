@@ -23,7 +23,7 @@ test "a shift that's resized leaves its break" {
 }
 
 test "cover in the middle of a phone duty splits it" {
-  week = changed(monday(), :cover_phones(:tomas, hours(10, 11)))
+  week = changed(monday(), :cover_phones(:tomas, hours(10, 11), [:ines]))
   expect week.blocks.values().filter(it => it.kind == :phones).sorted_by(it => it.span.from)
     == [block(:ines, :phones, 9, 10), block(:tomas, :phones, 10, 11), block(:ines, :phones, 11, 12)]
 }
@@ -40,7 +40,7 @@ test "cover changes who has the phones in its own span, and at no other time" (
 ) {
   (week, from) = (crowded_week(seed), 52 + Int(start) % 16)
   span = Span { from, to: from + 1 + Int(length) % 4 }
-  covered = changed(week, :cover_phones(:leo, span))
+  covered = changed(week, :cover_phones(:leo, span, Agent.all))
   for slot in 48..80 {
     expected: List<Int> = if span.has(slot) { [Int(Agent.leo)] } else { on_phone_duty(week, slot) }
     expect on_phone_duty(covered, slot) == expected

@@ -87,7 +87,8 @@ pub fn is_on_offer(week: Week, clash: Clash, offer: Offer) -> Bool {
   }
 
   find_clashes(week).has(clash)
-    and find_remedies(week, clash).any(remedy => remedy.answers.any(it => it.1 == :offer(offer)))
+    and find_remedies(week, clash)
+      .any(remedy => remedy.answers.any(it => it.1 is :offer(made) and made == offer))
 }
 
 // What could change hands to settle a clash. Any one of them would do.
@@ -241,8 +242,16 @@ fn ask_to_cover(week: Week, clash: Clash, span: Span, colleague: Agent) -> Answe
   own = diary(week, colleague)
   free = span.parts_where(slot => own.is_at_desk(slot))
   if free.is_empty() { return :not_free }
+
+  // In a gap, anybody who has the duty isn't there to do it.
+  relieved: List<Agent> = if clash.trouble is :double_booked(agent, _, _) {
+    [agent]
+  } else {
+    Agent.all
+  }
+
   best_of(week, clash, free.map(stretch => Proposal {
-    change: :cover_phones(colleague, stretch),
+    change: :cover_phones(colleague, stretch, relieved),
     stretch,
   }))
 }
