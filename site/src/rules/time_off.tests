@@ -1,3 +1,4 @@
+import ./clocks { TicketClock }
 import ./examples { block, ticket, week_of }
 import ./week { Block, Handover, Ticket }
 
@@ -25,4 +26,15 @@ test "a day off that only shortens a clash is clear" {
 test "a day off isn't clear just because its callback already runs over" {
   overrun = block(:ines, :callback(:maple, :network), 13, 17)
   expect risk_of_monday_off([overrun], []) == :promises
+}
+
+test "a Friday off is red if a clock would run out before anybody is back on Monday" {
+  // Orchid Freight has 2 hours left on Friday, and opens again at 01:00 UTC.
+  urgent = Ticket {
+    ..ticket(:ines, 0, 1, 2),
+    clock: TicketClock { customer: :orchid, starts: 208, allowance: 8 },
+  }
+
+  week = week_of([block(:ines, :shift, 104, 112)], [urgent])
+  expect risk(leave_costs(week).get(Leave { agent: :ines, day: 4 })) == :promises
 }
