@@ -1,7 +1,8 @@
 import ./changes { changed }
+import ./clocks { Customer, TicketClock }
 import ./examples { block, hours, ticket, week_of }
 import ./sample { sample_week }
-import ./week { Handover, Job, Kind, Leave }
+import ./week { Handover, Job, Kind, Leave, Ticket }
 
 fn late(id: Int, short: Int, due: Int) -> Clash {
   Clash { trouble: :late(id, short), span: Span { from: due * 2 - 1, to: due * 2 } }
@@ -104,4 +105,21 @@ test "a Wednesday off for Inês breaks a callback, the phones and a clock" {
   // Ticket 406 takes 6 hours by Thursday noon. She has 3 on Tuesday and half of one on Thursday.
   expect after.filter(it => it.is_new(before)).map(it => it.trouble)
     is [:uncovered, :absent(:ines, :callback(_)), :late(406, 5)]
+}
+
+test "work that's left on Friday is late just if its clock won't outlast the weekend" {
+  first_shift = sample_week().blocks.map((_, it) => it.span.from).min() else panic("nobody works")
+  (customer, friday, back_at_work) = (Customer.all[each(0..7)], 4 * 48, 7 * 48 + first_shift)
+  var allowance = 0
+  for slot in friday..back_at_work + 24 {
+    if not customer.is_supported(slot) { continue }
+    allowance += 1
+    undone = Ticket {
+      ..ticket(:ines, 0, 1, 1),
+      clock: TicketClock { customer, starts: friday, allowance },
+    }
+
+    expected: List<Int> = if slot < back_at_work { [slot + 1] } else { [] }
+    expect apart_from_phones(week_of([], [undone])).map(it => it.span.to) == expected
+  }
 }
