@@ -11,8 +11,8 @@ experimental, and has only been tried in Chromium.
 
 ## Using it
 
-- **Try a day off** with the days under a name. Green breaks nothing, amber leaves only the phones
-  to cover, and red breaks a promise. **Who can be off?** spells that out for everybody.
+- **Try a day off** with the days under a name. Green breaks nothing this week, amber leaves only
+  the phones to cover, and red breaks a promise. **Who can be off?** spells that out for everybody.
 - **Drag a shift** or its edge, and watch the clashes change. Open a day to drag breaks and phone
   duty too. The arrow keys move a block, Shift and an arrow resize it, and Escape drops a drag.
 - **Select a clash** to see who could take the work over and when, and why the others can't.
@@ -91,8 +91,9 @@ These are only tested:
 - Agents spend unbooked shift time on whichever ticket is due first, even while its clock is paused,
   but not before it starts. A tie goes to the older ticket. Work that's left when a clock runs out
   is reported, and not scheduled.
-- A clock that runs out at the weekend can be a clash. One that lasts into the next week never is,
-  and its details say how much work is carried over.
+- A clock that runs out at the weekend can be a clash. The weekend lasts until Monday's first usual
+  shift, at 09:00 in Bengaluru. A clock that outlasts it is never a clash, and its details say how
+  much work is carried over.
 - A handover takes 30 minutes of both people's time. A ticket or a callback has at most one, so a
   new one replaces the old. If someone would miss it, that's a clash of its own, and the forecast
   still has the job change hands. Picking another owner by hand books no handover, and may clash.

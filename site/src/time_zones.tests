@@ -106,7 +106,7 @@ test "a clock that runs out at the weekend is a clash in every zone, even where 
   tab.type("Promised within", "49 h")
   tab.click("Add to trial")
   for (city, due) in [
-    ("Bengaluru", "Mon 05:30"), ("Toronto", "Sun 19:00"), ("Lisbon", "Mon 00:00"),
+    ("Bengaluru", "next Mon 05:30"), ("Toronto", "Sun 19:00"), ("Lisbon", "next Mon 00:00"),
   ] {
     tab.click(city)
     expect headlines(tab).last() == "#415 runs out 2 h short"

@@ -34,7 +34,8 @@ pub fn length(slots: Int) -> Text {
 }
 
 pub fn due(zone: Zone, deadline: Int?) -> Text {
-  if deadline is some(slot) { "Due {moment(zone, slot)}" } else { "Due the week after" }
+  slot = deadline else return "Due the week after"
+  if slot < zone.day(7).from { "Due {moment(zone, slot)}" } else { "Due next {moment(zone, slot)}" }
 }
 
 pub fn support_hours(customer: Customer) -> Text {

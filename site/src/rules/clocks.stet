@@ -21,8 +21,9 @@ pub fn Customer.is_supported(self, slot: Int) -> Bool {
   is_open and @zone.weekday(slot) < @days
 }
 
-// Clocks are followed through the weekend, since some run out then, with nobody at work.
-pub const horizon = 7 * slots_per_day
+// Clocks are followed through the weekend, since some run out then, with nobody at work. It
+// lasts until Monday's first shift, which usually starts at 09:00 in Bengaluru.
+pub const horizon = Zone.bengaluru.day(7).from + 9 * slots_per_hour
 
 pub const max_allowance = 96 * slots_per_hour
 pub type Allowance = Int where 1 <= it <= max_allowance
@@ -34,7 +35,7 @@ spec fn ticks_before(clock: TicketClock, end: Int) -> Int {
   range_list(clock.starts, end).count(slot => clock.customer.is_supported(slot))
 }
 
-// The moment at which the clock runs out, or none if it lasts into the following week.
+// The moment at which the clock runs out, or none if it outlasts the weekend.
 pub fn TicketClock.deadline(self) -> Int? {
   claim match result {
     some(due) => ticks_before(self, due) == @allowance and @customer.is_supported(due - 1)

@@ -32,11 +32,13 @@ table monday_in_utc(customer: Customer) -> (Int, Int, Int) {
   :prairie => (28, 44, 5)
 }
 
-test "each customer has support in just its own hours, through to Sunday night" {
+test "each customer has support in just its own hours, through the weekend" {
   for customer in Customer.all {
     (opens, closes, days) = monday_in_utc(customer)
     expect Span { from: 0, to: horizon }.parts_where(slot => customer.is_supported(slot))
-      == Span { from: 0, to: days * 48 }.parts_where(slot => opens <= slot % 48 < closes)
+      == Span { from: 0, to: horizon }.parts_where(
+        slot => slot / 48 % 7 < days and opens <= slot % 48 < closes
+      )
   }
 }
 

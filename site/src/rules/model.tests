@@ -10,13 +10,14 @@ import ./team { Agent }
 import ./week { Handover, Job, Leave, Week }
 import ./workload { forecast }
 
-const sunday_night = 7 * 48
+// Monday at 03:30 UTC.
+const back_at_work = 7 * 48 + 7
 
 fn deadline(clock: TicketClock) -> Int? {
   var left: Int = clock.allowance
   customer = clock.customer
-  for slot in clock.starts..sunday_night {
-    local_hour = (sunday_night + slot + customer.zone.offset) / 2
+  for slot in clock.starts..back_at_work {
+    local_hour = (7 * 48 + slot + customer.zone.offset) / 2
     is_open = customer.opens <= local_hour % 24 < customer.closes
     if is_open and local_hour / 24 % 7 < customer.days { left -= 1 }
     if left == 0 { return slot + 1 }
@@ -63,9 +64,9 @@ fn meeting(job: Job, owner: Agent, planned: Handover?) -> List<Duty> {
 // The slots that are spent on each ticket.
 fn work(week: Week) -> Map<Int, List<Int>> {
   booked = duties(week)
-  queue = week.tickets.map((id, it) => (deadline(it.clock) else (sunday_night + 1), id)).sorted()
+  queue = week.tickets.map((id, it) => (deadline(it.clock) else (back_at_work + 1), id)).sorted()
   var worked = Map.of(queue, it => (it.1, List<Int>()))
-  for slot in 0..sunday_night {
+  for slot in 0..back_at_work {
     for agent in Agent.all {
       if not is_in(week, agent, slot) { continue }
       if booked.any(it => it.agent == agent and it.from <= slot < it.to) { continue }
@@ -132,7 +133,7 @@ fn clashes(week: Week) -> List<Clash> {
 // A clash for each unbroken run of slots that has the trouble.
 fn runs(trouble: Trouble, has_it: fn(Int) -> Bool) -> List<Clash> {
   var found = List<Clash>(), from = 0
-  for to in 0..=sunday_night {
+  for to in 0..=back_at_work {
     if has_it(to) { continue }
     if from < to { found.push(Clash { trouble, span: Span { from, to } }) }
     from = to + 1
