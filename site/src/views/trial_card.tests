@@ -1,4 +1,4 @@
-import test_tabs { css, open_tab }
+import test_tabs { css, open_tab, role, wait }
 import ./reading { drawn_hours, headlines, select_clash }
 
 with test_tabs
@@ -61,4 +61,12 @@ test "so does one that gets worse" {
   select_clash(tab, "#411 runs out 1½ h short")
   tab.click("Noor off on Thursday")
   expect tab.texts(css(".open .headline")) == ["#411 runs out 5 h short"]
+}
+
+test "a summary that's cut short can be read with the keyboard" {
+  tab = open_tab("/")
+  for name in ["Asha", "Ravi", "Noor", "Leo"] { tab.click("{name} off on Monday") }
+  tab.press_in("Keep changes", "shift+tab")
+  wait(1s)
+  expect tab.texts(role(:tooltip)) == ["Asha off Mon · Ravi off Mon · Noor off Mon · Leo off Mon"]
 }
