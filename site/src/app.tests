@@ -31,3 +31,23 @@ test "the times on shifts, ribbons, offers and details all follow the zone" {
   tab.click("Find help")
   expect tab.is_visible("Both are free Wed 20:30–22:30. They’d meet at 22:00 for 30 min.")
 }
+
+test "the keyboard reaches everything that has a tooltip" {
+  set_time_limit(120s)
+  tab = open_tab("/")
+  tab.click("#411 Ward router swap, in Noor’s lane")
+  for step in [
+    "Find help",
+    "Hand to Marta",
+    "#411 Ward router swap, in Marta’s lane",
+    "Wed",
+    "Who can be off?",
+    "Add ticket",
+    "Cancel",
+    "Add booking",
+  ] {
+    tab.click(step)
+    expect tab.count(css("[data-tip]")) > 0
+    expect tab.texts(css("[data-tip]:not(button, [tabindex='0'])")) == []
+  }
+}
