@@ -27,7 +27,7 @@ view Trial() {
       <span class="badge" class.success={settled > 0}>"{settled} settled"</span>
     </header>
     summary = trial_words.summary(planner.plan.agreed, planner.week)
-    <p class="changes" data-tip={summary}>{summary}</p>
+    <p class="changes" tabindex="0" data-tip={summary}>{summary}</p>
     <footer>
       <button class="primary" on.click={planner.keep()}>"Keep changes"</button>
       <button on.click={planner.abandon()}>"Abandon trial"</button>
