@@ -85,3 +85,19 @@ test "an undo in the middle of a drag ends the drag" {
   tab.pointer_up()
   expect tab.is_visible(as_agreed) and tab.is_visible("What if?")
 }
+
+// Presses a block, and lets go after the pointer has been at each of these distances, in pixels.
+fn press_and_move(tab: BrowserTab, target: Str, path: [F64]) {
+  (piece, track) = (tab.bounding_box(target), tab.bounding_box(css(lane)))
+  (x, y) = (piece.x + piece.width / 2.0 - track.x, piece.y + 4.0 - track.y)
+  tab.point_at(css(lane), x, y)
+  tab.pointer_down()
+  for distance in path { tab.point_at(css(lane), x + distance, y) }
+  tab.pointer_up()
+}
+
+test "a click that slips by two pixels selects a shift, and doesn't move it" {
+  tab = open_wide()
+  press_and_move(tab, as_agreed, [2.0])
+  expect tab.is_visible(as_agreed) and tab.texts(css(".inspector h2")) == ["Inês’s shift"]
+}
