@@ -101,3 +101,18 @@ test "a click that slips by two pixels selects a shift, and doesn't move it" {
   press_and_move(tab, as_agreed, [2.0])
   expect tab.is_visible(as_agreed) and tab.texts(css(".inspector h2")) == ["Inês’s shift"]
 }
+
+test "at any width, a slip changes nothing, and a drag can still be of half an hour" {
+  set_time_limit(120s)
+  tab = open_tab("/")
+  tab.resize(each(900, 1120, 1440), 900)
+  for target in [as_agreed, "Inês’s callback to Azulejo Hotels, Wed 14:30–15:30"] {
+    for slip in [-3.0, 3.0] {
+      press_and_move(tab, target, [slip])
+      expect tab.is_visible("What if?") and tab.name_of(css(".piece.chosen button")) == target
+    }
+  }
+
+  press_and_move(tab, as_agreed, [10.0, x_of(tab, 0.5)])
+  expect tab.is_visible("Inês’s shift, Wed 08:30–16:30")
+}
