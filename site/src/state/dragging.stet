@@ -7,6 +7,9 @@ import ./planner
 import ./selection
 import ./viewing
 
+// A click may slip by less than this many pixels, which can be half an hour on the week's board.
+const least_drag = 4.0
+
 data Grip {
   pointer: Int,
   block_id: Int,
@@ -43,7 +46,9 @@ pub fn follow(pointer: PointerEvent) {
   held = @grip else return
   if pointer.id != held.pointer { return }
   track = page.rect(".ruler") else return
-  slots = (pointer.client_x - held.origin_x) / track.width * F64(viewing.visible.length())
+  pixels = pointer.client_x - held.origin_x
+  if held.span == held.origin and pixels.abs() < least_drag { return }
+  slots = pixels / track.width * F64(viewing.visible.length())
   distance = slots.round().to_int_clamped(-week_end, week_end)
   @grip = Grip { ..held, span: pulled(held.origin, held.handle, distance, viewing.visible) }
 }
