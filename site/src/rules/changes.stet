@@ -15,7 +15,7 @@ pub type Change =
   | remove(Job)
 
 // All that a change may do to a ticket that's already open.
-spec fn ticket_after(change: Change, id: Int, ticket: Ticket) -> Ticket? {
+pub spec fn ticket_after(change: Change, id: Int, ticket: Ticket) -> Ticket? {
   match change {
     :estimate(named, effort) if named == id => Ticket { ..ticket, effort }
     :reassign(job, owner) if job == :ticket(id) => Ticket { ..ticket, owner, handover: none }

@@ -1,6 +1,6 @@
 import json { Json }
 import ./answers { only_helps }
-import ./changes { Change, changed }
+import ./changes { Change, changed, ticket_after }
 import ./clashes { Clash, is_no_worse }
 import ./offers { Offer, is_on_offer }
 import ./week { Week }
@@ -21,6 +21,13 @@ pub fn Plan.is_on_trial(self) -> Bool { @trial is not none }
 pub fn Plan.try_out(edit self, change: Change) {
   claim identical(@agreed, old @agreed)
   claim @week() == changed(old @week(), change)
+
+  // So in the week that's shown, no clock is reset or extended, and a job keeps its effort and
+  // skill.
+  claim every id, ticket in (old @week()).tickets {
+    @week().tickets.get(id) == ticket_after(change, id, ticket)
+      and if @week().tickets.get(id) is some(now) { now.clock == ticket.clock }
+  }
 
   tried = changed(@week(), change)
   @trial = if tried == @agreed { none } else { tried }
