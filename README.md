@@ -9,6 +9,26 @@ experimental, and has only been tried in Chromium.
     stet prove --thorough
     stet test --thorough --scripts
 
+## Open questions for the owner
+
+1. **Should next week be assumed to have the usual shifts?** The page has no rota for it, so a clock
+   that outlasts the weekend is never a clash. A green day or an offer can therefore leave more work
+   than Monday has room for, such as 5 h that's due an hour into the first shift. Until that's
+   decided, read the details of tickets that are "due the week after" before giving a Friday off.
+2. **Should a job stay with its owner if its handover is missed?** Today the missed handover is the
+   clash, and the forecast goes on as if it had happened. So the clock that would then run out isn't
+   listed, and the owner's days off don't count it.
+3. **May phone cover cut another clash in two?** It may today, if the list gets no longer. Covering
+   11:00–12:00 can turn a double booking from 10:00 to 14:00 into two shorter ones. No half hour
+   gets worse, and refusing would hide a useful offer.
+4. **Should a colleague be tried for part of their free time on the phones?** Each free stretch is
+   tried whole, so someone who needs one hour of eight for a ticket isn't offered at all.
+5. **Should a break belong to one shift?** A shift that slides takes every break of its owner that
+   it covers, even the lunch of another shift that it overlaps. A reassigned shift takes none.
+6. **May a ticket's number be used again?** Close #414, and the next ticket is #414.
+7. **Must a plan outlast a crash of the browser?** It's kept in local storage, where Stet's guide
+   says that a crash can lose the last minute. The safer area would mean moving every saved plan.
+
 ## Using it
 
 - **Try a day off** with the days under a name. Green breaks nothing this week, amber leaves only
@@ -77,7 +97,9 @@ These are only tested:
   as given. The tests have them worked out by hand.
 - That each clash is listed once, unbroken and in order. The deadlines, the forecast and the whole
   list are compared with a plain model, in model.tests, on generated weeks.
-- That nobody has a late ticket if another order of their own work would avoid it.
+- That, where nothing is handed over, nobody has a late ticket if another order of their work would
+  get it all done. With a handover they may: an agent still works first on a ticket that they're
+  about to pass on, though the colleague would have time for all of it.
 - That an offer takes away no booking but the one that it's for.
 - What's left of a phone duty once part of it is covered, which other days are amber or red, spare
   time, and the trial's counts of new and settled clashes.
