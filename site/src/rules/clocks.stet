@@ -21,8 +21,8 @@ pub fn Customer.is_supported(self, slot: Int) -> Bool {
   is_open and @zone.weekday(slot) < @days
 }
 
-// Clocks are followed through the weekend, since some run out then, with nobody at work. It
-// lasts until Monday's first shift, which usually starts at 09:00 in Bengaluru.
+// Clocks are followed through the weekend, since some run out then, with nobody at work. The
+// weekend lasts until Monday's first shift, which usually starts at 09:00 in Bengaluru.
 pub const horizon = Zone.bengaluru.day(7).from + 9 * slots_per_hour
 
 pub const max_allowance = 96 * slots_per_hour

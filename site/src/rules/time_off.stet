@@ -57,6 +57,7 @@ fn added_clashes(week: Week, leave: Leave, before: [Clash]) -> List<Clash> {
   claim if result.is_empty() { is_no_worse(changed(week, :toggle_leave(leave)), week) }
   claim if loses_a_meeting(week, leave) { result.any(it => it.trouble is :absent(_, _)) }
 
+  // The agent has the same bookings and is away for them, so a half hour is missed that wasn't.
   away = changed(week, :toggle_leave(leave))
   prove every promise: Booking {
     is_booked(away, leave.agent, promise) == is_booked(week, leave.agent, promise)
