@@ -1,0 +1,66 @@
+// Tickets that fall due after the week on the board.
+import test_tabs { BrowserTab, css, open_tab }
+import ./views/reading { headlines }
+
+with test_tabs
+
+fn add_ticket(tab: BrowserTab, customer: Str, owner: Str, starts: Str, within: Str, work: Str) {
+  tab.click("Add ticket")
+  tab.type("Title", "Wrong total")
+  tab.type("Customer", customer)
+  tab.type("Owner", owner)
+  tab.type("Clock starts", starts)
+  tab.type("Promised within", within)
+  tab.type("Work needed", work)
+  tab.click("Add to trial")
+}
+
+fn new_clashes(tab: BrowserTab) -> List<Text> {
+  tab.texts(css(".clash:has(.badge) :is(.headline, .detail)"))
+}
+
+test "a Friday off is red if it breaks a promise on Monday, in any zone" {
+  tab = open_tab("/")
+  add_ticket(tab, "Orchid Freight", "Asha", "Fri 03:30", "10 h", "5 h")
+  tab.click("Keep changes")
+  expect headlines(tab).size == 3
+  expect tab.texts(css(".lane.asha .risk-promises")).has("F")
+  tab.click("Who can be off?")
+  tab.click("Asha off on Friday: 1 clock")
+  expect new_clashes(tab)
+    == ["#415 runs out 4 h short", "Due Mon 18 January at 04:30 · Asha · Wrong total"]
+  tab.click("Toronto")
+  expect new_clashes(tab) == ["#415 runs out 4 h short", "Due Sun 23:30 · Asha · Wrong total"]
+}
+
+test "it's green if Monday has room for the work" {
+  tab = open_tab("/")
+  add_ticket(tab, "Orchid Freight", "Asha", "Fri 03:30", "10 h", "1 h")
+  tab.click("Keep changes")
+  expect tab.texts(css(".lane.asha .risk-clear")).has("F")
+  tab.click("Asha off on Friday")
+  expect headlines(tab).size == 3
+}
+
+test "next week too, the ticket that's due first goes first, and lunch takes an hour" {
+  tab = open_tab("/")
+  add_ticket(tab, "Kranich Bikes", "Tomás", "Fri 18:00", "8 h", "5 h")
+  add_ticket(tab, "Kranich Bikes", "Tomás", "Fri 18:00", "4 h", "2 h")
+  expect new_clashes(tab)
+    == ["#415 runs out 30 min short", "Due Mon 18 January at 16:00 · Tomás · Wrong total"]
+  expect tab.texts(css(".outlook b")) == ["Due Mon 18 January at 12:00."]
+}
+
+test "the longest promises are followed into February" {
+  tab = open_tab("/")
+  for work in ["40 h", "40 h", "5 h"] {
+    add_ticket(tab, "Prairie Seeds", "Leo", "Fri 22:00", "96 h", work)
+  }
+
+  expect new_clashes(tab)
+    == ["#417 runs out 1 h short", "Due Tue 2 February at 22:00 · Leo · Wrong total"]
+  for id in 415..=417 {
+    expect tab.attribute(css("[data-ticket='{id}']"), "data-tip")
+      == "Prairie Seeds · Due Tue 2 February at 22:00"
+  }
+}
