@@ -1,10 +1,11 @@
 // Builds small weeks for the rules' tests. Times are whole hours from Monday 00:00 UTC.
 import random
 import ./changes { apply }
-import ./clocks { Customer, TicketClock }
+import ./clocks { Customer, TicketClock, max_allowance }
+import ./sample { sample_week }
 import ./slots { Period, Span }
 import ./team { Agent, Skill }
-import ./week { Block, Handover, Kind, Leave, Ticket, Week }
+import ./week { Block, Handover, Kind, Leave, Ticket, Week, max_effort }
 
 pub fn hours(from: Int, to: Int) -> Period { Span { from: from * 2, to: to * 2 } }
 
@@ -67,4 +68,24 @@ pub fn crowded_week(seed: u64) -> Week {
   }
 
   Week { ..week_of(blocks, tickets), leave }
+}
+
+// The sample week's Friday alone, with tickets that fall due at any time up to three weeks later.
+// They fall to three agents, who often have no room for them all.
+pub fn busy_friday(seed: u64) -> Week {
+  var dice = random.new(seed)
+  first = dice.below(7)
+  tickets = List.filled_by(2 + dice.below(6), _ => {
+    allowance = 1 + dice.below([12, 48, max_allowance][dice.below(3)])
+    customer = Customer.all[dice.below(7)]
+    Ticket {
+      title: "No signal",
+      skill: Skill.all[dice.below(3)],
+      clock: TicketClock { customer, starts: 4 * 48 + dice.below(48), allowance },
+      effort: 1 + dice.below(min(allowance + 8, max_effort)),
+      owner: Agent.all[(first + dice.below(3)) % 7],
+    }
+  })
+
+  week_of(sample_week().blocks.values().filter(it => it.span.from >= 4 * 48), tickets)
 }

@@ -1,29 +1,37 @@
 // A slow, plain reading of the rules, which goes through a week half an hour at a time. Of the code
-// that it checks, it uses only the types and the tables.
+// that it checks, it uses only the types, the tables and the sample week.
 import ./clashes { Clash, Trouble, find_clashes }
 import ./clocks { TicketClock }
 import ./diaries { Purpose }
-import ./examples { crowded_week }
+import ./examples { busy_friday, crowded_week }
 import ./sample { sample_week }
 import ./slots { Span }
 import ./team { Agent }
 import ./week { Handover, Job, Leave, Week }
 import ./workload { forecast }
 
-// Monday at 03:30 UTC.
-const back_at_work = 7 * 48 + 7
-
-fn deadline(clock: TicketClock) -> Int? {
-  var left: Int = clock.allowance
+fn deadline(clock: TicketClock) -> Int {
+  var left: Int = clock.allowance, slot: Int = clock.starts
   customer = clock.customer
-  for slot in clock.starts..back_at_work {
+  while left > 0 {
     local_hour = (7 * 48 + slot + customer.zone.offset) / 2
     is_open = customer.opens <= local_hour % 24 < customer.closes
     if is_open and local_hour / 24 % 7 < customer.days { left -= 1 }
-    if left == 0 { return slot + 1 }
+    slot += 1
   }
 
-  none
+  slot
+}
+
+const monday_shifts =
+  sample_week().blocks.values().filter(it => it.kind == :shift and it.span.from < 48)
+
+// Each weekday of a later week has the sample Monday's shifts, with a break in their fifth hour.
+fn is_assumed_in(agent: Agent, slot: Int) -> Bool {
+  slot >= 7 * 48 and slot / 48 % 7 < 5 and monday_shifts.any(it => {
+    into = slot % 48 - it.span.from
+    it.owner == agent and into >= 0 and slot % 48 < it.span.to and into / 2 != 4
+  })
 }
 
 pub fn is_in(week: Week, agent: Agent, slot: Int) -> Bool {
@@ -64,11 +72,11 @@ fn meeting(job: Job, owner: Agent, planned: Handover?) -> List<Duty> {
 // The slots that are spent on each ticket.
 fn work(week: Week) -> Map<Int, List<Int>> {
   booked = duties(week)
-  queue = week.tickets.map((id, it) => (deadline(it.clock) else (back_at_work + 1), id)).sorted()
+  queue = week.tickets.map((id, it) => (deadline(it.clock), id)).sorted()
   var worked = Map.of(queue, it => (it.1, List<Int>()))
-  for slot in 0..back_at_work {
+  for slot in 0..(queue.last()?.0 else 0) {
     for agent in Agent.all {
-      if not is_in(week, agent, slot) { continue }
+      if not is_in(week, agent, slot) and not is_assumed_in(agent, slot) { continue }
       if booked.any(it => it.agent == agent and it.from <= slot < it.to) { continue }
       for (due, id) in queue {
         ticket = week.tickets[id]
@@ -89,9 +97,10 @@ fn work(week: Week) -> Map<Int, List<Int>> {
 pub fn late_tickets(week: Week) -> List<Clash> {
   var found = List<Clash>()
   for id, worked in work(week) {
-    due = deadline(week.tickets[id].clock) else continue
+    due = deadline(week.tickets[id].clock)
     short = week.tickets[id].effort - worked.size
-    if short > 0 { found += runs(:late(id, short), slot => slot == due - 1) }
+    span = Span { from: due - 1, to: due }
+    if short > 0 { found.push(Clash { trouble: :late(id, short), span }) }
   }
 
   found
@@ -133,7 +142,7 @@ fn clashes(week: Week) -> List<Clash> {
 // A clash for each unbroken run of slots that has the trouble.
 fn runs(trouble: Trouble, has_it: fn(Int) -> Bool) -> List<Clash> {
   var found = List<Clash>(), from = 0
-  for to in 0..=back_at_work {
+  for to in 0..=7 * 48 {
     if has_it(to) { continue }
     if from < to { found.push(Clash { trouble, span: Span { from, to } }) }
     from = to + 1
@@ -158,6 +167,10 @@ test "a crowded week has the model's forecast and clashes" (seed: u32) {
   for variation in 0..5 {
     expect_agreement(crowded_week(u64(seed) * 5 + u64(variation)))
   }
+}
+
+test "so has a Friday whose tickets fall due in later weeks" (seed: u64) {
+  expect_agreement(busy_friday(seed))
 }
 
 test "so has the sample week, whoever takes whichever day off" {

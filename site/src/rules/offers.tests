@@ -1,5 +1,5 @@
 import ./clashes { Trouble }
-import ./examples { block, crowded_week, hours, ticket, week_of }
+import ./examples { block, busy_friday, crowded_week, hours, ticket, week_of }
 import ./model
 import ./sample { sample_week }
 import ./slots { week_end, whole_week }
@@ -178,7 +178,15 @@ test "whoever takes whichever day off, no offer does any harm" {
 
 test "no offer does any harm in a crowded week" (seed: u64) {
   set_time_limit(120s)
-  week = crowded_week(seed)
+  expect_harmless_offers(crowded_week(seed))
+}
+
+test "nor to a ticket that's due in a later week" (seed: u64) {
+  set_time_limit(120s)
+  expect_harmless_offers(busy_friday(seed))
+}
+
+fn expect_harmless_offers(week: Week) {
   before = harms(week)
   for clash in find_clashes(week) {
     for (_, offer) in find_remedies(week, clash).flat_map(it => it.offers()) {

@@ -1,5 +1,6 @@
 import ./clocks { TicketClock }
-import ./examples { block, ticket, week_of }
+import ./examples { block, busy_friday, ticket, week_of }
+import ./model
 import ./week { Block, Handover, Ticket }
 
 fn risk_of_monday_off(bookings: List<Block>, tickets: [Ticket]) -> Risk {
@@ -37,4 +38,16 @@ test "a Friday off is red if a clock would run out before anybody is back on Mon
 
   week = week_of([block(:ines, :shift, 104, 112)], [urgent])
   expect risk(leave_costs(week).get(Leave { agent: :ines, day: 4 })) == :promises
+}
+
+test "a day that puts a ticket behind is red, whenever that's due" (seed: u64) {
+  set_time_limit(120s)
+  week = busy_friday(seed)
+  (costs, before) = (leave_costs(week), model.late_tickets(week))
+  for agent in Agent.all {
+    leave = Leave { agent, day: 4 }
+    if risk(costs.get(leave)) == :promises { continue }
+    after = model.late_tickets(Week { ..week, leave: Set.of([leave]) })
+    expect after.filter(it => it.is_new(before)) == []
+  }
 }
