@@ -11,10 +11,6 @@ experimental, and has only been tried in Chromium.
 
 ## Open questions for the owner
 
-1. **Should next week be assumed to have the usual shifts?** The page has no rota for it, so a clock
-   that outlasts the weekend is never a clash. A green day or an offer can therefore leave more work
-   than Monday has room for, such as 5 h that's due an hour into the first shift. Until that's
-   decided, read the details of tickets that are "due the week after" before giving a Friday off.
 2. **Should a job stay with its owner if its handover is missed?** Today the missed handover is the
    clash, and the forecast goes on as if it had happened. So the clock that would then run out isn't
    listed, and the owner's days off don't count it.
@@ -31,8 +27,8 @@ experimental, and has only been tried in Chromium.
 
 ## Using it
 
-- **Try a day off** with the days under a name. Green breaks nothing this week, amber leaves only
-  the phones to cover, and red breaks a promise. **Who can be off?** spells that out for everybody.
+- **Try a day off** with the days under a name. Green breaks nothing, amber leaves only the phones
+  to cover, and red breaks a promise. **Who can be off?** spells that out for everybody.
 - **Drag a shift** or its edge, and watch the clashes change. Open a day to drag breaks and phone
   duty too. The arrow keys move a block, Shift and an arrow resize it, and Escape drops a drag.
 - **Select a clash** to see who could take the work over and when, and why the others can't.
@@ -113,9 +109,17 @@ These are only tested:
 - Agents spend unbooked shift time on whichever ticket is due first, even while its clock is paused,
   but not before it starts. A tie goes to the older ticket. Work that's left when a clock runs out
   is reported, and not scheduled.
-- A clock that runs out at the weekend can be a clash. The weekend lasts until Monday's first usual
-  shift, at 09:00 in Bengaluru. A clock that outlasts it is never a clash, and its details say how
-  much work is carried over.
+- Every clock is followed to its deadline, however far off, and any of them can be a clash. Day
+  colors, **Who can be off?** and offers count them all.
+- From Monday 18 January on, each agent is assumed to work their usual shift on weekdays, with an
+  hour's break four hours into it. That's their shift on the sample week's Monday, and no edit
+  alters it. **The assumed shifts are a guess that leaves out phone duty,** callbacks and leave, so
+  a later week may have less room than the forecast gives it.
+- The details of a ticket that's due after the board ends say how much of its work rests on assumed
+  shifts. The board shows this week alone, and handovers, bookings and gaps on the phones stay
+  within it.
+- A deadline is given by its day and time, and by its date too if it's after Sunday 17 January in
+  the displayed zone. The flag on a ribbon takes its day from the ruler above it.
 - A handover takes 30 minutes of both people's time. A ticket or a callback has at most one, so a
   new one replaces the old. If someone would miss it, that's a clash of its own, and the forecast
   still has the job change hands. Picking another owner by hand books no handover, and may clash.

@@ -48,7 +48,7 @@ test "in a crowded week on trial, another zone only renames the times" {
     expect tab.stored(:local, "plan") == json.encode(plan)
     expect tab.texts(wording) == worded and deadlines_and_marks(tab, week) == drawn
     for id, ticket in week.tickets {
-      due = ticket.clock.deadline().map(slot => local_time(slot, ahead)) else "the week after"
+      due = local_time(ticket.clock.deadline(), ahead)
       expect tab.attribute(css(".{ticket.owner.name} [data-ticket='{id}']"), "data-tip")
         == "{ticket.clock.customer.label} · Due {due}"
     }
@@ -106,7 +106,9 @@ test "a clock that runs out at the weekend is a clash in every zone, even where 
   tab.type("Promised within", "49 h")
   tab.click("Add to trial")
   for (city, due) in [
-    ("Bengaluru", "next Mon 05:30"), ("Toronto", "Sun 19:00"), ("Lisbon", "next Mon 00:00"),
+    ("Bengaluru", "Mon 18 January at 05:30"),
+    ("Toronto", "Sun 19:00"),
+    ("Lisbon", "Mon 18 January at 00:00"),
   ] {
     tab.click(city)
     expect headlines(tab).last() == "#415 runs out 2 h short"

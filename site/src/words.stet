@@ -1,4 +1,5 @@
 // Puts times and lengths into words.
+import time { Date, month_names }
 import ./rules/clocks { Customer }
 import ./rules/slots { Span, slots_per_hour }
 import ./rules/week { Block, Kind, Leave }
@@ -7,6 +8,8 @@ import ./rules/zones { Zone }
 const weekdays: List<Text> = [
   "Monday", "Tuesday", "Wednesday", "Thursday", "Friday", "Saturday", "Sunday",
 ]
+
+const first_monday = Date { year: 2027, month: 1, day: 11 }
 
 pub fn day_name(day: Int) -> Text { weekdays[day] }
 
@@ -18,8 +21,12 @@ pub fn time(zone: Zone, slot: Int) -> Text {
   "{(since_midnight / slots_per_hour).zero_pad(2)}:{minutes.zero_pad(2)}"
 }
 
+// A day after the planned week's Sunday has its date too.
 pub fn moment(zone: Zone, slot: Int) -> Text {
-  "{short_day(zone.weekday(slot))} {time(zone, slot)}"
+  (day, name) = (zone.day_of(slot), short_day(zone.weekday(slot)))
+  if day < 7 { return "{name} {time(zone, slot)}" }
+  date = first_monday.plus_days(day) else panic("no clock runs for centuries")
+  "{name} {date.day} {month_names[date.month - 1]} at {time(zone, slot)}"
 }
 
 pub fn period(zone: Zone, span: Span) -> Text {
@@ -33,10 +40,7 @@ pub fn length(slots: Int) -> Text {
   "{slots / slots_per_hour}{if slots % slots_per_hour == 1 { "½" } else { "" }} h"
 }
 
-pub fn due(zone: Zone, deadline: Int?) -> Text {
-  slot = deadline else return "Due the week after"
-  if slot < zone.day(7).from { "Due {moment(zone, slot)}" } else { "Due next {moment(zone, slot)}" }
-}
+pub fn due(zone: Zone, deadline: Int) -> Text { "Due {moment(zone, deadline)}" }
 
 pub fn support_hours(customer: Customer) -> Text {
   if customer.days == 7 and customer.closes - customer.opens == 24 { return "Around the clock" }
@@ -60,3 +64,6 @@ pub fn block_name(block: Block) -> Text { "{block.holder().label}’s {kind_name
 expect period(:bengaluru, Span { from: 0, to: 3 }) == "Mon 05:30–07:00"
 expect period(:toronto, Span { from: 7, to: 23 }) == "Sun 22:30–Mon 06:30"
 expect [0, 1, 2, 5].map(slots => length(slots)) == ["0 h", "30 min", "1 h", "2½ h"]
+expect [335, 336].map(slot => moment(:lisbon, slot)) == ["Sun 23:30", "Mon 18 January at 00:00"]
+expect moment(:toronto, 21 * 48) == "Sun 31 January at 19:00"
+expect moment(:bengaluru, 21 * 48 - 11) == "Mon 1 February at 00:00"

@@ -1,7 +1,6 @@
 // What each of a colleague's answers has to mean. offers.stet is proved against these.
 import ./changes { Change, changed }
 import ./clashes { Clash, find_clashes, is_no_worse }
-import ./clocks { horizon }
 import ./diaries { Purpose, is_at_work, is_free }
 import ./offers { Answer, Need, Offer, Proposal }
 import ./slots { Slot, Span }
@@ -99,8 +98,7 @@ spec fn unplanned(week: Week, job: Job) -> Week { changed(week, :hand_over(job, 
 // A meeting in this slot is over by the time that the clock runs out, or the callback begins.
 spec fn is_in_time(week: Week, job: Job, slot: Int) -> Bool {
   match job {
-    :ticket(id) =>
-      week.tickets.get(id) is some(it) and slot + 1 <= (it.clock.deadline() else horizon)
+    :ticket(id) => week.tickets.get(id) is some(it) and slot + 1 <= it.clock.deadline()
     :block(id) => week.blocks.get(id) is some(it) and slot + 1 <= it.span.from
   }
 }

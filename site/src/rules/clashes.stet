@@ -24,10 +24,7 @@ pub spec fn goes_wrong(week: Week, trouble: Trouble, slot: Int) -> Bool {
   match trouble {
     :late(id, short) => any progress in forecast(week) {
       missing = progress.ticket.effort - progress.worked.size
-      progress.id == id
-        and progress.deadline is some(due)
-        and slot == due - 1
-        and max(short, 1) <= missing
+      progress.id == id and slot == progress.deadline - 1 and max(short, 1) <= missing
     }
     :double_booked(agent, first, second) => is_at_work(week, agent, slot) and any one: Booking {
       is_booked(week, agent, one) and is_for(one, first, slot) and any other: Booking {
@@ -187,8 +184,10 @@ fn late_tickets(week: Week) -> List<Clash> {
   }
 
   forecast(week).filter(it => it.is_late()).map(it => {
-    due = it.ticket.clock.window().to
-    Clash { trouble: :late(it.id, it.left()), span: Span { from: due - 1, to: due } }
+    Clash {
+      trouble: :late(it.id, it.left()),
+      span: Span { from: it.deadline - 1, to: it.deadline },
+    }
   })
 }
 

@@ -107,11 +107,11 @@ test "a Wednesday off for Inês breaks a callback, the phones and a clock" {
     is [:uncovered, :absent(:ines, :callback(_)), :late(406, 5)]
 }
 
-test "work that's left on Friday is late just if its clock won't outlast the weekend" {
-  first_shift = sample_week().blocks.map((_, it) => it.span.from).min() else panic("nobody works")
-  (customer, friday, back_at_work) = (Customer.all[each(0..7)], 4 * 48, 7 * 48 + first_shift)
+test "an hour's work that's left on Friday is late just if it's due before that's done on Monday" {
+  // Inês usually starts at 08:00.
+  (customer, friday, done) = (Customer.all[each(0..7)], 4 * 48, 7 * 48 + 18)
   var allowance = 0
-  for slot in friday..back_at_work + 24 {
+  for slot in friday..done + 24 {
     if not customer.is_supported(slot) { continue }
     allowance += 1
     undone = Ticket {
@@ -119,7 +119,7 @@ test "work that's left on Friday is late just if its clock won't outlast the wee
       clock: TicketClock { customer, starts: friday, allowance },
     }
 
-    expected: List<Int> = if slot < back_at_work { [slot + 1] } else { [] }
+    expected: List<Int> = if slot + 1 < done { [slot + 1] } else { [] }
     expect apart_from_phones(week_of([], [undone])).map(it => it.span.to) == expected
   }
 }

@@ -1,7 +1,7 @@
 // A ticket's clock knows its customer and nothing about the team. So no change of owner, shift or
 // leave can reach a deadline.
 import json { Json }
-import ./slots { Slot, Span, slots_per_day, slots_per_hour }
+import ./slots { Slot, Span, slots_per_hour }
 import ./zones { Zone }
 
 // Support runs from the hour `opens` to the hour `closes` in the customer's own zone, on the first
@@ -21,10 +21,6 @@ pub fn Customer.is_supported(self, slot: Int) -> Bool {
   is_open and @zone.weekday(slot) < @days
 }
 
-// Clocks are followed through the weekend, since some run out then, with nobody at work. The
-// weekend lasts until Monday's first shift, which usually starts at 09:00 in Bengaluru.
-pub const horizon = Zone.bengaluru.day(7).from + 9 * slots_per_hour
-
 pub const max_allowance = 96 * slots_per_hour
 pub type Allowance = Int where 1 <= it <= max_allowance
 
@@ -35,34 +31,30 @@ spec fn ticks_before(clock: TicketClock, end: Int) -> Int {
   range_list(clock.starts, end).count(slot => clock.customer.is_supported(slot))
 }
 
-// The moment at which the clock runs out, or none if it outlasts the weekend.
-pub fn TicketClock.deadline(self) -> Int? {
-  claim match result {
-    some(due) => ticks_before(self, due) == @allowance and @customer.is_supported(due - 1)
-    none => ticks_before(self, horizon) < @allowance
-  }
+// The moment at which the clock runs out, however far off that is.
+pub fn TicketClock.deadline(self) -> Int {
+  claim ticks_before(self, result) == @allowance and @customer.is_supported(result - 1)
+  claim @starts < result
 
-  claim if result is some(due) { @starts < due <= horizon }
-
-  var used = 0
-  for slot in @starts..horizon {
+  var slot: Int = @starts, used = 0
+  while used < @allowance {
     if @customer.is_supported(slot) { used += 1 }
-    if used == @allowance { return slot + 1 }
+    slot += 1
   }
 
-  none
+  slot
 }
 
 // The clock has started and hasn't run out, though it may be paused.
 pub spec fn is_running(clock: TicketClock, slot: Int) -> Bool {
-  clock.starts <= slot < (clock.deadline() else horizon)
+  clock.starts <= slot < clock.deadline()
 }
 
 // The time in which work on the ticket keeps the promise. It includes the clock's pauses.
 pub fn TicketClock.window(self) -> Span {
   claim every slot: Int { result.has(slot) == is_running(self, slot) }
 
-  Span { from: @starts, to: @deadline() else horizon }
+  Span { from: @starts, to: @deadline() }
 }
 
 // The stretches in which the clock ticks. It's paused between them.

@@ -16,7 +16,7 @@ test "a zone can be half an hour off" {
 
 test "a weekday clock sleeps through the weekend, and a clinic's doesn't" {
   friday_evening: Slot = 232
-  expect TicketClock { customer: :maple, starts: friday_evening, allowance: 16 }.deadline() is none
+  expect TicketClock { customer: :maple, starts: friday_evening, allowance: 16 }.deadline() == 376
   expect TicketClock { customer: :harbor, starts: friday_evening, allowance: 16 }.deadline() == 248
 }
 
@@ -32,13 +32,12 @@ table monday_in_utc(customer: Customer) -> (Int, Int, Int) {
   :prairie => (28, 44, 5)
 }
 
-test "each customer has support in just its own hours, through the weekend" {
+test "each customer has support in just its own hours, week after week" {
+  four_weeks = Span { from: 0, to: 28 * 48 }
   for customer in Customer.all {
     (opens, closes, days) = monday_in_utc(customer)
-    expect Span { from: 0, to: horizon }.parts_where(slot => customer.is_supported(slot))
-      == Span { from: 0, to: horizon }.parts_where(
-        slot => slot / 48 % 7 < days and opens <= slot % 48 < closes
-      )
+    expect four_weeks.parts_where(slot => customer.is_supported(slot))
+      == four_weeks.parts_where(slot => slot / 48 % 7 < days and opens <= slot % 48 < closes)
   }
 }
 
@@ -47,5 +46,5 @@ test "a hotel's clock runs out on Saturday or Sunday, and then lasts into the ne
   allowances: List<Allowance> = [2, 3, 50, 51]
   expect allowances.map(
     it => TicketClock { customer: :azulejo, starts: 230, allowance: it }.deadline()
-  ) == [some(232), some(257), some(328), none]
+  ) == [232, 257, 328, 353]
 }

@@ -166,7 +166,7 @@ fn ask_to_take(week: Week, clash: Clash, job: Job, colleague: Agent) -> Answer {
   if job is :block(id) and not taker.works_through(week.blocks[id].span) { return :not_free }
 
   (best_time, too_late) = handover_times(week, job)
-  in_time = Span { from: 0, to: too_late }
+  in_time = Span { from: 0, to: min(too_late, week_end) }
   shared = in_time.parts_where(slot => giver.is_at_desk(slot) and taker.is_at_desk(slot))
   prove every slot: Int {
     shared.any(it => it.has(slot)) == has_time(week, :job(job), colleague, slot)
@@ -187,7 +187,7 @@ fn ask_to_take(week: Week, clash: Clash, job: Job, colleague: Agent) -> Answer {
 // is of no use, because the clock has run out or the callback has begun.
 fn handover_times(week: Week, job: Job) -> (Int, Int) {
   match job {
-    :ticket(id) => (week.tickets[id].clock.starts, week.tickets[id].clock.window().to)
+    :ticket(id) => (week.tickets[id].clock.starts, week.tickets[id].clock.deadline())
     :block(id) => (week.blocks[id].span.from, week.blocks[id].span.from)
   }
 }

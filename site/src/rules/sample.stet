@@ -1,21 +1,10 @@
 // The invented week that the planner opens with. It has three clashes to practice on.
 import ./changes { apply }
 import ./clocks { Customer, TicketClock }
+import ./rota { usual_hours }
 import ./slots { Span, slots_per_hour, workdays }
 import ./team { Agent, Skill }
 import ./week { Block, Kind, Ticket, Week }
-import ./zones { Zone }
-
-// Times are written as on a local clock, so that 1030 is half past ten.
-table usual_hours(agent: Agent) -> (Int, Int) {
-  :asha  => (900, 1700)
-  :ravi  => (1030, 1830)
-  :ines  => (800, 1600)
-  :tomas => (830, 1630)
-  :marta => (1000, 1800)
-  :noor  => (800, 1600)
-  :leo   => (1000, 1800)
-}
 
 // Who has the phones on each day, and from when to when.
 const phone_rota: List<(List<Agent>, Int, Int)> = [
@@ -73,19 +62,15 @@ fn add_tickets(edit tickets: Map<Int, Ticket>) {
   tickets[414] = ticket("Tablets won't update", :devices, :leo, 7, clock(:maple, 2, 900, 20))
 }
 
-fn slot_at(zone: Zone, day: Int, time: Int) -> Int {
-  zone.day(day).from + time / 100 * slots_per_hour + time % 100 / 30
-}
-
 fn add(edit week: Week, owner: Agent, kind: Kind, day: Int, from: Int, to: Int) {
-  span = Span { from: slot_at(owner.office, day, from), to: slot_at(owner.office, day, to) }
+  span = Span { from: owner.office.slot_at(day, from), to: owner.office.slot_at(day, to) }
   apply(edit week, :add_block(Block { owner, kind, span }))
 }
 
 fn clock(customer: Customer, day: Int, time: Int, hours: Int) -> TicketClock {
   TicketClock {
     customer,
-    starts: slot_at(customer.zone, day, time),
+    starts: customer.zone.slot_at(day, time),
     allowance: hours * slots_per_hour,
   }
 }

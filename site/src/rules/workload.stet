@@ -1,25 +1,30 @@
-// Plays the week forward to see which tickets get done. In each half hour at the desk, an agent
-// works on whichever of their unfinished tickets is due first.
+// Plays the week forward, and those after it, to see which tickets get done. In each half hour at
+// the desk, an agent works on whichever of their unfinished tickets is due first.
 import ./clocks { is_running }
 import ./diaries { diary, is_free }
+import ./rota { is_assumed_free }
 import ./slots { week_end }
 import ./team { Agent }
 import ./week { Ticket, Week }
 
 // `worked` has the slots that are spent on the ticket before its clock runs out.
-pub data Progress { key id: Int, ticket: Ticket, deadline: Int?, worked: List<Int> = [] }
+pub data Progress { key id: Int, ticket: Ticket, deadline: Int, worked: List<Int> = [] }
 
 // The slots of work that there's no time for.
 pub fn Progress.left(self) -> Int { @ticket.effort - @worked.size }
 
-pub fn Progress.is_late(self) -> Bool { @deadline is not none and @left() > 0 }
+pub fn Progress.is_late(self) -> Bool { @left() > 0 }
+
+// The slots of work that are counted on shifts that are only assumed.
+pub fn Progress.assumed(self) -> Int { @worked.count(slot => slot >= week_end) }
 
 pub fn Progress.occupies(self, agent: Agent, slot: Int) -> Bool {
   @ticket.holder_at(slot) == agent and @worked.has(slot)
 }
 
 spec fn could_work(week: Week, ticket: Ticket, slot: Int) -> Bool {
-  is_running(ticket.clock, slot) and is_free(week, ticket.holder_at(slot), slot)
+  holder = ticket.holder_at(slot)
+  is_running(ticket.clock, slot) and (is_free(week, holder, slot) or is_assumed_free(holder, slot))
 }
 
 // The work that's counted could really be done: no more than is needed, each half hour once,
@@ -56,7 +61,7 @@ spec fn wastes_no_time(week: Week, progress: Progress, more_urgent: [Progress]) 
 // A tie goes to the older ticket.
 spec fn is_more_urgent(first: Progress, second: Progress) -> Bool {
   if first.deadline == second.deadline { return first.id < second.id }
-  first.deadline is some(due) and if second.deadline is some(other_due) { due < other_due }
+  first.deadline < second.deadline
 }
 
 // Every ticket's progress, the most urgent first. Letting each ticket in turn take the earliest
@@ -75,7 +80,7 @@ pub fn forecast(week: Week) -> List<Progress> {
     every i in 0..j { are_apart(result[i], result[j]) }
   }
 
-  var queue = week.tickets.map((id, ticket) => (ticket.clock.deadline() else Int.max_value(), id))
+  var queue = week.tickets.map((id, ticket) => (ticket.clock.deadline(), id))
   queue.sort()
   var done = List<Progress>()
   for at, (_, id) in queue {
@@ -107,8 +112,9 @@ fn work_on(week: Week, id: Int, ticket: Ticket, more_urgent: [Progress]) -> Prog
       colleague.is_at_desk(slot)
     }
 
-    if is_at_desk and not more_urgent.any(it => it.occupies(holder, slot)) { worked.push(slot) }
+    if not is_at_desk and not is_assumed_free(holder, slot) { continue }
+    if not more_urgent.any(it => it.occupies(holder, slot)) { worked.push(slot) }
   }
 
-  Progress { id, ticket, deadline: ticket.clock.deadline(), worked }
+  Progress { id, ticket, deadline: window.to, worked }
 }

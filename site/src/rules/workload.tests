@@ -57,3 +57,15 @@ test "a ticket is late only if no order of work would do" (drawn: List<(Hour, Ho
   )
   expect forecast(week).any(it => it.is_late()) == is_overloaded
 }
+
+test "next week has the usual shifts, whatever is done to this one" {
+  week = week_of(
+    [block(:ines, :shift, 2, 6), block(:ines, :phones, 9, 11)],
+    [ticket(:ines, 110, 204, 8)],
+  )
+  away = changed(week, :toggle_leave(Leave { agent: :ines, day: 0 }))
+
+  // Hour 168 begins next Monday, and Inês usually works from 08:00 to 16:00.
+  expect stretches(forecast(away)[0].worked).map(it => (it.from / 2 - 168, it.to / 2 - 168))
+    == [(8, 12), (13, 16), (32, 33)]
+}

@@ -16,7 +16,7 @@ pub view ClashList() {
     if count == 0 {
       <p class="all-clear">
         <Icon name={icons.party_popper}/>
-        "Every promise due this week is kept, and the phones are covered."
+        "Every promise is kept, and the phones are covered."
       </p>
     } else if selection.clash is none {
       <p class="muted">"Select one to see who could help."</p>

@@ -39,6 +39,10 @@ view TicketDetails(progress: Progress) {
   </dl>
   <p class="outlook" class.late={progress.is_late()}>
     <b>"{words.due(viewing.zone, progress.deadline)}."</b>" {outlook(progress)}"
+    if progress.deadline > week_end {
+      share: Text = if progress.assumed() == 0 { "None" } else { words.length(progress.assumed()) }
+      " {share} of the work rests on assumed shifts."
+    }
   </p>
   <div class="pair">
     <OwnerPicker
@@ -63,9 +67,10 @@ view TicketDetails(progress: Progress) {
 }
 
 fn outlook(progress: Progress) -> Text {
-  left = words.length(progress.left())
-  if progress.is_late() { return "There’s no time for {left} of the work." }
-  if progress.left() > 0 { return "That leaves {left} of work to plan then." }
+  if progress.is_late() {
+    return "There’s no time for {words.length(progress.left())} of the work."
+  }
+
   finish = progress.worked[progress.worked.size - 1] + 1
   "The work is done by {words.moment(viewing.zone, finish)}."
 }

@@ -23,11 +23,18 @@ test "a ticket can be estimated again, and closed" {
   tab = open_tab("/")
   tab.click("#410 Change of plan, in Marta’s lane")
   expect tab.is_visible("Weekdays 08:00–16:00, Chicago")
+  due = "Due Mon 18 January at 22:00."
+  expect tab.texts(css(".outlook"))
+    == ["{due} The work is done by Thu 18:00. None of the work rests on assumed shifts."]
 
   // From Thursday 14:00, Marta has 3 hours at her desk that day and 3½ on Friday.
-  tab.type("Work needed", "10 h")
+  tab.type("Work needed", "15 h")
   expect tab.texts(css(".outlook"))
-    == ["Due the week after. That leaves 3½ h of work to plan then."]
+    == ["{due} There’s no time for 1½ h of the work. 7 h of the work rests on assumed shifts."]
+  tab.type("Work needed", "10 h")
+  expect tab.texts(css(".outlook")) == [
+    "{due} The work is done by Mon 18 January at 13:30. 3½ h of the work rests on assumed shifts.",
+  ]
   tab.click(router)
   expect tab.texts(css(".inspector h2")) == ["#411 Ward router swap"]
   tab.click("Close ticket")

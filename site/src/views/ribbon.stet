@@ -9,7 +9,7 @@ import ./bar { Bar }
 // A ticket's clock as it appears in one agent's lane. A ticket that's handed over is in both lanes,
 // and is faint for the time that it's with the other person.
 pub view Ribbon(agent: Agent, progress: Progress) {
-  ticket = progress.ticket
+  (ticket, due) = (progress.ticket, progress.deadline)
   window = ticket.clock.window()
   held = window.parts_where(slot => ticket.holder_at(slot) == agent)
 
@@ -20,7 +20,7 @@ pub view Ribbon(agent: Agent, progress: Progress) {
     on.click={selection.choose_job(:ticket(progress.id))}
     data-ticket={progress.id}
     aria-label="#{progress.id} {ticket.title}, in {agent.label}’s lane"
-    data-tip="{ticket.clock.customer.label} · {words.due(viewing.zone, progress.deadline)}"
+    data-tip="{ticket.clock.customer.label} · {words.due(viewing.zone, due)}"
   >
     <span class="name">
       <small>"#{progress.id}"</small><span class="title">{ticket.title}</span>
@@ -37,19 +37,17 @@ pub view Ribbon(agent: Agent, progress: Progress) {
           key work.from {
         <Bar over={work} class="work"/>
       }
-      if progress.deadline is some(due) {
-        <Bar over={Span { from: due - 1, to: due }} class="deadline">
-          room_needed = if progress.is_late() { 14.0 } else { 4.5 }
-          <span
-            class="when"
-            class.past-middle={viewing.position(due) > 55.0}
-            class.inward={viewing.position(due) + room_needed > 100.0}
-          >
-            {words.time(viewing.zone, due)}
-            if progress.is_late() { " · {words.length(progress.left())} short" }
-          </span>
-        </Bar>
-      }
+      <Bar over={Span { from: due - 1, to: due }} class="deadline">
+        room_needed = if progress.is_late() { 14.0 } else { 4.5 }
+        <span
+          class="when"
+          class.past-middle={viewing.position(due) > 55.0}
+          class.inward={viewing.position(due) + room_needed > 100.0}
+        >
+          {words.time(viewing.zone, due)}
+          if progress.is_late() { " · {words.length(progress.left())} short" }
+        </span>
+      </Bar>
     </span>
   </button>
 }

@@ -10,7 +10,7 @@ view Invitation() {
   <section class="panel invitation">
     <h2>"What if?"</h2>
     <p class="muted">
-      "Pick a day under someone’s name to give them leave, or drag a shift. Green days break nothing this week. It’s only a trial until you keep it."
+      "Pick a day under someone’s name to give them leave, or drag a shift. Green days break nothing, if later weeks have the usual shifts. It’s only a trial until you keep it."
     </p>
   </section>
 }
