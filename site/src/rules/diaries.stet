@@ -25,6 +25,12 @@ spec fn is_shift_of(block: Block, agent: Agent) -> Bool {
   block.kind == :shift and agent == (block.handover?.to else block.owner)
 }
 
+// A handover that's only double-booked isn't missed.
+pub spec fn is_missed(week: Week, owner: Agent, planned: Handover?) -> Bool {
+  planned is some(handover)
+    and not (is_at_work(week, owner, handover.at) and is_at_work(week, handover.to, handover.at))
+}
+
 pub spec fn is_booked(week: Week, agent: Agent, booking: Booking) -> Bool {
   match booking.source {
     :ticket(id) => week.tickets.get(id) is some(ticket)
@@ -81,6 +87,14 @@ pub fn diary(week: Week, agent: Agent) -> Diary {
   claim every slot: Int { result.is_at_desk(slot) == is_free(week, agent, slot) }
   claim every slot: Int {
     result.is_on_phones(slot) == answers_phones(week, agent, slot)
+  }
+
+  // A callback whose handover is missed is in its owner's diary, and in nobody else's.
+  claim every id, block in week.blocks {
+    if block.kind is :callback(_, _) and is_missed(week, block.owner, block.handover) {
+      call = Booking { source: :block(id), purpose: :callback(id), span: block.span }
+      result.bookings.has(call) == (agent == block.owner)
+    }
   }
 
   var found = Diary { days_off: days_off(week, agent) }

@@ -41,6 +41,12 @@ pub fn is_in(week: Week, agent: Agent, slot: Int) -> Bool {
   ) and not week.leave.any(it => it.agent == agent and it.day == day)
 }
 
+// The handover, if both people turn up for it.
+fn attended(week: Week, owner: Agent, planned: Handover?) -> Handover? {
+  Handover { to, at } = try planned
+  if is_in(week, owner, at) and is_in(week, to, at) { planned } else { none }
+}
+
 pub data Duty { agent: Agent, purpose: Purpose, from: Int, to: Int }
 
 // Who is expected to do what, and when.
@@ -55,7 +61,7 @@ pub fn duties(week: Week) -> List<Duty> {
       :callback(_, _) => :callback(id)
     }
 
-    agent = it.handover?.to else it.owner
+    agent = attended(week, it.owner, it.handover)?.to else it.owner
     found.push(Duty { agent, purpose, from: it.span.from, to: it.span.to })
   }
 
@@ -80,7 +86,8 @@ fn work(week: Week) -> Map<Int, List<Int>> {
       if booked.any(it => it.agent == agent and it.from <= slot < it.to) { continue }
       for (due, id) in queue {
         ticket = week.tickets[id]
-        holder = if ticket.handover is some(it) and slot > it.at { it.to } else { ticket.owner }
+        handover = attended(week, ticket.owner, ticket.handover)
+        holder = if handover is some(it) and slot > it.at { it.to } else { ticket.owner }
         if holder == agent
             and ticket.clock.starts <= slot < due
             and worked[id].size < ticket.effort {
@@ -115,7 +122,7 @@ fn clashes(week: Week) -> List<Clash> {
   })
 
   for id, it in week.blocks {
-    handover = it.handover else continue
+    handover = attended(week, it.owner, it.handover) else continue
     if handover.at + 1 <= it.span.from { continue }
     found.push(Clash { trouble: :unbriefed(handover.to, id), span: it.span })
   }

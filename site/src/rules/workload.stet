@@ -1,7 +1,7 @@
 // Plays the week forward, and those after it, to see which tickets get done. In each half hour at
 // the desk, an agent works on whichever of their unfinished tickets is due first.
 import ./clocks { is_running }
-import ./diaries { diary, is_free }
+import ./diaries { diary, is_free, is_missed }
 import ./rota { is_assumed_free }
 import ./slots { week_end }
 import ./team { Agent }
@@ -22,9 +22,12 @@ pub fn Progress.occupies(self, agent: Agent, slot: Int) -> Bool {
   @ticket.holder_at(slot) == agent and @worked.has(slot)
 }
 
+spec fn has_desk_time(week: Week, agent: Agent, slot: Int) -> Bool {
+  is_free(week, agent, slot) or is_assumed_free(agent, slot)
+}
+
 spec fn could_work(week: Week, ticket: Ticket, slot: Int) -> Bool {
-  holder = ticket.holder_at(slot)
-  is_running(ticket.clock, slot) and (is_free(week, holder, slot) or is_assumed_free(holder, slot))
+  is_running(ticket.clock, slot) and has_desk_time(week, ticket.holder_at(slot), slot)
 }
 
 // The work that's counted could really be done: no more than is needed, each half hour once,
@@ -78,6 +81,16 @@ pub fn forecast(week: Week) -> List<Progress> {
   // Nobody works on two tickets at once.
   claim every j in 0..result.size {
     every i in 0..j { are_apart(result[i], result[j]) }
+  }
+
+  // If a handover is missed, all the work that's counted is the owner's, in their own desk time.
+  claim every progress in result {
+    owner = progress.ticket.owner
+    if is_missed(week, owner, progress.ticket.handover) {
+      every slot in progress.worked {
+        progress.occupies(owner, slot) and has_desk_time(week, owner, slot)
+      }
+    }
   }
 
   var queue = week.tickets.map((id, ticket) => (ticket.clock.deadline(), id))
