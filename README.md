@@ -11,9 +11,6 @@ experimental, and has only been tried in Chromium.
 
 ## Open questions for the owner
 
-2. **Should a job stay with its owner if its handover is missed?** Today the missed handover is the
-   clash, and the forecast goes on as if it had happened. So the clock that would then run out isn't
-   listed, and the owner's days off don't count it.
 3. **May phone cover cut another clash in two?** It may today, if the list gets no longer. Covering
    11:00–12:00 can turn a double booking from 10:00 to 14:00 into two shorter ones. No half hour
    gets worse, and refusing would hide a useful offer.
@@ -82,6 +79,8 @@ Those rest on the following, which are proved:
 - **The forecast** covers every ticket, counts only work that its holder is free for between the
   clock's start and its deadline, and has nobody on two tickets at once. A ticket gets every such
   half hour until it's done, unless a more urgent one has it.
+- **A missed handover** gives nobody any work. Its callback is in the owner's diary alone, and all
+  that's done on its ticket is done in the owner's time.
 - **A green day off** adds no clash and makes none worse. A day that would lose any more of a
   callback or a handover is red.
 - **A clash that a trial counts as settled** has no half hour left.
@@ -121,8 +120,12 @@ These are only tested:
 - A deadline is given by its day and time, and by its date too if it's after Sunday 17 January in
   the displayed zone. The flag on a ribbon takes its day from the ruler above it.
 - A handover takes 30 minutes of both people's time. A ticket or a callback has at most one, so a
-  new one replaces the old. If someone would miss it, that's a clash of its own, and the forecast
-  still has the job change hands. Picking another owner by hand books no handover, and may clash.
+  new one replaces the old. Picking another owner by hand books no handover, and may clash.
+- If either person isn't at work for a handover, the job stays with its owner, in the forecast, the
+  clashes, the day colors, the board and its details. The missed handover is a clash, stays booked,
+  and takes effect again once both are there. Meanwhile a callback isn't also listed as coming
+  before it. A handover that's only double-booked takes place. An offer to plan a ticket's missed
+  handover again picks the meeting that leaves the ticket least short.
 - A callback counts as missed if any part of it is outside working time. The clash covers that part,
   so it gets worse as more is lost.
 - Anybody can answer the phones, and covering them needs no handover. A colleague is tried for each

@@ -1,6 +1,7 @@
 import ./rules/clashes { Clash }
 import ./rules/diaries { Purpose }
 import ./rules/week { Job, Week }
+import ./rules/workload { Progress }
 import ./rules/zones { Zone }
 import ./words
 
@@ -15,13 +16,14 @@ pub fn headline(clash: Clash) -> Text {
   }
 }
 
-pub fn detail(week: Week, zone: Zone, clash: Clash) -> Text {
+pub fn detail(week: Week, work: [Progress], zone: Zone, clash: Clash) -> Text {
   when = words.period(zone, clash.span)
   match clash.trouble {
     :late(id, _) => {
-      ticket = week.tickets[id]
-      holder = ticket.holder_at(clash.span.from)
-      "{words.due(zone, clash.span.to)} · {holder.label} · {ticket.title}"
+      progress =
+        work.first_where(it => it.id == id) else panic("a clash names a ticket that's gone")
+      holder = progress.holder_at(clash.span.from)
+      "{words.due(zone, clash.span.to)} · {holder.label} · {progress.ticket.title}"
     }
     :double_booked(_, first, second) => {
       "{when} · {purpose_name(week, first)} and {purpose_name(week, second)}"
@@ -40,6 +42,7 @@ pub fn cost_of_leave(cost: read List<Clash>?) -> Text {
     (clashes.count(it => it.trouble is :late(_, _)), "clock"),
     (clashes.count(it => it.trouble is :absent(_, :callback(_))), "callback"),
     (clashes.count(it => it.trouble is :absent(_, :handover(_))), "handover"),
+    (clashes.count(it => it.trouble is :double_booked(_, _, _)), "double booking"),
   ]
   var parts = counts.filter(it => it.0 > 0).map(((count, noun)) => count.with_noun(noun, "{noun}s"))
   if parts.is_empty() { return "Phones only" }

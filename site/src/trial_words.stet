@@ -20,7 +20,7 @@ pub fn summary(agreed: Week, trial: Week) -> Text {
 fn lanes_only_in(week: Week, other: Week) -> List<Agent> {
   var found = List<Agent>()
   for id, block in week.blocks {
-    if other.blocks.get(id) != block { found += [block.owner, block.holder()] }
+    if other.blocks.get(id) != block { found += [block.owner, block.handover?.to else block.owner] }
   }
 
   for id, ticket in week.tickets {

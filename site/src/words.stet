@@ -1,8 +1,9 @@
 // Puts times and lengths into words.
 import time { Date, month_names }
 import ./rules/clocks { Customer }
+import ./rules/diaries { holder_of }
 import ./rules/slots { Span, slots_per_hour }
-import ./rules/week { Block, Kind, Leave }
+import ./rules/week { Block, Kind, Leave, Week }
 import ./rules/zones { Zone }
 
 const weekdays: List<Text> = [
@@ -59,7 +60,9 @@ pub fn kind_name(kind: Kind) -> Text {
 
 pub fn leave_name(leave: Leave) -> Text { "{leave.agent.label} off on {day_name(leave.day)}" }
 
-pub fn block_name(block: Block) -> Text { "{block.holder().label}’s {kind_name(block.kind)}" }
+pub fn block_name(week: Week, block: Block) -> Text {
+  "{holder_of(week, block).label}’s {kind_name(block.kind)}"
+}
 
 expect period(:bengaluru, Span { from: 0, to: 3 }) == "Mon 05:30–07:00"
 expect period(:toronto, Span { from: 7, to: 23 }) == "Sun 22:30–Mon 06:30"

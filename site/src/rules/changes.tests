@@ -1,4 +1,6 @@
+import ./diaries { holder_of }
 import ./examples { block, crowded_week, hours, ticket, week_of }
+import ./workload { forecast }
 
 fn monday() -> Week {
   week_of(
@@ -54,17 +56,18 @@ test "leave that's toggled twice is no leave" {
 }
 
 test "a ticket changes hands when the handover ends, and reassigning it cancels that" {
-  var week = changed(monday(), :hand_over(:ticket(1), Handover { to: :marta, at: 20 }))
-  expect (week.tickets[1].holder_at(20), week.tickets[1].holder_at(21)) == (:ines, :marta)
+  var week = changed(monday(), :add_block(block(:marta, :shift, 10, 18)))
+  apply(edit week, :hand_over(:ticket(1), Handover { to: :marta, at: 20 }))
+  expect (forecast(week)[0].holder_at(20), forecast(week)[0].holder_at(21)) == (:ines, :marta)
   apply(edit week, :reassign(:ticket(1), :noor))
   expect week.tickets[1] == ticket(:noor, 0, 20, 2)
 }
 
 test "a callback's handover goes when it's canceled, and when the callback is reassigned" {
   call = block(:ines, :callback(:maple, :network), 14, 15)
-  week = week_of([call], [])
+  week = week_of([call, block(:ines, :shift, 8, 16), block(:marta, :shift, 10, 18)], [])
   handed = changed(week, :hand_over(:block(1), Handover { to: :marta, at: 20 }))
-  expect handed.blocks[1].holder() == :marta
+  expect holder_of(handed, handed.blocks[1]) == :marta
   expect changed(handed, :hand_over(:block(1), none)) == week
   expect changed(handed, :reassign(:block(1), :noor)).blocks[1] == Block { ..call, owner: :noor }
 }

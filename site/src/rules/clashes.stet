@@ -1,5 +1,6 @@
 import ./diaries {
-  Booking, Diary, Purpose, answers_phones, diary, has_no_repeats, is_at_work, is_booked,
+  Booking, Diary, Purpose, answers_phones, attended, diary, has_no_repeats, is_at_work, is_booked,
+  is_missed,
 }
 import ./slots { Span, week_end, whole_week }
 import ./team { Agent, is_line_open }
@@ -12,7 +13,7 @@ pub type Trouble =
   | double_booked(agent: Agent, first: Purpose, second: Purpose)
   // This much of a callback or a handover falls outside the agent's working time.
   | absent(agent: Agent, purpose: Purpose)
-  // A callback has been moved to before its own handover.
+  // A callback has been moved to before its own handover, and that isn't missed.
   | unbriefed(agent: Agent, block_id: Int)
   | uncovered
 
@@ -39,6 +40,7 @@ pub spec fn goes_wrong(week: Week, trouble: Trouble, slot: Int) -> Bool {
     :unbriefed(agent, id) => week.blocks.get(id) is some(block)
       and block.span.has(slot)
       and block.handover is some(handover)
+      and not is_missed(week, block.owner, handover)
       and handover.to == agent
       and handover.at + 1 > block.span.from
     :uncovered => 0 <= slot < week_end
@@ -315,7 +317,8 @@ fn unbriefed_callbacks(week: Week) -> List<Clash> {
   for id, block in week.blocks {
     invariant is_exact(found, week, it => it is :unbriefed(_, seen) and not _rest.has(seen))
 
-    if block.handover is some(handover) and handover.at >= block.span.from {
+    handover = attended(week, block.owner, block.handover) else continue
+    if handover.at >= block.span.from {
       found.push(Clash { trouble: :unbriefed(handover.to, id), span: block.span })
     }
   }

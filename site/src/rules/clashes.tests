@@ -85,6 +85,13 @@ test "a handover may end as its callback begins, but not begin with it" {
     == [:unbriefed(:marta, 1), :double_booked(:marta, :handover(:block(1)), :callback(1))]
 }
 
+test "a callback isn't listed as coming before a handover that's missed" {
+  // Inês goes home at 16:00.
+  expect handed_to_marta([(:block(1), 31)]).map(it => it.trouble) == [:unbriefed(:marta, 1)]
+  expect handed_to_marta([(:block(1), 32)]).map(it => it.trouble)
+    == [:absent(:ines, :handover(:block(1)))]
+}
+
 test "a clash that has grown is new, and one that has shrunk isn't" {
   expect late(1, 3, 10).is_new([late(1, 2, 10), late(2, 3, 10)])
   expect not late(1, 1, 10).is_new([late(1, 2, 10)])

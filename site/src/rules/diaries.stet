@@ -22,7 +22,7 @@ spec fn is_on_leave(week: Week, agent: Agent, slot: Int) -> Bool {
 }
 
 spec fn is_shift_of(block: Block, agent: Agent) -> Bool {
-  block.kind == :shift and agent == (block.handover?.to else block.owner)
+  block.kind == :shift and agent == block.owner
 }
 
 // A handover that's only double-booked isn't missed.
@@ -31,25 +31,28 @@ pub spec fn is_missed(week: Week, owner: Agent, planned: Handover?) -> Bool {
     and not (is_at_work(week, owner, handover.at) and is_at_work(week, handover.to, handover.at))
 }
 
+spec fn holds(week: Week, agent: Agent, block: Block) -> Bool {
+  if is_missed(week, block.owner, block.handover) { return agent == block.owner }
+  agent == (block.handover?.to else block.owner)
+}
+
 pub spec fn is_booked(week: Week, agent: Agent, booking: Booking) -> Bool {
   match booking.source {
     :ticket(id) => week.tickets.get(id) is some(ticket)
       and is_meeting(booking, agent, ticket.owner, ticket.handover)
     :block(id) => week.blocks.get(id) is some(block)
-      and (is_duty(booking, agent, id, block)
+      and ((holds(week, agent, block) and is_duty(booking, id, block))
         or is_meeting(booking, agent, block.owner, block.handover))
   }
 }
 
-spec fn is_duty(booking: Booking, agent: Agent, id: Int, block: Block) -> Bool {
-  agent == (block.handover?.to else block.owner)
-    and booking.span == block.span
-    and match block.kind {
-      :shift => false
-      :phones => booking.purpose == :phones
-      :rest => booking.purpose == :rest
-      :callback(_, _) => booking.purpose == :callback(id)
-    }
+spec fn is_duty(booking: Booking, id: Int, block: Block) -> Bool {
+  booking.span == block.span and match block.kind {
+    :shift => false
+    :phones => booking.purpose == :phones
+    :rest => booking.purpose == :rest
+    :callback(_, _) => booking.purpose == :callback(id)
+  }
 }
 
 spec fn is_meeting(booking: Booking, agent: Agent, owner: Agent, planned: Handover?) -> Bool {
@@ -75,6 +78,29 @@ pub spec fn has_no_repeats(bookings: [Booking]) -> Bool {
   every j in 0..bookings.size {
     every i in 0..j { bookings[i] != bookings[j] }
   }
+}
+
+// The handover that a job really gets, which is none if either person isn't at work for it.
+pub fn attended(week: Week, owner: Agent, planned: Handover?) -> Handover? {
+  claim if is_missed(week, owner, planned) { result is none } else { result == planned }
+
+  Handover { to, at } = try planned
+  if is_present(week, owner, at) and is_present(week, to, at) { planned } else { none }
+}
+
+// This reads the week itself, since a diary depends on which handovers are attended.
+fn is_present(week: Week, agent: Agent, slot: Int) -> Bool {
+  claim result == is_at_work(week, agent, slot)
+
+  week.blocks.any((_, it) => it.kind == :shift and it.owner == agent and it.span.has(slot))
+    and not days_off(week, agent).any(day => day.has(slot))
+}
+
+// Whose lane the block is in.
+pub fn holder_of(week: Week, block: Block) -> Agent {
+  claim every agent: Agent { (result == agent) == holds(week, agent, block) }
+
+  attended(week, block.owner, block.handover)?.to else block.owner
 }
 
 pub fn diary(week: Week, agent: Agent) -> Diary {
@@ -113,7 +139,7 @@ pub fn diary(week: Week, agent: Agent) -> Diary {
       found.bookings.has(booking) == (is_seen and is_booked(week, agent, booking))
     }
 
-    found.note_block(agent, id, block)
+    found.note_block(agent, id, block, holder_of(week, block))
   }
 
   spec from_blocks = found
@@ -144,12 +170,12 @@ fn days_off(week: Week, agent: Agent) -> List<Span> {
   found
 }
 
-fn Diary.note_block(edit self, agent: Agent, id: Int, block: Block) {
+fn Diary.note_block(edit self, agent: Agent, id: Int, block: Block, holder: Agent) {
   claim @days_off == old @days_off
   claim @shifts == if is_shift_of(block, agent) { old @shifts + [block.span] } else { old @shifts }
   claim every booking: Booking {
     is_added = booking.source == :block(id)
-      and (is_duty(booking, agent, id, block)
+      and ((agent == holder and is_duty(booking, id, block))
         or is_meeting(booking, agent, block.owner, block.handover))
     @bookings.has(booking) == (is_added or (old @bookings).has(booking))
   }
@@ -159,9 +185,9 @@ fn Diary.note_block(edit self, agent: Agent, id: Int, block: Block) {
   }
 
   @note_handover(agent, :block(id), block.owner, block.handover)
-  if block.holder() != agent { return }
   match block.kind {
-    :shift => @shifts.push(block.span)
+    :shift => if agent == block.owner { @shifts.push(block.span) }
+    _ if agent != holder => return
     :phones => @book(:block(id), :phones, block.span)
     :rest => @book(:block(id), :rest, block.span)
     :callback(_, _) => @book(:block(id), :callback(id), block.span)

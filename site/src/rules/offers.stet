@@ -6,7 +6,7 @@ import ./answers {
 }
 import ./changes { Change, changed }
 import ./clashes { Clash, find_clashes, is_no_worse, reports_gap, reports_late }
-import ./diaries { Purpose, diary }
+import ./diaries { Purpose, attended, diary }
 import ./slots { Period, Slot, Span, week_end }
 import ./team { Agent, Skill, has_skill }
 import ./week { Handover, Job, Week }
@@ -256,7 +256,8 @@ fn ask_to_cover(week: Week, clash: Clash, span: Span, colleague: Agent) -> Answe
   }))
 }
 
-// Offers the first harmless proposal that settles the clash, or else the one that leaves least.
+// Offers the first harmless proposal that settles the clash, or else the one that leaves least. One
+// that replaces a missed handover should also do what that was for, and get the ticket done.
 fn best_of(week: Week, clash: Clash, proposals: [Proposal]) -> Answer {
   claim if result is :offer(offer) { only_helps(week, clash, offer) }
   claim if result is :offer(offer) {
@@ -270,7 +271,7 @@ fn best_of(week: Week, clash: Clash, proposals: [Proposal]) -> Answer {
     or every it in proposals { does_no_better(week, clash, it.change, result) }
 
   before = find_clashes(week)
-  var best = Answer.too_little_time
+  var best = Answer.too_little_time, least_short = 0
   for at, proposal in proposals {
     invariant if at == 0 {
       best == :too_little_time
@@ -283,15 +284,29 @@ fn best_of(week: Week, clash: Clash, proposals: [Proposal]) -> Answer {
     invariant if best is :offer(offer) { only_helps(week, clash, offer) }
 
     tried = changed(week, proposal.change)
-    answer = judge(clash, proposal, before, find_clashes(tried))
+    after = find_clashes(tried)
+    answer = judge(clash, proposal, before, after)
     prove if answer is :offer(_) { is_no_worse(tried, week) }
     prove answer is :offer(_) or ends_in(week, clash, proposal.change, answer)
     prove answer is :offer(_) or does_no_better(week, clash, proposal.change, answer)
-    if answer.rank() < best.rank() { best = answer }
-    if best is :offer(offer) and offer.remains is none { break }
+    short = if answer is :offer(_) { still_short(week, proposal.change, after) } else { 0 }
+    if answer.rank() < best.rank() or (answer.rank() == best.rank() and short < least_short) {
+      best = answer
+      least_short = short
+    }
+
+    if best is :offer(offer) and offer.remains is none and least_short == 0 { break }
   }
 
   best
+}
+
+// If the change replaces a ticket's missed handover, the slots of work that it leaves undone.
+fn still_short(week: Week, change: Change, after: [Clash]) -> Int {
+  :hand_over(:ticket(id), _) = change else return 0
+  ticket = week.tickets[id]
+  if attended(week, ticket.owner, ticket.handover) == ticket.handover { return 0 }
+  after.sum(it => if it.trouble is :late(late_id, short) and late_id == id { short } else { 0 })
 }
 
 fn judge(clash: Clash, proposal: Proposal, before: [Clash], after: [Clash]) -> Answer {

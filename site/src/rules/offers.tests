@@ -37,6 +37,17 @@ test "an offer that only eases the clash says what would be left" {
   expect answer_for_late_ticket(:marta, 10, 13, []) is :offer(offer) and offer.remains?.size() == 1
 }
 
+test "a missed handover is planned again for when it saves the most of its ticket" {
+  // Noon is nearest to the clock's start, but a meeting then would use up time for the work.
+  missed = Ticket { ..ticket(:ines, 12, 20, 5), handover: Handover { to: :marta, at: 0 } }
+  shifts: List<Block> = [
+    block(:ines, :shift, 8, 13), block(:marta, :shift, 8, 9), block(:marta, :shift, 12, 16),
+  ]
+  clash = Clash { trouble: :absent(:ines, :handover(:ticket(1))), span: Span { from: 0, to: 1 } }
+  expect ask(week_of(shifts, [missed]), clash, :job(:ticket(1)), :marta) is :offer(offer)
+    and offer.change == :hand_over(:ticket(1), Handover { to: :marta, at: 17 })
+}
+
 test "phone cover isn't offered if it would split the gap in two" {
   week = week_of([block(:ines, :shift, 8, 12), block(:noor, :shift, 13, 21)], [])
   gap = find_clashes(week)[0]

@@ -4,7 +4,8 @@ import ./slots { Day, Period, Slot, Span, slots_per_day, slots_per_hour }
 import ./team { Agent, Skill }
 
 // A job's owner and a colleague meet for the half hour `at`, and then the job is the colleague's.
-// A job has at most one handover, so planning another replaces it.
+// That's only a booking, so ask `attended` in diaries.stet whether it happens. A job has at most
+// one handover, so planning another replaces it.
 pub data Handover { to: Agent, at: Slot }
 
 pub fn Handover.span(self) -> Span { Span { from: @at, to: @at + 1 } }
@@ -13,9 +14,6 @@ pub type Kind = shift | phones | rest | callback(customer: Customer, skill: Skil
 
 // Something in an agent's lane. Of the kinds, only a callback is handed over.
 pub data Block { owner: Agent, kind: Kind, span: Period, handover: Handover? = none }
-
-// Whose lane the block is in.
-pub fn Block.holder(self) -> Agent { @handover?.to else @owner }
 
 pub const max_effort = 40 * slots_per_hour
 pub type Effort = Int where 1 <= it <= max_effort
@@ -27,15 +25,6 @@ pub data Ticket {
   effort: Effort,
   owner: Agent,
   handover: Handover? = none,
-}
-
-pub fn Ticket.holder_at(self, slot: Int) -> Agent {
-  claim match @handover {
-    some(meeting) if meeting.span().to <= slot => result == meeting.to
-    else => result == @owner
-  }
-
-  if @handover is some(handover) and handover.at < slot { handover.to } else { @owner }
 }
 
 // A day off, by the calendar of the agent's own office.

@@ -1,14 +1,21 @@
 // Plays the week forward, and those after it, to see which tickets get done. In each half hour at
 // the desk, an agent works on whichever of their unfinished tickets is due first.
 import ./clocks { is_running }
-import ./diaries { diary, is_free, is_missed }
+import ./diaries { attended, diary, is_free, is_missed }
 import ./rota { is_assumed_free }
 import ./slots { week_end }
 import ./team { Agent }
-import ./week { Ticket, Week }
+import ./week { Handover, Ticket, Week }
 
-// `worked` has the slots that are spent on the ticket before its clock runs out.
-pub data Progress { key id: Int, ticket: Ticket, deadline: Int, worked: List<Int> = [] }
+// `worked` has the slots that are spent on the ticket before its clock runs out. `handover` is the
+// ticket's, unless that would be missed.
+pub data Progress {
+  key id: Int,
+  ticket: Ticket,
+  handover: Handover?,
+  deadline: Int,
+  worked: List<Int> = [],
+}
 
 // The slots of work that there's no time for.
 pub fn Progress.left(self) -> Int { @ticket.effort - @worked.size }
@@ -18,16 +25,25 @@ pub fn Progress.is_late(self) -> Bool { @left() > 0 }
 // The slots of work that are counted on shifts that are only assumed.
 pub fn Progress.assumed(self) -> Int { @worked.count(slot => slot >= week_end) }
 
+pub fn Progress.holder_at(self, slot: Int) -> Agent {
+  claim match @handover {
+    some(meeting) if meeting.span().to <= slot => result == meeting.to
+    else => result == @ticket.owner
+  }
+
+  if @handover is some(handover) and handover.at < slot { handover.to } else { @ticket.owner }
+}
+
 pub fn Progress.occupies(self, agent: Agent, slot: Int) -> Bool {
-  @ticket.holder_at(slot) == agent and @worked.has(slot)
+  @holder_at(slot) == agent and @worked.has(slot)
 }
 
 spec fn has_desk_time(week: Week, agent: Agent, slot: Int) -> Bool {
   is_free(week, agent, slot) or is_assumed_free(agent, slot)
 }
 
-spec fn could_work(week: Week, ticket: Ticket, slot: Int) -> Bool {
-  is_running(ticket.clock, slot) and has_desk_time(week, ticket.holder_at(slot), slot)
+spec fn could_work(week: Week, progress: Progress, slot: Int) -> Bool {
+  is_running(progress.ticket.clock, slot) and has_desk_time(week, progress.holder_at(slot), slot)
 }
 
 // The work that's counted could really be done: no more than is needed, each half hour once,
@@ -35,18 +51,19 @@ spec fn could_work(week: Week, ticket: Ticket, slot: Int) -> Bool {
 spec fn is_possible(week: Week, progress: Progress) -> Bool {
   (ticket, worked) = (progress.ticket, progress.worked)
   progress.deadline == ticket.clock.deadline()
+    and progress.handover == attended(week, ticket.owner, ticket.handover)
     and worked.size <= ticket.effort
     and (every i in 1..worked.size { worked[i - 1] < worked[i] })
-    and every slot in worked { could_work(week, ticket, slot) }
+    and every slot in worked { could_work(week, progress, slot) }
 }
 
 spec fn are_apart(first: Progress, second: Progress) -> Bool {
-  every slot in second.worked { not takes_holder(first, second.ticket, slot) }
+  every slot in second.worked { not takes_holder(first, second, slot) }
 }
 
 // Whoever holds the ticket in this slot is working on the other one.
-spec fn takes_holder(other: Progress, ticket: Ticket, slot: Int) -> Bool {
-  other.worked.has(slot) and other.ticket.holder_at(slot) == ticket.holder_at(slot)
+spec fn takes_holder(other: Progress, progress: Progress, slot: Int) -> Bool {
+  other.worked.has(slot) and other.holder_at(slot) == progress.holder_at(slot)
 }
 
 // A ticket gets each half hour that it could use, unless it's done by then or a more urgent one
@@ -54,9 +71,9 @@ spec fn takes_holder(other: Progress, ticket: Ticket, slot: Int) -> Bool {
 spec fn wastes_no_time(week: Week, progress: Progress, more_urgent: [Progress]) -> Bool {
   (ticket, worked) = (progress.ticket, progress.worked)
   every slot: Int {
-    if could_work(week, ticket, slot) and not worked.has(slot) {
+    if could_work(week, progress, slot) and not worked.has(slot) {
       (worked.size == ticket.effort and worked.all(it => it < slot))
-        or any other in more_urgent { takes_holder(other, ticket, slot) }
+        or any other in more_urgent { takes_holder(other, progress, slot) }
     }
   }
 }
@@ -114,11 +131,12 @@ fn work_on(week: Week, id: Int, ticket: Ticket, more_urgent: [Progress]) -> Prog
   claim wastes_no_time(week, result, more_urgent)
 
   window = ticket.clock.window()
-  (owner, colleague) = (diary(week, ticket.owner), diary(week, ticket.holder_at(week_end)))
-  var worked = List<Int>()
+  handover = attended(week, ticket.owner, ticket.handover)
+  var progress = Progress { id, ticket, handover, deadline: window.to }
+  (owner, colleague) = (diary(week, ticket.owner), diary(week, progress.holder_at(week_end)))
   for slot in window.from..window.to {
-    if worked.size == ticket.effort { break }
-    holder = ticket.holder_at(slot)
+    if progress.left() == 0 { break }
+    holder = progress.holder_at(slot)
     is_at_desk = if holder == ticket.owner {
       owner.is_at_desk(slot)
     } else {
@@ -126,8 +144,8 @@ fn work_on(week: Week, id: Int, ticket: Ticket, more_urgent: [Progress]) -> Prog
     }
 
     if not is_at_desk and not is_assumed_free(holder, slot) { continue }
-    if not more_urgent.any(it => it.occupies(holder, slot)) { worked.push(slot) }
+    if not more_urgent.any(it => it.occupies(holder, slot)) { progress.worked.push(slot) }
   }
 
-  Progress { id, ticket, deadline: window.to, worked }
+  progress
 }

@@ -46,7 +46,9 @@ view ClashCard(clash: Clash) {
       </span>
       <span class="text">
         <b class="headline">{clash_words.headline(clash)}</b>
-        <small class="detail">{clash_words.detail(planner.week, viewing.zone, clash)}</small>
+        <small class="detail">
+          {clash_words.detail(planner.week, planner.progress, viewing.zone, clash)}
+        </small>
       </span>
       if clash.is_new(planner.agreed_clashes) {
         <span class="badge danger">{novelty(clash, planner.agreed_clashes)}</span>

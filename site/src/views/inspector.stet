@@ -1,6 +1,8 @@
 // The details of the selected ticket or block, and the controls that change it.
 import icons { Icon }
+import ../rules/diaries { attended, holder_of }
 import ../rules/slots { Span, week_end }
+import ../rules/team { Agent }
 import ../rules/week { Block, Job, max_effort }
 import ../rules/workload { Progress }
 import ../state/planner
@@ -57,7 +59,7 @@ view TicketDetails(progress: Progress) {
       on.pick={planner.try_out(:estimate(id, value))}
     />
   </div>
-  <PlannedHandover job={:ticket(id)}/>
+  <PlannedHandover job={:ticket(id)} owner={ticket.owner}/>
   <footer>
     if planner.clashes.first_where(it => it.trouble == :late(id, progress.left())) is some(clash) {
       <button class="small" on.click={selection.choose_clash(clash)}>"Find help"</button>
@@ -76,9 +78,10 @@ fn outlook(progress: Progress) -> Text {
 }
 
 view BlockDetails(id: Int, block: Block) {
-  (from, length, office) = (block.span.from, block.span.length(), block.holder().office)
+  (from, length) = (block.span.from, block.span.length())
+  office = holder_of(planner.week, block).office
 
-  <h2>{words.block_name(block)}</h2>
+  <h2>{words.block_name(planner.week, block)}</h2>
   <p class="muted">"{words.period(office, block.span)} in {office.city}"</p>
   <div class="pair">
     <TimePicker
@@ -99,15 +102,20 @@ view BlockDetails(id: Int, block: Block) {
     skill={planner.week.skill_for(:block(id))}
     on.pick={planner.try_out(:reassign(:block(id), value))}
   />
-  <PlannedHandover job={:block(id)}/>
+  <PlannedHandover job={:block(id)} owner={block.owner}/>
   <footer><button class="small" on.click={remove(:block(id))}>"Remove"</button></footer>
 }
 
-view PlannedHandover(job: Job) {
+view PlannedHandover(job: Job, owner: Agent) {
   handover = planner.week.handover_of(job) else return
+  terms = "to {handover.to.label} on {words.moment(viewing.zone, handover.at)}"
 
   <p>
-    "Goes to {handover.to.label} on {words.moment(viewing.zone, handover.at)}. "
+    if attended(planner.week, owner, handover) is none {
+      "Stays with {owner.label}, since the handover {terms} would be missed. "
+    } else {
+      "Goes {terms}. "
+    }
     <button class="link" on.click={planner.try_out(:hand_over(job, none))}>
       "Cancel handover"
     </button>

@@ -1,5 +1,6 @@
 import avatar { Avatar }
 import icons { Icon }
+import ../rules/diaries { holder_of }
 import ../rules/team { Agent, Skill, has_skill }
 import ../state/planner
 import ./bar { Bar }
@@ -15,7 +16,7 @@ pub view Lane(agent: Agent) {
       <Person agent={agent}/>
       <div class="track">
         for id, block in planner.week.blocks key id {
-          if block.holder() == agent { <Piece id={id} block={block}/> }
+          if holder_of(planner.week, block) == agent { <Piece id={id} block={block}/> }
         }
         <Meetings agent={agent}/>
         for leave in planner.week.leave key (leave.agent, leave.day) {
@@ -34,7 +35,7 @@ pub view Lane(agent: Agent) {
       </div>
     </div>
     for progress in planner.progress.sorted_by(it => it.id) {
-      if agent == progress.ticket.owner or progress.ticket.handover?.to == agent {
+      if agent == progress.ticket.owner or progress.handover?.to == agent {
         <Ribbon agent={agent} progress={progress}/>
       }
     }

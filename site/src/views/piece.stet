@@ -17,7 +17,7 @@ table kind_class(kind: Kind) -> Literal {
 
 // A block as it's drawn in a lane, where it can be dragged.
 pub view Piece(id: Int, block: Block) {
-  label = "{words.block_name(block)}, {words.period(viewing.zone, block.span)}"
+  label = "{words.block_name(planner.week, block)}, {words.period(viewing.zone, block.span)}"
 
   // At the week's scale, a press on a break or a phone duty is meant for the shift around it.
   is_backdrop = viewing.day is none and block.kind is :rest | :phones

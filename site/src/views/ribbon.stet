@@ -11,7 +11,7 @@ import ./bar { Bar }
 pub view Ribbon(agent: Agent, progress: Progress) {
   (ticket, due) = (progress.ticket, progress.deadline)
   window = ticket.clock.window()
-  held = window.parts_where(slot => ticket.holder_at(slot) == agent)
+  held = window.parts_where(slot => progress.holder_at(slot) == agent)
 
   <button
     class="plain line ribbon"
@@ -33,7 +33,7 @@ pub view Ribbon(agent: Agent, progress: Progress) {
           <Bar over={part} class="held"/>
         }
       }
-      for work in stretches(progress.worked.filter(slot => ticket.holder_at(slot) == agent))
+      for work in stretches(progress.worked.filter(slot => progress.holder_at(slot) == agent))
           key work.from {
         <Bar over={work} class="work"/>
       }
