@@ -142,3 +142,23 @@ test "a callback whose new holder is away can be left with its owner" {
   tab.click("Leave it with Leo")
   expect headlines(tab) == before and tab.count(css(".lane .handover")) == 0
 }
+
+test "a colleague who needs some of their free time for a ticket is offered for the rest" {
+  tab = open_tab("/")
+  tab.click("Tomás off on Friday")
+  tab.click("Nobody is on the phones, Fri 08:30–12:00")
+  expect tab.texts(css(".offer:is(.ines, .ravi) > small"))
+    == ["Free Fri 08:30–12:00.", "Free Fri 10:00–12:00."]
+  tab.click("Put Ravi on the phones")
+  expect tab.texts(css(".open .detail")) == ["Fri 08:30–10:00"]
+}
+
+test "if they could spare either end of it, they're offered for the earlier" {
+  tab = open_tab("/")
+  tab.click("Tomás off on Tuesday")
+  before = headlines(tab)
+  tab.click("Nobody is on the phones, Tue 08:30–12:00")
+  expect tab.texts(css(".offer.ines > small")) == ["Free Tue 08:30–10:00."]
+  tab.click("Put Inês on the phones")
+  expect tab.texts(css(".open .detail")) == ["Tue 10:00–12:00"] and headlines(tab) == before
+}
