@@ -208,6 +208,46 @@ fn expect_harmless_offers(week: Week) {
   }
 }
 
+// Puts every part of the colleague's free time to the check on offers, one at a time.
+fn longest_allowed(week: Week, clash: Clash, colleague: Agent) -> Span? {
+  own = diary(week, colleague)
+  relieved: List<Agent> = if clash.trouble is :double_booked(who, _, _) { [who] } else { Agent.all }
+  var longest: Span? = none
+  for from in clash.span.from..clash.span.to {
+    for to in from + 1..=clash.span.to {
+      if not own.is_at_desk(to - 1) { break }
+      part = Span { from, to }
+      proposal = Proposal { change: :cover_phones(colleague, part, relieved), stretch: part }
+      if part.length() <= (longest?.length() else 0) { continue }
+      if best_of(week, clash, [proposal]) is :offer(_) { longest = part }
+    }
+  }
+
+  longest
+}
+
+fn expect_longest_cover(week: Week) {
+  for clash in find_clashes(week) {
+    need = Need.phones(clash.span)
+    if not needs(clash).has(need) { continue }
+    for colleague in colleagues(week, clash, need) {
+      offered = if ask(week, clash, need, colleague) is :offer(it) { it.stretch } else { none }
+      expect offered == longest_allowed(week, clash, colleague)
+    }
+  }
+}
+
+test "cover is for the longest part that's allowed, and the earliest of those" (seed: u64) {
+  set_time_limit(120s)
+  expect_longest_cover(crowded_week(seed))
+}
+
+test "so it is in the sample week, whoever takes whichever day off" {
+  set_time_limit(120s)
+  leave = Leave { agent: Agent.all[each(0..7)], day: each(0..5) }
+  expect_longest_cover(changed(sample_week(), :toggle_leave(leave)))
+}
+
 // Who would really do what, in each half hour.
 fn work_done(week: Week) -> List<(Agent, Purpose, Int)> {
   var found = List<(Agent, Purpose, Int)>()
