@@ -14,8 +14,6 @@ experimental, and has only been tried in Chromium.
 3. **May phone cover cut another clash in two?** It may today, if the list gets no longer. Covering
    11:00–12:00 can turn a double booking from 10:00 to 14:00 into two shorter ones. No half hour
    gets worse, and refusing would hide a useful offer.
-4. **Should a colleague be tried for part of their free time on the phones?** Each free stretch is
-   tried whole, so someone who needs one hour of eight for a ticket isn't offered at all.
 5. **Should a break belong to one shift?** A shift that slides takes every break of its owner that
    it covers, even the lunch of another shift that it overlaps. A reassigned shift takes none.
 6. **May a ticket's number be used again?** Close #414, and the next ticket is #414.
@@ -128,9 +126,10 @@ These are only tested:
   handover again picks the meeting that leaves the ticket least short.
 - A callback counts as missed if any part of it is outside working time. The clash covers that part,
   so it gets worse as more is lost.
-- Anybody can answer the phones, and covering them needs no handover. A colleague is tried for each
-  whole stretch in which they're free. Cover isn't offered if it would leave the selected clash in
-  two pieces, or make the list longer.
+- Anybody can answer the phones, and covering them needs no handover. A colleague is offered for the
+  longest unbroken part of their free time that the rules for offers allow, and a tie goes to the
+  earliest. They're refused only if there's no such part. Cover isn't offered if it would leave the
+  selected clash in two pieces, or make the list longer.
 - A shift that's dragged takes its breaks along. Phone duty and callbacks stay where they were
   promised.
 

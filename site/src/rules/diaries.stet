@@ -223,6 +223,16 @@ pub fn Diary.is_at_desk(self, slot: Int) -> Bool {
   @is_working(slot) and not @bookings.any(booking => booking.span.has(slot))
 }
 
+pub fn Diary.is_at_desk_through(self, span: Span) -> Bool {
+  claim result == (every slot in span.from..span.to { @is_at_desk(slot) })
+
+  for slot in span.from..span.to {
+    if not @is_at_desk(slot) { return false }
+  }
+
+  true
+}
+
 pub fn Diary.is_on_phones(self, slot: Int) -> Bool {
   @is_working(slot) and @bookings.any(it => it.purpose == :phones and it.span.has(slot))
 }

@@ -232,6 +232,7 @@ fn meetings(job: Job, colleague: Agent, shared: [Span], best_time: Int) -> List<
   })
 }
 
+// Offers the longest part of the colleague's free time that's harmless, and the earliest of those.
 fn ask_to_cover(week: Week, clash: Clash, span: Span, colleague: Agent) -> Answer {
   claim is_truthful(week, clash, :phones(span), colleague, result)
   claim if result is :offer(offer) { only_helps(week, clash, offer) }
@@ -243,6 +244,23 @@ fn ask_to_cover(week: Week, clash: Clash, span: Span, colleague: Agent) -> Answe
   free = span.parts_where(slot => own.is_at_desk(slot))
   if free.is_empty() { return :not_free }
 
+  // A part that reaches neither end would leave the clash in two, so only the ends are tried.
+  before = find_clashes(week)
+  for length in reverse 1..=span.length() {
+    for from in [span.from, span.to - length] {
+      part = Span { from, to: from + length }
+      if not own.is_at_desk_through(part) { continue }
+      proposal = cover(clash, colleague, part)
+      answer = judge(clash, proposal, before, find_clashes(changed(week, proposal.change)))
+      if answer is :offer(_) { return answer }
+    }
+  }
+
+  // No part will do, so the reason that's given is about a whole stretch.
+  best_of(week, clash, free.map(stretch => cover(clash, colleague, stretch)))
+}
+
+fn cover(clash: Clash, colleague: Agent, stretch: Period) -> Proposal {
   // In a gap, anybody who has the duty isn't there to do it.
   relieved: List<Agent> = if clash.trouble is :double_booked(agent, _, _) {
     [agent]
@@ -250,10 +268,7 @@ fn ask_to_cover(week: Week, clash: Clash, span: Span, colleague: Agent) -> Answe
     Agent.all
   }
 
-  best_of(week, clash, free.map(stretch => Proposal {
-    change: :cover_phones(colleague, stretch, relieved),
-    stretch,
-  }))
+  Proposal { change: :cover_phones(colleague, stretch, relieved), stretch }
 }
 
 // Offers the first harmless proposal that settles the clash, or else the one that leaves least. One
