@@ -88,11 +88,11 @@ test "an undo in the middle of a drag ends the drag" {
 
 // Presses a block, and lets go after the pointer has been at each of these distances, in pixels.
 fn press_and_move(tab: BrowserTab, target: Str, path: [F64]) {
-  (piece, track) = (tab.bounding_box(target), tab.bounding_box(css(lane)))
-  (x, y) = (piece.x + piece.width / 2.0 - track.x, piece.y + 4.0 - track.y)
-  tab.point_at(css(lane), x, y)
+  (piece, board) = (tab.bounding_box(target), tab.bounding_box(css(".lanes")))
+  (x, y) = (piece.x + piece.width / 2.0 - board.x, piece.y + 4.0 - board.y)
+  tab.point_at(css(".lanes"), x, y)
   tab.pointer_down()
-  for distance in path { tab.point_at(css(lane), x + distance, y) }
+  for distance in path { tab.point_at(css(".lanes"), x + distance, y) }
   tab.pointer_up()
 }
 
@@ -100,6 +100,24 @@ test "a click that slips by two pixels selects a shift, and doesn't move it" {
   tab = open_wide()
   press_and_move(tab, as_agreed, [2.0])
   expect tab.is_visible(as_agreed) and tab.texts(css(".inspector h2")) == ["Inês’s shift"]
+}
+
+test "an extra shift that slides leaves the lunch of the shift under it" {
+  set_time_limit(120s)
+  tab = open_wide()
+  tab.click("Add booking")
+  tab.click(css("dialog button", text: "Shift"))
+  tab.type("Starts", "Mon 08:00")
+  tab.type("Lasts", "5 h")
+  tab.click("Add to trial")
+  press_and_move(tab, "Asha’s shift, Mon 08:00–13:00", [x_of(tab, 3.5)])
+  expect tab.is_visible("Asha’s shift, Mon 11:30–16:30")
+  expect tab.is_visible("Asha’s break, Mon 08:30–09:30")
+
+  tab.click("Undo")
+  press_and_move(tab, "Asha’s shift, Mon 03:30–11:30", [x_of(tab, 1.0)])
+  expect tab.is_visible("Asha’s shift, Mon 08:00–13:00")
+  expect tab.is_visible("Asha’s break, Mon 09:30–10:30")
 }
 
 test "at any width, a slip changes nothing, and a drag can still be of half an hour" {
