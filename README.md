@@ -14,8 +14,6 @@ experimental, and has only been tried in Chromium.
 3. **May phone cover cut another clash in two?** It may today, if the list gets no longer. Covering
    11:00–12:00 can turn a double booking from 10:00 to 14:00 into two shorter ones. No half hour
    gets worse, and refusing would hide a useful offer.
-5. **Should a break belong to one shift?** A shift that slides takes every break of its owner that
-   it covers, even the lunch of another shift that it overlaps. A reassigned shift takes none.
 6. **May a ticket's number be used again?** Close #414, and the next ticket is #414.
 7. **Must a plan outlast a crash of the browser?** It's kept in local storage, where Stet's guide
    says that a crash can lose the last minute. The safer area would mean moving every saved plan.
@@ -130,7 +128,8 @@ These are only tested:
   longest unbroken part of their free time that the rules for offers allow, and a tie goes to the
   earliest. They're refused only if there's no such part. Cover isn't offered if it would leave the
   selected clash in two pieces, or make the list longer.
-- A shift that's dragged takes its breaks along. Phone duty and callbacks stay where they were
+- A shift that's dragged takes its breaks along. A break that several of its owner's shifts cover
+  moves only with the one that was added first. Phone duty and callbacks stay where they were
   promised.
 
 ## The code

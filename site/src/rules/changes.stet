@@ -29,15 +29,24 @@ spec fn is_relieved(block: Block, cover: Span, relieved: [Agent]) -> Bool {
   block.kind == :phones and relieved.has(block.owner) and block.span.meets(cover)
 }
 
+spec fn is_break_in(rest: Block, shift: Block) -> Bool {
+  rest.kind == :rest
+    and shift.kind == :shift
+    and rest.owner == shift.owner
+    and shift.span.covers(rest.span)
+}
+
 // All that a change may do to a block, unless that's a phone duty and is relieved.
 spec fn block_after(week: Week, change: Change, id: Int, block: Block) -> Block? {
   match change {
     :place_block(named, span) if named == id => Block { ..block, span }
     :place_block(named, span) => {
       shift = week.blocks.get(named) else return block
-      slides = shift.kind == :shift and span.to - span.from == shift.span.to - shift.span.from
-      is_its_break =
-        block.kind == :rest and block.owner == shift.owner and shift.span.covers(block.span)
+      slides = span.to - span.from == shift.span.to - shift.span.from
+      is_its_break = is_break_in(block, shift) and every other_id, other in week.blocks {
+        if is_break_in(block, other) { named <= other_id }
+      }
+
       if not (slides and is_its_break) { return block }
       distance = span.from - shift.span.from
       Block {
@@ -115,9 +124,10 @@ pub fn changed(week: Week, change: Change) -> Week {
   tried
 }
 
-// The id that the next ticket or block will get.
+// The id that the next ticket or block will get. Of any two, the one added first has the lower.
 pub fn unused_id<T>(items: Map<Int, T>) -> Int {
   claim not items.has(result)
+  claim every id, _ in items { id < result }
 
   var highest = 0
   for id, _ in items {
@@ -142,16 +152,19 @@ fn assign(edit week: Week, job: Job, owner: Agent, handover: Handover?) {
   }
 }
 
-// A shift that slides takes its breaks along. Phone duty and callbacks are promises to other
-// people, so they stay where they are.
+// A shift that slides takes its breaks along, apart from any that an older shift covers too. Phone
+// duty and callbacks are promises to other people, so they stay where they are.
 fn place(edit blocks: Map<Int, Block>, id: Int, span: Period) {
   placed = copy blocks.get(id) else return
   blocks[id] = Block { ..placed, span }
   if placed.kind != :shift or span.length() != placed.span.length() { return }
 
   distance = span.from - placed.span.from
+  older =
+    blocks.filter((other, it) => other < id and it.kind == :shift and it.owner == placed.owner)
   for _, edit block in blocks {
-    if block.kind == :rest and block.owner == placed.owner and placed.span.covers(block.span) {
+    if block.kind != :rest or block.owner != placed.owner { continue }
+    if placed.span.covers(block.span) and not older.any((_, it) => it.span.covers(block.span)) {
       block.span = Span { from: block.span.from + distance, to: block.span.to + distance }
     }
   }
