@@ -1,7 +1,7 @@
 // Plays the week forward, and those after it, to see which tickets get done. In each half hour at
 // the desk, an agent works on whichever of their unfinished tickets is due first.
 import ./clocks { is_running }
-import ./diaries { attended, diary, is_free, is_missed }
+import ./diaries { Diary, attended, diary, is_free, is_missed }
 import ./rota { is_assumed_free }
 import ./slots { week_end }
 import ./team { Agent }
@@ -112,40 +112,68 @@ pub fn forecast(week: Week) -> List<Progress> {
 
   var queue = week.tickets.map((id, ticket) => (ticket.clock.deadline(), id))
   queue.sort()
+  diaries = Agent.all.map(agent => diary(week, agent))
   var done = List<Progress>()
-  for at, (_, id) in queue {
+  for at, (deadline, id) in queue {
     invariant done.size == at
     invariant every i in 0..at {
       done[i].id == queue[i].1 and week.tickets.get(done[i].id) == done[i].ticket
     }
 
-    done.push(work_on(week, id, week.tickets[id], done))
+    done.push(work_on(week, id, week.tickets[id], deadline, diaries, done))
   }
 
   done
 }
 
-fn work_on(week: Week, id: Int, ticket: Ticket, more_urgent: [Progress]) -> Progress {
+fn work_on(
+  week: Week,
+  id: Int,
+  ticket: Ticket,
+  deadline: Int,
+  diaries: [Diary],
+  more_urgent: [Progress],
+) -> Progress {
+  proved require deadline == ticket.clock.deadline() and diaries.size == Agent.all.size
+  proved require every agent: Agent {
+    every slot: Int {
+      diaries[Int(agent)].is_at_desk(slot) == is_free(week, agent, slot)
+    }
+  }
+
   claim result.id == id and result.ticket == ticket and is_possible(week, result)
   claim every other in more_urgent { are_apart(other, result) }
   claim wastes_no_time(week, result, more_urgent)
 
-  window = ticket.clock.window()
   handover = attended(week, ticket.owner, ticket.handover)
-  var progress = Progress { id, ticket, handover, deadline: window.to }
-  (owner, colleague) = (diary(week, ticket.owner), diary(week, progress.holder_at(week_end)))
-  for slot in window.from..window.to {
+  var progress = Progress { id, ticket, handover, deadline }
+  taken = taken_slots(progress, more_urgent)
+  for slot in ticket.clock.starts..deadline {
     if progress.left() == 0 { break }
     holder = progress.holder_at(slot)
-    is_at_desk = if holder == ticket.owner {
-      owner.is_at_desk(slot)
+    is_at_desk = if slot < week_end {
+      diaries[Int(holder)].is_at_desk(slot)
     } else {
-      colleague.is_at_desk(slot)
+      is_assumed_free(holder, slot)
     }
 
-    if not is_at_desk and not is_assumed_free(holder, slot) { continue }
-    if not more_urgent.any(it => it.occupies(holder, slot)) { progress.worked.push(slot) }
+    if is_at_desk and not taken.has(slot) { progress.worked.push(slot) }
   }
 
   progress
+}
+
+fn taken_slots(progress: Progress, more_urgent: [Progress]) -> Set<Int> {
+  claim every slot: Int {
+    result.has(slot) == any other in more_urgent { takes_holder(other, progress, slot) }
+  }
+
+  var taken = Set<Int>()
+  for other in more_urgent {
+    for slot in other.worked {
+      if other.holder_at(slot) == progress.holder_at(slot) { taken.add(slot) }
+    }
+  }
+
+  taken
 }
