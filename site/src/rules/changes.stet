@@ -37,13 +37,13 @@ spec fn is_break_in(rest: Block, shift: Block) -> Bool {
 }
 
 // All that a change may do to a block, unless that's a phone duty and is relieved.
-spec fn block_after(week: Week, change: Change, id: Int, block: Block) -> Block? {
+spec fn block_after(blocks: Map<Int, Block>, change: Change, id: Int, block: Block) -> Block? {
   match change {
     :place_block(named, span) if named == id => Block { ..block, span }
     :place_block(named, span) => {
-      shift = week.blocks.get(named) else return block
+      shift = blocks.get(named) else return block
       slides = span.to - span.from == shift.span.to - shift.span.from
-      is_its_break = is_break_in(block, shift) and every other_id, other in week.blocks {
+      is_its_break = is_break_in(block, shift) and every other_id, other in blocks {
         if is_break_in(block, other) { named <= other_id }
       }
 
@@ -75,7 +75,7 @@ pub fn apply(edit week: Week, change: Change) {
 
   claim every id, block in old week.blocks {
     (change is :cover_phones(_, span, relieved) and is_relieved(block, span, relieved))
-      or week.blocks.get(id) == block_after(old week, change, id, block)
+      or week.blocks.get(id) == block_after(old week.blocks, change, id, block)
   }
 
   claim every day_off: Leave {
@@ -155,19 +155,47 @@ fn assign(edit week: Week, job: Job, owner: Agent, handover: Handover?) {
 // A shift that slides takes its breaks along, apart from any that an older shift covers too. Phone
 // duty and callbacks are promises to other people, so they stay where they are.
 fn place(edit blocks: Map<Int, Block>, id: Int, span: Period) {
-  placed = copy blocks.get(id) else return
+  claim every other, block in old blocks {
+    blocks.get(other) == block_after(old blocks, :place_block(id, span), other, block)
+  }
+
+  before = copy blocks
+  placed = before.get(id) else return
   blocks[id] = Block { ..placed, span }
   if placed.kind != :shift or span.length() != placed.span.length() { return }
 
   distance = span.from - placed.span.from
-  older =
-    blocks.filter((other, it) => other < id and it.kind == :shift and it.owner == placed.owner)
-  for _, edit block in blocks {
-    if block.kind != :rest or block.owner != placed.owner { continue }
-    if placed.span.covers(block.span) and not older.any((_, it) => it.span.covers(block.span)) {
-      block.span = Span { from: block.span.from + distance, to: block.span.to + distance }
+  for rest_id, block in before {
+    invariant every other: Int { blocks.has(other) == before.has(other) }
+    invariant every other, was in before {
+      if _rest.has(other) and other != id {
+        blocks.get(other) == was
+      } else {
+        blocks.get(other) == block_after(before, :place_block(id, span), other, was)
+      }
+    }
+
+    if block.kind == :rest and oldest_shift_around(before, block) == id {
+      blocks[rest_id].span = Span { from: block.span.from + distance, to: block.span.to + distance }
     }
   }
+}
+
+fn oldest_shift_around(blocks: Map<Int, Block>, rest: Block) -> Int? {
+  proved require rest.kind == :rest
+  claim if result is some(id) { blocks.get(id) is some(shift) and is_break_in(rest, shift) }
+  claim every id, shift in blocks {
+    if is_break_in(rest, shift) { result is some(oldest) and oldest <= id }
+  }
+
+  var found: Int? = none
+  for id, it in blocks {
+    if it.kind == :shift and it.owner == rest.owner and it.span.covers(rest.span) {
+      found = min(id, found else id)
+    }
+  }
+
+  found
 }
 
 // Those who are relieved lose this span of their phone duty, and keep the rest.

@@ -6,7 +6,7 @@ import ./answers {
 }
 import ./changes { Change, changed }
 import ./clashes { Clash, find_clashes, is_no_worse, reports_gap, reports_late }
-import ./diaries { Purpose, attended, diary }
+import ./diaries { Diary, Purpose, attended, diary }
 import ./slots { Period, Slot, Span, week_end }
 import ./team { Agent, Skill, has_skill }
 import ./week { Handover, Job, Week }
@@ -166,8 +166,7 @@ fn ask_to_take(week: Week, clash: Clash, job: Job, colleague: Agent) -> Answer {
   if job is :block(id) and not taker.works_through(week.blocks[id].span) { return :not_free }
 
   (best_time, too_late) = handover_times(week, job)
-  in_time = Span { from: 0, to: min(too_late, week_end) }
-  shared = in_time.parts_where(slot => giver.is_at_desk(slot) and taker.is_at_desk(slot))
+  shared = shared_time(giver, taker, too_late)
   prove every slot: Int {
     shared.any(it => it.has(slot)) == has_time(week, :job(job), colleague, slot)
   }
@@ -181,6 +180,20 @@ fn ask_to_take(week: Week, clash: Clash, job: Job, colleague: Agent) -> Answer {
   prove not proposals.is_empty()
   prove every it in proposals { is_fair(week, :job(job), colleague, it.change, it.stretch) }
   best_of(week, clash, proposals)
+}
+
+// A handover is never booked on a shift that's only assumed, however late the deadline is.
+fn shared_time(giver: Diary, taker: Diary, too_late: Int) -> List<Span> {
+  claim every stretch in result { 0 <= stretch.from < stretch.to <= week_end }
+  claim every slot: Int {
+    result.any(it => it.has(slot))
+      == (0 <= slot < min(too_late, week_end) and giver.is_at_desk(slot) and taker.is_at_desk(slot))
+  }
+
+  in_time = Span { from: 0, to: min(too_late, week_end) }
+  shared = in_time.parts_where(slot => giver.is_at_desk(slot) and taker.is_at_desk(slot))
+  prove every it in shared { it.has(it.from) and it.has(it.to - 1) }
+  shared
 }
 
 // The best time for a job's handover, which is when the job comes up, and the time from which one

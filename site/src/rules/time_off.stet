@@ -1,7 +1,7 @@
 // Answers the lead's question for everybody at once: what would this day off cost?
 import ./changes { changed }
 import ./clashes { Clash, find_clashes, goes_wrong, is_no_worse }
-import ./diaries { Booking, Purpose, diary, is_at_work, is_booked }
+import ./diaries { Booking, Purpose, diary, is_at_work, is_booked, is_missed }
 import ./slots { whole_week, workdays }
 import ./team { Agent }
 import ./week { Leave, Week }
@@ -57,26 +57,66 @@ fn added_clashes(week: Week, leave: Leave, before: [Clash]) -> List<Clash> {
   claim if result.is_empty() { is_no_worse(changed(week, :toggle_leave(leave)), week) }
   claim if loses_a_meeting(week, leave) { result.any(it => it.trouble is :absent(_, _)) }
 
-  // The agent has the same bookings and is away for them, so a half hour is missed that wasn't.
   away = changed(week, :toggle_leave(leave))
-  prove every promise: Booking {
-    is_booked(away, leave.agent, promise) == is_booked(week, leave.agent, promise)
-  }
-
-  prove every slot: Int {
-    if leave.span().has(slot) { not is_at_work(away, leave.agent, slot) }
-  }
-
-  prove if loses_a_meeting(week, leave) {
-    any purpose: Purpose {
-      any slot: Int {
-        goes_wrong(away, :absent(leave.agent, purpose), slot)
-          and not goes_wrong(week, :absent(leave.agent, purpose), slot)
-      }
+  prove away.blocks == week.blocks and away.tickets == week.tickets
+  prove every agent: Agent {
+    every slot: Int {
+      is_off = agent == leave.agent and leave.span().has(slot)
+      is_at_work(away, agent, slot) == (is_at_work(week, agent, slot) and not is_off)
     }
   }
 
+  proof misses_more(week, away, leave)
   find_clashes(away).filter(clash => clash.is_new(before))
+}
+
+spec fn is_newly_absent(week: Week, away: Week, agent: Agent) -> Bool {
+  any purpose: Purpose {
+    any slot: Int {
+      goes_wrong(away, :absent(agent, purpose), slot)
+        and not goes_wrong(week, :absent(agent, purpose), slot)
+    }
+  }
+}
+
+// Either the agent misses a handover that they'd have attended, or they have the same bookings as
+// before and are away for one.
+proof fn misses_more(week: Week, away: Week, leave: Leave) {
+  require away.blocks == week.blocks and away.tickets == week.tickets
+  require every agent: Agent {
+    every slot: Int {
+      is_off = agent == leave.agent and leave.span().has(slot)
+      is_at_work(away, agent, slot) == (is_at_work(week, agent, slot) and not is_off)
+    }
+  }
+
+  claim if loses_a_meeting(week, leave) { is_newly_absent(week, away, leave.agent) }
+
+  prove every id, block in week.blocks {
+    if is_missed(away, block.owner, block.handover)
+        != is_missed(week, block.owner, block.handover) {
+      is_newly_absent(week, away, leave.agent)
+    }
+  } by {
+    if block.handover is some(handover) {
+      meeting = Booking {
+        source: :block(id),
+        purpose: :handover(:block(id)),
+        span: handover.span(),
+      }
+
+      prove is_at_work(week, leave.agent, handover.at)
+        and not is_at_work(away, leave.agent, handover.at)
+      prove is_booked(away, leave.agent, meeting)
+      prove goes_wrong(away, :absent(leave.agent, meeting.purpose), handover.at)
+    }
+  }
+
+  if not is_newly_absent(week, away, leave.agent) {
+    prove every promise: Booking {
+      is_booked(away, leave.agent, promise) == is_booked(week, leave.agent, promise)
+    }
+  }
 }
 
 pub type Risk = given | clear | phones | promises
