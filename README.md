@@ -46,9 +46,9 @@ on a weekend deadline, and between edits.
 
 **A suggested handover never creates a new clash.** This is checked on every call: each suggestion
 is played out on a copy of the week before it's shown, and again as it's taken. That check is
-proved: after an offer, nothing goes wrong in any half hour that didn't before, no late ticket is
-further behind, the list of clashes is no longer, and the selected one is gone or smaller. These are
-proved too:
+proved: after an offer, nothing goes wrong in any half hour that didn't before, no ticket is made
+late or put further behind, whenever it's due, the list of clashes is no longer, and the selected
+one is gone or smaller. These are proved too:
 
 - A handover goes to someone with the skill, who for a callback is at work all through it. The
   meeting ends by the deadline or by the start of the callback.
@@ -57,10 +57,13 @@ proved too:
 - An offer that's said to settle the clash does, and otherwise it names all that would be left.
 - A refusal's reason is true. A colleague who has the skill, and could make the callback, is refused
   a handover only if no meeting time would make an offer.
+- Of the parts of a colleague's free time that reach an end of the clash, the one that's offered for
+  the phones is the longest allowed, and then the earliest. If they're refused, none is allowed.
 - Each ticket or callback in a clash is put to every colleague. If it's already being handed over,
   its owner is asked too, who could keep it.
 
-Who's asked to cover the phones, and choosing the best of several offers, are only tested.
+Who's asked to cover the phones, that a part which reaches neither end is never allowed, and
+choosing the best of several meetings are only tested.
 
 **Abandoning a trial leaves the week exactly as it was.** It's proved that a change never touches
 the agreed week, and that abandoning shows that week again. Undo and starting over replace the whole
@@ -77,8 +80,8 @@ Those rest on the following, which are proved:
   half hour until it's done, unless a more urgent one has it.
 - **A missed handover** gives nobody any work. Its callback is in the owner's diary alone, and all
   that's done on its ticket is done in the owner's time.
-- **A green day off** adds no clash and makes none worse. A day that would lose any more of a
-  callback or a handover is red.
+- **A green day off** adds no clash and makes none worse, so it puts no ticket behind, whenever it's
+  due. A day that would lose any more of a callback or a handover is red.
 - **A clash that a trial counts as settled** has no half hour left.
 - **A change** alters no ticket, block or leave that it isn't about.
 

@@ -2,8 +2,8 @@
 import ./changes { Change, changed }
 import ./clashes { Clash, find_clashes, is_no_worse }
 import ./diaries { Purpose, is_at_work, is_free }
-import ./offers { Answer, Need, Offer, Proposal }
-import ./slots { Slot, Span }
+import ./offers { Answer, Need, Offer, Proposal, cover }
+import ./slots { Period, Slot, Span }
 import ./team { Agent, has_skill }
 import ./week { Handover, Job, Week }
 
@@ -138,6 +138,46 @@ pub spec fn is_truthful(
       }
     }
   }
+}
+
+// No part of the colleague's free time that reaches an end of the span could be offered instead, if
+// it's longer, or as long and earlier. After a refusal, none at all could.
+pub spec fn covers_most(
+  week: Week,
+  clash: Clash,
+  span: Span,
+  colleague: Agent,
+  answer: Answer,
+) -> Bool {
+  opaque
+
+  every part: Period {
+    if (part.from == span.from or part.to == span.to) and beats(part, answer) {
+      is_ruled_out(week, clash, span, colleague, part)
+    }
+  }
+}
+
+spec fn beats(part: Span, answer: Answer) -> Bool {
+  if answer is :offer(offer) and offer.stretch is some(given) {
+    longer_by = (part.to - part.from) - (given.to - given.from)
+    longer_by > 0 or (longer_by == 0 and part.from < given.from)
+  } else {
+    true
+  }
+}
+
+pub spec fn is_ruled_out(
+  week: Week,
+  clash: Clash,
+  span: Span,
+  colleague: Agent,
+  part: Period,
+) -> Bool {
+  opaque
+
+  (any slot in part.from..part.to { not has_time(week, :phones(span), colleague, slot) })
+    or does_no_better(week, clash, cover(clash, colleague, part).change, :would_split)
 }
 
 spec fn was_tried(week: Week, clash: Clash, need: Need, colleague: Agent, refusal: Answer) -> Bool {

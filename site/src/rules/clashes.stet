@@ -59,6 +59,22 @@ pub spec fn is_no_worse(after: Week, before: Week) -> Bool {
   }
 }
 
+// What that means to a customer: no ticket is left with more undone, whenever it's due.
+pub proof fn puts_no_ticket_behind(after: Week, before: Week) {
+  require is_no_worse(after, before)
+  claim every now in forecast(after) {
+    if now.left() > 0 {
+      any was in forecast(before) { was.id == now.id and now.left() <= was.left() }
+    }
+  }
+
+  prove every now in forecast(after) {
+    if now.left() > 0 {
+      goes_wrong(after, :late(now.id, now.left()), now.deadline - 1)
+    }
+  }
+}
+
 spec fn is_for(booking: Booking, purpose: Purpose, slot: Int) -> Bool {
   booking.purpose == purpose and booking.span.has(slot)
 }

@@ -1,8 +1,8 @@
 // Looks for colleagues who could take something over to settle a clash. The search only proposes.
 // Each proposal is played out on a copy of the week, and is dropped if it does any harm.
 import ./answers {
-  does_no_better, ends_in, has_time, has_to_themselves, is_about, is_all_that_remains, is_fair,
-  is_truthful, only_helps,
+  covers_most, does_no_better, ends_in, has_time, has_to_themselves, is_about, is_all_that_remains,
+  is_fair, is_ruled_out, is_truthful, only_helps,
 }
 import ./changes { Change, changed }
 import ./clashes { Clash, find_clashes, is_no_worse, reports_gap, reports_late }
@@ -59,6 +59,12 @@ pub fn find_remedies(week: Week, clash: Clash) -> List<Remedy> {
 
   claim every remedy in result {
     every reply in remedy.answers { is_truthful(week, clash, remedy.need, reply.0, reply.1) }
+  }
+
+  claim every remedy in result {
+    if remedy.need is :phones(span) {
+      every reply in remedy.answers { covers_most(week, clash, span, reply.0, reply.1) }
+    }
   }
 
   // Nobody who might help with a ticket or a callback is overlooked, so an empty list won't do.
@@ -131,6 +137,7 @@ fn colleagues(week: Week, clash: Clash, need: Need) -> List<Agent> {
 
 fn ask(week: Week, clash: Clash, need: Need, colleague: Agent) -> Answer {
   claim is_truthful(week, clash, need, colleague, result)
+  claim if need is :phones(span) { covers_most(week, clash, span, colleague, result) }
   claim if result is :offer(offer) { only_helps(week, clash, offer) }
   claim if result is :offer(offer) { is_fair(week, need, colleague, offer.change, offer.stretch) }
 
@@ -248,6 +255,7 @@ fn meetings(job: Job, colleague: Agent, shared: [Span], best_time: Int) -> List<
 // Offers the longest part of the colleague's free time that's harmless, and the earliest of those.
 fn ask_to_cover(week: Week, clash: Clash, span: Span, colleague: Agent) -> Answer {
   claim is_truthful(week, clash, :phones(span), colleague, result)
+  claim covers_most(week, clash, span, colleague, result)
   claim if result is :offer(offer) { only_helps(week, clash, offer) }
   claim if result is :offer(offer) {
     is_fair(week, :phones(span), colleague, offer.change, offer.stretch)
@@ -257,14 +265,38 @@ fn ask_to_cover(week: Week, clash: Clash, span: Span, colleague: Agent) -> Answe
   free = span.parts_where(slot => own.is_at_desk(slot))
   if free.is_empty() { return :not_free }
 
+  prove every part: Period {
+    if part.from < span.from or part.to > span.to {
+      is_ruled_out(week, clash, span, colleague, part)
+    }
+  } by {
+    prove not has_time(week, :phones(span), colleague, part.from)
+      or not has_time(week, :phones(span), colleague, part.to - 1)
+  }
+
   // A part that reaches neither end would leave the clash in two, so only the ends are tried.
   before = find_clashes(week)
   for length in reverse 1..=span.length() {
-    for from in [span.from, span.to - length] {
+    invariant every tried: Period {
+      if (tried.from == span.from or tried.to == span.to) and tried.to - tried.from > length {
+        is_ruled_out(week, clash, span, colleague, tried)
+      }
+    }
+
+    for at, from in [span.from, span.to - length] {
+      invariant every tried: Period {
+        is_seen = (at > 0 and tried.from == span.from) or (at > 1 and tried.to == span.to)
+        if is_seen and tried.to - tried.from == length {
+          is_ruled_out(week, clash, span, colleague, tried)
+        }
+      }
+
       part = Span { from, to: from + length }
       if not own.is_at_desk_through(part) { continue }
       proposal = cover(clash, colleague, part)
       answer = judge(clash, proposal, before, find_clashes(changed(week, proposal.change)))
+      prove if answer is :offer(_) { is_no_worse(changed(week, proposal.change), week) }
+      prove answer is :offer(_) or does_no_better(week, clash, proposal.change, :would_split)
       if answer is :offer(_) { return answer }
     }
   }
@@ -273,7 +305,7 @@ fn ask_to_cover(week: Week, clash: Clash, span: Span, colleague: Agent) -> Answe
   best_of(week, clash, free.map(stretch => cover(clash, colleague, stretch)))
 }
 
-fn cover(clash: Clash, colleague: Agent, stretch: Period) -> Proposal {
+pub fn cover(clash: Clash, colleague: Agent, stretch: Period) -> Proposal {
   // In a gap, anybody who has the duty isn't there to do it.
   relieved: List<Agent> = if clash.trouble is :double_booked(agent, _, _) {
     [agent]
