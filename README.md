@@ -9,15 +9,6 @@ experimental, and has only been tried in Chromium.
     stet prove --thorough
     stet test --thorough --scripts
 
-## Open questions for the owner
-
-3. **May phone cover cut another clash in two?** It may today, if the list gets no longer. Covering
-   11:00–12:00 can turn a double booking from 10:00 to 14:00 into two shorter ones. No half hour
-   gets worse, and refusing would hide a useful offer.
-6. **May a ticket's number be used again?** Close #414, and the next ticket is #414.
-7. **Must a plan outlast a crash of the browser?** It's kept in local storage, where Stet's guide
-   says that a crash can lose the last minute. The safer area would mean moving every saved plan.
-
 ## Using it
 
 - **Try a day off** with the days under a name. Green breaks nothing, amber leaves only the phones
@@ -42,7 +33,7 @@ a customer's local hours into UTC is only tested.
 **Changing the displayed time zone changes no deadline or clash.** This is tested, and isn't a
 proof. The rules count half hours in UTC, and the compiler lets only the views use the displayed
 zone (package.stet). The tests switch zones on the sample week, on crowded weeks that are on trial,
-on a weekend deadline, and between edits.
+on deadlines at the weekend and after it, and between edits.
 
 **A suggested handover never creates a new clash.** This is checked on every call: each suggestion
 is played out on a copy of the week before it's shown, and again as it's taken. That check is
@@ -75,20 +66,23 @@ Those rest on the following, which are proved:
   are, double bookings, missed callbacks and handovers, callbacks before their handover, and gaps on
   the phones. `goes_wrong` in clashes.stet says what each means.
 - **A diary** has just the working time and bookings that the week gives its agent.
-- **The forecast** covers every ticket, counts only work that its holder is free for between the
-  clock's start and its deadline, and has nobody on two tickets at once. A ticket gets every such
-  half hour until it's done, unless a more urgent one has it.
+- **The forecast** covers every ticket, counts only work that its holder is free for, or is assumed
+  to be, between the clock's start and its deadline, and has nobody on two tickets at once. A ticket
+  gets every such half hour until it's done, unless a more urgent one has it. No time on the board
+  is assumed.
 - **A missed handover** gives nobody any work. Its callback is in the owner's diary alone, and all
   that's done on its ticket is done in the owner's time.
 - **A green day off** adds no clash and makes none worse, so it puts no ticket behind, whenever it's
   due. A day that would lose any more of a callback or a handover is red.
 - **A clash that a trial counts as settled** has no half hour left.
-- **A change** alters no ticket, block or leave that it isn't about.
+- **A change** alters no ticket, block or leave that it isn't about, and a shift takes along just
+  the breaks that no older shift of their owner covers.
 
 These are only tested:
 
 - The fixed tables of support hours, offsets, offices, skills and phone hours, which the proofs take
   as given. The tests have them worked out by hand.
+- That the assumed shifts and breaks are the usual ones, and how much work rests on them.
 - That each clash is listed once, unbroken and in order. The deadlines, the forecast and the whole
   list are compared with a plain model, in model.tests, on generated weeks.
 - That, where nothing is handed over, nobody has a late ticket if another order of their work would
@@ -98,7 +92,7 @@ These are only tested:
 - What's left of a phone duty once part of it is covered, which other days are amber or red, spare
   time, and the trial's counts of new and settled clashes.
 
-## Choices where the brief is silent
+## Other rules and limits
 
 - The week is 11–15 January 2027, in half hours, with January's offsets. It, the seven agents and
   the customers are fixed. The phones are open from 05:00 to 19:00 UTC.
@@ -130,10 +124,14 @@ These are only tested:
 - Anybody can answer the phones, and covering them needs no handover. A colleague is offered for the
   longest unbroken part of their free time that the rules for offers allow, and a tie goes to the
   earliest. They're refused only if there's no such part. Cover isn't offered if it would leave the
-  selected clash in two pieces, or make the list longer.
+  selected clash in two pieces, or make the list longer. It may cut another clash in two, so long as
+  no half hour gets worse and the list gets no longer.
 - A shift that's dragged takes its breaks along. A break that several of its owner's shifts cover
   moves only with the one that was added first. Phone duty and callbacks stay where they were
   promised.
+- A ticket's number may be used again. Close #414, and the next ticket is #414.
+- The plan is kept in the browser's local storage, so a crash of the browser may lose the last
+  minute.
 
 ## The code
 
