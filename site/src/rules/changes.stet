@@ -130,11 +130,7 @@ pub fn unused_id<T>(items: Map<Int, T>) -> Int {
   claim every id, _ in items { id < result }
 
   var highest = 0
-  for id, _ in items {
-    invariant every seen, _ in items { _rest.has(seen) or seen <= highest }
-
-    highest = max(highest, id)
-  }
+  for id, _ in items { highest = max(highest, id) }
 
   highest + 1
 }

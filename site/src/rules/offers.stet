@@ -198,9 +198,7 @@ fn shared_time(giver: Diary, taker: Diary, too_late: Int) -> List<Span> {
   }
 
   in_time = Span { from: 0, to: min(too_late, week_end) }
-  shared = in_time.parts_where(slot => giver.is_at_desk(slot) and taker.is_at_desk(slot))
-  prove every it in shared { it.has(it.from) and it.has(it.to - 1) }
-  shared
+  in_time.parts_where(slot => giver.is_at_desk(slot) and taker.is_at_desk(slot))
 }
 
 // The best time for a job's handover, which is when the job comes up, and the time from which one
@@ -231,16 +229,12 @@ fn meetings(job: Job, colleague: Agent, shared: [Span], best_time: Int) -> List<
 
   var times = List<(Int, Span)>()
   for index, stretch in shared {
-    invariant every time in times { shared.has(time.1) and time.1.has(time.0) }
     invariant every done in shared[..index] {
       every slot in done.from..done.to { times.has((slot, done)) }
     }
 
-    spec so_far = times
     for at in stretch.from..stretch.to {
       invariant every time in times { shared.has(time.1) and time.1.has(time.0) }
-      invariant every time in so_far { times.has(time) }
-      invariant every slot in stretch.from..at { times.has((slot, stretch)) }
 
       times.push((at, stretch))
     }

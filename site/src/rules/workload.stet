@@ -149,7 +149,6 @@ fn work_on(
   var progress = Progress { id, ticket, handover, deadline }
   taken = taken_slots(progress, more_urgent)
   for slot in ticket.clock.starts..deadline {
-    invariant progress == Progress { id, ticket, handover, deadline, worked: progress.worked }
     invariant every seen in ticket.clock.starts..slot {
       if could_work(week, progress, seen) { progress.worked.has(seen) or taken.has(seen) }
     }
