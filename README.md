@@ -129,6 +129,8 @@ These are only tested:
 - A shift that's dragged takes its breaks along. A break that several of its owner's shifts cover
   moves only with the one that was added first. Phone duty and callbacks stay where they were
   promised.
+- A selected clash's offers are worked out again at each step of a drag. That makes the drag lag if
+  the clash is about days of unbroken phone duty, and colleagues have shifts that long too.
 - A ticket's number may be used again. Close #414, and the next ticket is #414.
 - The plan is kept in the browser's local storage, so a crash of the browser may lose the last
   minute.
