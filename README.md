@@ -18,6 +18,8 @@ experimental, and has only been tried in Chromium.
 - **Select a clash** to see who could take the work over and when, and why the others can't.
 - **Select a ticket or a block** to reassign, change or remove it. You can add new ones too.
 - Every change is a **trial** until you keep it or abandon it. Undo takes back either choice.
+- **Start next week** shows what would close, what would be carried and what would clash, and then
+  moves on if you confirm.
 
 ## The rules that it keeps
 
@@ -92,10 +94,49 @@ These are only tested:
 - What's left of a phone duty once part of it is covered, which other days are amber or red, spare
   time, and the trial's counts of new and settled clashes.
 
+## Moving on to the next week
+
+- The first week is the sample, 11–15 January 2027, and the last is 27–31 December 2032. **Start
+  over** gives the sample. A plan that was saved with no week opens as the first, with any trial.
+- **Start next week** is unavailable during a trial and in the last week, and says why. Canceling
+  its preview changes nothing. Confirming replaces the agreed week, is saved, and is one step of
+  undo. If the plan changes meanwhile, as in another tab, the preview closes and starts nothing.
+- A ticket closes if the forecast finishes it on the old board. Assumed shifts count for nothing.
+- Every other ticket is carried with its number, title, skill and clock, and needs the work that the
+  board left undone. Its owner is whoever held it as the board ended, and its handover goes.
+- The new week has everybody's usual shift on all five days, and the sample's phone rota. No edits,
+  callbacks or leave carry over.
+- An hour's break comes four hours into a shift. On a day with phone duty it comes straight after
+  that instead, or straight before if the shift ends too soon.
+
+## Tickets that are already open
+
+- The board runs from Monday 00:00 to Friday 24:00 UTC. A new ticket's clock may start up to 28 days
+  before it. Its work needed is what's left as the board starts, and no earlier work is counted.
+- Such a ticket, new or carried, comes in from the left edge, and its details say how much promised
+  time was used before the board. It counts in the forecast, day colors and offers like any other.
+- A ticket is **overdue** if its deadline is at or before the board's start. It shows in its owner's
+  lane and in a list of its own, with its deadline and the work left. It isn't a clash, takes
+  nobody's time and colors no day. It can be reassigned, re-estimated or closed, and is carried every
+  week until it's closed.
+
+## Summer time and dates
+
+- Toronto and Chicago are an hour ahead from 02:00 local time on March's second Sunday to 02:00
+  local time on November's first. Lisbon and Berlin are from 01:00 UTC on March's last Sunday to
+  01:00 UTC on October's last. Bengaluru and Singapore never change.
+- Support hours, usual and assumed shifts, and leave follow the local clock. Each displayed time uses
+  the offset in force at that moment. A promise counts hours that really pass.
+- The phones are open from 05:00 to 19:00 UTC all year, and their rota is fixed in UTC too.
+- The heading names the week. A time outside its Monday to Sunday, in the displayed zone, shows its
+  date, and its year if that isn't the Monday's. That goes for the start of a shift as for a clock's.
+  The preview words its times as the new week will.
+- A ribbon that runs off the right edge, of the week or of a day, shows its deadline and any
+  shortfall there. Any other flag takes its day from the ruler above it, unless it needs a date.
+
 ## Other rules and limits
 
-- The week is 11–15 January 2027, in half hours, with January's offsets. It, the seven agents and
-  the customers are fixed. The phones are open from 05:00 to 19:00 UTC.
+- Time is counted in half hours. The seven agents and the customers are fixed.
 - A day's tab shows the desk's day, from Bengaluru's morning to Toronto's evening, in any zone.
   Leave runs from midnight to midnight in the agent's own office.
 - Agents spend unbooked shift time on whichever ticket is due first, even while its clock is paused,
@@ -103,15 +144,13 @@ These are only tested:
   is reported, and not scheduled.
 - Every clock is followed to its deadline, however far off, and any of them can be a clash. Day
   colors, **Who can be off?** and offers count them all.
-- From Monday 18 January on, each agent is assumed to work their usual shift on weekdays, with an
-  hour's break four hours into it. That's their shift on the sample week's Monday, and no edit
+- From the following Monday on, each agent is assumed to work their usual shift on weekdays, with an
+  hour's break four hours into it. That has the local hours of the sample week's Monday, and no edit
   alters it. **The assumed shifts are a guess that leaves out phone duty,** callbacks and leave, so
   a later week may have less room than the forecast gives it.
 - The details of a ticket that's due after the board ends say how much of its work rests on assumed
   shifts. The board shows this week alone, and handovers, bookings and gaps on the phones stay
   within it.
-- A deadline is given by its day and time, and by its date too if it's after Sunday 17 January in
-  the displayed zone. The flag on a ribbon takes its day from the ruler above it.
 - A handover takes 30 minutes of both people's time. A ticket or a callback has at most one, so a
   new one replaces the old. Picking another owner by hand books no handover, and may clash.
 - If either person isn't at work for a handover, the job stays with its owner, in the forecast, the
@@ -131,7 +170,8 @@ These are only tested:
   promised.
 - A selected clash's offers are worked out again at each step of a drag. That makes the drag lag if
   the clash is about days of unbroken phone duty, and colleagues have shifts that long too.
-- A ticket's number may be used again. Close #414, and the next ticket is #414.
+- A new ticket's number is one more than the highest that's open, so a number may be used again.
+  Close #414, and the next ticket is #414. The same goes for tickets that close as you move on.
 - The plan is kept in the browser's local storage, so a crash of the browser may lose the last
   minute.
 
