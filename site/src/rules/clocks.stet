@@ -17,8 +17,8 @@ pub table Customer | label: Str       | zone: Zone | opens: Int | closes: Int | 
 }
 
 pub fn Customer.is_supported(self, slot: Int) -> Bool {
-  is_open = @opens * slots_per_hour <= @zone.time_of_day(slot) < @closes * slots_per_hour
-  is_open and @zone.weekday(slot) < @days
+  (day, time) = @zone.day_and_time(slot)
+  @opens * slots_per_hour <= time < @closes * slots_per_hour and day.floor_mod(7) < @days
 }
 
 pub const max_allowance = 96 * slots_per_hour

@@ -1,5 +1,6 @@
 // A slow, plain reading of the rules, which goes through a week half an hour at a time. Of the code
 // that it checks, it uses only the types, the tables and the sample week.
+import time { Date }
 import ./clashes { Clash, Trouble, find_clashes }
 import ./clocks { TicketClock }
 import ./diaries { Purpose }
@@ -9,12 +10,37 @@ import ./slots { Span }
 import ./team { Agent }
 import ./week { Handover, Job, Leave, Week }
 import ./workload { forecast }
+import ./zones { Zone }
+
+// The slots at which a month's Sundays begin in UTC, counted from 11 January 2027.
+fn sundays(year: Int, month: Int) -> List<Int> {
+  dates = List.filled_by(31, day => day + 1).filter_map(day => Date.of(year, month, day))
+  dates
+    .filter(it => it.weekday() == 7)
+    .map(it => time.days_between(Date { year: 2027, month: 1, day: 11 }, it) * 48)
+}
+
+const marches_and_autumns = List.filled_by(8, index => {
+  year = 2026 + index
+  (sundays(year, 3), sundays(year, 10), sundays(year, 11))
+})
+
+pub fn offset(zone: Zone, slot: Int) -> Int {
+  winter = zone.winter_offset
+  is_summer = marches_and_autumns.any(((march, october, november)) => match zone {
+    :toronto | :chicago => march[1] + 4 <= slot + winter and slot + winter + 2 < november[0] + 4
+    :lisbon | :berlin => march[march.size - 1] + 2 <= slot < october[october.size - 1] + 2
+    :bengaluru | :singapore => false
+  })
+
+  if is_summer { winter + 2 } else { winter }
+}
 
 fn deadline(clock: TicketClock) -> Int {
   var left: Int = clock.allowance, slot: Int = clock.starts
   customer = clock.customer
   while left > 0 {
-    local_hour = (7 * 48 + slot + customer.zone.offset) / 2
+    local_hour = (7 * 48 + slot + offset(customer.zone, slot)) / 2
     is_open = customer.opens <= local_hour % 24 < customer.closes
     if is_open and local_hour / 24 % 7 < customer.days { left -= 1 }
     slot += 1
@@ -35,7 +61,7 @@ fn is_assumed_in(agent: Agent, slot: Int) -> Bool {
 }
 
 pub fn is_in(week: Week, agent: Agent, slot: Int) -> Bool {
-  day = (slot + agent.office.offset).floor_div(48)
+  day = (slot + offset(agent.office, slot)).floor_div(48)
   week.blocks.any(
     (_, it) => it.kind == :shift and it.owner == agent and it.span.from <= slot < it.span.to
   ) and not week.leave.any(it => it.agent == agent and it.day == day)

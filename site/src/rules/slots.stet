@@ -4,6 +4,7 @@ import json { Json }
 
 pub const slots_per_hour = 2
 pub const slots_per_day = 24 * slots_per_hour
+pub const slots_per_week = 7 * slots_per_day
 pub const workdays = 5
 
 // Nobody can be scheduled after this, which is Friday evening at the westernmost office.

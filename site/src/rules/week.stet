@@ -32,7 +32,7 @@ pub data Leave { agent: Agent, day: Day }
 
 pub fn Leave.span(self) -> Span {
   claim every slot: Int {
-    result.has(slot) == ((slot + @agent.office.offset).floor_div(slots_per_day) == @day)
+    result.has(slot) == ((slot + @agent.office.offset(slot)).floor_div(slots_per_day) == @day)
   }
 
   @agent.office.day(@day)

@@ -1,34 +1,73 @@
 import json { Json }
-import ./slots { Span, slots_per_day, slots_per_hour }
+import ./slots { Span, slots_per_day, slots_per_hour, slots_per_week }
 
-// `offset` is how many slots a city is ahead of UTC in January, when the planned week is.
-pub table Zone | city: Str   | offset: Int {
-  singapore    | "Singapore" | 16
-  bengaluru    | "Bengaluru" | 11
-  berlin       | "Berlin"    | 2
-  lisbon       | "Lisbon"    | 0
-  toronto      | "Toronto"   | -10
-  chicago      | "Chicago"   | -12
+pub type SummerTime = unobserved | european | american
+
+// `winter_offset` is how many slots a city is ahead of UTC outside summer time.
+pub table Zone | city: Str   | winter_offset: Int | summer_time: SummerTime {
+  singapore    | "Singapore" | 16                 | :unobserved
+  bengaluru    | "Bengaluru" | 11                 | :unobserved
+  berlin       | "Berlin"    | 2                  | :european
+  lisbon       | "Lisbon"    | 0                  | :european
+  toronto      | "Toronto"   | -10                | :american
+  chicago      | "Chicago"   | -12                | :american
 }
 
-// The day on this city's calendar, counted from the planned week's Monday.
-pub fn Zone.day_of(self, slot: Int) -> Int { (slot + @offset).floor_div(slots_per_day) }
+const sunday = 6 * slots_per_day
+
+// How many slots this city is ahead of UTC at that moment.
+pub fn Zone.offset(self, slot: Int) -> Int {
+  (week, into) = (slot.floor_div(slots_per_week), slot.floor_mod(slots_per_week))
+  offset = @offset_on_monday(week)
+
+  // Clocks only change on a Sunday, at 02:00 local time in America and at 01:00 UTC in Europe.
+  change = if @summer_time == :american { 2 * slots_per_hour - offset } else { slots_per_hour }
+  if into < sunday + change { offset } else { @offset_on_monday(week + 1) }
+}
+
+// Weeks are counted from the sample's.
+fn Zone.offset_on_monday(self, week: Int) -> Int {
+  // The day before the sample's Monday is 1,045 days after 1 March 2024, and four years have 1,461.
+  // A leap day comes out as 1 March, which is in winter too.
+  day_before = (1045 + 7 * week).floor_mod(1461) % 365
+  @winter_offset + if ends_in_summer(@summer_time, day_before) { slots_per_hour } else { 0 }
+}
+
+// Whether a Sunday that's so many days after 1 March ends in summer time. Each range runs from the
+// earliest date that the spring's Sunday can have, up to the earliest that the autumn's can.
+fn ends_in_summer(rule: SummerTime, day: Int) -> Bool {
+  match rule {
+    :american => 7 <= day < 245   // From 8 March up to 1 November.
+    :european => 24 <= day < 238  // From 25 March up to 25 October.
+    :unobserved => false
+  }
+}
+
+// The day on this city's calendar, counted from the planned week's Monday, and how many slots past
+// midnight its clocks say that it is.
+pub fn Zone.day_and_time(self, slot: Int) -> (Int, Int) {
+  local = slot + @offset(slot)
+  (local.floor_div(slots_per_day), local.floor_mod(slots_per_day))
+}
+
+pub fn Zone.day_of(self, slot: Int) -> Int { @day_and_time(slot).0 }
 
 // The day of the week on this city's calendar, from 0 for Monday to 6 for Sunday.
 pub fn Zone.weekday(self, slot: Int) -> Int { @day_of(slot).floor_mod(7) }
 
-// How many slots have passed since this city's midnight.
-pub fn Zone.time_of_day(self, slot: Int) -> Int { (slot + @offset).floor_mod(slots_per_day) }
+pub fn Zone.time_of_day(self, slot: Int) -> Int { @day_and_time(slot).1 }
 
 // A day from midnight to midnight in this city.
 pub fn Zone.day(self, day: Int) -> Span {
-  midnight = day * slots_per_day - @offset
-  Span { from: midnight, to: midnight + slots_per_day }
+  Span { from: @slot_at(day, 0), to: @slot_at(day + 1, 0) }
 }
 
-// `time` is written as on this city's clock, so that 1030 is half past ten.
+// `time` is written as on this city's clock, so that 1030 is half past ten. If the clock shows it
+// twice, this is the first.
 pub fn Zone.slot_at(self, day: Int, time: Int) -> Int {
-  @day(day).from + time / 100 * slots_per_hour + time % 100 / 30
+  local = day * slots_per_day + time / 100 * slots_per_hour + time % 100 / 30
+  in_summer = local - @winter_offset - slots_per_hour
+  local - @offset(in_summer)
 }
 
 // The week begins at 19:00 on Sunday in Toronto, and at 05:30 on Monday in Bengaluru.
