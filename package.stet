@@ -5,5 +5,6 @@ limits site
   may connect to self
   // The zone on display is only for drawing and wording, so no deadline or clash can depend on it.
   only site/src/views/ may use site/src/state/viewing.zone
+  only site/src/views/ may use site/src/state/viewing.calendar
 
 ui site/

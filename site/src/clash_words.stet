@@ -2,7 +2,7 @@ import ./rules/clashes { Clash }
 import ./rules/diaries { Purpose }
 import ./rules/week { Job, Week }
 import ./rules/workload { Progress }
-import ./rules/zones { Zone }
+import ./rules/zones { Calendar }
 import ./words
 
 pub fn headline(clash: Clash) -> Text {
@@ -16,14 +16,14 @@ pub fn headline(clash: Clash) -> Text {
   }
 }
 
-pub fn detail(week: Week, work: [Progress], zone: Zone, clash: Clash) -> Text {
-  when = words.period(zone, clash.span)
+pub fn detail(week: Week, work: [Progress], calendar: Calendar, clash: Clash) -> Text {
+  when = words.period(calendar, clash.span)
   match clash.trouble {
     :late(id, _) => {
       progress =
         work.first_where(it => it.id == id) else panic("a clash names a ticket that's gone")
       holder = progress.holder_at(clash.span.from)
-      "{words.due(zone, clash.span.to)} · {holder.label} · {progress.ticket.title}"
+      "{words.due(calendar, clash.span.to)} · {holder.label} · {progress.ticket.title}"
     }
     :double_booked(_, first, second) => {
       "{when} · {purpose_name(week, first)} and {purpose_name(week, second)}"

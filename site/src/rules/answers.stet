@@ -98,7 +98,8 @@ spec fn unplanned(week: Week, job: Job) -> Week { changed(week, :hand_over(job, 
 // A meeting in this slot is over by the time that the clock runs out, or the callback begins.
 spec fn is_in_time(week: Week, job: Job, slot: Int) -> Bool {
   match job {
-    :ticket(id) => week.tickets.get(id) is some(it) and slot + 1 <= it.clock.deadline()
+    :ticket(id) =>
+      week.tickets.get(id) is some(it) and slot + 1 <= it.clock.deadline_in(week.number)
     :block(id) => week.blocks.get(id) is some(it) and slot + 1 <= it.span.from
   }
 }

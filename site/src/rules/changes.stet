@@ -82,6 +82,8 @@ pub fn apply(edit week: Week, change: Change) {
     (week.leave.has(day_off) != (old week.leave).has(day_off)) == (change == :toggle_leave(day_off))
   }
 
+  claim week.number == old week.number
+
   // What's asked for is added, and nothing else is.
   claim match change {
     :open_ticket(ticket) => week.tickets.get(unused_id(old week.tickets)) == ticket

@@ -1,7 +1,9 @@
 // A ticket's clock knows its customer and nothing about the team. So no change of owner, shift or
-// leave can reach a deadline.
+// leave can reach a deadline. It counts from the sample's Monday, so nor can moving on a week.
 import json { Json }
-import ./slots { Slot, Span, slots_per_hour }
+import ./slots {
+  Span, WeekNumber, board_start, last_week, slots_per_hour, slots_per_week, week_end,
+}
 import ./zones { Zone }
 
 // Support runs from the hour `opens` to the hour `closes` in the customer's own zone, on the first
@@ -17,15 +19,21 @@ pub table Customer | label: Str       | zone: Zone | opens: Int | closes: Int | 
 }
 
 pub fn Customer.is_supported(self, slot: Int) -> Bool {
-  (day, time) = @zone.day_and_time(slot)
+  (day, time) = @zone.in_week(0).day_and_time(slot)
   @opens * slots_per_hour <= time < @closes * slots_per_hour and day.floor_mod(7) < @days
 }
 
 pub const max_allowance = 96 * slots_per_hour
 pub type Allowance = Int where 1 <= it <= max_allowance
 
+// How long before its board a new ticket's clock may start.
+pub const max_weeks_before = 4
+
+pub type Start = Int
+  where -max_weeks_before * slots_per_week <= it < last_week * slots_per_week + week_end
+
 // The promise is to finish within `allowance` slots of support time, counted from `starts`.
-pub data TicketClock { customer: Customer, starts: Slot, allowance: Allowance }
+pub data TicketClock { customer: Customer, starts: Start, allowance: Allowance }
 
 spec fn ticks_before(clock: TicketClock, end: Int) -> Int {
   range_list(clock.starts, end).count(slot => clock.customer.is_supported(slot))
@@ -45,25 +53,31 @@ pub fn TicketClock.deadline(self) -> Int {
   slot
 }
 
+// The rest of these count from the start of one week's board.
+pub fn TicketClock.start_in(self, week: WeekNumber) -> Int { @starts - board_start(week) }
+
+pub fn TicketClock.deadline_in(self, week: WeekNumber) -> Int { @deadline() - board_start(week) }
+
 // The clock has started and hasn't run out, though it may be paused.
-pub spec fn is_running(clock: TicketClock, slot: Int) -> Bool {
-  clock.starts <= slot < clock.deadline()
+pub spec fn is_running(clock: TicketClock, week: WeekNumber, slot: Int) -> Bool {
+  clock.starts <= board_start(week) + slot < clock.deadline()
 }
 
 // The time in which work on the ticket keeps the promise. It includes the clock's pauses.
-pub fn TicketClock.window(self) -> Span {
-  claim every slot: Int { result.has(slot) == is_running(self, slot) }
+pub fn TicketClock.window(self, week: WeekNumber) -> Span {
+  claim every slot: Int { result.has(slot) == is_running(self, week, slot) }
 
-  Span { from: @starts, to: @deadline() }
+  Span { from: @start_in(week), to: @deadline_in(week) }
 }
 
 // The stretches in which the clock ticks. It's paused between them.
-pub fn TicketClock.ticking(self) -> List<Span> {
+pub fn TicketClock.ticking(self, week: WeekNumber) -> List<Span> {
   claim every slot: Int {
-    result.any(run => run.has(slot)) == (is_running(self, slot) and @customer.is_supported(slot))
+    result.any(run => run.has(slot))
+      == (is_running(self, week, slot) and @customer.is_supported(board_start(week) + slot))
   }
 
-  @window().parts_where(slot => @customer.is_supported(slot))
+  @window(week).parts_where(slot => @customer.is_supported(board_start(week) + slot))
 }
 
 pub Customer is Json

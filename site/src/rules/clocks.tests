@@ -1,7 +1,7 @@
 test "a clock pauses overnight, in its customer's zone" {
   // Berlin's 09:00 to 17:00 is 08:00 to 16:00 UTC. Ten hours from Monday noon are 4 and then 6.
   clock = TicketClock { customer: :kranich, starts: 24, allowance: 20 }
-  expect clock.ticking() == [Span { from: 24, to: 32 }, Span { from: 64, to: 76 }]
+  expect clock.ticking(0) == [Span { from: 24, to: 32 }, Span { from: 64, to: 76 }]
   expect clock.deadline() == 76
 }
 
@@ -15,7 +15,7 @@ test "a zone can be half an hour off" {
 }
 
 test "a weekday clock sleeps through the weekend, and a clinic's doesn't" {
-  friday_evening: Slot = 232
+  friday_evening: Start = 232
   expect TicketClock { customer: :maple, starts: friday_evening, allowance: 16 }.deadline() == 376
   expect TicketClock { customer: :harbor, starts: friday_evening, allowance: 16 }.deadline() == 248
 }
@@ -47,4 +47,20 @@ test "a hotel's clock runs out on Saturday or Sunday, and then lasts into the ne
   expect allowances.map(
     it => TicketClock { customer: :azulejo, starts: 230, allowance: it }.deadline()
   ) == [232, 257, 328, 353]
+}
+
+test "support hours follow the local clock, and a promise counts the hours that really pass" {
+  // Toronto's clocks go forward after the Friday of week 8, and back after that of week 42.
+  (friday, monday) = (4 * 48, 7 * 48)
+  expect due_after(:maple, 8, friday + 40, 8) == monday + 30
+  expect due_after(:harbor, 8, friday + 34, 144) == monday + 34
+  expect due_after(:maple, 42, friday + 40, 8) == monday + 34
+  expect due_after(:harbor, 42, friday + 34, 144) == monday + 34
+
+  // Lisbon's go forward on the Sunday of week 10, when the hotels open at 07:00 UTC.
+  expect due_after(:azulejo, 10, friday + 40, 25) == 6 * 48 + 15
+}
+
+fn due_after(customer: Customer, week: WeekNumber, slot: Int, allowance: Allowance) -> Int {
+  TicketClock { customer, starts: week * 336 + slot, allowance }.deadline_in(week)
 }

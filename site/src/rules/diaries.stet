@@ -18,7 +18,7 @@ pub spec fn is_at_work(week: Week, agent: Agent, slot: Int) -> Bool {
 }
 
 spec fn is_on_leave(week: Week, agent: Agent, slot: Int) -> Bool {
-  any leave in week.leave { leave.agent == agent and leave.span().has(slot) }
+  any leave in week.leave { leave.agent == agent and leave.span(week.number).has(slot) }
 }
 
 spec fn is_shift_of(block: Block, agent: Agent) -> Bool {
@@ -164,7 +164,7 @@ fn days_off(week: Week, agent: Agent) -> List<Span> {
 
   var found = List<Span>()
   for leave in week.leave {
-    if leave.agent == agent { found.push(leave.span()) }
+    if leave.agent == agent { found.push(leave.span(week.number)) }
   }
 
   found

@@ -3,7 +3,7 @@ import random
 import ./changes { apply }
 import ./clocks { Customer, TicketClock, max_allowance }
 import ./sample { sample_week }
-import ./slots { Period, Span }
+import ./slots { Period, Span, WeekNumber }
 import ./team { Agent, Skill }
 import ./week { Block, Handover, Kind, Leave, Ticket, Week, max_effort }
 
@@ -88,4 +88,20 @@ pub fn busy_friday(seed: u64) -> Week {
   })
 
   week_of(sample_week().blocks.values().filter(it => it.span.from >= 4 * 48), tickets)
+}
+
+// A week from late February to early April, or from October to mid-November, in any year.
+pub fn week_near_a_change(seed: u64) -> WeekNumber {
+  var dice = random.new(seed)
+  52 * dice.below(6) + [7, 39][dice.below(2)] + dice.below(6)
+}
+
+// The same board in another week, with each clock starting in the same slot of it.
+pub fn moved_to(week: Week, number: WeekNumber) -> Week {
+  var moved = Week { ..week, number }
+  for id, _ in week.tickets {
+    moved.tickets[id].clock.starts += (number - week.number) * 336
+  }
+
+  moved
 }

@@ -4,7 +4,7 @@ import time { Date }
 import ./clashes { Clash, Trouble, find_clashes }
 import ./clocks { TicketClock }
 import ./diaries { Purpose }
-import ./examples { busy_friday, crowded_week }
+import ./examples { busy_friday, crowded_week, moved_to, week_near_a_change }
 import ./sample { sample_week }
 import ./slots { Span }
 import ./team { Agent }
@@ -40,7 +40,7 @@ fn deadline(clock: TicketClock) -> Int {
   var left: Int = clock.allowance, slot: Int = clock.starts
   customer = clock.customer
   while left > 0 {
-    local_hour = (7 * 48 + slot + offset(customer.zone, slot)) / 2
+    local_hour = (35 * 48 + slot + offset(customer.zone, slot)) / 2
     is_open = customer.opens <= local_hour % 24 < customer.closes
     if is_open and local_hour / 24 % 7 < customer.days { left -= 1 }
     slot += 1
@@ -53,18 +53,23 @@ const monday_shifts =
   sample_week().blocks.values().filter(it => it.kind == :shift and it.span.from < 48)
 
 // Each weekday of a later week has the sample Monday's shifts, with a break in their fifth hour.
-fn is_assumed_in(agent: Agent, slot: Int) -> Bool {
+fn is_assumed_in(week: Week, agent: Agent, on_board: Int) -> Bool {
+  // In January, the office's clock would show the same time in this slot.
+  slot = on_board + offset(agent.office, week.number * 336 + on_board) - offset(agent.office, 0)
   slot >= 7 * 48 and slot / 48 % 7 < 5 and monday_shifts.any(it => {
     into = slot % 48 - it.span.from
     it.owner == agent and into >= 0 and slot % 48 < it.span.to and into / 2 != 4
   })
 }
 
+fn local_day(week: Week, agent: Agent, slot: Int) -> Int {
+  (slot + offset(agent.office, week.number * 336 + slot)).floor_div(48)
+}
+
 pub fn is_in(week: Week, agent: Agent, slot: Int) -> Bool {
-  day = (slot + offset(agent.office, slot)).floor_div(48)
   week.blocks.any(
     (_, it) => it.kind == :shift and it.owner == agent and it.span.from <= slot < it.span.to
-  ) and not week.leave.any(it => it.agent == agent and it.day == day)
+  ) and not week.leave.any(it => it.agent == agent and it.day == local_day(week, agent, slot))
 }
 
 // The handover, if both people turn up for it.
@@ -104,18 +109,18 @@ fn meeting(job: Job, owner: Agent, planned: Handover?) -> List<Duty> {
 // The slots that are spent on each ticket.
 fn work(week: Week) -> Map<Int, List<Int>> {
   booked = duties(week)
-  queue = week.tickets.map((id, it) => (deadline(it.clock), id)).sorted()
+  queue = week.tickets.map((id, it) => (deadline(it.clock) - week.number * 336, id)).sorted()
   var worked = Map.of(queue, it => (it.1, List<Int>()))
   for slot in 0..(queue.last()?.0 else 0) {
     for agent in Agent.all {
-      if not is_in(week, agent, slot) and not is_assumed_in(agent, slot) { continue }
+      if not is_in(week, agent, slot) and not is_assumed_in(week, agent, slot) { continue }
       if booked.any(it => it.agent == agent and it.from <= slot < it.to) { continue }
       for (due, id) in queue {
         ticket = week.tickets[id]
         handover = attended(week, ticket.owner, ticket.handover)
         holder = if handover is some(it) and slot > it.at { it.to } else { ticket.owner }
         if holder == agent
-            and ticket.clock.starts <= slot < due
+            and ticket.clock.starts - week.number * 336 <= slot < due
             and worked[id].size < ticket.effort {
           worked[id].push(slot)
           break
@@ -130,7 +135,7 @@ fn work(week: Week) -> Map<Int, List<Int>> {
 pub fn late_tickets(week: Week) -> List<Clash> {
   var found = List<Clash>()
   for id, worked in work(week) {
-    due = deadline(week.tickets[id].clock)
+    due = deadline(week.tickets[id].clock) - week.number * 336
     short = week.tickets[id].effort - worked.size
     span = Span { from: due - 1, to: due }
     if short > 0 { found.push(Clash { trouble: :late(id, short), span }) }
@@ -209,4 +214,10 @@ test "so has a Friday whose tickets fall due in later weeks" (seed: u64) {
 test "so has the sample week, whoever takes whichever day off" {
   leave = Leave { agent: Agent.all[each(0..7)], day: each(0..5) }
   expect_agreement(Week { ..sample_week(), leave: Set.of([leave]) })
+}
+
+test "so have such weeks just before and after the clocks change" (seed: u64) {
+  number = week_near_a_change(seed)
+  expect_agreement(moved_to(crowded_week(seed), number))
+  expect_agreement(moved_to(busy_friday(seed), number))
 }

@@ -205,7 +205,10 @@ fn shared_time(giver: Diary, taker: Diary, too_late: Int) -> List<Span> {
 // is of no use, because the clock has run out or the callback has begun.
 fn handover_times(week: Week, job: Job) -> (Int, Int) {
   match job {
-    :ticket(id) => (week.tickets[id].clock.starts, week.tickets[id].clock.deadline())
+    :ticket(id) => {
+      window = week.tickets[id].clock.window(week.number)
+      (window.from, window.to)
+    }
     :block(id) => (week.blocks[id].span.from, week.blocks[id].span.from)
   }
 }

@@ -63,14 +63,15 @@ fn add_tickets(edit tickets: Map<Int, Ticket>) {
 }
 
 fn add(edit week: Week, owner: Agent, kind: Kind, day: Int, from: Int, to: Int) {
-  span = Span { from: owner.office.slot_at(day, from), to: owner.office.slot_at(day, to) }
+  office = owner.office.in_week(0)
+  span = Span { from: office.slot_at(day, from), to: office.slot_at(day, to) }
   apply(edit week, :add_block(Block { owner, kind, span }))
 }
 
 fn clock(customer: Customer, day: Int, time: Int, hours: Int) -> TicketClock {
   TicketClock {
     customer,
-    starts: customer.zone.slot_at(day, time),
+    starts: customer.zone.in_week(0).slot_at(day, time),
     allowance: hours * slots_per_hour,
   }
 }

@@ -1,5 +1,6 @@
 // All time is counted in half-hour slots from Monday 00:00 UTC, so a slot is the same moment for
-// everybody.
+// everybody. That's the Monday on the board, except in a ticket's clock and a zone's offset. Those
+// outlast any board, and count from the sample's Monday, 11 January 2027.
 import json { Json }
 
 pub const slots_per_hour = 2
@@ -11,6 +12,13 @@ pub const workdays = 5
 pub const week_end = workdays * slots_per_day
 
 pub type Slot = Int where 0 <= it < week_end
+
+// The sample's week is 0, and the last is that of 27 December 2032.
+pub const last_week = 311
+pub type WeekNumber = Int where 0 <= it <= last_week
+
+// How many slots after the sample's a week's board starts.
+pub fn board_start(week: WeekNumber) -> Int { week * slots_per_week }
 
 // Monday is 0.
 pub type Day = Int where 0 <= it < workdays

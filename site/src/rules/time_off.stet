@@ -13,7 +13,7 @@ spec fn loses_a_meeting(week: Week, leave: Leave) -> Bool {
     promise.purpose is :callback(_) | :handover(_)
       and is_booked(week, leave.agent, promise)
       and any slot in promise.span.from..promise.span.to {
-        leave.span().has(slot) and is_at_work(week, leave.agent, slot)
+        leave.span(week.number).has(slot) and is_at_work(week, leave.agent, slot)
       }
   }
 }
@@ -61,7 +61,7 @@ fn added_clashes(week: Week, leave: Leave, before: [Clash]) -> List<Clash> {
   prove away.blocks == week.blocks and away.tickets == week.tickets
   prove every agent: Agent {
     every slot: Int {
-      is_off = agent == leave.agent and leave.span().has(slot)
+      is_off = agent == leave.agent and leave.span(week.number).has(slot)
       is_at_work(away, agent, slot) == (is_at_work(week, agent, slot) and not is_off)
     }
   }
@@ -85,7 +85,7 @@ proof fn misses_more(week: Week, away: Week, leave: Leave) {
   require away.blocks == week.blocks and away.tickets == week.tickets
   require every agent: Agent {
     every slot: Int {
-      is_off = agent == leave.agent and leave.span().has(slot)
+      is_off = agent == leave.agent and leave.span(week.number).has(slot)
       is_at_work(away, agent, slot) == (is_at_work(week, agent, slot) and not is_off)
     }
   }

@@ -1,6 +1,6 @@
 import json { Json }
 import ./clocks { Customer, TicketClock }
-import ./slots { Day, Period, Slot, Span, slots_per_day, slots_per_hour }
+import ./slots { Day, Period, Slot, Span, WeekNumber, slots_per_hour }
 import ./team { Agent, Skill }
 
 // A job's owner and a colleague meet for the half hour `at`, and then the job is the colleague's.
@@ -30,17 +30,18 @@ pub data Ticket {
 // A day off, by the calendar of the agent's own office.
 pub data Leave { agent: Agent, day: Day }
 
-pub fn Leave.span(self) -> Span {
+pub fn Leave.span(self, week: WeekNumber) -> Span {
   claim every slot: Int {
-    result.has(slot) == ((slot + @agent.office.offset(slot)).floor_div(slots_per_day) == @day)
+    result.has(slot) == (@agent.office.in_week(week).day_of(slot) == @day)
   }
 
-  @agent.office.day(@day)
+  @agent.office.in_week(week).day(@day)
 }
 
 pub type Job = ticket(id: Int) | block(id: Int)
 
 pub data Week {
+  number: WeekNumber = 0,
   blocks: Map<Int, Block> = Map(),
   tickets: Map<Int, Ticket> = Map(),
   leave: Set<Leave> = Set(),

@@ -39,18 +39,19 @@ pub fn Progress.occupies(self, agent: Agent, slot: Int) -> Bool {
 }
 
 spec fn has_desk_time(week: Week, agent: Agent, slot: Int) -> Bool {
-  is_free(week, agent, slot) or is_assumed_free(agent, slot)
+  is_free(week, agent, slot) or is_assumed_free(week.number, agent, slot)
 }
 
 spec fn could_work(week: Week, progress: Progress, slot: Int) -> Bool {
-  is_running(progress.ticket.clock, slot) and has_desk_time(week, progress.holder_at(slot), slot)
+  is_running(progress.ticket.clock, week.number, slot)
+    and has_desk_time(week, progress.holder_at(slot), slot)
 }
 
 // The work that's counted could really be done: no more than is needed, each half hour once,
 // before the deadline, and while whoever holds the ticket is at their desk.
 spec fn is_possible(week: Week, progress: Progress) -> Bool {
   (ticket, worked) = (progress.ticket, progress.worked)
-  progress.deadline == ticket.clock.deadline()
+  progress.deadline == ticket.clock.deadline_in(week.number)
     and progress.handover == attended(week, ticket.owner, ticket.handover)
     and worked.size <= ticket.effort
     and (every i in 1..worked.size { worked[i - 1] < worked[i] })
@@ -110,7 +111,7 @@ pub fn forecast(week: Week) -> List<Progress> {
     }
   }
 
-  var queue = week.tickets.map((id, ticket) => (ticket.clock.deadline(), id))
+  var queue = week.tickets.map((id, ticket) => (ticket.clock.deadline_in(week.number), id))
   queue.sort()
   diaries = Agent.all.map(agent => diary(week, agent))
   var done = List<Progress>()
@@ -134,7 +135,8 @@ fn work_on(
   diaries: [Diary],
   more_urgent: [Progress],
 ) -> Progress {
-  proved require deadline == ticket.clock.deadline() and diaries.size == Agent.all.size
+  proved require deadline == ticket.clock.deadline_in(week.number)
+    and diaries.size == Agent.all.size
   proved require every agent: Agent {
     every slot: Int {
       diaries[Int(agent)].is_at_desk(slot) == is_free(week, agent, slot)
@@ -148,8 +150,8 @@ fn work_on(
   handover = attended(week, ticket.owner, ticket.handover)
   var progress = Progress { id, ticket, handover, deadline }
   taken = taken_slots(progress, more_urgent)
-  for slot in ticket.clock.starts..deadline {
-    invariant every seen in ticket.clock.starts..slot {
+  for slot in ticket.clock.start_in(week.number)..deadline {
+    invariant every seen in ticket.clock.start_in(week.number)..slot {
       if could_work(week, progress, seen) { progress.worked.has(seen) or taken.has(seen) }
     }
 
@@ -158,7 +160,7 @@ fn work_on(
     is_at_desk = if slot < week_end {
       diaries[Int(holder)].is_at_desk(slot)
     } else {
-      is_assumed_free(holder, slot)
+      is_assumed_free(week.number, holder, slot)
     }
 
     if is_at_desk and not taken.has(slot) { progress.worked.push(slot) }

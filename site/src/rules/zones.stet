@@ -1,5 +1,5 @@
 import json { Json }
-import ./slots { Span, slots_per_day, slots_per_hour, slots_per_week }
+import ./slots { Span, WeekNumber, board_start, slots_per_day, slots_per_hour, slots_per_week }
 
 pub type SummerTime = unobserved | european | american
 
@@ -43,36 +43,47 @@ fn ends_in_summer(rule: SummerTime, day: Int) -> Bool {
   }
 }
 
-// The day on this city's calendar, counted from the planned week's Monday, and how many slots past
-// midnight its clocks say that it is.
-pub fn Zone.day_and_time(self, slot: Int) -> (Int, Int) {
+// Reads the slots of one week's board by one city's clock.
+pub data Calendar { zone: Zone, week: WeekNumber }
+
+pub fn Zone.in_week(self, week: WeekNumber) -> Calendar { Calendar { zone: self, week } }
+
+pub fn Calendar.offset(self, slot: Int) -> Int { @zone.offset(board_start(@week) + slot) }
+
+// The day in this city, counted from the week's Monday, and how many slots past midnight its clocks
+// say that it is.
+pub fn Calendar.day_and_time(self, slot: Int) -> (Int, Int) {
   local = slot + @offset(slot)
   (local.floor_div(slots_per_day), local.floor_mod(slots_per_day))
 }
 
-pub fn Zone.day_of(self, slot: Int) -> Int { @day_and_time(slot).0 }
+pub fn Calendar.day_of(self, slot: Int) -> Int { @day_and_time(slot).0 }
 
-// The day of the week on this city's calendar, from 0 for Monday to 6 for Sunday.
-pub fn Zone.weekday(self, slot: Int) -> Int { @day_of(slot).floor_mod(7) }
+// The day of the week in this city, from 0 for Monday to 6 for Sunday.
+pub fn Calendar.weekday(self, slot: Int) -> Int { @day_of(slot).floor_mod(7) }
 
-pub fn Zone.time_of_day(self, slot: Int) -> Int { @day_and_time(slot).1 }
+pub fn Calendar.time_of_day(self, slot: Int) -> Int { @day_and_time(slot).1 }
 
 // A day from midnight to midnight in this city.
-pub fn Zone.day(self, day: Int) -> Span {
+pub fn Calendar.day(self, day: Int) -> Span {
   Span { from: @slot_at(day, 0), to: @slot_at(day + 1, 0) }
 }
 
 // `time` is written as on this city's clock, so that 1030 is half past ten. If the clock shows it
 // twice, this is the first.
-pub fn Zone.slot_at(self, day: Int, time: Int) -> Int {
-  local = day * slots_per_day + time / 100 * slots_per_hour + time % 100 / 30
-  in_summer = local - @winter_offset - slots_per_hour
+pub fn Calendar.slot_at(self, day: Int, time: Int) -> Int {
+  local = utc_slot_at(day, time)
+  in_summer = local - @zone.winter_offset - slots_per_hour
   local - @offset(in_summer)
 }
 
-// The week begins at 19:00 on Sunday in Toronto, and at 05:30 on Monday in Bengaluru.
-expect (Zone.toronto.weekday(0), Zone.toronto.time_of_day(0)) == (6, 38)
-expect (Zone.bengaluru.weekday(0), Zone.bengaluru.time_of_day(0)) == (0, 11)
-expect Zone.toronto.day(1) == Span { from: 58, to: 106 }
+pub fn utc_slot_at(day: Int, time: Int) -> Int {
+  day * slots_per_day + time / 100 * slots_per_hour + time % 100 / 30
+}
+
+// The sample week begins at 19:00 on Sunday in Toronto, and at 05:30 on Monday in Bengaluru.
+expect (Zone.toronto.in_week(0).weekday(0), Zone.toronto.in_week(0).time_of_day(0)) == (6, 38)
+expect (Zone.bengaluru.in_week(0).weekday(0), Zone.bengaluru.in_week(0).time_of_day(0)) == (0, 11)
+expect Zone.toronto.in_week(0).day(1) == Span { from: 58, to: 106 }
 
 pub Zone is Json

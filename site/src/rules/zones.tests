@@ -27,7 +27,7 @@ test "every half hour from December 2026 to January 2033 has the model's offset"
 }
 
 test "a day on which the clocks change has 23 or 25 hours, and its evening has the new time" {
-  toronto = Zone.toronto
+  toronto = Zone.toronto.in_week(0)
   expect [61, 62, 63, 300].map(day => toronto.day(day).length()) == [48, 46, 48, 50]
   expect toronto.slot_at(62, 2000) == 63 * 48 and toronto.slot_at(300, 1900) == 301 * 48
 }

@@ -15,6 +15,7 @@ live saved = storage.slot("plan", Plan(sample_week()), on.outside_change: forget
 var history = undo.History<Plan>.new(max_steps: 200)
 
 pub live plan = @saved.value
+pub live week_number = @plan.week().number
 
 pub live week = match dragging.preview {
   some(change) => changed(@plan.week(), change)

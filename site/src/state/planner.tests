@@ -106,3 +106,15 @@ test "planning goes on when the browser's storage is full" {
   tab.click("Asha off on Friday")
   expect tab.count(css(".leave")) == 2
 }
+
+// The sample with a day off on trial, as the planner saved it when it knew only one week.
+const plan_with_no_week: [u8] = embed "plan_with_no_week.json"
+
+test "a plan that was saved with no week opens as that of 11 January, with its trial" {
+  tab = open_tab("/")
+  tab.store(:local, "plan", plan_with_no_week.utf8_lossy())
+  tab.reload()
+  expect tab.is_visible("11–15 January 2027") and tab.is_visible("6 clashes")
+  expect tab.texts(css(".trial .changes")) == ["Inês off Wed"]
+  expect saved_plan(tab).agreed == sample_week()
+}

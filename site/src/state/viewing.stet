@@ -2,9 +2,11 @@
 import storage
 import ../rules/slots { Day, Span, slots_per_day, whole_week }
 import ../rules/zones { Zone }
+import ./planner
 
 live saved_zone = storage.slot("zone", Zone.lisbon)
 pub live zone = @saved_zone.value
+pub live calendar = @zone.in_week(planner.week_number)
 
 // The desk's day runs from morning in Bengaluru to evening in Toronto, whichever zone it's shown
 // in.

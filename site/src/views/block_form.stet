@@ -70,7 +70,7 @@ pub view BlockForm(on.close) {
       <OwnerPicker chosen={@owner} skill={@needed} on.pick={@wanted_owner = value}/>
       <p class="muted" role="status">
         "Times are {viewing.zone.city}’s. For {@owner.label}, that’s "
-        <b>"{words.period(@owner.office, @span)}."</b>
+        <b>"{words.period(@owner.office.in_week(planner.week_number), @span)}."</b>
       </p>
       <footer>
         <button type="button" on.click={on.close()}>"Cancel"</button>

@@ -51,10 +51,11 @@ view Ruler() {
 
   <div class="ruler">
     for day in -1..=workdays {
-      local = viewing.zone.day(day)
-      <Bar over={local} class="day"><b>{words.short_day(day.floor_mod(7))}</b></Bar>
+      <Bar over={viewing.calendar.day(day)} class="day">
+        <b>{words.short_day(day.floor_mod(7))}</b>
+      </Bar>
       for hour in 0..24 by step {
-        from = local.from + hour * slots_per_hour
+        from = viewing.calendar.slot_at(day, hour * 100)
         if viewing.visible.has(from) {
           <Bar over={Span { from, to: from + step * slots_per_hour }} class="hour">
             {hour.zero_pad(2)}

@@ -47,7 +47,7 @@ view ClashCard(clash: Clash) {
       <span class="text">
         <b class="headline">{clash_words.headline(clash)}</b>
         <small class="detail">
-          {clash_words.detail(planner.week, planner.progress, viewing.zone, clash)}
+          {clash_words.detail(planner.week, planner.progress, viewing.calendar, clash)}
         </small>
       </span>
       if clash.is_new(planner.agreed_clashes) {

@@ -8,7 +8,7 @@ import ./bar { Bar }
 // A frame around a clash on the board. Only its badge takes clicks, so that what's under the frame
 // can still be dragged.
 pub view ClashMark(clash: Clash) {
-  label = "{clash_words.headline(clash)}, {words.period(viewing.zone, clash.span)}"
+  label = "{clash_words.headline(clash)}, {words.period(viewing.calendar, clash.span)}"
 
   <Bar over={clash.span} class="clash-mark" class.chosen={selection.clash == clash}>
     <button

@@ -37,10 +37,12 @@ view TicketDetails(progress: Progress) {
     <dt>"Customer"</dt><dd>"{clock.customer.label} · {ticket.skill.label}"</dd>
     <dt>"Ticks"</dt><dd>{words.support_hours(clock.customer)}</dd>
     <dt>"Promise"</dt>
-    <dd>"{words.length(clock.allowance)} from {words.moment(viewing.zone, clock.starts)}"</dd>
+    <dd>
+      "{words.length(clock.allowance)} from {words.moment(viewing.calendar, clock.start_in(planner.week_number))}"
+    </dd>
   </dl>
   <p class="outlook" class.late={progress.is_late()}>
-    <b>"{words.due(viewing.zone, progress.deadline)}."</b>" {outlook(progress)}"
+    <b>"{words.due(viewing.calendar, progress.deadline)}."</b>" {outlook(progress)}"
     if progress.deadline > week_end {
       share: Text = if progress.assumed() == 0 { "None" } else { words.length(progress.assumed()) }
       " {share} of the work rests on assumed shifts."
@@ -74,7 +76,7 @@ fn outlook(progress: Progress) -> Text {
   }
 
   finish = progress.worked[progress.worked.size - 1] + 1
-  "The work is done by {words.moment(viewing.zone, finish)}."
+  "The work is done by {words.moment(viewing.calendar, finish)}."
 }
 
 view BlockDetails(id: Int, block: Block) {
@@ -82,7 +84,9 @@ view BlockDetails(id: Int, block: Block) {
   office = holder_of(planner.week, block).office
 
   <h2>{words.block_name(planner.week, block)}</h2>
-  <p class="muted">"{words.period(office, block.span)} in {office.city}"</p>
+  <p class="muted">
+    "{words.period(office.in_week(planner.week_number), block.span)} in {office.city}"
+  </p>
   <div class="pair">
     <TimePicker
       label="Starts"
@@ -108,7 +112,7 @@ view BlockDetails(id: Int, block: Block) {
 
 view PlannedHandover(job: Job, owner: Agent) {
   handover = planner.week.handover_of(job) else return
-  terms = "to {handover.to.label} on {words.moment(viewing.zone, handover.at)}"
+  terms = "to {handover.to.label} on {words.moment(viewing.calendar, handover.at)}"
 
   <p>
     if attended(planner.week, owner, handover) is none {

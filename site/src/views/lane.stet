@@ -21,7 +21,7 @@ pub view Lane(agent: Agent) {
         <Meetings agent={agent}/>
         for leave in planner.week.leave key (leave.agent, leave.day) {
           if leave.agent == agent {
-            <Bar over={leave.span()} class="leave">
+            <Bar over={leave.span(planner.week_number)} class="leave">
               <b><Icon name={icons.tree_palm}/>"On leave"</b>
             </Bar>
           }

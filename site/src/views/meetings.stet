@@ -13,7 +13,7 @@ pub view Meetings(agent: Agent) {
   for i, booking in diary(planner.week, agent).bookings key i {
     :handover(job) = booking.purpose else continue
     name = clash_words.job_name(planner.week, job)
-    label = "{agent.label}’s handover of {name}, {words.period(viewing.zone, booking.span)}"
+    label = "{agent.label}’s handover of {name}, {words.period(viewing.calendar, booking.span)}"
     <Bar over={booking.span} class="handover">
       <button
         class="plain"

@@ -11,7 +11,7 @@ pub view TimePicker(label: Str, chosen: Int, latest: Int = week_end - 1, on.pick
     {label}
     <select value={chosen} on.change={on.pick(value)}>
       for slot in 0..=latest {
-        <option value="{slot}">{words.moment(viewing.zone, slot)}</option>
+        <option value="{slot}">{words.moment(viewing.calendar, slot)}</option>
       }
     </select>
   </label>

@@ -17,7 +17,7 @@ table kind_class(kind: Kind) -> Literal {
 
 // A block as it's drawn in a lane, where it can be dragged.
 pub view Piece(id: Int, block: Block) {
-  label = "{words.block_name(planner.week, block)}, {words.period(viewing.zone, block.span)}"
+  label = "{words.block_name(planner.week, block)}, {words.period(viewing.calendar, block.span)}"
 
   // At the week's scale, a press on a break or a phone duty is meant for the shift around it.
   is_backdrop = viewing.day is none and block.kind is :rest | :phones
@@ -42,7 +42,7 @@ pub view Piece(id: Int, block: Block) {
       <Face block={block}/>
     </button>
     if dragging.held_id == id {
-      <span class="bubble">{words.period(viewing.zone, block.span)}</span>
+      <span class="bubble">{words.period(viewing.calendar, block.span)}</span>
     }
     for handle in [Handle.start, Handle.end] {
       <span
@@ -57,8 +57,8 @@ pub view Piece(id: Int, block: Block) {
 view Face(block: Block) {
   match block.kind {
     :shift => <span class="hours">
-      {words.time(viewing.zone, block.span.from)}
-      <span class="until">"–{words.time(viewing.zone, block.span.to)}"</span>
+      {words.time(viewing.calendar, block.span.from)}
+      <span class="until">"–{words.time(viewing.calendar, block.span.to)}"</span>
     </span>
     :phones => <Icon name={icons.headset}/>
     :rest => <Icon name={icons.coffee}/>

@@ -49,9 +49,9 @@ view OfferCard(colleague: Agent, offer: Offer) {
 // An offer's terms, and the label of the button that takes it.
 fn offer_words(name: Str, offer: Offer) -> (Text, Text) {
   stretch = offer.stretch else return ("That cancels the handover.", "Leave it with {name}")
-  when = words.period(viewing.zone, stretch)
+  when = words.period(viewing.calendar, stretch)
   if offer.change is :hand_over(_, some(handover)) {
-    meeting = words.time(viewing.zone, handover.at)
+    meeting = words.time(viewing.calendar, handover.at)
     ("Both are free {when}. They’d meet at {meeting} for 30 min.", "Hand to {name}")
   } else {
     ("Free {when}.", "Put {name} on the phones")

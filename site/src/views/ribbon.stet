@@ -1,6 +1,7 @@
 import ../rules/slots { Span, stretches }
 import ../rules/team { Agent }
 import ../rules/workload { Progress }
+import ../state/planner
 import ../state/selection
 import ../state/viewing
 import ../words
@@ -10,7 +11,7 @@ import ./bar { Bar }
 // and is faint for the time that it's with the other person.
 pub view Ribbon(agent: Agent, progress: Progress) {
   (ticket, due) = (progress.ticket, progress.deadline)
-  window = ticket.clock.window()
+  window = ticket.clock.window(planner.week_number)
   held = window.parts_where(slot => progress.holder_at(slot) == agent)
 
   <button
@@ -20,14 +21,14 @@ pub view Ribbon(agent: Agent, progress: Progress) {
     on.click={selection.choose_job(:ticket(progress.id))}
     data-ticket={progress.id}
     aria-label="#{progress.id} {ticket.title}, in {agent.label}’s lane"
-    data-tip="{ticket.clock.customer.label} · {words.due(viewing.zone, due)}"
+    data-tip="{ticket.clock.customer.label} · {words.due(viewing.calendar, due)}"
   >
     <span class="name">
       <small>"#{progress.id}"</small><span class="title">{ticket.title}</span>
     </span>
     <span class="track">
       <Bar over={window} class="thread"/>
-      for run in ticket.clock.ticking() key run.from {
+      for run in ticket.clock.ticking(planner.week_number) key run.from {
         <Bar over={run} class="ticking"/>
         for part in held.filter_map(it => it.overlap(run)) key part.from {
           <Bar over={part} class="held"/>
@@ -44,7 +45,7 @@ pub view Ribbon(agent: Agent, progress: Progress) {
           class.past-middle={viewing.position(due) > 55.0}
           class.inward={viewing.position(due) + room_needed > 100.0}
         >
-          {words.time(viewing.zone, due)}
+          {words.time(viewing.calendar, due)}
           if progress.is_late() { " · {words.length(progress.left())} short" }
         </span>
       </Bar>

@@ -1,7 +1,7 @@
 import widgets/dialog
 import ../rules/changes { unused_id }
-import ../rules/clocks { TicketClock, max_allowance }
-import ../rules/slots { slots_per_hour }
+import ../rules/clocks { Allowance, Customer, TicketClock, max_allowance }
+import ../rules/slots { board_start, slots_per_hour }
 import ../rules/team { Agent, Skill, qualified }
 import ../rules/week { Effort, Ticket, max_effort }
 import ../state/planner
@@ -15,13 +15,18 @@ pub view TicketForm(on.close) {
   var skill = Skill.billing
   var wanted_owner = Agent.asha
   var effort: Effort = 2 * slots_per_hour
-  var clock = TicketClock {
-    customer: :kranich,
-    starts: viewing.visible.from,
-    allowance: 16 * slots_per_hour,
-  }
+  var customer = Customer.kranich
+  var starts = viewing.visible.from
+  var allowance: Allowance = 16 * slots_per_hour
 
   live owner = qualified(@wanted_owner, @skill)
+  live clock = TicketClock {
+    customer: @customer,
+    starts: board_start(planner.week_number) + @starts,
+    allowance: @allowance,
+  }
+
+  live window = @clock.window(planner.week_number)
 
   fn add() {
     id = unused_id(planner.week.tickets)
@@ -34,7 +39,7 @@ pub view TicketForm(on.close) {
     }
 
     planner.try_out(:open_ticket(ticket))
-    viewing.bring_into_view(@clock.window())
+    viewing.bring_into_view(@window)
     selection.choose_job(:ticket(id))
     on.close()
   }
@@ -44,14 +49,14 @@ pub view TicketForm(on.close) {
     <form on.submit={add()}>
       <label>"Title" <input autofocus maxlength="60" value={edit @title}/></label>
       <div class="pair">
-        <CustomerPicker chosen={edit @clock.customer}/>
+        <CustomerPicker chosen={edit @customer}/>
         <SkillPicker chosen={edit @skill}/>
-        <TimePicker label="Clock starts" chosen={@clock.starts} on.pick={@clock.starts = value}/>
+        <TimePicker label="Clock starts" chosen={@starts} on.pick={@starts = value}/>
         <LengthPicker
           label="Promised within"
-          chosen={@clock.allowance}
+          chosen={@allowance}
           longest={max_allowance}
-          on.pick={@clock.allowance = value}
+          on.pick={@allowance = value}
         />
         <OwnerPicker chosen={@owner} skill={@skill} on.pick={@wanted_owner = value}/>
         <LengthPicker
@@ -62,8 +67,8 @@ pub view TicketForm(on.close) {
         />
       </div>
       <p class="muted" role="status">
-        "Ticks: {words.support_hours(@clock.customer)}. "
-        <b>"{words.due(viewing.zone, @clock.deadline())}."</b>
+        "Ticks: {words.support_hours(@customer)}. "
+        <b>"{words.due(viewing.calendar, @window.to)}."</b>
         " The start and the deadline are in {viewing.zone.city} time."
       </p>
       <footer>
