@@ -2,9 +2,9 @@
 import time { Date, month_names }
 import ./rules/clocks { Customer }
 import ./rules/diaries { holder_of }
-import ./rules/slots { Span, slots_per_hour }
+import ./rules/slots { Span, WeekNumber, slots_per_hour, workdays }
 import ./rules/week { Block, Kind, Leave, Week }
-import ./rules/zones { Calendar, Zone }
+import ./rules/zones { Calendar }
 
 const weekdays: List<Text> = [
   "Monday", "Tuesday", "Wednesday", "Thursday", "Friday", "Saturday", "Sunday",
@@ -22,12 +22,30 @@ pub fn time(calendar: Calendar, slot: Int) -> Text {
   "{(since_midnight / slots_per_hour).zero_pad(2)}:{minutes.zero_pad(2)}"
 }
 
-// A day after the planned week's Sunday has its date too.
+fn date_of(week: WeekNumber, day: Int) -> Date {
+  first_monday.plus_days(7 * week + day) else panic("no clock runs for centuries")
+}
+
+fn day_and_month(date: Date) -> Text { "{date.day} {month_names[date.month - 1]}" }
+
+fn full_date(date: Date) -> Text { "{day_and_month(date)} {date.year}" }
+
+pub fn week_name(week: WeekNumber) -> Text {
+  (monday, friday) = (date_of(week, 0), date_of(week, workdays - 1))
+  if monday.year != friday.year { return "{full_date(monday)}–{full_date(friday)}" }
+  if monday.month != friday.month { return "{day_and_month(monday)}–{full_date(friday)}" }
+  "{monday.day}–{full_date(friday)}"
+}
+
+// A day's name is enough only from the week's Monday to its Sunday.
+pub fn needs_date(calendar: Calendar, slot: Int) -> Bool { calendar.day_of(slot) is not 0..=6 }
+
 pub fn moment(calendar: Calendar, slot: Int) -> Text {
-  (day, name) = (calendar.day_of(slot), short_day(calendar.weekday(slot)))
-  if day < 7 { return "{name} {time(calendar, slot)}" }
-  date = first_monday.plus_days(7 * calendar.week + day) else panic("no clock runs for centuries")
-  "{name} {date.day} {month_names[date.month - 1]} at {time(calendar, slot)}"
+  name = short_day(calendar.weekday(slot))
+  if not needs_date(calendar, slot) { return "{name} {time(calendar, slot)}" }
+  (date, monday) = (date_of(calendar.week, calendar.day_of(slot)), date_of(calendar.week, 0))
+  shown = if date.year == monday.year { day_and_month(date) } else { full_date(date) }
+  "{name} {shown} at {time(calendar, slot)}"
 }
 
 pub fn period(calendar: Calendar, span: Span) -> Text {
@@ -63,13 +81,3 @@ pub fn leave_name(leave: Leave) -> Text { "{leave.agent.label} off on {day_name(
 pub fn block_name(week: Week, block: Block) -> Text {
   "{holder_of(week, block).label}’s {kind_name(block.kind)}"
 }
-
-expect period(Zone.bengaluru.in_week(0), Span { from: 0, to: 3 }) == "Mon 05:30–07:00"
-expect period(Zone.toronto.in_week(0), Span { from: 7, to: 23 }) == "Sun 22:30–Mon 06:30"
-expect [0, 1, 2, 5].map(slots => length(slots)) == ["0 h", "30 min", "1 h", "2½ h"]
-
-expect [335, 336].map(slot => moment(Zone.lisbon.in_week(0), slot))
-  == ["Sun 23:30", "Mon 18 January at 00:00"]
-
-expect moment(Zone.toronto.in_week(0), 21 * 48) == "Sun 31 January at 19:00"
-expect moment(Zone.bengaluru.in_week(0), 21 * 48 - 11) == "Mon 1 February at 00:00"

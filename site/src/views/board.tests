@@ -1,4 +1,6 @@
 import test_tabs { css, open_tab }
+import ../rules/week { Week }
+import ./reading { drawn_hours, open_week }
 
 with test_tabs
 
@@ -26,4 +28,15 @@ test "a shift is drawn under its hours on the ruler" {
   shift = tab.bounding_box(css(".lane.noor .shift"))
   expect (shift.x - tab.bounding_box(css(".hour", text: "08")).x).abs() < 1.0
   expect (shift.x + shift.width - tab.bounding_box(css(".hour", text: "16")).x).abs() < 1.0
+}
+
+test "the heading names the week, and the ruler and leave follow clocks that have just changed" {
+  tab = open_week(Week { number: 9 })
+  expect tab.texts(css("hgroup p")) == ["15–19 March 2027"]
+  tab.click("Noor off on Monday")
+  expect drawn_hours(tab, ".lane.noor .leave") == (4.0, 28.0)
+  tab.click("Toronto")
+  tab.click("Mon")
+  expect tab.texts(css(".hour"))[..3] == ["20", "22", "00"]
+  expect drawn_hours(tab, ".ruler :nth-child(1 of .hour)", hours_shown: 24.0) == (0.0, 2.0)
 }

@@ -3,6 +3,7 @@ import widgets/dialog
 import ../rules/team { offices }
 import ../state/planner
 import ../state/viewing
+import ../words
 import ./block_form { BlockForm }
 import ./ticket_form { TicketForm }
 
@@ -11,7 +12,7 @@ pub view Masthead() {
     <span class="logo"><Icon name={icons.calendar_clock}/></span>
     <hgroup>
       <h1>"Shifts and Ticket Clocks"</h1>
-      <p>"11–15 January 2027"</p>
+      <p>{words.week_name(planner.week_number)}</p>
     </hgroup>
     <div class="tools">
       <Tool label="Undo" disabled={not planner.can_undo} on.click={planner.step_back()}>

@@ -1,5 +1,14 @@
 // Reads drawings back from the page.
-import test_tabs { BrowserTab, css }
+import json
+import test_tabs { BrowserTab, css, open_tab }
+import ../rules/plan { Plan }
+import ../rules/week { Week }
+
+pub fn open_week(agreed: Week) -> BrowserTab {
+  tab = open_tab("/")
+  tab.store(:local, "plan", json.encode(Plan(agreed)))
+  tab
+}
 
 // The hours that a bar covers, counted from the board's left edge, by where it's really drawn.
 pub fn drawn_hours(tab: BrowserTab, selector: Str, hours_shown: F64 = 120.0) -> (F64, F64) {
