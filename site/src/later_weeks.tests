@@ -1,19 +1,8 @@
 // Tickets that fall due after the week on the board.
 import test_tabs { BrowserTab, css, open_tab }
-import ./views/reading { headlines }
+import ./views/reading { add_ticket, headlines }
 
 with test_tabs
-
-fn add_ticket(tab: BrowserTab, customer: Str, owner: Str, starts: Str, within: Str, work: Str) {
-  tab.click("Add ticket")
-  tab.type("Title", "Wrong total")
-  tab.type("Customer", customer)
-  tab.type("Owner", owner)
-  tab.type("Clock starts", starts)
-  tab.type("Promised within", within)
-  tab.type("Work needed", work)
-  tab.click("Add to trial")
-}
 
 fn new_clashes(tab: BrowserTab) -> List<Text> {
   tab.texts(css(".clash:has(.badge) :is(.headline, .detail)"))

@@ -1,4 +1,4 @@
-// Reads drawings back from the page.
+// Steps that page tests share, and ways to read drawings back from the page.
 import json
 import test_tabs { BrowserTab, css, open_tab }
 import ../rules/plan { Plan }
@@ -21,3 +21,14 @@ pub fn drawn_hours(tab: BrowserTab, selector: Str, hours_shown: F64 = 120.0) -> 
 pub fn headlines(tab: BrowserTab) -> List<Text> { tab.texts(css(".clash .headline")) }
 
 pub fn select_clash(tab: BrowserTab, headline: Str) { tab.click(css(".headline", text: headline)) }
+
+pub fn add_ticket(tab: BrowserTab, customer: Str, owner: Str, starts: Str, within: Str, work: Str) {
+  tab.click("Add ticket")
+  tab.type("Title", "Wrong total")
+  tab.type("Customer", customer)
+  tab.type("Owner", owner)
+  tab.type("Clock starts", starts)
+  tab.type("Promised within", within)
+  tab.type("Work needed", work)
+  tab.click("Add to trial")
+}

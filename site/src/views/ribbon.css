@@ -1,10 +1,11 @@
-.ribbon { width: 100%; height: 21px; min-height: 0; gap: 0; align-items: stretch; padding: 0; border-radius: 0; background: none; font-size: 12px }
-.ribbon:last-child { height: 25px }
+.ribbon { width: 100%; height: auto; min-height: 21px; gap: 0; align-items: stretch; padding: 0; border-radius: 0; background: none; font-size: 12px }
+.ribbon:last-child { min-height: 25px }
 .ribbon:hover .title { text-decoration: underline }
 .name { gap: 6px; align-items: start; line-height: 21px }
 .name small { flex: none; width: 34px; color: var(--muted-foreground); font-size: 11px; line-height: inherit }
 .title { overflow: hidden; text-overflow: ellipsis; white-space: nowrap }
-.track { height: 21px }
+.track { display: flex; align-items: start; align-self: start; min-height: 21px }
+.clock { position: absolute; inset: 0 0 auto; height: 21px }
 
 .thread { inset-block: 10px; background: repeating-linear-gradient(90deg, var(--bold) 0 2px, transparent 0 5px) }
 .ticking, .held { inset-block: 4px; border-radius: 4px }
@@ -13,23 +14,24 @@
 .work { inset-block: 8px; border-radius: 2px; background: var(--ink) }
 
 .deadline { inset-block: 1px; z-index: 1; border-right: 3px solid var(--ink) }
-.when {
-  position: absolute;
-  top: 2px;
-  left: calc(100% + 5px);
+.when, .off-board {
   padding: 0 4px;
   border-radius: 4px;
   background: var(--wash);
   color: var(--ink);
   font-size: 10.5px;
   line-height: 15px;
-  white-space: nowrap;
 }
+.when { position: absolute; top: 2px; left: calc(100% + 5px); white-space: nowrap }
 .when.inward { left: auto; right: 2px }
+
+/* A deadline that's out of view goes under the ribbon's end, so that it hides none of the work. */
+.off-board { white-space: normal }
+.later { margin: 18px 2px 1px auto; text-align: end }
 
 .late { --soft: color-mix(in srgb, var(--alarm) 40%, var(--card)); --bold: var(--alarm); --ink: var(--alarm) }
 .late .title { color: var(--alarm); font-weight: 600 }
-.late .when { background: var(--alarm); color: var(--card); font-weight: 700 }
+.late :is(.when, .later) { background: var(--alarm); color: var(--card); font-weight: 700 }
 
 .chosen .name { background: color-mix(in srgb, var(--soft) 45%, var(--wash)) }
 .chosen .track { background: color-mix(in srgb, var(--soft) 30%, transparent) }

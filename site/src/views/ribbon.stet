@@ -13,6 +13,7 @@ pub view Ribbon(agent: Agent, progress: Progress) {
   (ticket, due) = (progress.ticket, progress.deadline)
   window = ticket.clock.window(planner.week_number)
   held = window.parts_where(slot => progress.holder_at(slot) == agent)
+  shortfall: Text = if progress.is_late() { " · {words.length(progress.left())} short" } else { "" }
 
   <button
     class="plain line ribbon"
@@ -27,28 +28,36 @@ pub view Ribbon(agent: Agent, progress: Progress) {
       <small>"#{progress.id}"</small><span class="title">{ticket.title}</span>
     </span>
     <span class="track">
-      <Bar over={window} class="thread"/>
-      for run in ticket.clock.ticking(planner.week_number) key run.from {
-        <Bar over={run} class="ticking"/>
-        for part in held.filter_map(it => it.overlap(run)) key part.from {
-          <Bar over={part} class="held"/>
+      <span class="clock">
+        <Bar over={window} class="thread"/>
+        for run in ticket.clock.ticking(planner.week_number) key run.from {
+          <Bar over={run} class="ticking"/>
+          for part in held.filter_map(it => it.overlap(run)) key part.from {
+            <Bar over={part} class="held"/>
+          }
         }
+        for work in stretches(progress.worked.filter(slot => progress.holder_at(slot) == agent))
+            key work.from {
+          <Bar over={work} class="work"/>
+        }
+        <Bar over={Span { from: due - 1, to: due }} class="deadline">
+          room_needed = if progress.is_late() { 14.0 } else { 4.5 }
+          <span
+            class="when"
+            class.past-middle={viewing.position(due) > 55.0}
+            class.inward={viewing.position(due) + room_needed > 100.0}
+          >
+            if words.needs_date(viewing.calendar, due) {
+              "{words.moment(viewing.calendar, due)}{shortfall}"
+            } else {
+              "{words.time(viewing.calendar, due)}{shortfall}"
+            }
+          </span>
+        </Bar>
+      </span>
+      if window.from < viewing.visible.to < due {
+        <span class="off-board later">"{words.due(viewing.calendar, due)}{shortfall}"</span>
       }
-      for work in stretches(progress.worked.filter(slot => progress.holder_at(slot) == agent))
-          key work.from {
-        <Bar over={work} class="work"/>
-      }
-      <Bar over={Span { from: due - 1, to: due }} class="deadline">
-        room_needed = if progress.is_late() { 14.0 } else { 4.5 }
-        <span
-          class="when"
-          class.past-middle={viewing.position(due) > 55.0}
-          class.inward={viewing.position(due) + room_needed > 100.0}
-        >
-          {words.time(viewing.calendar, due)}
-          if progress.is_late() { " · {words.length(progress.left())} short" }
-        </span>
-      </Bar>
     </span>
   </button>
 }

@@ -1,5 +1,5 @@
 import test_tabs { css, open_tab }
-import ./reading { drawn_hours }
+import ./reading { add_ticket, drawn_hours }
 
 with test_tabs
 
@@ -25,4 +25,28 @@ test "a clock that runs out says how much work is left" {
   // Noor has 3½ hours at her desk on Thursday for 5 hours of work.
   expect tab.texts(css(".ribbon.late .title")) == ["Ward router swap"]
   expect tab.texts(css(".ribbon.late .when")) == ["23:00 · 1½ h short"]
+}
+
+test "a ribbon that runs off the week shows its deadline and any shortfall at the edge" {
+  tab = open_tab("/")
+  expect tab.texts(css(".later")) == ["Due Mon 18 January at 22:00"]
+  add_ticket(tab, "Orchid Freight", "Asha", "Fri 03:30", "10 h", "10 h")
+  expect tab.texts(css(".asha .later")) == ["Due Mon 18 January at 04:30 · 2 h short"]
+  expect drawn_hours(tab, ".asha .later").1 >= 119.5
+}
+
+test "so does one that runs off a day, but not one that ends at the edge or hasn't begun" {
+  tab = open_tab("/")
+  add_ticket(tab, "Harbor Clinic", "Leo", "Wed 20:00", "4 h", "1 h")
+  tab.click("Wed")
+  expect tab.texts(css(".noor .later")) == ["Due Thu 23:00 · 1½ h short"]
+  expect tab.texts(css("[data-ticket='415'] :is(.when, .later)")) == ["00:00"]
+  expect tab.count(css("[data-ticket='410'] .later")) == 0
+}
+
+test "a flag has its date if that's the Sunday before the week" {
+  tab = open_tab("/")
+  add_ticket(tab, "Harbor Clinic", "Leo", "Mon 00:00", "1 h", "1 h")
+  tab.click("Toronto")
+  expect tab.texts(css("[data-ticket='415'] .when")) == ["Sun 10 January at 20:00 · 1 h short"]
 }
