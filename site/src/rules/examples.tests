@@ -72,7 +72,16 @@ pub fn crowded_week(seed: u64) -> Week {
 
 // The sample week's Friday alone, with tickets that fall due at any time up to three weeks later.
 // They fall to three agents, who often have no room for them all.
-pub fn busy_friday(seed: u64) -> Week {
+pub fn busy_friday(seed: u64) -> Week { busy_day(seed, 4, starts: Span { from: 4 * 48, to: 5 * 48 }) }
+
+// The same for a Monday, whose tickets may have started, and even run out, before the board.
+pub fn already_open(seed: u64) -> Week {
+  days_before = [1, 4, 28][Int(seed % 3)]
+  monday = busy_day(seed, 0, starts: Span { from: -days_before * 48, to: 24 })
+  moved_to(monday, week_near_a_change(seed))
+}
+
+fn busy_day(seed: u64, day: Int, starts: Span) -> Week {
   var dice = random.new(seed)
   first = dice.below(7)
   tickets = List.filled_by(2 + dice.below(6), _ => {
@@ -81,13 +90,13 @@ pub fn busy_friday(seed: u64) -> Week {
     Ticket {
       title: "No signal",
       skill: Skill.all[dice.below(3)],
-      clock: TicketClock { customer, starts: 4 * 48 + dice.below(48), allowance },
+      clock: TicketClock { customer, starts: starts.from + dice.below(starts.length()), allowance },
       effort: 1 + dice.below(min(allowance + 8, max_effort)),
       owner: Agent.all[(first + dice.below(3)) % 7],
     }
   })
 
-  week_of(sample_week().blocks.values().filter(it => it.span.from >= 4 * 48), tickets)
+  week_of(sample_week().blocks.values().filter(it => it.span.from / 48 == day), tickets)
 }
 
 // A week from late February to early April, or from October to mid-November, in any year.

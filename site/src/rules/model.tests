@@ -4,7 +4,7 @@ import time { Date }
 import ./clashes { Clash, Trouble, find_clashes }
 import ./clocks { TicketClock }
 import ./diaries { Purpose }
-import ./examples { busy_friday, crowded_week, moved_to, week_near_a_change }
+import ./examples { already_open, busy_friday, crowded_week, moved_to, week_near_a_change }
 import ./sample { sample_week }
 import ./slots { Span }
 import ./team { Agent }
@@ -138,7 +138,7 @@ pub fn late_tickets(week: Week) -> List<Clash> {
     due = deadline(week.tickets[id].clock) - week.number * 336
     short = week.tickets[id].effort - worked.size
     span = Span { from: due - 1, to: due }
-    if short > 0 { found.push(Clash { trouble: :late(id, short), span }) }
+    if short > 0 and due > 0 { found.push(Clash { trouble: :late(id, short), span }) }
   }
 
   found
@@ -220,4 +220,8 @@ test "so have such weeks just before and after the clocks change" (seed: u64) {
   number = week_near_a_change(seed)
   expect_agreement(moved_to(crowded_week(seed), number))
   expect_agreement(moved_to(busy_friday(seed), number))
+}
+
+test "so has a week that opens with tickets under way or overdue" (seed: u64) {
+  expect_agreement(already_open(seed))
 }

@@ -1,5 +1,8 @@
 import ./clashes { Trouble }
-import ./examples { block, busy_friday, crowded_week, hours, ticket, week_of }
+import ./examples {
+  already_open, block, busy_friday, crowded_week, hours, moved_to, ticket, week_near_a_change,
+  week_of,
+}
 import ./model
 import ./sample { sample_week }
 import ./slots { week_end, whole_week }
@@ -22,6 +25,16 @@ test "a colleague with the skill is offered, at the start of the shared time" {
   change = Change.hand_over(:ticket(1), Handover { to: :marta, at: 20 })
   expect answer_for_late_ticket(:marta, 10, 18, [])
     == :offer(Offer { change, stretch: hours(10, 12), remains: none })
+}
+
+test "a ticket that was open before the board is handed over as early as it can be" {
+  week = week_of(
+    [block(:ines, :shift, 8, 12), block(:marta, :shift, 10, 18)],
+    [ticket(:ines, -30, 20, 5)],
+  )
+  clash = Clash { trouble: :late(1, 2), span: Span { from: 39, to: 40 } }
+  change = Change.hand_over(:ticket(1), Handover { to: :marta, at: 20 })
+  expect is_on_offer(week, clash, Offer { change, stretch: hours(10, 12), remains: none })
 }
 
 test "a colleague who can't help says why" {
@@ -195,6 +208,16 @@ test "no offer does any harm in a crowded week" (seed: u64) {
 test "nor to a ticket that's due in a later week" (seed: u64) {
   set_time_limit(120s)
   expect_harmless_offers(busy_friday(seed))
+}
+
+test "nor to one that was open before the board" (seed: u64) {
+  set_time_limit(120s)
+  expect_harmless_offers(already_open(seed))
+}
+
+test "nor when the clocks change" (seed: u64) {
+  set_time_limit(120s)
+  expect_harmless_offers(moved_to(busy_friday(seed), week_near_a_change(seed)))
 }
 
 fn expect_harmless_offers(week: Week) {

@@ -19,6 +19,11 @@ test "a day off is amber for the phones alone, and red for any promise" {
     == :promises
 }
 
+test "a ticket that was open before the board colors a day, unless it's overdue" {
+  expect risk_of_monday_off([], [ticket(:ines, -30, 20, 1)]) == :promises
+  expect risk_of_monday_off([], [ticket(:ines, -30, 0, 1)]) == :clear
+}
+
 test "a day off that only shortens a clash is clear" {
   night = block(:ines, :rest, 23, 25)
   expect risk_of_monday_off([block(:ines, :shift, 20, 28), night, night], []) == :clear

@@ -20,7 +20,10 @@ pub data Progress {
 // The slots of work that there's no time for.
 pub fn Progress.left(self) -> Int { @ticket.effort - @worked.size }
 
-pub fn Progress.is_late(self) -> Bool { @left() > 0 }
+// The clock ran out before this board began, so nothing that's done to the board can help.
+pub fn Progress.is_overdue(self) -> Bool { @deadline <= 0 }
+
+pub fn Progress.is_late(self) -> Bool { @left() > 0 and not @is_overdue() }
 
 // The slots of work that are counted on shifts that are only assumed.
 pub fn Progress.assumed(self) -> Int { @worked.count(slot => slot >= week_end) }
@@ -111,6 +114,12 @@ pub fn forecast(week: Week) -> List<Progress> {
     }
   }
 
+  // No work is counted from before the board, and an overdue ticket takes nobody's time.
+  claim every progress in result {
+    progress.worked.all(slot => slot >= 0)
+      and if progress.is_overdue() { progress.worked.is_empty() }
+  }
+
   var queue = week.tickets.map((id, ticket) => (ticket.clock.deadline_in(week.number), id))
   queue.sort()
   diaries = Agent.all.map(agent => diary(week, agent))
@@ -150,8 +159,9 @@ fn work_on(
   handover = attended(week, ticket.owner, ticket.handover)
   var progress = Progress { id, ticket, handover, deadline }
   taken = taken_slots(progress, more_urgent)
-  for slot in ticket.clock.start_in(week.number)..deadline {
-    invariant every seen in ticket.clock.start_in(week.number)..slot {
+  first = max(ticket.clock.start_in(week.number), 0)
+  for slot in first..deadline {
+    invariant every seen in first..slot {
       if could_work(week, progress, seen) { progress.worked.has(seen) or taken.has(seen) }
     }
 

@@ -69,3 +69,9 @@ test "next week has the usual shifts, whatever is done to this one" {
   expect stretches(forecast(away)[0].worked).map(it => (it.from / 2 - 168, it.to / 2 - 168))
     == [(8, 12), (13, 16), (32, 33)]
 }
+
+test "a ticket that's due at the board's start is overdue, and one that's due later is only late" {
+  week = week_of([block(:ines, :shift, 0, 8)], [ticket(:ines, -5, 0, 2), ticket(:ines, -5, 1, 2)])
+  expect forecast(week).map(it => (it.is_overdue(), it.is_late(), it.left()))
+    == [(true, false, 4), (false, true, 2)]
+}
