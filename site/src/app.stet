@@ -6,7 +6,7 @@ import ./state/dragging
 import ./state/planner
 import ./state/selection
 import ./views/board { Board }
-import ./views/clash_list { ClashList }
+import ./views/clash_list { ClashList, OverdueList }
 import ./views/inspector { Inspector }
 import ./views/masthead { Masthead }
 import ./views/trial_card { TrialCard }
@@ -36,7 +36,7 @@ view Page() {
     }
     <main>
       <Board/>
-      <aside><TrialCard/><Inspector/><ClashList/></aside>
+      <aside><TrialCard/><Inspector/><ClashList/><OverdueList/></aside>
     </main>
     <dialog.ConfirmDialog/>
     <toasts.ToastList/>

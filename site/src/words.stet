@@ -59,7 +59,9 @@ pub fn length(slots: Int) -> Text {
   "{slots / slots_per_hour}{if slots % slots_per_hour == 1 { "½" } else { "" }} h"
 }
 
-pub fn due(calendar: Calendar, deadline: Int) -> Text { "Due {moment(calendar, deadline)}" }
+pub fn due(calendar: Calendar, deadline: Int) -> Text {
+  "{if deadline <= 0 { "Overdue since" } else { "Due" }} {moment(calendar, deadline)}"
+}
 
 pub fn support_hours(customer: Customer) -> Text {
   if customer.days == 7 and customer.closes - customer.opens == 24 { return "Around the clock" }

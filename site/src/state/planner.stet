@@ -23,6 +23,7 @@ pub live week = match dragging.preview {
 }
 
 pub live progress = forecast(@week)
+pub live overdue = @progress.filter(it => it.is_overdue())
 pub live clashes = find_clashes(@week)
 pub live agreed_clashes = find_clashes(@plan.agreed)
 

@@ -4,6 +4,7 @@ import ../rules/clashes { Clash }
 import ../state/planner
 import ../state/selection
 import ../state/viewing
+import ../words
 import ./remedies { Remedies }
 
 pub view ClashList() {
@@ -16,7 +17,11 @@ pub view ClashList() {
     if count == 0 {
       <p class="all-clear">
         <Icon name={icons.party_popper}/>
-        "Every promise is kept, and the phones are covered."
+        if planner.overdue.is_empty() {
+          "Every promise is kept, and the phones are covered."
+        } else {
+          "Apart from what’s overdue, every promise is kept, and the phones are covered."
+        }
       </p>
     } else if selection.clash is none {
       <p class="muted">"Select one to see who could help."</p>
@@ -61,4 +66,29 @@ view ClashCard(clash: Clash) {
 fn novelty(clash: Clash, agreed: [Clash]) -> Text {
   if agreed.any(it => it.is_part_of(clash)) { return "Worse" }
   if agreed.any(it => it.overlaps(clash)) { "Moved" } else { "New" }
+}
+
+// Nothing on this board can save these tickets, so they're kept apart from the clashes.
+pub view OverdueList() {
+  if planner.overdue.is_empty() { return }
+
+  <section class="panel" aria-label="Overdue tickets">
+    <h2>"{planner.overdue.size} overdue"</h2>
+    <ul>
+      for progress in planner.overdue {
+        (id, ticket) = (progress.id, progress.ticket)
+        <li class="overdue-ticket">
+          <button class="plain summary" on.click={selection.choose_job(:ticket(id))}>
+            <span class="symbol"><Icon name={icons.alarm_clock_off}/></span>
+            <span class="text">
+              <b>"#{id} has {words.length(progress.left())} of work left"</b>
+              <small class="detail">
+                "{words.due(viewing.calendar, progress.deadline)} · {ticket.owner.label} · {ticket.title}"
+              </small>
+            </span>
+          </button>
+        </li>
+      }
+    </ul>
+  </section>
 }

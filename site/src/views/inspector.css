@@ -8,4 +8,5 @@ dd { margin: 0 }
 
 .outlook { padding: 8px 10px; border-radius: 8px; background: var(--success-soft); color: var(--success); font-size: 13px }
 .outlook.late { background: var(--destructive-soft); color: var(--destructive) }
+.outlook.overdue { background: var(--warning-soft); color: var(--warning) }
 footer { display: flex; gap: 6px }

@@ -41,7 +41,7 @@ view TicketDetails(progress: Progress) {
       "{words.length(clock.allowance)} from {words.moment(viewing.calendar, clock.start_in(planner.week_number))}"
     </dd>
   </dl>
-  <p class="outlook" class.late={progress.is_late()}>
+  <p class="outlook" class.late={progress.is_late()} class.overdue={progress.is_overdue()}>
     <b>"{words.due(viewing.calendar, progress.deadline)}."</b>" {outlook(progress)}"
     if progress.deadline > week_end {
       share: Text = if progress.assumed() == 0 { "None" } else { words.length(progress.assumed()) }
@@ -71,6 +71,7 @@ view TicketDetails(progress: Progress) {
 }
 
 fn outlook(progress: Progress) -> Text {
+  if progress.is_overdue() { return "{words.length(progress.left())} of work is left." }
   if progress.is_late() {
     return "There’s no time for {words.length(progress.left())} of the work."
   }

@@ -32,3 +32,5 @@ pub fn add_ticket(tab: BrowserTab, customer: Str, owner: Str, starts: Str, withi
   tab.type("Work needed", work)
   tab.click("Add to trial")
 }
+
+pub fn overdue(tab: BrowserTab) -> List<Text> { tab.texts(css(".overdue-ticket :is(b, small)")) }

@@ -24,10 +24,12 @@
 }
 .when { position: absolute; top: 2px; left: calc(100% + 5px); white-space: nowrap }
 .when.inward { left: auto; right: 2px }
-
-/* A deadline that's out of view goes under the ribbon's end, so that it hides none of the work. */
 .off-board { white-space: normal }
+
+/* A later deadline goes under the ribbon's end, so that it hides none of the work. */
 .later { margin: 18px 2px 1px auto; text-align: end }
+.earlier { margin: 3px 2px; background: var(--warning-soft); color: var(--warning); font-weight: 700; text-align: start }
+.overdue .title { color: var(--warning); font-weight: 600 }
 
 .late { --soft: color-mix(in srgb, var(--alarm) 40%, var(--card)); --bold: var(--alarm); --ink: var(--alarm) }
 .late .title { color: var(--alarm); font-weight: 600 }

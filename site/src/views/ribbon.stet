@@ -18,6 +18,7 @@ pub view Ribbon(agent: Agent, progress: Progress) {
   <button
     class="plain line ribbon"
     class.late={progress.is_late()}
+    class.overdue={progress.is_overdue()}
     class.chosen={is_chosen(progress.id)}
     on.click={selection.choose_job(:ticket(progress.id))}
     data-ticket={progress.id}
@@ -55,7 +56,11 @@ pub view Ribbon(agent: Agent, progress: Progress) {
           </span>
         </Bar>
       </span>
-      if window.from < viewing.visible.to < due {
+      if progress.is_overdue() {
+        <span class="off-board earlier">
+          "{words.due(viewing.calendar, due)} · {words.length(progress.left())} left"
+        </span>
+      } else if window.from < viewing.visible.to < due {
         <span class="off-board later">"{words.due(viewing.calendar, due)}{shortfall}"</span>
       }
     </span>
