@@ -2,7 +2,7 @@
 import time { Date, month_names }
 import ./rules/clocks { Customer }
 import ./rules/diaries { holder_of }
-import ./rules/slots { Span, WeekNumber, slots_per_hour, workdays }
+import ./rules/slots { Span, slots_per_hour, workdays }
 import ./rules/week { Block, Kind, Leave, Week }
 import ./rules/zones { Calendar }
 
@@ -22,7 +22,7 @@ pub fn time(calendar: Calendar, slot: Int) -> Text {
   "{(since_midnight / slots_per_hour).zero_pad(2)}:{minutes.zero_pad(2)}"
 }
 
-fn date_of(week: WeekNumber, day: Int) -> Date {
+fn date_of(week: Int, day: Int) -> Date {
   first_monday.plus_days(7 * week + day) else panic("no clock runs for centuries")
 }
 
@@ -30,7 +30,8 @@ fn day_and_month(date: Date) -> Text { "{date.day} {month_names[date.month - 1]}
 
 fn full_date(date: Date) -> Text { "{day_and_month(date)} {date.year}" }
 
-pub fn week_name(week: WeekNumber) -> Text {
+// A clock may start in a week before the sample's, whose number is negative.
+pub fn week_name(week: Int) -> Text {
   (monday, friday) = (date_of(week, 0), date_of(week, workdays - 1))
   if monday.year != friday.year { return "{full_date(monday)}–{full_date(friday)}" }
   if monday.month != friday.month { return "{day_and_month(monday)}–{full_date(friday)}" }

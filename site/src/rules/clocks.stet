@@ -58,6 +58,18 @@ pub fn TicketClock.start_in(self, week: WeekNumber) -> Int { @starts - board_sta
 
 pub fn TicketClock.deadline_in(self, week: WeekNumber) -> Int { @deadline() - board_start(week) }
 
+// The promised time that had been used up when the board began.
+pub fn TicketClock.used_before(self, week: WeekNumber) -> Int {
+  claim result == ticks_before(self, min(board_start(week), @deadline()))
+
+  var used = 0
+  for slot in @starts..min(board_start(week), @deadline()) {
+    if @customer.is_supported(slot) { used += 1 }
+  }
+
+  used
+}
+
 // The clock has started and hasn't run out, though it may be paused.
 pub spec fn is_running(clock: TicketClock, week: WeekNumber, slot: Int) -> Bool {
   clock.starts <= board_start(week) + slot < clock.deadline()

@@ -31,15 +31,18 @@ pub view Inspector() {
 
 view TicketDetails(progress: Progress) {
   (id, ticket, clock) = (progress.id, progress.ticket, progress.ticket.clock)
+  starts = clock.start_in(planner.week_number)
 
   <h2>"#{id} {ticket.title}"</h2>
   <dl>
     <dt>"Customer"</dt><dd>"{clock.customer.label} · {ticket.skill.label}"</dd>
     <dt>"Ticks"</dt><dd>{words.support_hours(clock.customer)}</dd>
     <dt>"Promise"</dt>
-    <dd>
-      "{words.length(clock.allowance)} from {words.moment(viewing.calendar, clock.start_in(planner.week_number))}"
-    </dd>
+    <dd>"{words.length(clock.allowance)} from {words.moment(viewing.calendar, starts)}"</dd>
+    if starts < 0 {
+      <dt>"Used"</dt>
+      <dd>"{words.length(clock.used_before(planner.week_number))} before the board"</dd>
+    }
   </dl>
   <p class="outlook" class.late={progress.is_late()} class.overdue={progress.is_overdue()}>
     <b>"{words.due(viewing.calendar, progress.deadline)}."</b>" {outlook(progress)}"

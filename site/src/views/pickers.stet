@@ -1,20 +1,26 @@
 // Each picker lists only what's allowed, and gives slots. So nothing that's entered is ever read
 // back through the zone on display.
 import ../rules/clocks { Customer }
-import ../rules/slots { Slot, week_end }
+import ../rules/slots { slots_per_hour, week_end }
 import ../rules/team { Agent, Skill, has_skill }
 import ../state/viewing
 import ../words
 
-pub view TimePicker(label: Str, chosen: Int, latest: Int = week_end - 1, on.pick: Slot) {
+pub view TimePicker(label: Str, chosen: Int, earliest: Int = 0, latest: Int = week_end - 1, on.pick: Int) {
   <label>
     {label}
     <select value={chosen} on.change={on.pick(value)}>
-      for slot in 0..=latest {
-        <option value="{slot}">{words.moment(viewing.calendar, slot)}</option>
+      for slot in earliest..=latest {
+        <option value="{slot}">{time_option(slot)}</option>
       }
     </select>
   </label>
+}
+
+// When the clocks go back, an hour's times come round twice.
+fn time_option(slot: Int) -> Text {
+  is_repeat = viewing.calendar.offset(slot) < viewing.calendar.offset(slot - slots_per_hour)
+  words.moment(viewing.calendar, slot) + if is_repeat { " again" } else { "" }
 }
 
 pub view LengthPicker(label: Str, chosen: Int, longest: Int, on.pick: Int) {

@@ -22,11 +22,12 @@ pub fn headlines(tab: BrowserTab) -> List<Text> { tab.texts(css(".clash .headlin
 
 pub fn select_clash(tab: BrowserTab, headline: Str) { tab.click(css(".headline", text: headline)) }
 
-pub fn add_ticket(tab: BrowserTab, customer: Str, owner: Str, starts: Str, within: Str, work: Str) {
+pub fn add_ticket(tab: BrowserTab, customer: Str, owner: Str, starts: Str, within: Str, work: Str, opened: Str = "This week") {
   tab.click("Add ticket")
   tab.type("Title", "Wrong total")
   tab.type("Customer", customer)
   tab.type("Owner", owner)
+  tab.type("Opened", opened)
   tab.type("Clock starts", starts)
   tab.type("Promised within", within)
   tab.type("Work needed", work)

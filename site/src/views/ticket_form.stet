@@ -1,7 +1,7 @@
 import widgets/dialog
 import ../rules/changes { unused_id }
-import ../rules/clocks { Allowance, Customer, TicketClock, max_allowance }
-import ../rules/slots { board_start, slots_per_hour }
+import ../rules/clocks { Allowance, Customer, TicketClock, max_allowance, max_weeks_before }
+import ../rules/slots { Span, board_start, slots_per_hour, slots_per_week, week_end }
 import ../rules/team { Agent, Skill, qualified }
 import ../rules/week { Effort, Ticket, max_effort }
 import ../state/planner
@@ -27,6 +27,14 @@ pub view TicketForm(on.close) {
   }
 
   live window = @clock.window(planner.week_number)
+  live weeks_before = -@starts.floor_div(slots_per_week)
+  live choices = possible_starts(@weeks_before)
+
+  // The start keeps its place in the week, unless that's a weekend which the board doesn't have.
+  fn open_earlier(weeks: Int) {
+    Span { from, to } = possible_starts(weeks)
+    @starts = min(from + @starts.floor_mod(slots_per_week), to - 1)
+  }
 
   fn add() {
     id = unused_id(planner.week.tickets)
@@ -51,7 +59,18 @@ pub view TicketForm(on.close) {
       <div class="pair">
         <CustomerPicker chosen={edit @customer}/>
         <SkillPicker chosen={edit @skill}/>
-        <TimePicker label="Clock starts" chosen={@starts} on.pick={@starts = value}/>
+      </div>
+      <label>
+        "Opened"
+        <select value={@weeks_before} on.change={open_earlier(value)}>
+          <option value="0">"This week"</option>
+          for weeks in 1..=max_weeks_before {
+            <option value="{weeks}">"Week of {words.week_name(planner.week_number - weeks)}"</option>
+          }
+        </select>
+      </label>
+      <div class="pair">
+        <TimePicker label="Clock starts" chosen={@starts} earliest={@choices.from} latest={@choices.to - 1} on.pick={@starts = value}/>
         <LengthPicker
           label="Promised within"
           chosen={@allowance}
@@ -77,4 +96,10 @@ pub view TicketForm(on.close) {
       </footer>
     </form>
   </dialog.AlertDialog>
+}
+
+// Starts are listed a week at a time, since all five weeks' would be too many to scroll through.
+fn possible_starts(weeks_before: Int) -> Span {
+  from = -weeks_before * slots_per_week
+  Span { from, to: min(from + slots_per_week, week_end) }
 }
