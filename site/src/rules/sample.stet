@@ -1,23 +1,14 @@
 // The invented week that the planner opens with. It has three clashes to practice on.
 import ./changes { apply }
 import ./clocks { Customer, TicketClock }
-import ./rota { usual_hours }
-import ./slots { Span, slots_per_hour, workdays }
+import ./rota { usual_week }
+import ./slots { Span, slots_per_hour }
 import ./team { Agent, Skill }
 import ./week { Block, Kind, Ticket, Week }
 
-// Who has the phones on each day, and from when to when.
-const phone_rota: List<(List<Agent>, Int, Int)> = [
-  ([:asha, :ravi, :asha, :ravi, :ravi], 1030, 1400),
-  ([:ines, :tomas, :ines, :ines, :tomas], 830, 1200),
-  ([:marta, :marta, :tomas, :tomas, :marta], 1200, 1530),
-  ([:leo, :noor, :leo, :noor, :leo], 1030, 1400),
-]
-
 pub fn sample_week() -> Week {
-  var week = Week {}
-  for day in 0..workdays { add_routine(edit week, day) }
-
+  var week = usual_week(0)
+  start_leo_late(edit week)
   add(edit week, :asha, :callback(:orchid, :billing), 1, 1400, 1500)
   add(edit week, :marta, :callback(:kranich, :billing), 1, 1400, 1500)
   add(edit week, :ines, :callback(:azulejo, :devices), 2, 1430, 1530)
@@ -28,20 +19,10 @@ pub fn sample_week() -> Week {
   week
 }
 
-fn add_routine(edit week: Week, day: Int) {
-  for agent in Agent.all {
-    starts_late = agent == :leo and day == 4
-    (from, to) = if starts_late { (1130, 1800) } else { usual_hours(agent) }
-    add(edit week, agent, :shift, day, from, to)
-
-    // Lunch is four hours into the shift, or else straight after the phones.
-    var lunch = from + 400
-    if phone_rota.first_where(turn => turn.0[day] == agent) is some((_, starts, ends)) {
-      add(edit week, agent, :phones, day, starts, ends)
-      lunch = ends
-    }
-
-    add(edit week, agent, :rest, day, lunch, lunch + 100)
+fn start_leo_late(edit week: Week) {
+  late = local_span(:leo, 4, 1130, 1800)
+  for id, it in copy week.blocks {
+    if it.owner == :leo and it.kind == :shift and it.span.meets(late) { week.blocks[id].span = late }
   }
 }
 
@@ -63,9 +44,12 @@ fn add_tickets(edit tickets: Map<Int, Ticket>) {
 }
 
 fn add(edit week: Week, owner: Agent, kind: Kind, day: Int, from: Int, to: Int) {
-  office = owner.office.in_week(0)
-  span = Span { from: office.slot_at(day, from), to: office.slot_at(day, to) }
-  apply(edit week, :add_block(Block { owner, kind, span }))
+  apply(edit week, :add_block(Block { owner, kind, span: local_span(owner, day, from, to) }))
+}
+
+fn local_span(agent: Agent, day: Int, from: Int, to: Int) -> Span {
+  office = agent.office.in_week(0)
+  Span { from: office.slot_at(day, from), to: office.slot_at(day, to) }
 }
 
 fn clock(customer: Customer, day: Int, time: Int, hours: Int) -> TicketClock {
