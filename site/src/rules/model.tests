@@ -8,7 +8,7 @@ import ./examples { already_open, busy_friday, crowded_week, moved_to, week_near
 import ./sample { sample_week }
 import ./slots { Span }
 import ./team { Agent }
-import ./week { Handover, Job, Leave, Week }
+import ./week { Handover, Job, Leave, Ticket, Week }
 import ./workload { forecast }
 import ./zones { Zone }
 
@@ -36,7 +36,7 @@ pub fn offset(zone: Zone, slot: Int) -> Int {
   if is_summer { winter + 2 } else { winter }
 }
 
-fn deadline(clock: TicketClock) -> Int {
+pub fn deadline(clock: TicketClock) -> Int {
   var left: Int = clock.allowance, slot: Int = clock.starts
   customer = clock.customer
   while left > 0 {
@@ -130,6 +130,21 @@ fn work(week: Week) -> Map<Int, List<Int>> {
   }
 
   worked
+}
+
+// The tickets that the next week opens with.
+pub fn carried(week: Week) -> Map<Int, Ticket> {
+  var found = Map<Int, Ticket>()
+  for id, worked in work(week) {
+    was = week.tickets[id]
+    effort = was.effort - worked.count(slot => slot < 5 * 48)
+    owner = attended(week, was.owner, was.handover)?.to else was.owner
+    if effort > 0 {
+      found[id] = Ticket { title: was.title, skill: was.skill, clock: was.clock, effort, owner }
+    }
+  }
+
+  found
 }
 
 pub fn late_tickets(week: Week) -> List<Clash> {

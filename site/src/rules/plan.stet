@@ -1,14 +1,17 @@
 import json { Json }
 import ./answers { only_helps }
 import ./changes { Change, changed, ticket_after }
-import ./clashes { Clash, is_no_worse }
+import ./clashes { Clash, find_clashes, is_no_worse }
+import ./moving_on { Preview, next_week, preview }
 import ./offers { Offer, is_on_offer }
+import ./slots { last_week }
 import ./week { Week }
+import ./workload { forecast }
 
 // The agreed week, and the trial that's laid over it, if there is one. A change only ever reaches
-// the trial, and only `keep` replaces the agreed week.
+// the trial, and only keeping it or moving on replaces the agreed week.
 pub type Plan { pub readonly agreed: Week, trial: Week? = none }
-  claim every method except [keep] { identical(@agreed, old @agreed) }
+  claim every method except [keep, move_on] { identical(@agreed, old @agreed) }
 
 pub fn Plan.new(take agreed: Week) -> Plan { Plan { agreed } }
 
@@ -58,6 +61,33 @@ pub fn Plan.abandon(edit self) {
   claim identical(@week(), old @agreed) and not @is_on_trial()
 
   @trial = none
+}
+
+pub fn Plan.can_move_on(self) -> Bool { not @is_on_trial() and @agreed.number < last_week }
+
+// Starts the next week, and says whether it did. Another tab may have changed the plan since the
+// preview was shown.
+pub fn Plan.move_on(edit self, shown: Preview) -> Bool {
+  claim result
+    == (not old @is_on_trial() and old @agreed.number < last_week and preview(old @agreed) == shown)
+  claim if result {
+    identical(@agreed, next_week(old @agreed)) and not @is_on_trial()
+  } else {
+    identical(self, old self)
+  }
+
+  // The week that she gets is the one that the preview described.
+  claim if result {
+    @week() == shown.next
+      and forecast(@week()) == shown.carried
+      and find_clashes(@week()) == shown.clashes
+  }
+
+  if not @can_move_on() { return false }
+  current = preview(@agreed)
+  if current != shown { return false }
+  self = Plan(current.next)
+  true
 }
 
 pub Plan is Json

@@ -27,3 +27,18 @@ test "a trial ends when it's changed back" {
   plan.try_out(:reassign(:ticket(401), :asha))
   expect not plan.is_on_trial()
 }
+
+test "moving on is refused during a trial, and once the preview is out of date" {
+  var plan = Plan(sample_week())
+  shown = preview(plan.agreed)
+
+  // The next week would be the same, but this ticket is no longer among those that close.
+  plan.try_out(:remove(:ticket(401)))
+  expect not plan.move_on(shown)
+  plan.keep()
+  expect not plan.move_on(shown) and plan.agreed.number == 0
+
+  fresh = preview(plan.agreed)
+  expect plan.move_on(fresh) and plan.week() == fresh.next
+  expect not plan.move_on(fresh) and plan.agreed.number == 1
+}
