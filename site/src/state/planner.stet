@@ -4,6 +4,7 @@ import extra/undo
 import widgets/toasts
 import ../rules/changes { Change, changed }
 import ../rules/clashes { Clash, find_clashes }
+import ../rules/moving_on { Preview }
 import ../rules/offers { Offer }
 import ../rules/plan { Plan }
 import ../rules/sample { sample_week }
@@ -52,6 +53,16 @@ pub fn keep() {
 pub fn abandon() {
   update(it => it.abandon())
   toasts.show("The week is back as it was.")
+}
+
+pub fn move_on(shown: Preview) {
+  var has_moved = false
+  update(it => has_moved = it.move_on(shown))
+  if has_moved {
+    toasts.show("The new week has started.", kind: :success)
+  } else {
+    toasts.show("The plan has changed since that preview, so nothing was started.")
+  }
 }
 
 pub fn start_over() { update(it => it = Plan(sample_week())) }

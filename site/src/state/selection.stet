@@ -37,3 +37,10 @@ pub fn choose_job(chosen: Job) {
 }
 
 pub fn clear() { @choice = :nothing }
+
+// The same id or slot means something else on another week's board.
+task clear_when_the_week_changes {
+  restart on planner.week_number
+
+  clear()
+}

@@ -5,6 +5,7 @@ import ../state/planner
 import ../state/viewing
 import ../words
 import ./block_form { BlockForm }
+import ./next_week { NextWeek }
 import ./ticket_form { TicketForm }
 
 pub view Masthead() {
@@ -14,6 +15,7 @@ pub view Masthead() {
       <h1>"Shifts and Ticket Clocks"</h1>
       <p>{words.week_name(planner.week_number)}</p>
     </hgroup>
+    <NextWeek/>
     <div class="tools">
       <Tool label="Undo" disabled={not planner.can_undo} on.click={planner.step_back()}>
         <Icon name={icons.undo_2}/>

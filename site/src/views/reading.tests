@@ -35,3 +35,13 @@ pub fn add_ticket(tab: BrowserTab, customer: Str, owner: Str, starts: Str, withi
 }
 
 pub fn overdue(tab: BrowserTab) -> List<Text> { tab.texts(css(".overdue-ticket :is(b, small)")) }
+
+pub fn heading(tab: BrowserTab) -> Text { tab.texts(css("hgroup p"))[0] }
+
+// The lines of the preview's "carried" or "warnings".
+pub fn previewed(tab: BrowserTab, part: Str) -> List<Text> { tab.texts(css(".{part} :is(b, small)")) }
+
+pub fn move_on(tab: BrowserTab) {
+  tab.click("Start next week")
+  tab.click("Confirm")
+}
