@@ -44,6 +44,7 @@ aside { position: sticky; top: 10px; display: grid; gap: 10px; max-height: calc(
 .panel h2 { margin: 0; font-size: 1.1rem }
 .panel p { margin: 0 }
 .pair { display: grid; grid-template-columns: 1fr 1fr; align-items: start; gap: 8px }
+.whole-row { grid-column: 1 / -1 }
 
 /* The board is made of lines. Each has a name on the left, and a track on which bars are laid. */
 .line { display: grid; grid-template-columns: var(--names) 1fr }

@@ -66,7 +66,7 @@ test "a clock can start from 28 days before the board to the board's last half h
   tab = open_tab("/")
   tab.click("Add ticket")
   tab.type("Customer", "Harbor Clinic")
-  expect tab.texts(css("form > label option")).last() == "Week of 14–18 December 2026"
+  expect tab.texts(css(".whole-row option")).last() == "Week of 14–18 December 2026"
   tab.type("Opened", "Week of 14–18 December 2026")
   tab.type("Clock starts", "Mon 14 December 2026 at 00:00")
   expect tab.texts(css("dialog b")) == ["Overdue since Mon 14 December 2026 at 16:00."]

@@ -7,7 +7,8 @@ import ../state/viewing
 import ../words
 
 pub view TimePicker(label: Str, chosen: Int, earliest: Int = 0, latest: Int = week_end - 1, on.pick: Int) {
-  <label>
+  // In half a row, a date would push the time out of sight.
+  <label class.whole-row={words.needs_date(viewing.calendar, earliest)}>
     {label}
     <select value={chosen} on.change={on.pick(value)}>
       for slot in earliest..=latest {

@@ -14,7 +14,7 @@
 .work { inset-block: 8px; border-radius: 2px; background: var(--ink) }
 
 .deadline { inset-block: 1px; z-index: 1; border-right: 3px solid var(--ink) }
-.when, .off-board {
+.when, .caption {
   padding: 0 4px;
   border-radius: 4px;
   background: var(--wash);
@@ -24,16 +24,17 @@
 }
 .when { position: absolute; top: 2px; left: calc(100% + 5px); white-space: nowrap }
 .when.inward { left: auto; right: 2px }
-.off-board { white-space: normal }
+.caption { white-space: normal; text-align: start }
 
-/* A later deadline goes under the ribbon's end, so that it hides none of the work. */
+/* A caption goes under its ribbon, so that it hides none of the work. */
 .later { margin: 18px 2px 1px auto; text-align: end }
-.earlier { margin: 3px 2px; background: var(--warning-soft); color: var(--warning); font-weight: 700; text-align: start }
+.dated { margin: 20px 2px 1px }
+.earlier { margin: 3px 2px; background: var(--warning-soft); color: var(--warning); font-weight: 700 }
 .overdue .title { color: var(--warning); font-weight: 600 }
 
 .late { --soft: color-mix(in srgb, var(--alarm) 40%, var(--card)); --bold: var(--alarm); --ink: var(--alarm) }
 .late .title { color: var(--alarm); font-weight: 600 }
-.late :is(.when, .later) { background: var(--alarm); color: var(--card); font-weight: 700 }
+.late :is(.when, .caption) { background: var(--alarm); color: var(--card); font-weight: 700 }
 
 .chosen .name { background: color-mix(in srgb, var(--soft) 45%, var(--wash)) }
 .chosen .track { background: color-mix(in srgb, var(--soft) 30%, transparent) }

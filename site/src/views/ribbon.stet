@@ -13,6 +13,7 @@ pub view Ribbon(agent: Agent, progress: Progress) {
   (ticket, due) = (progress.ticket, progress.deadline)
   window = ticket.clock.window(planner.week_number)
   held = window.parts_where(slot => progress.holder_at(slot) == agent)
+  is_dated = words.needs_date(viewing.calendar, due)
   shortfall: Text = if progress.is_late() { " · {words.length(progress.left())} short" } else { "" }
 
   <button
@@ -43,25 +44,25 @@ pub view Ribbon(agent: Agent, progress: Progress) {
         }
         <Bar over={Span { from: due - 1, to: due }} class="deadline">
           room_needed = if progress.is_late() { 14.0 } else { 4.5 }
-          <span
-            class="when"
-            class.past-middle={viewing.position(due) > 55.0}
-            class.inward={viewing.position(due) + room_needed > 100.0}
-          >
-            if words.needs_date(viewing.calendar, due) {
-              "{words.moment(viewing.calendar, due)}{shortfall}"
-            } else {
+          if not is_dated {
+            <span
+              class="when"
+              class.past-middle={viewing.position(due) > 55.0}
+              class.inward={viewing.position(due) + room_needed > 100.0}
+            >
               "{words.time(viewing.calendar, due)}{shortfall}"
-            }
-          </span>
+            </span>
+          }
         </Bar>
       </span>
       if progress.is_overdue() {
-        <span class="off-board earlier">
+        <span class="caption earlier">
           "{words.due(viewing.calendar, due)} · {words.length(progress.left())} left"
         </span>
       } else if window.from < viewing.visible.to < due {
-        <span class="off-board later">"{words.due(viewing.calendar, due)}{shortfall}"</span>
+        <span class="caption later">"{words.due(viewing.calendar, due)}{shortfall}"</span>
+      } else if is_dated and viewing.visible.has(due - 1) {
+        <span class="caption dated">"{words.due(viewing.calendar, due)}{shortfall}"</span>
       }
     </span>
   </button>

@@ -44,9 +44,10 @@ test "so does one that runs off a day, but not one that ends at the edge or hasn
   expect tab.count(css("[data-ticket='410'] .later")) == 0
 }
 
-test "a flag has its date if that's the Sunday before the week" {
+test "a deadline on the board has its date if that's the Sunday before the week" {
   tab = open_tab("/")
   add_ticket(tab, "Harbor Clinic", "Leo", "Mon 00:00", "1 h", "1 h")
   tab.click("Toronto")
-  expect tab.texts(css("[data-ticket='415'] .when")) == ["Sun 10 January at 20:00 · 1 h short"]
+  expect tab.texts(css("[data-ticket='415'] :is(.when, .caption)"))
+    == ["Due Sun 10 January at 20:00 · 1 h short"]
 }

@@ -59,17 +59,15 @@ pub view TicketForm(on.close) {
       <div class="pair">
         <CustomerPicker chosen={edit @customer}/>
         <SkillPicker chosen={edit @skill}/>
-      </div>
-      <label>
-        "Opened"
-        <select value={@weeks_before} on.change={open_earlier(value)}>
-          <option value="0">"This week"</option>
-          for weeks in 1..=max_weeks_before {
-            <option value="{weeks}">"Week of {words.week_name(planner.week_number - weeks)}"</option>
-          }
-        </select>
-      </label>
-      <div class="pair">
+        <label class="whole-row">
+          "Opened"
+          <select value={@weeks_before} on.change={open_earlier(value)}>
+            <option value="0">"This week"</option>
+            for weeks in 1..=max_weeks_before {
+              <option value="{weeks}">"Week of {words.week_name(planner.week_number - weeks)}"</option>
+            }
+          </select>
+        </label>
         <TimePicker label="Clock starts" chosen={@starts} earliest={@choices.from} latest={@choices.to - 1} on.pick={@starts = value}/>
         <LengthPicker
           label="Promised within"
@@ -89,6 +87,7 @@ pub view TicketForm(on.close) {
         "Ticks: {words.support_hours(@customer)}. "
         <b>"{words.due(viewing.calendar, @window.to)}."</b>
         " The start and the deadline are in {viewing.zone.city} time."
+        if @weeks_before > 0 { " The work needed is what’s left as the board starts." }
       </p>
       <footer>
         <button type="button" on.click={on.close()}>"Cancel"</button>
