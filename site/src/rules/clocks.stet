@@ -2,7 +2,7 @@
 // leave can reach a deadline. It counts from the sample's Monday, so nor can moving on a week.
 import json { Json }
 import ./slots {
-  Span, WeekNumber, board_start, last_week, slots_per_hour, slots_per_week, week_end,
+  Span, WeekNumber, board_start, last_week, slots_per_day, slots_per_hour, slots_per_week, week_end,
 }
 import ./zones { Zone }
 
@@ -21,6 +21,18 @@ pub table Customer | label: Str       | zone: Zone | opens: Int | closes: Int | 
 pub fn Customer.is_supported(self, slot: Int) -> Bool {
   (day, time) = @zone.in_week(0).day_and_time(slot)
   @opens * slots_per_hour <= time < @closes * slots_per_hour and day.floor_mod(7) < @days
+}
+
+// Support neither opens nor closes between `slot` and this.
+fn Customer.steady_until(self, slot: Int) -> Int {
+  claim slot < result
+  claim every later in slot..result { @is_supported(later) == @is_supported(slot) }
+
+  time = @zone.in_week(0).time_of_day(slot)
+  (opens, closes) = (@opens * slots_per_hour, @closes * slots_per_hour)
+  next = if time < opens { opens } else if time < closes { closes } else { slots_per_day }
+  until = slot + next - time
+  if @zone.offset(until) == @zone.offset(slot) { until } else { slot + 1 }
 }
 
 pub const max_allowance = 96 * slots_per_hour
@@ -44,9 +56,15 @@ pub fn TicketClock.deadline(self) -> Int {
   claim ticks_before(self, result) == @allowance and @customer.is_supported(result - 1)
   claim @starts < result
 
-  var slot: Int = @starts, used = 0
+  var slot: Int = @starts, used = 0, is_ticking = false, until: Int = @starts
   while used < @allowance {
-    if @customer.is_supported(slot) { used += 1 }
+    // Reading the local clock in every slot would slow a drag.
+    if slot == until {
+      is_ticking = @customer.is_supported(slot)
+      until = @customer.steady_until(slot)
+    }
+
+    if is_ticking { used += 1 }
     slot += 1
   }
 

@@ -2,7 +2,7 @@
 // that it checks, it uses only the types, the tables and the sample week.
 import time { Date }
 import ./clashes { Clash, Trouble, find_clashes }
-import ./clocks { TicketClock }
+import ./clocks { Customer, TicketClock }
 import ./diaries { Purpose }
 import ./examples { already_open, busy_friday, crowded_week, moved_to, week_near_a_change }
 import ./sample { sample_week }
@@ -214,6 +214,16 @@ fn expect_agreement(week: Week) {
 
 test "any clock runs out when the model's does" (clock: TicketClock) {
   expect clock.deadline() == deadline(clock)
+}
+
+test "so does each that starts from Friday to Sunday when the clocks change" {
+  (customer, week) = (Customer.all[each(0..7)], each(8, 10, 41, 42))
+  for starts in week * 336 + 4 * 48..(week + 1) * 336 {
+    for allowance in [1, 17, 48, 192] {
+      clock = TicketClock { customer, starts, allowance }
+      expect clock.deadline() == deadline(clock)
+    }
+  }
 }
 
 test "a crowded week has the model's forecast and clashes" (seed: u32) {

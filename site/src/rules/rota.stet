@@ -1,6 +1,6 @@
 // The usual shifts, which each new board starts with, and which stand in for the weeks after it.
 import ./changes { apply }
-import ./slots { Span, WeekNumber, slots_per_hour, week_end, workdays }
+import ./slots { Span, WeekNumber, slots_per_day, slots_per_hour, week_end, workdays }
 import ./team { Agent }
 import ./week { Block, Week }
 import ./zones { utc_slot_at }
@@ -16,10 +16,11 @@ pub table usual_hours(agent: Agent) -> (Int, Int) {
   :leo   => (1000, 1800)
 }
 
-// The same hours, in slots past the office's midnight.
-const local_shifts = Agent.all.map(agent => {
+// Each agent's Monday shift outside summer time.
+const winter_shifts = Agent.all.map(agent => {
   (from, to) = usual_hours(agent)
-  (utc_slot_at(0, from), utc_slot_at(0, to))
+  office = agent.office.in_week(0)
+  Span { from: office.slot_at(0, from), to: office.slot_at(0, to) }
 })
 
 const hours_before_break = 4
@@ -65,8 +66,13 @@ pub fn is_assumed_free(week: WeekNumber, agent: Agent, slot: Int) -> Bool {
   // The guess never stands in for the board, so it can't make up for a day off.
   claim if result { slot >= week_end }
 
-  (day, time) = agent.office.in_week(week).day_and_time(slot)
-  (from, to) = local_shifts[Int(agent)]
-  is_break = (time - from) / slots_per_hour == hours_before_break
-  day >= 7 and day % 7 < workdays and from <= time < to and not is_break
+  // The forecast asks about every night and weekend, so those are ruled out before the season is
+  // looked up. Time is counted from when the shift would start in summer time.
+  shift = winter_shifts[Int(agent)]
+  elapsed = slot - (shift.from - slots_per_hour)
+  (day, time) = (elapsed / slots_per_day, elapsed % slots_per_day)
+  if day < 7 or day % 7 >= workdays or time >= slots_per_hour + shift.length() { return false }
+
+  into = if agent.office.is_summer_in(week + day / 7) { time } else { time - slots_per_hour }
+  0 <= into < shift.length() and into / slots_per_hour != hours_before_break
 }

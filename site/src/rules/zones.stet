@@ -25,18 +25,18 @@ pub fn Zone.offset(self, slot: Int) -> Int {
   if into < sunday + change { offset } else { @offset_on_monday(week + 1) }
 }
 
-// Weeks are counted from the sample's.
 fn Zone.offset_on_monday(self, week: Int) -> Int {
-  // The day before the sample's Monday is 1,045 days after 1 March 2024, and four years have 1,461.
-  // A leap day comes out as 1 March, which is in winter too.
-  day_before = (1045 + 7 * week).floor_mod(1461) % 365
-  @winter_offset + if ends_in_summer(@summer_time, day_before) { slots_per_hour } else { 0 }
+  @winter_offset + if @is_summer_in(week) { slots_per_hour } else { 0 }
 }
 
-// Whether a Sunday that's so many days after 1 March ends in summer time. Each range runs from the
-// earliest date that the spring's Sunday can have, up to the earliest that the autumn's can.
-fn ends_in_summer(rule: SummerTime, day: Int) -> Bool {
-  match rule {
+// Whether it's summer time from a week's Monday to its Saturday. Weeks count from the sample's.
+pub fn Zone.is_summer_in(self, week: Int) -> Bool {
+  // The Sunday before the week is so many days after 1 March. The sample's is 1,045 days after that
+  // of 2024, and four years have 1,461. A leap day comes out as 1 March, which is in winter too.
+  day = (1045 + 7 * week).floor_mod(1461) % 365
+
+  // Each range runs from the earliest date that the spring's change can have, to the autumn's.
+  match @summer_time {
     :american => 7 <= day < 245   // From 8 March up to 1 November.
     :european => 24 <= day < 238  // From 25 March up to 25 October.
     :unobserved => false
