@@ -19,8 +19,9 @@ pub table Customer | label: Str       | zone: Zone | opens: Int | closes: Int | 
 }
 
 pub fn Customer.is_supported(self, slot: Int) -> Bool {
-  (day, time) = @zone.in_week(0).day_and_time(slot)
-  @opens * slots_per_hour <= time < @closes * slots_per_hour and day.floor_mod(7) < @days
+  local = @zone.time_of_week(slot)
+  (day, time) = (local / slots_per_day, local % slots_per_day)
+  @opens * slots_per_hour <= time < @closes * slots_per_hour and day < @days
 }
 
 // Support neither opens nor closes between `slot` and this.
@@ -28,7 +29,7 @@ fn Customer.steady_until(self, slot: Int) -> Int {
   claim slot < result
   claim every later in slot..result { @is_supported(later) == @is_supported(slot) }
 
-  time = @zone.in_week(0).time_of_day(slot)
+  time = @zone.time_of_week(slot) % slots_per_day
   (opens, closes) = (@opens * slots_per_hour, @closes * slots_per_hour)
   next = if time < opens { opens } else if time < closes { closes } else { slots_per_day }
   until = slot + next - time
@@ -58,12 +59,18 @@ pub fn TicketClock.deadline(self) -> Int {
 
   var slot: Int = @starts, used = 0, is_ticking = false, until: Int = @starts
   while used < @allowance {
+    invariant @starts <= slot <= until and used <= @allowance
+    invariant every later in slot..until { @customer.is_supported(later) == is_ticking }
+    invariant used == ticks_before(self, slot)
+    invariant if used == @allowance { @customer.is_supported(slot - 1) }
+
     // Reading the local clock in every slot would slow a drag.
     if slot == until {
       is_ticking = @customer.is_supported(slot)
       until = @customer.steady_until(slot)
     }
 
+    prove is_ticking == @customer.is_supported(slot)
     if is_ticking { used += 1 }
     slot += 1
   }
@@ -82,6 +89,8 @@ pub fn TicketClock.used_before(self, week: WeekNumber) -> Int {
 
   var used = 0
   for slot in @starts..min(board_start(week), @deadline()) {
+    invariant used == ticks_before(self, slot)
+
     if @customer.is_supported(slot) { used += 1 }
   }
 

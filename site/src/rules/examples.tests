@@ -72,7 +72,9 @@ pub fn crowded_week(seed: u64) -> Week {
 
 // The sample week's Friday alone, with tickets that fall due at any time up to three weeks later.
 // They fall to three agents, who often have no room for them all.
-pub fn busy_friday(seed: u64) -> Week { busy_day(seed, 4, starts: Span { from: 4 * 48, to: 5 * 48 }) }
+pub fn busy_friday(seed: u64) -> Week {
+  busy_day(seed, 4, starts: Span { from: 4 * 48, to: 5 * 48 })
+}
 
 // The same for a Monday, whose tickets may have started, and even run out, before the board.
 pub fn already_open(seed: u64) -> Week {

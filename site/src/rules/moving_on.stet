@@ -37,7 +37,12 @@ pub fn next_week(week: Week) -> Week {
   }
 
   var tickets = Map<Int, Ticket>()
-  for progress in forecast(week) {
+  work = forecast(week)
+  prove every it in work { it.holder_at(week_end) == last_holder(week, it.ticket) }
+  for at, progress in work {
+    invariant every seen in work[..at] { tickets.get(seen.id) == carried_over(seen) }
+    invariant every id, _ in tickets { work[..at].any(it => it.id == id) }
+
     if carried_over(progress) is some(ticket) { tickets[progress.id] = ticket }
   }
 
@@ -46,6 +51,9 @@ pub fn next_week(week: Week) -> Week {
 }
 
 fn carried_over(progress: Progress) -> Ticket? {
+  claim progress.worked.count(slot => slot < week_end) + (result?.effort else 0)
+    == progress.ticket.effort
+
   // Work that was only counted on assumed shifts hasn't been done.
   effort = progress.left() + progress.assumed()
   if effort == 0 { return none }

@@ -22,7 +22,9 @@ pub fn sample_week() -> Week {
 fn start_leo_late(edit week: Week) {
   late = local_span(:leo, 4, 1130, 1800)
   for id, it in copy week.blocks {
-    if it.owner == :leo and it.kind == :shift and it.span.meets(late) { week.blocks[id].span = late }
+    if it.owner == :leo and it.kind == :shift and it.span.meets(late) {
+      week.blocks[id].span = late
+    }
   }
 }
 

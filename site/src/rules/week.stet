@@ -1,6 +1,8 @@
 import json { Json }
 import ./clocks { Customer, TicketClock }
-import ./slots { Day, Period, Slot, Span, WeekNumber, slots_per_hour }
+import ./slots {
+  Day, Period, Slot, Span, WeekNumber, slots_per_day, slots_per_hour, slots_per_week,
+}
 import ./team { Agent, Skill }
 
 // A job's owner and a colleague meet for the half hour `at`, and then the job is the colleague's.
@@ -31,7 +33,9 @@ pub data Ticket {
 pub data Leave { agent: Agent, day: Day }
 
 pub fn Leave.span(self, week: WeekNumber) -> Span {
-  claim every slot: Int {
+  claim never panics
+  claim -slots_per_day <= result.from and result.to <= slots_per_week
+  claim every slot in -slots_per_day..slots_per_week {
     result.has(slot) == (@agent.office.in_week(week).day_of(slot) == @day)
   }
 

@@ -58,7 +58,9 @@ spec fn is_possible(week: Week, progress: Progress) -> Bool {
     and progress.handover == attended(week, ticket.owner, ticket.handover)
     and worked.size <= ticket.effort
     and (every i in 1..worked.size { worked[i - 1] < worked[i] })
-    and every slot in worked { could_work(week, progress, slot) }
+    and every slot in worked {
+      0 <= slot < progress.deadline and could_work(week, progress, slot)
+    }
 }
 
 spec fn are_apart(first: Progress, second: Progress) -> Bool {
@@ -116,8 +118,7 @@ pub fn forecast(week: Week) -> List<Progress> {
 
   // No work is counted from before the board, and an overdue ticket takes nobody's time.
   claim every progress in result {
-    progress.worked.all(slot => slot >= 0)
-      and if progress.is_overdue() { progress.worked.is_empty() }
+    every slot in progress.worked { slot >= 0 and not progress.is_overdue() }
   }
 
   var queue = week.tickets.map((id, ticket) => (ticket.clock.deadline_in(week.number), id))
@@ -125,7 +126,8 @@ pub fn forecast(week: Week) -> List<Progress> {
   diaries = Agent.all.map(agent => diary(week, agent))
   var done = List<Progress>()
   for at, (deadline, id) in queue {
-    invariant done.size == at
+    invariant done.size == at and every it in done { is_possible(week, it) }
+    invariant every i in 0..at { wastes_no_time(week, done[i], done[..i]) }
     invariant every i in 0..at {
       done[i].id == queue[i].1 and week.tickets.get(done[i].id) == done[i].ticket
     }
@@ -161,6 +163,7 @@ fn work_on(
   taken = taken_slots(progress, more_urgent)
   first = max(ticket.clock.start_in(week.number), 0)
   for slot in first..deadline {
+    invariant is_possible(week, progress) and every seen in progress.worked { seen < slot }
     invariant every seen in first..slot {
       if could_work(week, progress, seen) { progress.worked.has(seen) or taken.has(seen) }
     }

@@ -43,6 +43,11 @@ pub fn Zone.is_summer_in(self, week: Int) -> Bool {
   }
 }
 
+// How many slots past Monday's midnight this city's clocks say that it is.
+pub fn Zone.time_of_week(self, slot: Int) -> Int {
+  (slot.floor_mod(slots_per_week) + @offset(slot)).floor_mod(slots_per_week)
+}
+
 // Reads the slots of one week's board by one city's clock.
 pub data Calendar { zone: Zone, week: WeekNumber }
 
@@ -50,19 +55,15 @@ pub fn Zone.in_week(self, week: WeekNumber) -> Calendar { Calendar { zone: self,
 
 pub fn Calendar.offset(self, slot: Int) -> Int { @zone.offset(board_start(@week) + slot) }
 
-// The day in this city, counted from the week's Monday, and how many slots past midnight its clocks
-// say that it is.
-pub fn Calendar.day_and_time(self, slot: Int) -> (Int, Int) {
-  local = slot + @offset(slot)
-  (local.floor_div(slots_per_day), local.floor_mod(slots_per_day))
-}
-
-pub fn Calendar.day_of(self, slot: Int) -> Int { @day_and_time(slot).0 }
+// The day in this city, counted from the week's Monday.
+pub fn Calendar.day_of(self, slot: Int) -> Int { (slot + @offset(slot)).floor_div(slots_per_day) }
 
 // The day of the week in this city, from 0 for Monday to 6 for Sunday.
 pub fn Calendar.weekday(self, slot: Int) -> Int { @day_of(slot).floor_mod(7) }
 
-pub fn Calendar.time_of_day(self, slot: Int) -> Int { @day_and_time(slot).1 }
+pub fn Calendar.time_of_day(self, slot: Int) -> Int {
+  (slot + @offset(slot)).floor_mod(slots_per_day)
+}
 
 // A day from midnight to midnight in this city.
 pub fn Calendar.day(self, day: Int) -> Span {

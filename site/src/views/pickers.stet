@@ -6,7 +6,13 @@ import ../rules/team { Agent, Skill, has_skill }
 import ../state/viewing
 import ../words
 
-pub view TimePicker(label: Str, chosen: Int, earliest: Int = 0, latest: Int = week_end - 1, on.pick: Int) {
+pub view TimePicker(
+  label: Str,
+  chosen: Int,
+  earliest: Int = 0,
+  latest: Int = week_end - 1,
+  on.pick: Int,
+) {
   // In half a row, a date would push the time out of sight.
   <label class.whole-row={words.needs_date(viewing.calendar, earliest)}>
     {label}

@@ -22,7 +22,15 @@ pub fn headlines(tab: BrowserTab) -> List<Text> { tab.texts(css(".clash .headlin
 
 pub fn select_clash(tab: BrowserTab, headline: Str) { tab.click(css(".headline", text: headline)) }
 
-pub fn add_ticket(tab: BrowserTab, customer: Str, owner: Str, starts: Str, within: Str, work: Str, opened: Str = "This week") {
+pub fn add_ticket(
+  tab: BrowserTab,
+  customer: Str,
+  owner: Str,
+  starts: Str,
+  within: Str,
+  work: Str,
+  opened: Str = "This week",
+) {
   tab.click("Add ticket")
   tab.type("Title", "Wrong total")
   tab.type("Customer", customer)
@@ -39,7 +47,9 @@ pub fn overdue(tab: BrowserTab) -> List<Text> { tab.texts(css(".overdue-ticket :
 pub fn heading(tab: BrowserTab) -> Text { tab.texts(css("hgroup p"))[0] }
 
 // The lines of the preview's "carried" or "warnings".
-pub fn previewed(tab: BrowserTab, part: Str) -> List<Text> { tab.texts(css(".{part} :is(b, small)")) }
+pub fn previewed(tab: BrowserTab, part: Str) -> List<Text> {
+  tab.texts(css(".{part} :is(b, small)"))
+}
 
 pub fn move_on(tab: BrowserTab) {
   tab.click("Start next week")

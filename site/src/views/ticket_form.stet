@@ -64,11 +64,19 @@ pub view TicketForm(on.close) {
           <select value={@weeks_before} on.change={open_earlier(value)}>
             <option value="0">"This week"</option>
             for weeks in 1..=max_weeks_before {
-              <option value="{weeks}">"Week of {words.week_name(planner.week_number - weeks)}"</option>
+              <option value="{weeks}">
+                "Week of {words.week_name(planner.week_number - weeks)}"
+              </option>
             }
           </select>
         </label>
-        <TimePicker label="Clock starts" chosen={@starts} earliest={@choices.from} latest={@choices.to - 1} on.pick={@starts = value}/>
+        <TimePicker
+          label="Clock starts"
+          chosen={@starts}
+          earliest={@choices.from}
+          latest={@choices.to - 1}
+          on.pick={@starts = value}
+        />
         <LengthPicker
           label="Promised within"
           chosen={@allowance}
