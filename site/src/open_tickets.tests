@@ -92,3 +92,17 @@ test "either of the two hours from 01:00 can be picked on the night that the clo
   )
   expect tab.texts(css(".outlook b")) == ["Due {due}."]
 }
+
+test "adding a ticket that ran out on Sunday leaves the whole week in view" {
+  tab = open_week(Week {})
+  add_ticket(
+    tab,
+    "Harbor Clinic",
+    "Leo",
+    "Sun 10 January at 12:00",
+    "1 h",
+    "1 h",
+    opened: "Week of 4–8 January 2027",
+  )
+  expect tab.is_visible("1 overdue") and tab.texts(css("[aria-selected='true']")) == ["Week"]
+}

@@ -47,7 +47,9 @@ pub view TicketForm(on.close) {
     }
 
     planner.try_out(:open_ticket(ticket))
-    viewing.bring_into_view(@window)
+
+    // An overdue ticket is in its lane whichever day is shown.
+    if @window.to > 0 { viewing.bring_into_view(@window) }
     selection.choose_job(:ticket(id))
     on.close()
   }
