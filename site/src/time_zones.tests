@@ -1,10 +1,10 @@
 import json
 import test_tabs { BrowserTab, css, open_tab }
 import ./rules/clashes { find_clashes }
-import ./rules/examples { crowded_week }
+import ./rules/examples { already_open, crowded_week, moved_to }
 import ./rules/plan { Plan }
 import ./rules/week { Leave, Week }
-import ./views/reading { headlines, select_clash }
+import ./views/reading { headlines, open_week, select_clash }
 
 with test_tabs
 
@@ -61,6 +61,20 @@ test "in a crowded week on trial, another zone only renames the times" {
         else => local_time(clash.span.from, ahead)
       })
     }
+  }
+}
+
+test "nor does it change a clash or what's overdue in a week next to a change of the clocks" {
+  set_time_limit(120s)
+  (seed, number) = each((u64(1), 8), (u64(4), 42))
+  week = moved_to(already_open(seed), number)
+  tab = open_week(week)
+  wording = css(".clash .headline, .overdue-ticket b")
+  (worded, drawn) = (tab.texts(wording), deadlines_and_marks(tab, week))
+  expect worded.any(it => it.contains("runs out"))
+  for city in ["Toronto", "Bengaluru"] {
+    tab.click(city)
+    expect tab.texts(wording) == worded and deadlines_and_marks(tab, week) == drawn
   }
 }
 
