@@ -23,8 +23,8 @@ experimental, and has only been tried in Chromium.
 
 ## The rules that it keeps
 
-The proofs are about the code in site/src/rules, for calls that return. What the page draws and how
-it words things, its handlers, undo and saving are only tested.
+The proofs are about the code in site/src/rules, for calls that return, and hold in every week. What
+the page draws and how it words things, its handlers, undo and saving are only tested.
 
 **Reassigning a ticket never resets or extends its clock.** It's proved that no change of any kind
 alters an open ticket's clock, and that a deadline falls just when the promised support time is used
@@ -35,7 +35,7 @@ a customer's local hours into UTC is only tested.
 **Changing the displayed time zone changes no deadline or clash.** This is tested, and isn't a
 proof. The rules count half hours in UTC, and the compiler lets only the views use the displayed
 zone (package.stet). The tests switch zones on the sample week, on crowded weeks that are on trial,
-on deadlines at the weekend and after it, and between edits.
+on deadlines at the weekend and after it, around a change of the clocks, and between edits.
 
 **A suggested handover never creates a new clash.** This is checked on every call: each suggestion
 is played out on a copy of the week before it's shown, and again as it's taken. That check is
@@ -62,6 +62,17 @@ choosing the best of several meetings are only tested.
 the agreed week, and that abandoning shows that week again. Undo and starting over replace the whole
 plan, and are outside that proof.
 
+**Moving on loses no unfinished work and moves no deadline.** It's proved of every move that, for
+each ticket, the forecast's work on the old board plus the work carried is what it needed. So is
+that a carried ticket keeps its number, title, skill, clock and deadline, goes to whoever held it
+last, and has no handover, that no ticket is made up, and that no booking or leave carries over.
+What the usual week has in it is only tested, in all 312 weeks.
+
+**The week that you get is the one that the preview described.** The preview is worked out again as
+you confirm, and nothing starts if it differs. It's proved that a current preview is accepted unless
+there's a trial or no later week, that the new week is then the preview's, with its forecast and
+clashes, and that the tickets listed as closing are just those that go.
+
 Those rest on the following, which are proved:
 
 - **The list of clashes misses nothing and makes nothing up,** for late tickets and how short they
@@ -71,7 +82,10 @@ Those rest on the following, which are proved:
 - **The forecast** covers every ticket, counts only work that its holder is free for, or is assumed
   to be, between the clock's start and its deadline, and has nobody on two tickets at once. A ticket
   gets every such half hour until it's done, unless a more urgent one has it. No time on the board
-  is assumed.
+  is assumed, and no work is counted from before it.
+- **An overdue ticket** isn't a clash and gets no work. The time that a clock had used before the
+  board is its support time from its start to the board's, or to its deadline if that's sooner.
+- **A day of leave** is just that day on its office's clock.
 - **A missed handover** gives nobody any work. Its callback is in the owner's diary alone, and all
   that's done on its ticket is done in the owner's time.
 - **A green day off** adds no clash and makes none worse, so it puts no ticket behind, whenever it's
@@ -83,7 +97,8 @@ Those rest on the following, which are proved:
 These are only tested:
 
 - The fixed tables of support hours, offsets, offices, skills and phone hours, which the proofs take
-  as given. The tests have them worked out by hand.
+  as given. The tests have them worked out by hand. Summer time is compared with the calendar's
+  Sundays, in every half hour from December 2026 to January 2033.
 - That the assumed shifts and breaks are the usual ones, and how much work rests on them.
 - That each clash is listed once, unbroken and in order. The deadlines, the forecast and the whole
   list are compared with a plain model, in model.tests, on generated weeks.
@@ -112,25 +127,26 @@ These are only tested:
 ## Tickets that are already open
 
 - The board runs from Monday 00:00 to Friday 24:00 UTC. A new ticket's clock may start up to 28 days
-  before it. Its work needed is what's left as the board starts, and no earlier work is counted.
+  before it, in the week that you pick under **Opened**. Its work needed is what's left as the board
+  starts, and no earlier work is counted.
 - Such a ticket, new or carried, comes in from the left edge, and its details say how much promised
   time was used before the board. It counts in the forecast, day colors and offers like any other.
 - A ticket is **overdue** if its deadline is at or before the board's start. It shows in its owner's
   lane and in a list of its own, with its deadline and the work left. It isn't a clash, takes
-  nobody's time and colors no day. It can be reassigned, re-estimated or closed, and is carried every
-  week until it's closed.
+  nobody's time and colors no day. It can be reassigned, re-estimated or closed, and is carried
+  every week until it's closed.
 
 ## Summer time and dates
 
 - Toronto and Chicago are an hour ahead from 02:00 local time on March's second Sunday to 02:00
   local time on November's first. Lisbon and Berlin are from 01:00 UTC on March's last Sunday to
   01:00 UTC on October's last. Bengaluru and Singapore never change.
-- Support hours, usual and assumed shifts, and leave follow the local clock. Each displayed time uses
-  the offset in force at that moment. A promise counts hours that really pass.
+- Support hours, usual and assumed shifts, and leave follow the local clock. Each displayed time
+  uses the offset in force at that moment. A promise counts hours that really pass.
 - The phones are open from 05:00 to 19:00 UTC all year, and their rota is fixed in UTC too.
 - The heading names the week. A time outside its Monday to Sunday, in the displayed zone, shows its
-  date, and its year if that isn't the Monday's. That goes for the start of a shift as for a clock's.
-  The preview words its times as the new week will.
+  date, and its year if that isn't the Monday's. That goes for the start of a shift as for a
+  clock's. The preview words its times as the new week will.
 - A ribbon that runs off the right edge, of the week or of a day, shows its deadline and any
   shortfall there. Any other flag takes its day from the ruler above it, unless it needs a date.
 
@@ -140,8 +156,8 @@ These are only tested:
 - A day's tab shows the desk's day, from Bengaluru's morning to Toronto's evening, in any zone.
   Leave runs from midnight to midnight in the agent's own office.
 - Agents spend unbooked shift time on whichever ticket is due first, even while its clock is paused,
-  but not before it starts. A tie goes to the older ticket. Work that's left when a clock runs out
-  is reported, and not scheduled.
+  but not before it starts. A tie goes to the ticket that was added first. Work that's left when a
+  clock runs out is reported, and not scheduled.
 - Every clock is followed to its deadline, however far off, and any of them can be a clash. Day
   colors, **Who can be off?** and offers count them all.
 - From the following Monday on, each agent is assumed to work their usual shift on weekdays, with an
