@@ -16,6 +16,7 @@ experimental, and has only been tried in Chromium.
 - **Drag a shift** or its edge, and watch the clashes change. Open a day to drag breaks and phone
   duty too. The arrow keys move a block, Shift and an arrow resize it, and Escape drops a drag.
 - **Select a clash** to see who could take the work over and when, and why the others can't.
+  **Meet at** picks another time for a handover.
 - **Select a ticket or a block** to reassign, change or remove it. You can add new ones too.
 - Every change is a **trial** until you keep it or abandon it. Undo takes back either choice.
 - **Start next week** shows what would close, what would be carried and what would clash, and then
@@ -109,6 +110,22 @@ These are only tested:
 - What's left of a phone duty once part of it is covered, which other days are amber or red, spare
   time, and the trial's counts of new and settled clashes.
 
+## Picking the time of a handover
+
+- An offer to hand over a ticket or a callback has a list, **Meet at**, of the half hours in the
+  stretch that it shows, earliest first, with their day and time in the displayed zone. It starts on
+  the suggested time. Where there's only one time to pick, there's no list.
+- **The list leaves out a half hour at which the handover couldn't be offered,** because it would
+  cause a clash, make one worse, split one or not help. The card then says so. Being free isn't
+  enough: with Ravi off on Thursday, he and Marta are free until Wed 13:00, but from noon he needs
+  all his time for #404.
+- A pick updates its own card: when they'd meet, and whether that settles the clash or how short it
+  leaves it. The cards keep their order. **Hand to …** books the picked time, in the trial, as one
+  step of undo.
+- A pick alone starts no trial, isn't saved and isn't a step of undo. It stays when you switch zones
+  or tabs. It's forgotten when you leave the clash, or when anything in the week on show changes,
+  even by undo, in another tab or during a drag.
+
 ## Moving on to the next week
 
 - The first week is the sample, 11–15 January 2027, and the last is 27–31 December 2032. **Start
@@ -173,7 +190,7 @@ These are only tested:
   clashes, the day colors, the board and its details. The missed handover is a clash, stays booked,
   and takes effect again once both are there. Meanwhile a callback isn't also listed as coming
   before it. A handover that's only double-booked takes place. An offer to plan a ticket's missed
-  handover again picks the meeting that leaves the ticket least short.
+  handover again suggests the meeting that leaves the ticket least short.
 - A callback counts as missed if any part of it is outside working time. The clash covers that part,
   so it gets worse as more is lost.
 - Anybody can answer the phones, and covering them needs no handover. A colleague is offered for the
