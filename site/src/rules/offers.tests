@@ -61,6 +61,31 @@ test "a missed handover is planned again for when it saves the most of its ticke
     and offer.change == :hand_over(:ticket(1), Handover { to: :marta, at: 17 })
 }
 
+// Inês and Marta both start at 10. Inês leaves at 13, an hour short on a clock that starts at 11.
+// Gives each slot in which they could meet, and how many slots short that would leave the ticket.
+fn choices_if_marta_stays(until: Int, others: List<Ticket>) -> List<(Int, Int)> {
+  martas = Block { owner: :marta, kind: :shift, span: Span { from: 20, to: until } }
+  week = week_of([block(:ines, :shift, 10, 13), martas], [ticket(:ines, 11, 20, 3)] + others)
+  clash = Clash { trouble: :late(1, 2), span: Span { from: 39, to: 40 } }
+  :offer(offer) = ask(week, clash, :job(:ticket(1)), :marta) else panic("she should be offered")
+  expect offer.stretch == hours(10, 13)
+  meeting_choices(week, clash, offer).map(((at, it)) => (Int(at), it.remains?.size() else 0))
+}
+
+test "each time in the stretch has its own outcome" {
+  // From 11, the meeting takes half an hour from the work.
+  expect choices_if_marta_stays(28, []) == [(20, 0), (21, 0), (22, 1), (23, 1), (24, 1), (25, 1)]
+}
+
+test "a time that wouldn't help is left out" {
+  expect choices_if_marta_stays(27, []) == [(20, 1), (21, 1)]
+}
+
+test "so is one that would make another ticket late, even in the middle of the stretch" {
+  expect choices_if_marta_stays(32, [ticket(:marta, 11, 12, 1)])
+    == [(20, 0), (21, 0), (24, 0), (25, 0)]
+}
+
 test "phone cover isn't offered if it would split the gap in two" {
   week = week_of([block(:ines, :shift, 8, 12), block(:noor, :shift, 13, 21)], [])
   gap = find_clashes(week)[0]
@@ -227,6 +252,23 @@ fn expect_harmless_offers(week: Week) {
       after = harms(changed(week, offer.change))
       expect after.filter(harm => not before.has(harm)) == []
       expect after.size < before.size
+    }
+  }
+}
+
+test "nor at any other time that she could pick" (seed: u64) {
+  set_time_limit(120s)
+  week = [crowded_week(seed), busy_friday(seed), already_open(seed)][Int(seed % 3)]
+  before = harms(week)
+  for clash in find_clashes(week) {
+    for (_, offer) in find_remedies(week, clash).flat_map(it => it.offers()) {
+      choices = meeting_choices(week, clash, offer)
+      expect choices.any(it => it.1 == offer) == (offer.change is :hand_over(_, some(_)))
+      for (_, choice) in choices {
+        after = harms(changed(week, choice.change))
+        expect after.filter(harm => not before.has(harm)) == []
+        expect after.size < before.size
+      }
     }
   }
 }
