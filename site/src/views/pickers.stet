@@ -24,6 +24,15 @@ pub view TimePicker(
   </label>
 }
 
+pub view MeetingPicker(chosen: Int, times: [Int], on.pick: Int) {
+  <label>
+    "Meet at"
+    <select value={chosen} on.change={on.pick(value)}>
+      for slot in times { <option value="{slot}">{time_option(slot)}</option> }
+    </select>
+  </label>
+}
+
 // When the clocks go back, an hour's times come round twice.
 fn time_option(slot: Int) -> Text {
   is_repeat = viewing.calendar.offset(slot) < viewing.calendar.offset(slot - slots_per_hour)

@@ -3,7 +3,10 @@ h3 { margin: 6px 0 2px; padding-top: 8px; border-top: 1px solid var(--border); f
 h3:first-child { margin-top: 0 }
 
 .offer { display: grid; grid-template-columns: auto 1fr; gap: 2px 9px; padding: 8px; border: 1px solid var(--soft); border-radius: 9px; background: var(--wash); line-height: 1.3 }
+.offer > :global(:not(.avatar)) { grid-column: 2 }
 .offer :global(.avatar) { grid-row: span 3 }
+.offer :global(label) { display: flex; flex-wrap: wrap; align-items: center; gap: 2px 8px; margin-top: 4px }
+.offer :global(select) { width: auto }
 .offer small { color: var(--muted-foreground) }
 .offer button { justify-self: start; margin-top: 4px; border-color: transparent; background: var(--ink); color: var(--card) }
 

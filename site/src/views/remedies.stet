@@ -1,12 +1,13 @@
 // The colleagues who could settle the selected clash, and why the others can't.
 import avatar { Avatar }
 import ../clash_words
-import ../rules/offers { Answer, Offer, Remedy }
+import ../rules/offers { Answer, Offer, Remedy, meeting_choices }
 import ../rules/team { Agent }
 import ../state/planner
 import ../state/selection
 import ../state/viewing
 import ../words
+import ./pickers { MeetingPicker }
 
 pub view Remedies() {
   <div class="remedies">
@@ -28,21 +29,52 @@ view Colleagues(remedy: Remedy) {
   </h3>
   for (colleague, answer) in remedy.answers key colleague {
     if answer is :offer(offer) {
-      <OfferCard colleague={colleague} offer={offer}/>
+      <OfferCard colleague={colleague} suggested={offer}/>
     } else {
       <p class="refusal"><b>{colleague.label}</b>" {outcome(answer)}"</p>
     }
   }
 }
 
-view OfferCard(colleague: Agent, offer: Offer) {
-  (terms, label) = offer_words(colleague.label, offer)
+// The pick is the card's own, so it never reaches the plan, and it goes when the clash is left.
+view OfferCard(colleague: Agent, suggested: Offer) {
+  var pick: Int? = none
+  live choices = if selection.clash is some(clash) {
+    meeting_choices(planner.week, clash, suggested)
+  } else {
+    []
+  }
 
-  <div class="offer agent {colleague.name}">
+  // The words, the list and the button all use this, so what's booked is what was shown.
+  live offer = @choices.first_where(it => it.0 == @pick)?.1 else suggested
+
+  task forget_when_the_week_changes {
+    restart on planner.week
+
+    @pick = none
+  }
+
+  (terms, label) = offer_words(colleague.label, @offer)
+
+  <div class="offer agent {colleague.name}" role="group" aria-label="{colleague.label}’s offer">
     <Avatar name={colleague.label}/>
-    <p class="outcome"><b>{colleague.label}</b>" {outcome(:offer(offer))}"</p>
+    <p class="outcome"><b>{colleague.label}</b>" {outcome(:offer(@offer))}"</p>
     <small>{terms}</small>
-    <button class="small" on.click={accept(offer, event)}>{label}</button>
+    if @offer.change is :hand_over(_, some(handover)) and @offer.stretch is some(stretch) {
+      if @choices.size > 1 {
+        <MeetingPicker
+          chosen={handover.at}
+          times={@choices.map(it => Int(it.0))}
+          on.pick={@pick = value}
+        />
+      }
+      if @choices.size < stretch.length() {
+        <small class="left-out">
+          "The rest of that stretch would cause a clash, or wouldn’t help."
+        </small>
+      }
+    }
+    <button class="small" on.click={accept(@offer, event)}>{label}</button>
   </div>
 }
 

@@ -1,0 +1,162 @@
+import json
+import test_tabs { BrowserTab, css, open_tab }
+import ./rules/sample { sample_week }
+import ./rules/plan { Plan }
+import ./views/reading { add_ticket, heading, headlines, move_on, open_week, select_clash }
+
+with test_tabs
+
+const late_router = "#411 runs out 1½ h short"
+
+fn times(tab: BrowserTab, agent: Str) -> List<Text> { tab.texts(css(".offer.{agent} option")) }
+
+// The text of the option that the agent's list is on.
+fn picked(tab: BrowserTab, agent: Str) -> Text {
+  slot = tab.value(css(".offer.{agent} select"))
+  tab.texts(css(".offer.{agent} option[value='{slot}']"))[0]
+}
+
+fn pick(tab: BrowserTab, agent: Str, time: Str) { tab.type(css(".offer.{agent} select"), time) }
+
+fn outcomes(tab: BrowserTab) -> List<Text> { tab.texts(css(".offer .outcome")) }
+
+test "a handover is booked at the picked time, as one step of undo" {
+  tab = open_tab("/")
+  before = headlines(tab)
+  select_clash(tab, late_router)
+  expect times(tab, "marta") == ["Wed 15:00", "Wed 15:30", "Wed 16:00", "Wed 16:30"]
+  expect picked(tab, "marta") == "Wed 16:30"
+  tab.type("Meet at", "Wed 15:00")
+  expect outcomes(tab) == ["Marta settles it"]
+  expect tab.texts(css(".offer > small"))
+    == ["Both are free Wed 15:00–17:00. They’d meet at 15:00 for 30 min."]
+  expect tab.is_visible("What if?") and tab.is_disabled("Undo")
+  expect tab.stored(:local, "plan") is none
+
+  tab.click("Hand to Marta")
+  expect tab.is_visible("Marta’s handover of #411, Wed 15:00–15:30")
+  expect tab.attribute(css(".marta [data-ticket='411']"), "data-tip")
+    == "Harbor Clinic · Due Thu 23:00"
+  expect headlines(tab) == ["Marta is double-booked", "Nobody is on the phones"]
+  expect tab.is_visible("Keep changes")
+  tab.click("Undo")
+  expect headlines(tab) == before and tab.is_disabled("Undo")
+  expect tab.stored(:local, "plan") == json.encode(Plan(sample_week()))
+}
+
+test "a pick stays when the zone is switched, and is booked at the same moment" {
+  tab = open_tab("/")
+  select_clash(tab, late_router)
+  pick(tab, "marta", "Wed 15:30")
+  tab.click("Bengaluru")
+  expect times(tab, "marta") == ["Wed 20:30", "Wed 21:00", "Wed 21:30", "Wed 22:00"]
+  expect picked(tab, "marta") == "Wed 21:00"
+  expect tab.is_visible("Both are free Wed 20:30–22:30. They’d meet at 21:00 for 30 min.")
+  tab.click("Hand to Marta")
+  tab.click("Toronto")
+  expect tab.is_visible("Marta’s handover of #411, Wed 10:30–11:00")
+}
+
+test "a callback's handover has a list too, and phone cover has none" {
+  tab = open_tab("/")
+  select_clash(tab, "Marta is double-booked")
+  expect times(tab, "tomas") == ["Mon 10:00", "Mon 10:30", "Mon 11:00", "Mon 11:30"]
+  expect picked(tab, "tomas") == "Mon 11:30"
+  labels = tab.texts(css(".offer:not(:has(select)) button"))
+  expect not labels.is_empty() and labels.all(it => it.ends_with("on the phones"))
+  expect tab.texts(css(".offer:has(select) button")) == ["Hand to Tomás"]
+  pick(tab, "tomas", "Mon 10:00")
+  tab.click("Hand to Tomás")
+  expect tab.is_visible("Tomás’s handover of the callback to Kranich Bikes, Mon 10:00–10:30")
+  expect tab.is_visible("Tomás’s callback to Kranich Bikes, Tue 14:00–15:00")
+}
+
+test "the card says how short each time leaves the ticket" {
+  tab = open_tab("/")
+  add_ticket(tab, "Azulejo Hotels", "Tomás", "Wed 11:00", "4 h", "3 h")
+  select_clash(tab, "#415 runs out 2 h short")
+  expect times(tab, "marta") == ["Wed 10:00", "Wed 10:30", "Wed 11:00", "Wed 11:30"]
+  expect picked(tab, "marta") == "Wed 10:30"
+  expect tab.texts(css(".offer.marta .outcome")) == ["Marta settles it"]
+  for (time, outcome) in [
+    ("Wed 10:00", "Marta settles it"),
+    ("Wed 11:00", "Marta helps, but leaves it 30 min short"),
+    ("Wed 11:30", "Marta helps, but leaves it 30 min short"),
+  ] {
+    pick(tab, "marta", time)
+    expect tab.texts(css(".offer.marta .outcome")) == [outcome]
+  }
+
+  tab.click("Hand to Marta")
+  expect headlines(tab).has("#415 runs out 30 min short")
+}
+
+test "each card has its own pick, and keeps its place" {
+  tab = open_tab("/")
+  tab.click("Inês off on Wednesday")
+  select_clash(tab, "#406 runs out 2½ h short")
+  (agents, order) = (["ravi", "marta", "noor"], tab.texts(css(".offer button")))
+  expect agents.map(it => picked(tab, it)) == ["Tue 11:30", "Tue 11:30", "Tue 13:00"]
+  pick(tab, "ravi", "Tue 09:30")
+  pick(tab, "noor", "Tue 14:30")
+  expect agents.map(it => picked(tab, it)) == ["Tue 09:30", "Tue 11:30", "Tue 14:30"]
+  expect tab.texts(css(".offer button")) == order
+  tab.click("Hand to Noor")
+  expect tab.count(css(".lane .handover")) == 2
+  for name in ["Inês", "Noor"] {
+    expect tab.is_visible("{name}’s handover of #406, Tue 14:30–15:00")
+  }
+}
+
+test "a pick is forgotten when she leaves the clash, or the week changes" {
+  tab = open_tab("/")
+  select_clash(tab, late_router)
+  pick(tab, "marta", "Wed 15:00")
+  select_clash(tab, "Marta is double-booked")
+  select_clash(tab, late_router)
+  expect picked(tab, "marta") == "Wed 16:30"
+  pick(tab, "marta", "Wed 15:00")
+  tab.click("Ravi off on Wednesday")
+  expect picked(tab, "marta") == "Wed 16:30"
+}
+
+test "a stretch of one half hour has no list" {
+  tab = open_tab("/")
+  tab.click("Leo off on Tuesday")
+  select_clash(tab, "#413 runs out 2½ h short")
+  expect tab.texts(css(".offer.tomas > :is(p, small)")) == [
+    "Tomás helps, but leaves it 1½ h short",
+    "Both are free Mon 15:00–15:30. They’d meet at 15:00 for 30 min.",
+  ]
+  expect tab.count(css(".offer.tomas select")) == 0
+}
+
+test "a pick is booked at the same moment in summer time" {
+  set_time_limit(120s)
+  tab = open_tab("/")
+  for _ in 0..11 { move_on(tab) }
+  expect heading(tab) == "29 March–2 April 2027"
+  add_ticket(tab, "Azulejo Hotels", "Tomás", "Wed 10:00", "8 h", "5 h")
+  select_clash(tab, "#412 runs out 3 h short")
+  tab.click("Toronto")
+  expect times(tab, "marta") == ["Wed 05:00", "Wed 05:30", "Wed 06:00", "Wed 06:30"]
+  expect picked(tab, "marta") == "Wed 05:00"
+  pick(tab, "marta", "Wed 06:30")
+  tab.click("Hand to Marta")
+  expect not headlines(tab).any(it => it.starts_with("#412"))
+  tab.click("Lisbon")
+  expect tab.is_visible("Marta’s handover of #412, Wed 11:30–12:00")
+}
+
+test "a time that would make another ticket late isn't listed, and the card says so" {
+  tab = open_tab("/")
+  tab.click("Ravi off on Thursday")
+  select_clash(tab, "Ravi misses a callback")
+
+  // From noon Ravi needs all his time for ticket 404.
+  expect times(tab, "marta") == ["Wed 10:00", "Wed 10:30", "Wed 11:00", "Wed 11:30"]
+  expect tab.texts(css(".offer.marta > small")) == [
+    "Both are free Wed 10:00–13:00. They’d meet at 11:30 for 30 min.",
+    "The rest of that stretch would cause a clash, or wouldn’t help.",
+  ]
+}
