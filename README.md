@@ -123,8 +123,9 @@ These are only tested:
   leaves it. The cards keep their order. **Hand to …** books the picked time, in the trial, as one
   step of undo.
 - A pick alone starts no trial, isn't saved and isn't a step of undo. It stays when you switch zones
-  or tabs. It's forgotten when you leave the clash, or when anything in the week on show changes,
+  or days. It's forgotten when you leave the clash, or when anything in the week on show changes,
   even by undo, in another tab or during a drag.
+- The lists are hidden during a drag, to keep it quick, and come back when it's let go.
 
 ## Moving on to the next week
 

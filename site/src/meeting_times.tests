@@ -160,3 +160,17 @@ test "a time that would make another ticket late isn't listed, and the card says
     "The rest of that stretch would cause a clash, or wouldn’t help.",
   ]
 }
+
+test "the list waits for a drag to be let go, and then starts afresh" {
+  tab = open_tab("/")
+  tab.resize(1440, 900)
+  select_clash(tab, late_router)
+  pick(tab, "marta", "Wed 15:00")
+  tab.point_at("Marta’s shift, Wed 10:00–18:00", 20.0, 5.0)
+  tab.pointer_down()
+  tab.point_at("Marta’s shift, Wed 10:00–18:00", 40.0, 5.0)
+  expect tab.texts(css(".offer > :is(small, label)"))
+    == ["Both are free Wed 18:00–21:00. They’d meet at 20:30 for 30 min."]
+  tab.pointer_up()
+  expect times(tab, "marta").first() == "Wed 18:00" and picked(tab, "marta") == "Wed 20:30"
+}

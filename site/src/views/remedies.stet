@@ -3,6 +3,7 @@ import avatar { Avatar }
 import ../clash_words
 import ../rules/offers { Answer, Offer, Remedy, meeting_choices }
 import ../rules/team { Agent }
+import ../state/dragging
 import ../state/planner
 import ../state/selection
 import ../state/viewing
@@ -39,7 +40,9 @@ view Colleagues(remedy: Remedy) {
 // The pick is the card's own, so it never reaches the plan, and it goes when the clash is left.
 view OfferCard(colleague: Agent, suggested: Offer) {
   var pick: Int? = none
-  live choices = if selection.clash is some(clash) {
+
+  // This plays the week out for each half hour, so it waits until a drag is let go.
+  live choices = if selection.clash is some(clash) and dragging.preview is none {
     meeting_choices(planner.week, clash, suggested)
   } else {
     []
@@ -68,8 +71,8 @@ view OfferCard(colleague: Agent, suggested: Offer) {
           on.pick={@pick = value}
         />
       }
-      if @choices.size < stretch.length() {
-        <small class="left-out">
+      if 0 < @choices.size < stretch.length() {
+        <small>
           "The rest of that stretch would cause a clash, or wouldn’t help."
         </small>
       }
