@@ -86,20 +86,27 @@ pub fn find_remedies(week: Week, clash: Clash) -> List<Remedy> {
   })
 }
 
-// An offer's handover as it would be in each half hour of its stretch, earliest first. Being free
-// isn't enough, since a meeting takes time from other work. So each is judged as any offer is.
+// An offer's handover as it would be in each half hour that she can pick, earliest first.
 pub fn meeting_choices(week: Week, clash: Clash, offer: Offer) -> List<(Slot, Offer)> {
-  :hand_over(job, some(suggested)) = offer.change else return []
   stretch = offer.stretch else return []
   before = find_clashes(week)
   var choices = List<(Slot, Offer)>()
   for at in stretch.from..stretch.to {
-    proposal = Proposal { change: :hand_over(job, Handover { ..suggested, at }), stretch }
-    answer = judge(clash, proposal, before, find_clashes(changed(week, proposal.change)))
-    if answer is :offer(choice) { choices.push((at, choice)) }
+    if rescheduled(week, clash, offer, at, before) is some(choice) { choices.push((at, choice)) }
   }
 
   choices
+}
+
+// Being free isn't enough, since a meeting takes time from other work. So another time in the
+// stretch is judged as any offer is.
+fn rescheduled(week: Week, clash: Clash, offer: Offer, at: Slot, before: [Clash]) -> Offer? {
+  :hand_over(job, some(suggested)) = offer.change else return none
+  stretch = try offer.stretch
+  if not stretch.has(at) { return none }
+  proposal = Proposal { change: :hand_over(job, Handover { ..suggested, at }), stretch }
+  answer = judge(clash, proposal, before, find_clashes(changed(week, proposal.change)))
+  if answer is :offer(choice) { choice } else { none }
 }
 
 // Whether this is one of the clash's offers, as it's suggested or at another time in its list.
@@ -109,10 +116,13 @@ pub fn is_on_offer(week: Week, clash: Clash, offer: Offer) -> Bool {
     if find_clashes(week).has(clash) and remedy.offers().any(it => it.1 == offer) { result }
   }
 
-  if not find_clashes(week).has(clash) { return false }
-  suggested = find_remedies(week, clash).flat_map(remedy => remedy.offers())
-  suggested.any(it => it.1 == offer)
-    or suggested.any(made => meeting_choices(week, clash, made.1).any(it => it.1 == offer))
+  before = find_clashes(week)
+  before.has(clash) and find_remedies(week, clash).any(remedy => remedy.answers.any(reply => {
+    :offer(made) = reply.1 else return false
+    made == offer
+      or (offer.change is :hand_over(_, some(picked))
+        and rescheduled(week, clash, made, picked.at, before) == offer)
+  }))
 }
 
 // What could change hands to settle a clash. Any one of them would do.
