@@ -1,7 +1,11 @@
 import json
 import test_tabs { BrowserTab, css, open_tab }
 import ./rules/sample { sample_week }
+import ./rules/changes { changed }
+import ./rules/clocks { TicketClock }
+import ./rules/examples { block, ticket, week_of }
 import ./rules/plan { Plan }
+import ./rules/week { Handover, Ticket, Week }
 import ./views/reading { add_ticket, heading, headlines, move_on, open_week, select_clash }
 
 with test_tabs
@@ -173,4 +177,118 @@ test "the list waits for a drag to be let go, and then starts afresh" {
     == ["Both are free Wed 18:00–21:00. They’d meet at 20:30 for 30 min."]
   tab.pointer_up()
   expect times(tab, "marta").first() == "Wed 18:00" and picked(tab, "marta") == "Wed 20:30"
+}
+
+test "if that leaves only one time, there's no list" {
+  // Marta needs all but her first half hour for a ticket of her own, which is due at noon.
+  own = ticket(:marta, 10, 12, 1)
+  tab = open_week(
+    week_of(
+      [block(:ines, :shift, 10, 12), block(:marta, :shift, 10, 18)],
+      [
+        ticket(:ines, 0, 20, 4),
+        Ticket { ..own, effort: 3, clock: TicketClock { ..own.clock, starts: 21, allowance: 3 } },
+      ],
+    )
+  )
+  select_clash(tab, "#1 runs out 2 h short")
+  expect tab.texts(css(".offer.marta > :is(small, label)")) == [
+    "Both are free Mon 10:00–12:00. They’d meet at 10:00 for 30 min.",
+    "The rest of that stretch would cause a clash, or wouldn’t help.",
+  ]
+}
+
+fn saved_week(tab: BrowserTab) -> Week {
+  json.decode<Plan>(tab.stored(:local, "plan") else panic("nothing was saved")).week()
+}
+
+test "in every zone, what's booked is the moment on the card, and nothing else changes" {
+  set_time_limit(120s)
+  (city, shown) = each(
+    ("Bengaluru", ["20:30", "21:00", "21:30", "22:00"]),
+    ("Lisbon", ["15:00", "15:30", "16:00", "16:30"]),
+    ("Toronto", ["10:00", "10:30", "11:00", "11:30"]),
+  )
+  tab = open_tab("/")
+  tab.click(city)
+  select_clash(tab, late_router)
+  for index, time in shown {
+    pick(tab, "marta", "Wed {time}")
+    expect tab.has_text(css(".offer"), "They’d meet at {time} for")
+    tab.click("Hand to Marta")
+
+    // Wednesday at 15:00 UTC is slot 126.
+    handover = Handover { to: :marta, at: 126 + index }
+    expect saved_week(tab) == changed(sample_week(), :hand_over(:ticket(411), handover))
+    tab.click("Undo")
+  }
+}
+
+test "picking leaves a trial and its history as they were, and isn't saved" {
+  tab = open_tab("/")
+  tab.click("Asha off on Friday")
+  tab.click("Ravi off on Wednesday")
+  tab.click("Undo")
+  (saved, listed) = (tab.stored(:local, "plan"), headlines(tab))
+  select_clash(tab, late_router)
+  for time in times(tab, "marta").reversed() { pick(tab, "marta", time) }
+
+  expect picked(tab, "marta") == "Wed 15:00"
+  expect tab.stored(:local, "plan") == saved and headlines(tab) == listed
+  expect not tab.is_disabled("Redo")
+  tab.reload()
+  select_clash(tab, late_router)
+  expect picked(tab, "marta") == "Wed 16:30"
+}
+
+test "a pick outlasts whatever leaves the week as it is, and undo doesn't bring it back" {
+  set_time_limit(120s)
+  (tab, other) = (open_tab("/"), open_tab("/"))
+  tab.click("Asha off on Friday")
+  select_clash(tab, late_router)
+  pick(tab, "marta", "Wed 15:00")
+  for control in ["Wed", "Keep changes", "Undo"] {
+    tab.click(control)
+    expect picked(tab, "marta") == "Wed 15:00"
+  }
+
+  tab.click("Undo")
+  tab.click("Redo")
+  expect picked(tab, "marta") == "Wed 16:30"
+  pick(tab, "marta", "Wed 15:00")
+  other.click("Ravi off on Wednesday")
+  expect picked(tab, "marta") == "Wed 16:30"
+}
+
+test "a picked time that another tab has just spoiled isn't booked, and nor is another" {
+  tab = open_tab("/")
+  select_clash(tab, late_router)
+  pick(tab, "marta", "Wed 15:00")
+  elsewhere = changed(sample_week(), :add_block(block(:marta, :rest, 63, 64)))
+  tab.store(:local, "plan", json.encode(Plan(elsewhere)), is_heard: false)
+  tab.click("Hand to Marta")
+  expect tab.is_visible("That offer doesn’t fit the week as it stands, so it wasn’t taken.")
+  expect saved_week(tab) == elsewhere
+}
+
+test "the list works by keyboard, and fits a phone even with dates in it" {
+  set_time_limit(120s)
+  tab = open_week(
+    week_of([block(:ines, :shift, 4, 6), block(:marta, :shift, 4, 12)], [ticket(:ines, 0, 20, 4)])
+  )
+  tab.resize(320, 700)
+  tab.click("Toronto")
+  select_clash(tab, "#1 runs out 2 h short")
+  expect times(tab, "marta")
+    == ["Sun 10 January at 23:00", "Sun 10 January at 23:30", "Mon 00:00", "Mon 00:30"]
+  (card, list) = (tab.bounding_box(css(".offer")), tab.bounding_box(css(".offer select")))
+  expect list.x + list.width <= card.x + card.width and not tab.overflows_horizontally(css("html"))
+
+  tab.press("tab")
+  expect tab.is_focused("Meet at")
+  for _ in 0..2 { tab.press("down") }
+
+  tab.press("tab")
+  tab.press("enter")
+  expect tab.is_visible("Marta’s handover of #1, Mon 00:00–00:30")
 }
