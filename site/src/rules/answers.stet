@@ -79,6 +79,22 @@ pub spec fn is_fair(
     }
 }
 
+// The same job goes to the same colleague, but they meet in this half hour of the same stretch.
+pub spec fn is_moved_to(at: Slot, suggested: Offer, choice: Offer) -> Bool {
+  suggested.change is :hand_over(job, some(handover))
+    and suggested.stretch is some(stretch)
+    and stretch.has(at)
+    and choice.change == :hand_over(job, Handover { to: handover.to, at })
+    and choice.stretch == suggested.stretch
+}
+
+// If the offer's handover could be held in this half hour, it would do harm there, or no good.
+pub spec fn is_no_use_at(at: Slot, week: Week, clash: Clash, offer: Offer) -> Bool {
+  if offer.change is :hand_over(job, some(handover)) and offer.stretch is some(it) and it.has(at) {
+    does_no_better(week, clash, :hand_over(job, Handover { to: handover.to, at }), :would_split)
+  }
+}
+
 // The colleague could take the phones in this slot, or meet the job's owner before it's too late.
 pub spec fn has_time(week: Week, need: Need, colleague: Agent, slot: Int) -> Bool {
   match need {

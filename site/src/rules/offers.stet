@@ -2,7 +2,7 @@
 // Each proposal is played out on a copy of the week, and is dropped if it does any harm.
 import ./answers {
   covers_most, does_no_better, ends_in, has_time, has_to_themselves, is_about, is_all_that_remains,
-  is_fair, is_ruled_out, is_truthful, only_helps,
+  is_fair, is_moved_to, is_no_use_at, is_ruled_out, is_truthful, only_helps,
 }
 import ./changes { Change, changed }
 import ./clashes { Clash, find_clashes, is_no_worse, reports_gap, reports_late }
@@ -88,6 +88,24 @@ pub fn find_remedies(week: Week, clash: Clash) -> List<Remedy> {
 
 // An offer's handover as it would be in each half hour that she can pick, earliest first.
 pub fn meeting_choices(week: Week, clash: Clash, offer: Offer) -> List<(Slot, Offer)> {
+  claim every it in result {
+    is_moved_to(it.0, offer, it.1) and only_helps(week, clash, it.1)
+  }
+
+  claim every it in result {
+    rescheduled(week, clash, offer, it.0, find_clashes(week)) == it.1
+  }
+
+  claim every i in 1..result.size { result[i - 1].0 < result[i].0 }
+  claim every at: Slot {
+    result.any(it => it.0 == at) or is_no_use_at(at, week, clash, offer)
+  }
+
+  // The list has the time that's suggested, so it can start there.
+  claim if only_helps(week, clash, offer) and offer.change is :hand_over(_, some(handover)) {
+    if is_moved_to(handover.at, offer, offer) { result.any(it => it.0 == handover.at) }
+  }
+
   stretch = offer.stretch else return []
   before = find_clashes(week)
   var choices = List<(Slot, Offer)>()
@@ -101,6 +119,12 @@ pub fn meeting_choices(week: Week, clash: Clash, offer: Offer) -> List<(Slot, Of
 // Being free isn't enough, since a meeting takes time from other work. So another time in the
 // stretch is judged as any offer is.
 fn rescheduled(week: Week, clash: Clash, offer: Offer, at: Slot, before: [Clash]) -> Offer? {
+  proved require before == find_clashes(week)
+  claim match result {
+    some(choice) => is_moved_to(at, offer, choice) and only_helps(week, clash, choice)
+    none => is_no_use_at(at, week, clash, offer)
+  }
+
   :hand_over(job, some(suggested)) = offer.change else return none
   stretch = try offer.stretch
   if not stretch.has(at) { return none }
@@ -116,13 +140,43 @@ pub fn is_on_offer(week: Week, clash: Clash, offer: Offer) -> Bool {
     if find_clashes(week).has(clash) and remedy.offers().any(it => it.1 == offer) { result }
   }
 
-  before = find_clashes(week)
-  before.has(clash) and find_remedies(week, clash).any(remedy => remedy.answers.any(reply => {
-    :offer(made) = reply.1 else return false
-    made == offer
-      or (offer.change is :hand_over(_, some(picked))
-        and rescheduled(week, clash, made, picked.at, before) == offer)
-  }))
+  // Any time that she can pick is taken, and only with the right person while both are free.
+  claim every remedy in find_remedies(week, clash) {
+    every made in remedy.offers() {
+      is_listed = meeting_choices(week, clash, made.1).any(it => it.1 == offer)
+      if find_clashes(week).has(clash) and is_listed { result }
+    }
+  }
+
+  claim if result {
+    any remedy in find_remedies(week, clash) {
+      any reply in remedy.answers {
+        is_fair(week, remedy.need, reply.0, offer.change, offer.stretch)
+      }
+    }
+  }
+
+  find_clashes(week).has(clash)
+    and find_remedies(week, clash).any(
+      remedy => remedy.answers.any(it => it.1 is :offer(made) and allows(week, clash, made, offer))
+    )
+}
+
+fn allows(week: Week, clash: Clash, suggested: Offer, offer: Offer) -> Bool {
+  claim if offer == suggested { result }
+  claim if meeting_choices(week, clash, suggested).any(it => it.1 == offer) { result }
+  claim if result and offer != suggested { only_helps(week, clash, offer) }
+  claim every need: Need {
+    every colleague: Agent {
+      if result and is_fair(week, need, colleague, suggested.change, suggested.stretch) {
+        is_fair(week, need, colleague, offer.change, offer.stretch)
+      }
+    }
+  }
+
+  if offer == suggested { return true }
+  :hand_over(_, some(picked)) = offer.change else return false
+  rescheduled(week, clash, suggested, picked.at, find_clashes(week)) == offer
 }
 
 // What could change hands to settle a clash. Any one of them would do.

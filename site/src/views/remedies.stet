@@ -72,9 +72,7 @@ view OfferCard(colleague: Agent, suggested: Offer) {
         />
       }
       if 0 < @choices.size < stretch.length() {
-        <small>
-          "The rest of that stretch would cause a clash, or wouldn’t help."
-        </small>
+        <small>"The rest of that stretch would cause a clash, or wouldn’t help."</small>
       }
     }
     <button class="small" on.click={accept(@offer, event)}>{label}</button>
