@@ -38,17 +38,20 @@ proof. The rules count half hours in UTC, and the compiler lets only the views u
 zone (package.stet). The tests switch zones on the sample week, on crowded weeks that are on trial,
 on deadlines at the weekend and after it, around a change of the clocks, and between edits.
 
-**A suggested handover never creates a new clash.** This is checked on every call: each suggestion
-is played out on a copy of the week before it's shown, and again as it's taken. That check is
-proved: after an offer, nothing goes wrong in any half hour that didn't before, no ticket is made
-late or put further behind, whenever it's due, the list of clashes is no longer, and the selected
-one is gone or smaller. These are proved too:
+**A suggested handover never creates a new clash.** This is checked on every call: each suggestion,
+and each time in its list, is played out on a copy of the week before it's shown, and again as it's
+taken. That check is proved: after an offer, nothing goes wrong in any half hour that didn't before,
+no ticket is made late or put further behind, whenever it's due, the list of clashes is no longer,
+and the selected one is gone or smaller. These are proved too:
 
 - A handover goes to someone with the skill, who for a callback is at work all through it. The
   meeting ends by the deadline or by the start of the callback.
 - Both people are free for all of the stretch that's shown, not counting a handover that this one
   replaces. So is someone who's offered for the phones.
 - An offer that's said to settle the clash does, and otherwise it names all that would be left.
+- The times to meet at are half hours of the offer's stretch, in order, for the same job and
+  colleague, and the suggested one is among them. A half hour is left out only if it would fail the
+  check. While the week is unchanged, any of them is accepted, and is booked at just that time.
 - A refusal's reason is true. A colleague who has the skill, and could make the callback, is refused
   a handover only if no meeting time would make an offer.
 - Of the parts of a colleague's free time that reach an end of the clash, the one that's offered for
@@ -58,6 +61,10 @@ one is gone or smaller. These are proved too:
 
 Who's asked to cover the phones, that a part which reaches neither end is never allowed, and
 choosing the best of several meetings are only tested.
+
+**A handover is booked at the moment that its card showed, and picking a time leaves the plan as it
+was.** Both are about the page, so they're only tested: the first in all three zones, and the second
+with and without a trial. So is when a pick is forgotten.
 
 **Abandoning a trial leaves the week exactly as it was.** It's proved that a change never touches
 the agreed week, and that abandoning shows that week again. Undo and starting over replace the whole
@@ -191,7 +198,8 @@ These are only tested:
   clashes, the day colors, the board and its details. The missed handover is a clash, stays booked,
   and takes effect again once both are there. Meanwhile a callback isn't also listed as coming
   before it. A handover that's only double-booked takes place. An offer to plan a ticket's missed
-  handover again suggests the meeting that leaves the ticket least short.
+  handover again suggests the meeting that leaves the ticket least short. Its card speaks of the
+  missed handover alone, so another time may settle that and do less for the ticket.
 - A callback counts as missed if any part of it is outside working time. The clash covers that part,
   so it gets worse as more is lost.
 - Anybody can answer the phones, and covering them needs no handover. A colleague is offered for the
@@ -204,6 +212,8 @@ These are only tested:
   promised.
 - A selected clash's offers are worked out again at each step of a drag. That makes the drag lag if
   the clash is about days of unbroken phone duty, and colleagues have shifts that long too.
+- Each time in a list is played out, so a clash is slow to open if people share days of unbroken
+  free time and there are many tickets: about 4 s for three lists of 200 times and 114 tickets.
 - A new ticket's number is one more than the highest that's open, so a number may be used again.
   Close #414, and the next ticket is #414. The same goes for tickets that close as you move on.
 - The plan is kept in the browser's local storage, so a crash of the browser may lose the last
