@@ -24,14 +24,18 @@ experimental, and has only been tried in Chromium.
 
 ## The rules that it keeps
 
-The proofs are about the code in site/src/rules, for calls that return, and hold in every week. What
-the page draws and how it words things, its handlers, undo and saving are only tested.
+The proofs are about the code in site/src/rules, and hold in every week. They say that its answers
+are right, and not that it always gives one. What the page draws and says, what its controls do,
+undo and saving are only tested.
+
+Wherever a rule says that a ticket is late, on time or finished, that's by the planner's forecast.
+**After this week, the forecast assumes the usual shifts, with no phone duty.** So a green day off
+or a suggested handover can still leave a ticket short once you start the week in which it's due.
 
 **Reassigning a ticket never resets or extends its clock.** It's proved that no change of any kind
 alters an open ticket's clock, and that a deadline falls just when the promised support time is used
-up. It's also proved that reassigning a ticket or a callback, handing it over or canceling that sets
-its owner and handover as asked, and alters nothing else, so its effort and skill stay too. Turning
-a customer's local hours into UTC is only tested.
+up. It's also proved that reassigning a ticket or a callback, or booking or canceling its handover,
+changes only its owner and its handover. Turning a customer's local hours into UTC is only tested.
 
 **Changing the displayed time zone changes no deadline or clash.** This is tested, and isn't a
 proof. The rules count half hours in UTC, and the compiler lets only the views use the displayed
@@ -41,26 +45,28 @@ on deadlines at the weekend and after it, around a change of the clocks, and bet
 **A suggested handover never creates a new clash.** This is checked on every call: each suggestion,
 and each time in its list, is played out on a copy of the week before it's shown, and again as it's
 taken. That check is proved: after an offer, nothing goes wrong in any half hour that didn't before,
-no ticket is made late or put further behind, whenever it's due, the list of clashes is no longer,
-and the selected one is gone or smaller. These are proved too:
+no ticket is made late or put further behind, the list of clashes doesn't grow, and the selected one
+is gone or smaller. These are proved too:
 
 - A handover goes to someone with the skill, who for a callback is at work all through it. The
   meeting ends by the deadline or by the start of the callback.
 - Both people are free for all of the stretch that's shown, not counting a handover that this one
   replaces. So is someone who's offered for the phones.
-- An offer that's said to settle the clash does, and otherwise it names all that would be left.
-- The times to meet at are half hours of the offer's stretch, in order, for the same job and
-  colleague, and the suggested one is among them. A half hour is left out only if it would fail the
-  check. While the week is unchanged, any of them is accepted, and is booked at just that time.
+- An offer that's said to settle the selected clash does, and otherwise it names all that would be
+  left of it. That's about the one clash, so settling a missed handover may leave its ticket late.
+- **Meet at** lists, in order, each half hour of the offer's stretch that passes the check, and that
+  includes the suggested one. While the week is unchanged, any of them is accepted, and is booked at
+  just that time.
 - A refusal's reason is true. A colleague who has the skill, and could make the callback, is refused
   a handover only if no meeting time would make an offer.
-- Of the parts of a colleague's free time that reach an end of the clash, the one that's offered for
-  the phones is the longest allowed, and then the earliest. If they're refused, none is allowed.
+- A colleague is offered the longest turn on the phones that passes the check, and the earliest if
+  there's a tie. They're refused only if no turn passes. The proof covers the turns that begin when
+  the clash begins or end when it ends.
 - Each ticket or callback in a clash is put to every colleague. If it's already being handed over,
   its owner is asked too, who could keep it.
 
-Who's asked to cover the phones, that a part which reaches neither end is never allowed, and
-choosing the best of several meetings are only tested.
+Three things are only tested: who's asked to cover the phones, that a turn in the middle of a clash
+never passes the check, and which meeting time is suggested.
 
 **A handover is booked at the moment that its card showed, and picking a time leaves the plan as it
 was.** Both are about the page, so they're only tested: the first in all three zones, and the second
@@ -70,11 +76,11 @@ with and without a trial. So is when a pick is forgotten.
 the agreed week, and that abandoning shows that week again. Undo and starting over replace the whole
 plan, and are outside that proof.
 
-**Moving on loses no unfinished work and moves no deadline.** It's proved of every move that, for
-each ticket, the forecast's work on the old board plus the work carried is what it needed. So is
-that a carried ticket keeps its number, title, skill, clock and deadline, goes to whoever held it
-last, and has no handover, that no ticket is made up, and that no booking or leave carries over.
-What the usual week has in it is only tested, in all 312 weeks.
+**Moving on loses no unfinished work and moves no deadline.** It's proved that each ticket is
+carried with just the work that the forecast didn't fit on the old board, and closes if that's none.
+A carried ticket keeps its number, title, skill, clock and deadline, and goes to whoever held it
+last. No ticket is made up, and no handover, booking or leave carries over. The new week's shifts,
+breaks and phone rota are only tested, in all 312 weeks.
 
 **The week that you get is the one that the preview described.** The preview is worked out again as
 you confirm, and nothing starts if it differs. It's proved that a current preview is accepted unless
@@ -86,18 +92,18 @@ Those rest on the following, which are proved:
 - **The list of clashes misses nothing and makes nothing up,** for late tickets and how short they
   are, double bookings, missed callbacks and handovers, callbacks before their handover, and gaps on
   the phones. `goes_wrong` in clashes.stet says what each means.
-- **A diary** has just the working time and bookings that the week gives its agent.
-- **The forecast** covers every ticket, counts only work that its holder is free for, or is assumed
-  to be, between the clock's start and its deadline, and has nobody on two tickets at once. A ticket
-  gets every such half hour until it's done, unless a more urgent one has it. No time on the board
-  is assumed, and no work is counted from before it.
+- **An agent's free time** is just their shifts, less their leave and their bookings.
+- **The forecast** covers every ticket. Between its clock's start and its deadline, a ticket gets
+  each half hour that its holder has free until it's done, unless a more urgent one takes it. It
+  gets no other time, and nobody works on two tickets at once. Shifts are only assumed after the
+  board ends, and no work is counted from before it starts.
 - **An overdue ticket** isn't a clash and gets no work. The time that a clock had used before the
   board is its support time from its start to the board's, or to its deadline if that's sooner.
 - **A day of leave** is just that day on its office's clock.
-- **A missed handover** gives nobody any work. Its callback is in the owner's diary alone, and all
-  that's done on its ticket is done in the owner's time.
-- **A green day off** adds no clash and makes none worse, so it puts no ticket behind, whenever it's
-  due. A day that would lose any more of a callback or a handover is red.
+- **A missed handover** leaves the job with its owner. The owner keeps the callback, and all the
+  work on the ticket is done in the owner's time.
+- **A green day off** adds no clash and makes none worse. A day that would lose any more of a
+  callback or a handover is red.
 - **A clash that a trial counts as settled** has no half hour left.
 - **A change** alters no ticket, block or leave that it isn't about, and a shift takes along just
   the breaks that no older shift of their owner covers.
@@ -114,8 +120,9 @@ These are only tested:
   get it all done. With a handover they may: an agent still works first on a ticket that they're
   about to pass on, though the colleague would have time for all of it.
 - That an offer takes away no booking but the one that it's for.
-- What's left of a phone duty once part of it is covered, which other days are amber or red, spare
-  time, and the trial's counts of new and settled clashes.
+- That a harmless day off is green, and that one which makes a ticket late is red and not amber.
+- What's left of a phone duty once part of it is covered, spare time, and the trial's counts of new
+  and settled clashes.
 
 ## Picking the time of a handover
 
