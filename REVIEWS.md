@@ -50,3 +50,56 @@ first.
    off, and select "Ravi misses a callback". He and Marta are free Wed 10:00–13:00, but the list
    ends at 11:30, and the card says that the rest would cause a clash or wouldn't help. That keeps
    SPEC.md's rule for handovers, and looks right. Is it what's wanted?
+
+## 8 January 2027, second review, of 4366f57
+
+**One minor bug found,** and one more gap for the owner to decide. The five above still stand.
+
+### What was tried
+
+All of it was on the built page, in Chromium, and was chosen for what the first review left out.
+
+- Where things are drawn. On 432 screens, in every zone and tab and around changes of the clocks,
+  the ruler, ribbons, deadlines and leave matched the tz database, and the blocks matched the plan.
+- 120 forms filled in at random, and 480 edits in the details. What was saved was what the lists
+  showed.
+- Whether each control can be reached, in eight windows from 320 to 1,920 pixels wide and as low as
+  390. Dark mode, forced colors, and **Who can be off?** sorted by spare time.
+- Undo and Escape inside dialogs and lists, undoing **Start over**, blocked storage, coming back by
+  the Back button after another tab has moved on, a plan with a handover and no week, and control
+  characters in a title. Moving on through all 312 weeks kept #411 as it was.
+- Bookings that touch, the same booking twice, and a shift that's moved away and back.
+- With 415 tickets and 283 clashes, selecting a clash, or a step of a drag with it open, takes 0.5 s.
+
+### Bug
+
+Each input starts from the sample week, in Lisbon's time.
+
+1. **One double booking is listed in pieces, or twice, when someone has two phone duties.** It hides
+   nothing, but the counts are too high, and an offer can settle less than it seems to.
+   - **Input.** Give Inês Wednesday off, select the gap on the phones that day, put Tomás on the
+     phones, and keep that. He now has them from 08:30 to 15:30. Add a callback for him on Wed at
+     11:30, lasting 1 h.
+   - **Right answer.** One new clash, on Wed 11:30–12:30. README.md says that "each clash is listed
+     once, unbroken and in order", and the same callback at 12:00 does give one.
+   - **What it did.** It listed "Tomás is double-booked" for 11:30–12:00 and again for 12:00–12:30,
+     and the trial said "2 new or worse". Under the first, Marta's offer to cover the phones says
+     "Marta settles it". After taking it, he's still on the phones for half of that callback.
+   - **Twice.** From the sample again, add phone duty for Tomás on Wed at 12:00, lasting 1 h, and
+     then a callback at the same time. "Wed 12:00–13:00 · phone duty and callback to Kranich Bikes"
+     should be listed once. It's listed twice, word for word, and selecting one opens both.
+
+### For the owner to decide
+
+6. **Moving a shift onto a later day's and back takes away that day's lunch, and can hide a late
+   ticket.** Set #411's work to 4 h and keep that, so that it runs out 30 min short. Select Noor's
+   Wednesday shift, set **Starts** to Thu 13:00, and set it back to Wed 13:00. Every shift is where
+   it was, but she now has two breaks on Wednesday and none on Thursday. #411's clash is gone, and
+   the trial says "0 new or worse" and "1 settled". Undo puts it right. This follows the rule that a
+   break moves with the shift that was added first, yet that rule was meant to stop an agent being
+   counted as working straight through. Should a break stay with the shift that it came with?
+
+Three flaws in the looks aren't counted as bugs. In forced colors, the ribbons disappear and leave
+only their deadlines. At widths of 320, 768 and 1,100 pixels, up to 30 pixels of a late ticket's flag
+can fall outside its track. At 390 by 800, the "Kept" toast covers the buttons of **New ticket** while
+it's showing.
