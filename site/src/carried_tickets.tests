@@ -70,10 +70,15 @@ test "the longest promises are carried until they're done or overdue" {
   }
 
   tab.click("Keep changes")
+  late: List<Text> = ["#416 runs out 20½ h short", "#417 runs out 5 h short"]
+  expect headlines(tab)[3..] == late
   due = "Due Tue 2 February at 22:00 · Leo"
   expect carry(tab)[1..] == ["{due} · 39 h left", "{due} · 40 h left", "{due} · 5 h left"]
+  expect headlines(tab) == late
   expect carry(tab)[1..] == ["{due} · 14½ h left", "{due} · 40 h left", "{due} · 5 h left"]
+  expect headlines(tab) == late
   expect carry(tab)[1..] == ["Due Tue 22:00 · Leo · 30 h left", "Due Tue 22:00 · Leo · 5 h left"]
+  expect headlines(tab) == late
   move_on(tab)
   expect heading(tab) == "8–12 February 2027" and clashes(tab) == []
   since = "Overdue since Tue 2 February at 22:00 · Leo · Wrong total"
@@ -141,6 +146,17 @@ test "deadlines stay put over the weekend on which Toronto's clocks go forward" 
   expect carry(tab)[1..] == ["Due Mon 11:00 · Leo · 1 h left", "Due Mon 13:00 · Marta · 1 h left"]
   tab.click("Lisbon")
   expect tab.texts(css(".when")) == ["17:00", "15:00"] and clashes(tab) == []
+}
+
+test "the phones are assumed at their time in UTC, after Lisbon's clocks go forward" {
+  set_time_limit(120s)
+  tab = open_after(10)
+  expect heading(tab) == "22–26 March 2027"
+  add_ticket(tab, "Kranich Bikes", "Marta", "Fri 18:00", "8 h", "4 h")
+  expect headlines(tab) == ["#412 runs out 1 h short"]
+  expect tab.texts(css(".outlook")) == [
+    "Due Mon 29 March at 16:00. There’s no time for 1 h of the work. 3 h of the work rests on assumed shifts.",
+  ]
 }
 
 test "in Lisbon's summer, the shifts follow their own clocks and the phones don't" {

@@ -1,6 +1,6 @@
 // Tickets that fall due after the week on the board.
 import test_tabs { BrowserTab, css, open_tab }
-import ./views/reading { add_ticket, headlines }
+import ./views/reading { add_ticket, headlines, move_on }
 
 with test_tabs
 
@@ -22,6 +22,21 @@ test "a Friday off is red if it breaks a promise on Monday, in any zone" {
   expect new_clashes(tab) == ["#415 runs out 4 h short", "Due Sun 23:30 · Asha · Wrong total"]
 }
 
+test "so it is if Monday's phone duty leaves no room, and moving on changes nothing" {
+  set_time_limit(120s)
+  tab = open_tab("/")
+  add_ticket(tab, "Kranich Bikes", "Asha", "Thu 16:00", "16 h", "7 h")
+  tab.click("Keep changes")
+  expect headlines(tab).size == 3
+  expect tab.texts(css(".lane.asha .risk-promises")).has("F")
+  tab.click("Asha off on Friday")
+  expect new_clashes(tab)
+    == ["#415 runs out 3½ h short", "Due Mon 18 January at 16:00 · Asha · Wrong total"]
+  tab.click("Keep changes")
+  move_on(tab)
+  expect headlines(tab) == ["#415 runs out 3½ h short"]
+}
+
 test "it's green if Monday has room for the work" {
   tab = open_tab("/")
   add_ticket(tab, "Orchid Freight", "Asha", "Fri 03:30", "10 h", "1 h")
@@ -41,6 +56,7 @@ test "next week too, the ticket that's due first goes first, and lunch takes an 
 }
 
 test "the longest promises are followed into February" {
+  set_time_limit(120s)
   tab = open_tab("/")
   for work in ["40 h", "40 h", "5 h"] {
     add_ticket(tab, "Prairie Seeds", "Leo", "Fri 22:00", "96 h", work)
