@@ -6,9 +6,9 @@ import ./clocks { Customer, TicketClock }
 import ./diaries { Purpose }
 import ./examples { already_open, busy_friday, crowded_week, moved_to, week_near_a_change }
 import ./sample { sample_week }
-import ./slots { Span }
+import ./slots { Span, last_week }
 import ./team { Agent }
-import ./week { Handover, Job, Leave, Ticket, Week }
+import ./week { Handover, Job, Kind, Leave, Ticket, Week }
 import ./workload { forecast }
 import ./zones { Zone }
 
@@ -49,17 +49,31 @@ pub fn deadline(clock: TicketClock) -> Int {
   slot
 }
 
-const monday_shifts =
-  sample_week().blocks.values().filter(it => it.kind == :shift and it.span.from < 48)
+const sample_blocks = sample_week().blocks.values()
 
-// Each weekday of a later week has the sample Monday's shifts, with a break in their fifth hour.
+// A later week has the sample Monday's shifts by the local clock, and the sample's phones in UTC.
 fn is_assumed_in(week: Week, agent: Agent, on_board: Int) -> Bool {
-  // In January, the office's clock would show the same time in this slot.
-  slot = on_board + offset(agent.office, week.number * 336 + on_board) - offset(agent.office, 0)
-  slot >= 7 * 48 and slot / 48 % 7 < 5 and monday_shifts.any(it => {
-    into = slot % 48 - it.span.from
-    it.owner == agent and into >= 0 and slot % 48 < it.span.to and into / 2 != 4
-  })
+  (day, time) = (on_board / 48 % 7, on_board % 48)
+  if on_board < 7 * 48 or day >= 5 { return false }
+
+  january = usual(agent, :shift, 0) else panic("everybody works on the sample's Monday")
+  ahead = offset(agent.office, week.number * 336 + on_board) - offset(agent.office, 0)
+  (starts, ends) = (january.from - ahead, january.to - ahead)
+  var lunch = starts + 8
+  if usual(agent, :phones, day) is some(duty) {
+    if duty.from <= time < duty.to { return false }
+    lunch = if ends - duty.to < 2 { duty.from - 2 } else { duty.to }
+  }
+
+  starts <= time < ends and time != lunch and time != lunch + 1
+}
+
+// An agent's shift or phone duty on a day of the sample week, in slots from that day's start.
+fn usual(agent: Agent, kind: Kind, day: Int) -> Span? {
+  found = try sample_blocks.first_where(
+    it => it.owner == agent and it.span.from / 48 == day and it.kind == kind
+  )
+  Span { from: found.span.from - day * 48, to: found.span.to - day * 48 }
 }
 
 fn local_day(week: Week, agent: Agent, slot: Int) -> Int {
@@ -245,6 +259,10 @@ test "so have such weeks just before and after the clocks change" (seed: u64) {
   number = week_near_a_change(seed)
   expect_agreement(moved_to(crowded_week(seed), number))
   expect_agreement(moved_to(busy_friday(seed), number))
+}
+
+test "so has the last Friday, though no board follows it" (seed: u64) {
+  expect_agreement(moved_to(busy_friday(seed), last_week))
 }
 
 test "so has a week that opens with tickets under way or overdue" (seed: u64) {

@@ -21,6 +21,23 @@ test "week after week, the model's tickets are carried, and no deadline moves" (
   }
 }
 
+// The work that each ticket has no time for, whether it's late or overdue.
+fn shortfalls(week: Week) -> Map<Int, Int> {
+  Map.of(forecast(week).filter(it => it.left() > 0), it => (it.id, it.left()))
+}
+
+test "moving on brings no surprise: every ticket is just as short as was forecast" (seed: u64) {
+  set_time_limit(120s)
+  for drawn in [crowded_week(seed), busy_friday(seed), already_open(seed)] {
+    var week = moved_to(drawn, week_near_a_change(seed))
+    foreseen = shortfalls(week)
+    for _ in 0..4 {
+      week = next_week(week)
+      expect shortfalls(week) == foreseen
+    }
+  }
+}
+
 test "an overdue ticket is carried as it is, all the way to the last week" {
   var week = sample_week()
   router = Ticket { ..week.tickets[411], effort: 3 }

@@ -1,6 +1,7 @@
 import ./clashes { find_clashes }
+import ./diaries { diary }
 import ./model
-import ./slots { last_week }
+import ./slots { last_week, slots_per_week }
 import ./week { Kind }
 
 // An agent's blocks on a day, in slots from its midnight in UTC.
@@ -29,6 +30,26 @@ test "every week has January's shifts by the local clock, its phones in UTC, and
       if usual.kind == :shift {
         span = Span { from: usual.span.from - ahead, to: usual.span.to - ahead }
         expect week.blocks[id] == Block { ..usual, span }
+      }
+    }
+  }
+}
+
+test "each week is assumed to have just the desk time that it will start with" {
+  set_time_limit(120s)
+  whole = Span { from: 0, to: slots_per_week }
+  for number in 1..=last_week {
+    week = usual_week(number)
+    for agent in Agent.all {
+      own = diary(week, agent)
+      real = whole.parts_where(slot => own.is_at_desk(slot))
+
+      // No promise reaches further ahead than this.
+      for ahead in 1..=min(number, 3) {
+        assumed = whole.parts_where(
+          slot => is_assumed_free(number - ahead, agent, ahead * slots_per_week + slot)
+        )
+        expect assumed == real
       }
     }
   }
