@@ -29,8 +29,8 @@ are right, and not that it always gives one. What the page draws and says, what 
 undo and saving are only tested.
 
 Wherever a rule says that a ticket is late, on time or finished, that's by the planner's forecast.
-**After this week, the forecast assumes the usual shifts, with no phone duty.** So a green day off
-or a suggested handover can still leave a ticket short once you start the week in which it's due.
+After this week, the forecast assumes what **Start next week** would give: the usual shifts, phone
+rota and breaks, with no callbacks or leave.
 
 **Reassigning a ticket never resets or extends its clock.** It's proved that no change of any kind
 alters an open ticket's clock, and that a deadline falls just when the promised support time is used
@@ -82,6 +82,10 @@ A carried ticket keeps its number, title, skill, clock and deadline, and goes to
 last. No ticket is made up, and no handover, booking or leave carries over. The new week's shifts,
 breaks and phone rota are only tested, in all 312 weeks.
 
+**Moving on brings no surprise.** Every ticket is just as short in the new week as the forecast
+said, or is overdue with that much left. This is tested, and isn't a proof: on generated weeks, four
+moves ahead, and by comparing the assumed desk time with the real one in each of the later weeks.
+
 **The week that you get is the one that the preview described.** The preview is worked out again as
 you confirm, and nothing starts if it differs. It's proved that a current preview is accepted unless
 there's a trial or no later week, that the new week is then the preview's, with its forecast and
@@ -113,7 +117,7 @@ These are only tested:
 - The fixed tables of support hours, offsets, offices, skills and phone hours, which the proofs take
   as given. The tests have them worked out by hand. Summer time is compared with the calendar's
   Sundays, in every half hour from December 2026 to January 2033.
-- That the assumed shifts and breaks are the usual ones, and how much work rests on them.
+- What's assumed after the last board, and how much work rests on assumed shifts.
 - That each clash is listed once, unbroken and in order. The deadlines, the forecast and the whole
   list are compared with a plain model, in model.tests, on generated weeks.
 - That, where nothing is handed over, nobody has a late ticket if another order of their work would
@@ -192,10 +196,9 @@ These are only tested:
   clock runs out is reported, and not scheduled.
 - Every clock is followed to its deadline, however far off, and any of them can be a clash. Day
   colors, **Who can be off?** and offers count them all.
-- From the following Monday on, each agent is assumed to work their usual shift on weekdays, with an
-  hour's break four hours into it. That has the local hours of the sample week's Monday, and no edit
-  alters it. **The assumed shifts are a guess that leaves out phone duty,** callbacks and leave, so
-  a later week may have less room than the forecast gives it.
+- Each later week is assumed to be just as **Start next week** would give it, with the usual shifts,
+  the phone rota and the breaks. That goes for the weeks after the last board too, and no edit
+  alters it. Callbacks and leave aren't assumed, so adding them later may leave less room.
 - The details of a ticket that's due after the board ends say how much of its work rests on assumed
   shifts. The board shows this week alone, and handovers, bookings and gaps on the phones stay
   within it.

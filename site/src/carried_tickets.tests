@@ -25,13 +25,13 @@ fn open_after(moves: Int) -> BrowserTab {
   open_week(week)
 }
 
-test "the preview warns of a promise that Monday's phones will break" {
+test "the board and the preview both warn of a promise that Monday's phones will break" {
   set_time_limit(120s)
   tab = open_tab("/")
   add_ticket(tab, "Orchid Freight", "Asha", "Fri 03:30", "15 h", "10 h")
   tab.click("Keep changes")
-  expect tab.texts(css(".asha .later")) == ["Due Mon 18 January at 09:30"]
-    and headlines(tab).size == 3
+  expect tab.texts(css(".asha .later")) == ["Due Mon 18 January at 09:30 · 1½ h short"]
+    and headlines(tab).size == 4
 
   warning: List<Text> = ["#415 runs out 1½ h short", "Due Mon 09:30 · Asha · Wrong total"]
   tab.click("Start next week")

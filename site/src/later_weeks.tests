@@ -62,8 +62,8 @@ test "the longest promises are followed into February" {
     add_ticket(tab, "Prairie Seeds", "Leo", "Fri 22:00", "96 h", work)
   }
 
-  expect new_clashes(tab)
-    == ["#417 runs out 1 h short", "Due Tue 2 February at 22:00 · Leo · Wrong total"]
+  due = "Due Tue 2 February at 22:00 · Leo · Wrong total"
+  expect new_clashes(tab) == ["#416 runs out 20½ h short", due, "#417 runs out 5 h short", due]
   for id in 415..=417 {
     expect tab.attribute(css("[data-ticket='{id}']"), "data-tip")
       == "Prairie Seeds · Due Tue 2 February at 22:00"

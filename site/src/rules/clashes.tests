@@ -1,5 +1,5 @@
 import ./changes { changed }
-import ./clocks { Customer, TicketClock }
+import ./clocks { Customer, TicketClock, max_allowance }
 import ./examples { block, hours, ticket, week_of }
 import ./sample { sample_week }
 import ./week { Handover, Job, Kind, Leave, Ticket }
@@ -115,10 +115,10 @@ test "a Wednesday off for Inês breaks a callback, the phones and a clock" {
 }
 
 test "an hour's work that's left on Friday is late just if it's due before that's done on Monday" {
-  // Inês usually starts at 08:00.
-  (customer, friday, done) = (Customer.all[each(0..7)], 4 * 48, 7 * 48 + 18)
+  // Inês has half an hour at 08:00, and after the phones and lunch, another at 13:00.
+  (customer, friday, done) = (Customer.all[each(0..7)], 4 * 48, 7 * 48 + 27)
   var allowance = 0
-  for slot in friday..done + 24 {
+  for slot in friday..friday + max_allowance {
     if not customer.is_supported(slot) { continue }
     allowance += 1
     undone = Ticket {

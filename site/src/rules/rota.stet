@@ -1,6 +1,7 @@
-// The usual shifts, which each new board starts with, and which stand in for the weeks after it.
+// The usual week, which each new board starts with, and which stands in for the weeks after it.
 import ./changes { apply }
-import ./slots { Span, WeekNumber, slots_per_day, slots_per_hour, week_end, workdays }
+import ./diaries { diary }
+import ./slots { Span, WeekNumber, slots_per_hour, slots_per_week, week_end, workdays }
 import ./team { Agent }
 import ./week { Block, Week }
 import ./zones { utc_slot_at }
@@ -15,13 +16,6 @@ pub table usual_hours(agent: Agent) -> (Int, Int) {
   :noor  => (800, 1600)
   :leo   => (1000, 1800)
 }
-
-// Each agent's Monday shift outside summer time.
-const winter_shifts = Agent.all.map(agent => {
-  (from, to) = usual_hours(agent)
-  office = agent.office.in_week(0)
-  Span { from: office.slot_at(0, from), to: office.slot_at(0, to) }
-})
 
 const hours_before_break = 4
 
@@ -60,19 +54,31 @@ fn usual_day(week: WeekNumber, owner: Agent, day: Int) -> List<Block> {
   blocks + [Block { owner, kind: :rest, span: Span { from: lunch, to: lunch + slots_per_hour } }]
 }
 
-// From next Monday on, an agent is taken to work their usual shift on weekdays, with nothing booked
-// but an hour's break four hours into it. This takes only a week's number, so no edit can alter it.
+// For each agent, whether they're at their desk in each slot of a usual week.
+fn usual_desk_time(number: WeekNumber) -> List<List<Bool>> {
+  week = usual_week(number)
+  Agent.all.map(agent => {
+    own = diary(week, agent)
+    List.filled_by(slots_per_week, slot => own.is_at_desk(slot))
+  })
+}
+
+// Usual weeks differ only in whose clocks are ahead, which is nobody's in January, and in the week
+// of 5 July is all that ever are. Working out each later week afresh would slow a drag.
+const winter_desk_time = usual_desk_time(0)
+const summer_desk_time = usual_desk_time(25)
+
+// Each later week is taken to be as moving on would start it, even after the last board. This takes
+// only a week's number, so no edit can alter it.
 pub fn is_assumed_free(week: WeekNumber, agent: Agent, slot: Int) -> Bool {
   // The guess never stands in for the board, so it can't make up for a day off.
   claim if result { slot >= week_end }
 
-  // The forecast asks about every night and weekend, so those are ruled out before the season is
-  // looked up. Time is counted from when the shift would start in summer time.
-  shift = winter_shifts[Int(agent)]
-  elapsed = slot - (shift.from - slots_per_hour)
-  (day, time) = (elapsed / slots_per_day, elapsed % slots_per_day)
-  if day < 7 or day % 7 >= workdays or time >= slots_per_hour + shift.length() { return false }
+  if slot < slots_per_week { return false }
+  (row, into) = (Int(agent), slot % slots_per_week)
+  (in_winter, in_summer) = (winter_desk_time[row][into], summer_desk_time[row][into])
 
-  into = if agent.office.is_summer_in(week + day / 7) { time } else { time - slots_per_hour }
-  0 <= into < shift.length() and into / slots_per_hour != hours_before_break
+  // The forecast asks about every night and weekend, so the season is only looked up if it matters.
+  if in_winter == in_summer { return in_winter }
+  if agent.office.is_summer_in(week + slot / slots_per_week) { in_summer } else { in_winter }
 }

@@ -58,16 +58,18 @@ test "a ticket is late only if no order of work would do" (drawn: List<(Hour, Ho
   expect forecast(week).any(it => it.is_late()) == is_overloaded
 }
 
-test "next week has the usual shifts, whatever is done to this one" {
+test "next week has the usual shifts and phones, whatever is done to this one" {
   week = week_of(
     [block(:ines, :shift, 2, 6), block(:ines, :phones, 9, 11)],
     [ticket(:ines, 110, 204, 8)],
   )
   away = changed(week, :toggle_leave(Leave { agent: :ines, day: 0 }))
 
-  // Hour 168 begins next Monday, and Inês usually works from 08:00 to 16:00.
-  expect stretches(forecast(away)[0].worked).map(it => (it.from / 2 - 168, it.to / 2 - 168))
-    == [(8, 12), (13, 16), (32, 33)]
+  // Slot 336 begins next Monday. Inês usually works from 08:00 to 16:00, and on Mondays has the
+  // phones from 08:30 to 12:00, and then lunch.
+  expect stretches(forecast(away)[0].worked)
+      .map(it => Span { from: it.from - 336, to: it.to - 336 })
+    == [Span { from: 16, to: 17 }, hours(13, 16), hours(32, 36)]
 }
 
 test "a ticket that's due at the board's start is overdue, and one that's due later is only late" {

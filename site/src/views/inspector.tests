@@ -27,13 +27,13 @@ test "a ticket can be estimated again, and closed" {
   expect tab.texts(css(".outlook"))
     == ["{due} The work is done by Thu 18:00. None of the work rests on assumed shifts."]
 
-  // From Thursday 14:00, Marta has 3 hours at her desk that day and 3½ on Friday.
+  // From Thursday 14:00, Marta has 3 hours at her desk that day, 3½ on Friday and 3½ on Monday.
   tab.type("Work needed", "15 h")
   expect tab.texts(css(".outlook"))
-    == ["{due} There’s no time for 1½ h of the work. 7 h of the work rests on assumed shifts."]
+    == ["{due} There’s no time for 5 h of the work. 3½ h of the work rests on assumed shifts."]
   tab.type("Work needed", "10 h")
   expect tab.texts(css(".outlook")) == [
-    "{due} The work is done by Mon 18 January at 13:30. 3½ h of the work rests on assumed shifts.",
+    "{due} The work is done by Mon 18 January at 18:00. 3½ h of the work rests on assumed shifts.",
   ]
   tab.click(router)
   expect tab.texts(css(".inspector h2")) == ["#411 Ward router swap"]
