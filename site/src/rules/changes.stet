@@ -126,6 +126,13 @@ pub fn changed(week: Week, change: Change) -> Week {
   tried
 }
 
+// Sliding a shift anywhere and back leaves the week exactly as it was.
+pub proof fn slides_back(week: Week, id: Int, shift: Block, away: Period) {
+  require week.blocks.get(id) == shift and shift.kind == :shift
+  require away.length() == shift.span.length()
+  claim changed(changed(week, :place_block(id, away)), :place_block(id, shift.span)) == week
+}
+
 // The id that the next ticket or block will get. Of any two, the one added first has the lower.
 pub fn unused_id<T>(items: Map<Int, T>) -> Int {
   claim not items.has(result)
