@@ -76,6 +76,10 @@ with and without a trial. So is when a pick is forgotten.
 the agreed week, and that abandoning shows that week again. Undo and starting over replace the whole
 plan, and are outside that proof.
 
+**Sliding a shift anywhere and back leaves the week exactly as it was.** That's proved, and so is
+that no change leaves a break with a shift that's gone, is someone else's or doesn't cover it. Which
+shift a break gets is only tested, against a plain model.
+
 **Moving on loses no unfinished work and moves no deadline.** It's proved that each ticket is
 carried with just the work that the forecast didn't fit on the old board, and closes if that's none.
 A carried ticket keeps its number, title, skill, clock and deadline, and goes to whoever held it
@@ -110,7 +114,7 @@ Those rest on the following, which are proved:
   callback or a handover is red.
 - **A clash that a trial counts as settled** has no half hour left.
 - **A change** alters no ticket, block or leave that it isn't about, and a shift takes along just
-  the breaks that no older shift of their owner covers.
+  the breaks that belong to it.
 
 These are only tested:
 
@@ -217,9 +221,12 @@ These are only tested:
   earliest. They're refused only if there's no such part. Cover isn't offered if it would leave the
   selected clash in two pieces, or make the list longer. It may cut another clash in two, so long as
   no half hour gets worse and the list gets no longer.
-- A shift that's dragged takes its breaks along. A break that several of its owner's shifts cover
-  moves only with the one that was added first. Phone duty and callbacks stay where they were
-  promised.
+- A break belongs to one shift, and slides only with that one. Sliding a shift over a break never
+  makes the break its own. Phone duty and callbacks stay where they were promised.
+- After any other change to an agent's shifts or breaks, each of their breaks keeps its shift if
+  that's still theirs and still covers it. Otherwise it gets the oldest of their shifts that covers
+  it, and with none, it slides with none. In a plan that was saved before breaks belonged to shifts,
+  each gets the oldest shift of its owner that covers it.
 - A selected clash's offers are worked out again at each step of a drag. That makes the drag lag if
   the clash is about days of unbroken phone duty, and colleagues have shifts that long too.
 - Each time in a list is played out, so a clash is slow to open if people share days of unbroken

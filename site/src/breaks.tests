@@ -1,6 +1,8 @@
 // Which breaks go along when a shift slides.
+import json
 import test_tabs { BrowserTab, css, open_tab }
-import ./views/reading { headlines }
+import ./rules/examples { block, week_of }
+import ./views/reading { headlines, open_week }
 
 with test_tabs
 
@@ -47,4 +49,40 @@ test "a break that's moved into another shift slides with that one alone" {
   expect_breaks(tab, ["Thu 15:00–16:00", "Thu 20:00–21:00"])
   move(tab, "shift, Wed 13:00–21:00", ["Thu 13:00", "Wed 13:00"])
   expect_breaks(tab, ["Thu 15:00–16:00", "Thu 20:00–21:00"])
+}
+
+test "a break with no shift isn't taken by one that slides over it, even after a reload" {
+  set_time_limit(120s)
+  tab = open_week(week_of([block(:noor, :shift, 13, 16), block(:noor, :rest, 17, 18)], []))
+  move(tab, "shift, Mon 13:00–16:00", ["Mon 16:00"])
+  tab.reload()
+  move(tab, "shift, Mon 16:00–19:00", ["Mon 13:00"])
+  expect tab.is_visible("Noor’s break, Mon 17:00–18:00") and tab.is_visible("What if?")
+}
+
+// A week as it was saved before breaks belonged to shifts. The oldest shift is listed last.
+fn saved_week(break_from: Int) -> Text {
+  blocks = [
+    (3, block(:noor, :shift, 12, 20)),
+    (4, block(:noor, :rest, break_from, break_from + 1)),
+    (1, block(:leo, :shift, 10, 22)),
+    (2, block(:noor, :shift, 14, 18)),
+  ]
+  "\{\"number\":1,\"blocks\":{json.encode(Map.of(blocks, it => it))}}"
+}
+
+test "in an older plan and its trial, each break gets its owner's oldest shift that covers it" {
+  set_time_limit(120s)
+  tab = open_tab("/")
+  tab.store(:local, "plan", "\{\"agreed\":{saved_week(15)},\"trial\":{saved_week(19)}}")
+  tab.reload()
+  expect tab.is_visible("18–22 January 2027")
+  move(tab, "shift, Mon 12:00–20:00", ["Mon 13:00"])
+  expect tab.is_visible("Noor’s break, Mon 20:00–21:00")
+
+  tab.click("Abandon trial")
+  move(tab, "shift, Mon 12:00–20:00", ["Mon 13:00"])
+  expect tab.is_visible("Noor’s break, Mon 15:00–16:00")
+  move(tab, "shift, Mon 14:00–18:00", ["Mon 16:00"])
+  expect tab.is_visible("Noor’s break, Mon 17:00–18:00")
 }

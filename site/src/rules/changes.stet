@@ -1,4 +1,5 @@
 // Every edit that the planner can make is one of these changes, and goes through `apply`.
+import ./breaks { has_breaks_in_place, shifts_of_breaks }
 import ./slots { Period, Span }
 import ./team { Agent }
 import ./week { Block, Effort, Handover, Job, Leave, Ticket, Week }
@@ -29,30 +30,17 @@ spec fn is_relieved(block: Block, cover: Span, relieved: [Agent]) -> Bool {
   block.kind == :phones and relieved.has(block.owner) and block.span.meets(cover)
 }
 
-spec fn is_break_in(rest: Block, shift: Block) -> Bool {
-  rest.kind == :rest
-    and shift.kind == :shift
-    and rest.owner == shift.owner
-    and shift.span.covers(rest.span)
-}
-
 // All that a change may do to a block, unless that's a phone duty and is relieved.
-spec fn block_after(blocks: Map<Int, Block>, change: Change, id: Int, block: Block) -> Block? {
+spec fn block_after(week: Week, change: Change, id: Int, block: Block) -> Block? {
   match change {
     :place_block(named, span) if named == id => Block { ..block, span }
     :place_block(named, span) => {
-      shift = blocks.get(named) else return block
-      slides = span.to - span.from == shift.span.to - shift.span.from
-      is_its_break = is_break_in(block, shift) and every other_id, other in blocks {
-        if is_break_in(block, other) { named <= other_id }
-      }
-
-      if not (slides and is_its_break) { return block }
+      shift = week.blocks.get(named) else return block
+      slides = shift.kind == :shift and span.to - span.from == shift.span.to - shift.span.from
+      if not (slides and week.shift_of.get(id) == named) { return block }
       distance = span.from - shift.span.from
-      Block {
-        ..block,
-        span: Span { from: block.span.from + distance, to: block.span.to + distance },
-      }
+      slid = Span { from: block.span.from + distance, to: block.span.to + distance }
+      Block { ..block, span: try Period.of(slid) }
     }
     :reassign(job, owner) if job == :block(id) => Block { ..block, owner, handover: none }
     :hand_over(job, handover) if job == :block(id) => Block { ..block, handover }
@@ -75,7 +63,7 @@ pub fn apply(edit week: Week, change: Change) {
 
   claim every id, block in old week.blocks {
     (change is :cover_phones(_, span, relieved) and is_relieved(block, span, relieved))
-      or week.blocks.get(id) == block_after(old week.blocks, change, id, block)
+      or week.blocks.get(id) == block_after(old week, change, id, block)
   }
 
   claim every day_off: Leave {
@@ -83,6 +71,9 @@ pub fn apply(edit week: Week, change: Change) {
   }
 
   claim week.number == old week.number
+
+  // No break is left with a shift that's gone, is somebody else's or doesn't cover it.
+  claim if has_breaks_in_place(old week) { has_breaks_in_place(week) }
 
   // What's asked for is added, and nothing else is.
   claim match change {
@@ -104,12 +95,13 @@ pub fn apply(edit week: Week, change: Change) {
       or (change is :cover_phones(_, _, _) and block.kind == :phones)
   }
 
+  agents = rearranged(week, change)
   match change {
     :toggle_leave(leave) => {
       if week.leave.has(leave) { week.leave.swap_remove(leave) } else { week.leave.add(leave) }
     }
     :add_block(block) => week.blocks[unused_id(week.blocks)] = block
-    :place_block(id, span) => place(edit week.blocks, id, span)
+    :place_block(id, span) => place(edit week, id, span)
     :cover_phones(agent, span, relieved) => cover_phones(edit week.blocks, agent, span, relieved)
     :open_ticket(ticket) => week.tickets[unused_id(week.tickets)] = ticket
     :estimate(id, effort) => if edit week.tickets.get(id) is some(ticket) { ticket.effort = effort }
@@ -118,6 +110,29 @@ pub fn apply(edit week: Week, change: Change) {
     :remove(:ticket(id)) => _ = week.tickets.swap_remove(id)
     :remove(:block(id)) => _ = week.blocks.swap_remove(id)
   }
+
+  if not agents.is_empty() { week.shift_of = shifts_of_breaks(week, agents) }
+}
+
+// The agents whose shifts or breaks a change alters, other than by sliding a shift.
+fn rearranged(week: Week, change: Change) -> List<Agent> {
+  block = match change {
+    :add_block(added) => added
+    :place_block(id, _) | :reassign(:block(id), _) | :remove(:block(id)) =>
+      week.blocks.get(id) else return []
+    else => return []
+  }
+
+  if block.kind is not (:shift | :rest) { return [] }
+  match change {
+    :place_block(_, span) if span == block.span or is_slide(block, span) => []
+    :reassign(_, owner) => if owner == block.owner { [] } else { [block.owner, owner] }
+    else => [block.owner]
+  }
+}
+
+fn is_slide(block: Block, span: Period) -> Bool {
+  block.kind == :shift and span.length() == block.span.length()
 }
 
 pub fn changed(week: Week, change: Change) -> Week {
@@ -130,7 +145,9 @@ pub fn changed(week: Week, change: Change) -> Week {
 pub proof fn slides_back(week: Week, id: Int, shift: Block, away: Period) {
   require week.blocks.get(id) == shift and shift.kind == :shift
   require away.length() == shift.span.length()
-  claim changed(changed(week, :place_block(id, away)), :place_block(id, shift.span)) == week
+  claim if changed(week, :place_block(id, away)) returns there {
+    if changed(there, :place_block(id, shift.span)) returns back { back == week }
+  }
 }
 
 // The id that the next ticket or block will get. Of any two, the one added first has the lower.
@@ -157,50 +174,39 @@ fn assign(edit week: Week, job: Job, owner: Agent, handover: Handover?) {
   }
 }
 
-// A shift that slides takes its breaks along, apart from any that an older shift covers too. Phone
-// duty and callbacks are promises to other people, so they stay where they are.
-fn place(edit blocks: Map<Int, Block>, id: Int, span: Period) {
-  claim every other, block in old blocks {
-    blocks.get(other) == block_after(old blocks, :place_block(id, span), other, block)
+// A shift that slides takes its own breaks along. Phone duty and callbacks are promises to other
+// people, so they stay where they are.
+fn place(edit week: Week, id: Int, span: Period) {
+  claim identical(week, Week { ..old week, blocks: week.blocks })
+  claim every other: Int { week.blocks.has(other) == (old week.blocks).has(other) }
+  claim every other, block in old week.blocks {
+    week.blocks.get(other) == block_after(old week, :place_block(id, span), other, block)
   }
 
-  before = copy blocks
+  before = copy week.blocks
   placed = before.get(id) else return
-  blocks[id] = Block { ..placed, span }
-  if placed.kind != :shift or span.length() != placed.span.length() { return }
+  week.blocks[id] = Block { ..placed, span }
+  if not is_slide(placed, span) { return }
 
   distance = span.from - placed.span.from
-  for rest_id, block in before {
-    invariant every other: Int { blocks.has(other) == before.has(other) }
+  for rest_id, rest in before {
+    invariant identical(week, Week { ..old week, blocks: week.blocks })
+    invariant every other: Int { week.blocks.has(other) == before.has(other) }
     invariant every other, was in before {
       if _rest.has(other) and other != id {
-        blocks.get(other) == was
+        week.blocks.get(other) == was
       } else {
-        blocks.get(other) == block_after(before, :place_block(id, span), other, was)
+        week.blocks.get(other) == block_after(old week, :place_block(id, span), other, was)
       }
     }
 
-    if block.kind == :rest and oldest_shift_around(before, block) == id {
-      blocks[rest_id].span = Span { from: block.span.from + distance, to: block.span.to + distance }
+    if rest_id != id and week.shift_of.get(rest_id) == id {
+      week.blocks[rest_id].span = Span {
+        from: rest.span.from + distance,
+        to: rest.span.to + distance,
+      }
     }
   }
-}
-
-fn oldest_shift_around(blocks: Map<Int, Block>, rest: Block) -> Int? {
-  proved require rest.kind == :rest
-  claim if result is some(id) { blocks.get(id) is some(shift) and is_break_in(rest, shift) }
-  claim every id, shift in blocks {
-    if is_break_in(rest, shift) { result is some(oldest) and oldest <= id }
-  }
-
-  var found: Int? = none
-  for id, it in blocks {
-    if it.kind == :shift and it.owner == rest.owner and it.span.covers(rest.span) {
-      found = min(id, found else id)
-    }
-  }
-
-  found
 }
 
 // Those who are relieved lose this span of their phone duty, and keep the rest.

@@ -16,6 +16,7 @@ pub fn next_week(week: Week) -> Week {
   require week.number < last_week
   claim result.number == week.number + 1
   claim result.blocks == usual_week(week.number + 1).blocks and result.leave.is_empty()
+  claim result.shift_of == usual_week(week.number + 1).shift_of
 
   // No work is lost or made up. So a ticket closes just if the board finishes it.
   claim every progress in forecast(week) {
@@ -47,7 +48,8 @@ pub fn next_week(week: Week) -> Week {
   }
 
   number = week.number + 1
-  Week { number, blocks: usual_week(number).blocks, tickets }
+  usual = usual_week(number)
+  Week { number, blocks: usual.blocks, shift_of: usual.shift_of, tickets }
 }
 
 fn carried_over(progress: Progress) -> Ticket? {

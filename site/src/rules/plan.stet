@@ -90,4 +90,4 @@ pub fn Plan.move_on(edit self, shown: Preview) -> Bool {
   true
 }
 
-pub Plan is Json
+pub Plan is Json { is_saved = true }

@@ -1,4 +1,5 @@
 import json { Json }
+import ./breaks { shifts_of_breaks }
 import ./clocks { Customer, TicketClock }
 import ./slots {
   Day, Period, Slot, Span, WeekNumber, slots_per_day, slots_per_hour, slots_per_week,
@@ -44,9 +45,11 @@ pub fn Leave.span(self, week: WeekNumber) -> Span {
 
 pub type Job = ticket(id: Int) | block(id: Int)
 
+// `shift_of` has the id of the shift that each break belongs to, if it has one.
 pub data Week {
   number: WeekNumber = 0,
   blocks: Map<Int, Block> = Map(),
+  shift_of: Map<Int, Int> = Map(),
   tickets: Map<Int, Ticket> = Map(),
   leave: Set<Leave> = Set(),
 }
@@ -94,4 +97,22 @@ pub Kind is Json
 pub Block is Json
 pub Ticket is Json
 pub Leave is Json
-pub Week is Json
+
+pub Week is Json {
+  version = 2
+  fn upgrade(take old: WeekV1) -> Week {
+    WeekV1 { number, blocks, tickets, leave } = take old
+    week = Week { number, blocks, tickets, leave }
+    Week { ..week, shift_of: shifts_of_breaks(week, Agent.all) }
+  }
+}
+
+// A week as it was saved before breaks belonged to shifts.
+data WeekV1 {
+  number: WeekNumber = 0,
+  blocks: Map<Int, Block> = Map(),
+  tickets: Map<Int, Ticket> = Map(),
+  leave: Set<Leave> = Set(),
+}
+
+pub WeekV1 is Json
