@@ -95,6 +95,35 @@ test "the card says how short each time leaves the ticket" {
   expect headlines(tab).has("#415 runs out 30 min short")
 }
 
+// Tomás has an hour at his desk for 3½ of work, and Marta can do the rest if they meet by 10:30.
+fn hand_over_at_ten() -> BrowserTab {
+  tab = open_tab("/")
+  add_ticket(tab, "Azulejo Hotels", "Tomás", "Wed 11:00", "4 h", "3½ h")
+  select_clash(tab, "#415 runs out 2½ h short")
+  pick(tab, "marta", "Wed 10:00")
+  tab.click("Hand to Marta")
+  tab
+}
+
+test "a card for a missed handover says if the ticket would be late, and the least late is first" {
+  set_time_limit(120s)
+  tab = hand_over_at_ten()
+  tab.press_in("Marta’s shift, Wed 10:00–18:00", "right")
+  select_clash(tab, "Marta misses a handover")
+  expect picked(tab, "marta") == "Wed 10:30"
+  for (time, outcome) in [
+    ("Wed 10:30", "Marta settles it"),
+    ("Wed 11:00", "Marta settles it, but #415 runs out 30 min short"),
+    ("Wed 11:30", "Marta settles it, but #415 runs out 30 min short"),
+  ] {
+    pick(tab, "marta", time)
+    expect outcomes(tab)[..2] == [outcome, "Tomás settles it, but #415 runs out 2½ h short"]
+  }
+
+  tab.click("Hand to Marta")
+  expect headlines(tab).has("#415 runs out 30 min short")
+}
+
 test "each card has its own pick, and keeps its place" {
   tab = open_tab("/")
   tab.click("Inês off on Wednesday")
