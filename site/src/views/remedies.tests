@@ -1,9 +1,13 @@
 import json
 import test_tabs { css, open_tab }
 import ../rules/changes { changed }
+import ../rules/clashes { find_clashes }
+import ../rules/examples { crowded_week }
+import ../rules/model
+import ../rules/offers { find_remedies }
 import ../rules/plan { Plan }
 import ../rules/sample { sample_week }
-import ../rules/week { Leave }
+import ../rules/week { Leave, Week }
 import ./reading { drawn_hours, headlines, select_clash }
 
 with test_tabs
@@ -161,4 +165,40 @@ test "if they could spare either end of it, they're offered for the earlier" {
   expect tab.texts(css(".offer.ines > small")) == ["Free Tue 08:30–10:00."]
   tab.click("Put Inês on the phones")
   expect tab.texts(css(".open .detail")) == ["Tue 10:00–12:00"] and headlines(tab) == before
+}
+
+// By the model, the slots of work that a ticket has no time for once the offer is taken.
+fn short_after(week: Week, offer: Offer, ticket_id: Int) -> Int {
+  model.late_tickets(changed(week, offer.change))
+    .sum(it => if it.trouble is :late(id, short) and id == ticket_id { short } else { 0 })
+}
+
+test "each card for a ticket says how short it leaves it, and the least short is first" (
+  seed: u64,
+) {
+  set_time_limit(120s)
+  week = crowded_week(seed)
+  for clash in find_clashes(week) {
+    for remedy in find_remedies(week, clash) {
+      :job(:ticket(id)) = remedy.need else {
+        expect remedy.offers().all(it => not outcome(:offer(it.1)).contains("#"))
+        continue
+      }
+
+      order = remedy.offers().map(((agent, offer)) => (short_after(week, offer, id), Int(agent)))
+      expect order == order.sorted()
+      for (_, suggested) in remedy.offers() {
+        for offer in meeting_choices(week, clash, suggested).map(it => it.1) + [suggested] {
+          short = short_after(week, offer, id)
+          expected: Text = match clash.trouble {
+            _ if short == 0 => "settles it"
+            :late(_, _) => "helps, but leaves it {words.length(short)} short"
+            else => "settles it, but #{id} runs out {words.length(short)} short"
+          }
+
+          expect outcome(:offer(offer)) == expected
+        }
+      }
+    }
+  }
 }
