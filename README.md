@@ -53,7 +53,7 @@ is gone or smaller. These are proved too:
 - Both people are free for all of the stretch that's shown, not counting a handover that this one
   replaces. So is someone who's offered for the phones.
 - An offer that's said to settle the selected clash does, and otherwise it names all that would be
-  left of it. That's about the one clash, so settling a missed handover may leave its ticket late.
+  left of it.
 - **Meet at** lists, in order, each half hour of the offer's stretch that passes the check, and that
   includes the suggested one. While the week is unchanged, any of them is accepted, and is booked at
   just that time.
@@ -67,6 +67,10 @@ is gone or smaller. These are proved too:
 
 Three things are only tested: who's asked to cover the phones, that a turn in the middle of a clash
 never passes the check, and which meeting time is suggested.
+
+**A card that moves or cancels a ticket's handover never hides that the ticket would be late.** It's
+proved that such an offer, at any time in its list, carries the ticket's clash if it would have one,
+and none if it wouldn't. The card's words and the order of the cards are only tested.
 
 **A handover is booked at the moment that its card showed, and picking a time leaves the plan as it
 was.** Both are about the page, so they're only tested: the first in all three zones, and the second
@@ -144,6 +148,10 @@ These are only tested:
 - A pick updates its own card: when they'd meet, and whether that settles the clash or how short it
   leaves it. The cards keep their order. **Hand to …** books the picked time, in the trial, as one
   step of undo.
+- Where a ticket's handover is missed or double-booked, each card that moves or cancels it also says
+  if the ticket would then be late, at the picked time: "settles it, but #415 runs out 30 min
+  short". Those cards are ordered by how short their suggested time leaves the ticket, least first,
+  and then as the lanes are.
 - A pick alone starts no trial, isn't saved and isn't a step of undo. It stays when you switch zones
   or days. It's forgotten when you leave the clash, or when anything in the week on show changes,
   even by undo, in another tab or during a drag.
@@ -212,8 +220,7 @@ These are only tested:
   clashes, the day colors, the board and its details. The missed handover is a clash, stays booked,
   and takes effect again once both are there. Meanwhile a callback isn't also listed as coming
   before it. A handover that's only double-booked takes place. An offer to plan a ticket's missed
-  handover again suggests the meeting that leaves the ticket least short. Its card speaks of the
-  missed handover alone, so another time may settle that and do less for the ticket.
+  handover again suggests the meeting that leaves the ticket least short.
 - A callback counts as missed if any part of it is outside working time. The clash covers that part,
   so it gets worse as more is lost.
 - Anybody can answer the phones, and covering them needs no handover. A colleague is offered for the

@@ -95,7 +95,8 @@ test "the card says how short each time leaves the ticket" {
   expect headlines(tab).has("#415 runs out 30 min short")
 }
 
-// Tomás has an hour at his desk for 3½ of work, and Marta can do the rest if they meet by 10:30.
+// Before the deadline, Tomás has an hour at his desk for 3½ hours of work. Marta has 3 before
+// lunch.
 fn hand_over_at_ten() -> BrowserTab {
   tab = open_tab("/")
   add_ticket(tab, "Azulejo Hotels", "Tomás", "Wed 11:00", "4 h", "3½ h")
@@ -121,6 +122,18 @@ test "a card for a missed handover says if the ticket would be late, and the lea
   }
 
   tab.click("Hand to Marta")
+  expect headlines(tab).has("#415 runs out 30 min short")
+}
+
+test "so does a card for one that's double-booked" {
+  set_time_limit(120s)
+  tab = hand_over_at_ten()
+  tab.press_in("Tomás’s break, Wed 15:30–16:30", "enter")
+  tab.type("Starts", "Wed 09:30")
+  tab.click("Tomás is double-booked, Wed 10:00–10:30")
+  expect outcomes(tab) == ["Marta settles it, but #415 runs out 30 min short"]
+  tab.click("Hand to Marta")
+  expect tab.is_visible("Marta’s handover of #415, Wed 10:30–11:00")
   expect headlines(tab).has("#415 runs out 30 min short")
 }
 

@@ -1,6 +1,6 @@
 // What each of a colleague's answers has to mean. offers.stet is proved against these.
 import ./changes { Change, changed }
-import ./clashes { Clash, find_clashes, is_no_worse }
+import ./clashes { Clash, find_clashes, is_no_worse, reports_late }
 import ./diaries { Purpose, is_at_work, is_free }
 import ./offers { Answer, Need, Offer, Proposal, cover }
 import ./slots { Period, Slot, Span }
@@ -29,7 +29,7 @@ pub spec fn has_to_themselves(week: Week, job: Job, agent: Agent) -> Bool {
 }
 
 // Nothing goes wrong after the offer that didn't before. In the list too, it adds no clash, makes
-// none worse, and doesn't leave this one as it was.
+// none worse, and doesn't leave this one as it was. What it says of the outcome is so.
 pub spec fn only_helps(week: Week, clash: Clash, offer: Offer) -> Bool {
   opaque
 
@@ -38,6 +38,7 @@ pub spec fn only_helps(week: Week, clash: Clash, offer: Offer) -> Bool {
   is_no_worse(tried, week)
     and after.size <= before.size
     and is_all_that_remains(offer.remains, clash, after)
+    and tells_if_late(offer, after)
     and every left in after {
       (any earlier in before { left.is_part_of(earlier) }) and not clash.is_part_of(left)
     }
@@ -48,6 +49,15 @@ pub spec fn is_all_that_remains(remains: Clash?, clash: Clash, after: [Clash]) -
     and every left in after {
       if left.is_part_of(clash) { remains is some(whole) and left.is_part_of(whole) }
     }
+}
+
+// An offer that books or cancels a ticket's handover never hides that the ticket would be late.
+pub spec fn tells_if_late(offer: Offer, after: [Clash]) -> Bool {
+  opaque
+
+  :hand_over(:ticket(id), _) = offer.change else return offer.late is none
+  told = offer.late else return not reports_late(after, id)
+  after.has(told) and told.trouble is :late(told_id, _) and told_id == id
 }
 
 // Nobody is given work that they can't do, and all of the stretch that's shown is really free.

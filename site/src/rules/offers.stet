@@ -2,7 +2,7 @@
 // Each proposal is played out on a copy of the week, and is dropped if it does any harm.
 import ./answers {
   covers_most, does_no_better, ends_in, has_time, has_to_themselves, is_about, is_all_that_remains,
-  is_fair, is_moved_to, is_no_use_at, is_ruled_out, is_truthful, only_helps,
+  is_fair, is_moved_to, is_no_use_at, is_ruled_out, is_truthful, only_helps, tells_if_late,
 }
 import ./changes { Change, changed }
 import ./clashes { Clash, find_clashes, is_no_worse, reports_gap, reports_late }
@@ -15,8 +15,9 @@ import ./week { Handover, Job, Week }
 pub type Need = job(Job) | phones(Span)
 
 // `stretch` is the free working time that the two people share, or else the time on the phones.
-// Leaving a job with its owner needs none. `remains` is what would be left of the clash.
-pub data Offer { change: Change, stretch: Span?, remains: Clash? }
+// Leaving a job with its owner needs none. `remains` is what would be left of the clash. If the
+// offer books or cancels a ticket's handover, `late` is how that ticket would run out, if it would.
+pub data Offer { change: Change, stretch: Span?, remains: Clash?, late: Clash? = none }
 
 pub type Answer =
   | offer(Offer)
@@ -82,7 +83,7 @@ pub fn find_remedies(week: Week, clash: Clash) -> List<Remedy> {
 
   needs(clash).map(need => {
     answers = colleagues(week, clash, need).map(it => (it, ask(week, clash, need, it)))
-    Remedy { need, answers: answers.sorted_by(it => it.1.rank()) }
+    Remedy { need, answers: answers.sorted_by(it => (it.1.rank(), it.1.shortfall())) }
   })
 }
 
@@ -428,7 +429,7 @@ fn best_of(week: Week, clash: Clash, proposals: [Proposal]) -> Answer {
     prove if answer is :offer(_) { is_no_worse(tried, week) }
     prove answer is :offer(_) or ends_in(week, clash, proposal.change, answer)
     prove answer is :offer(_) or does_no_better(week, clash, proposal.change, answer)
-    short = if answer is :offer(_) { still_short(week, proposal.change, after) } else { 0 }
+    short = if replaces_missed_handover(week, proposal.change) { answer.shortfall() } else { 0 }
     if answer.rank() < best.rank() or (answer.rank() == best.rank() and short < least_short) {
       best = answer
       least_short = short
@@ -440,16 +441,15 @@ fn best_of(week: Week, clash: Clash, proposals: [Proposal]) -> Answer {
   best
 }
 
-// If the change replaces a ticket's missed handover, the slots of work that it leaves undone.
-fn still_short(week: Week, change: Change, after: [Clash]) -> Int {
-  :hand_over(:ticket(id), _) = change else return 0
+fn replaces_missed_handover(week: Week, change: Change) -> Bool {
+  :hand_over(:ticket(id), _) = change else return false
   ticket = week.tickets[id]
-  if attended(week, ticket.owner, ticket.handover) == ticket.handover { return 0 }
-  after.sum(it => if it.trouble is :late(late_id, short) and late_id == id { short } else { 0 })
+  attended(week, ticket.owner, ticket.handover) != ticket.handover
 }
 
 fn judge(clash: Clash, proposal: Proposal, before: [Clash], after: [Clash]) -> Answer {
   claim if result is :offer(offer) { is_all_that_remains(offer.remains, clash, after) }
+  claim if result is :offer(offer) { tells_if_late(offer, after) }
 
   // No customer who was being looked after is let down for the sake of another.
   claim if result is :offer(_) {
@@ -473,7 +473,17 @@ fn judge(clash: Clash, proposal: Proposal, before: [Clash], after: [Clash]) -> A
   remains = parts.first_where(whole => parts.all(part => part.is_part_of(whole)))
   is_split = remains is none and not parts.is_empty()
   if is_split or after.size > before.size { return :would_split }
-  :offer(Offer { change: proposal.change, stretch: proposal.stretch, remains })
+  late = after.first_where(
+    it => it.trouble is :late(id, _)
+      and proposal.change is :hand_over(job, _)
+      and job == :ticket(id)
+  )
+  :offer(Offer { change: proposal.change, stretch: proposal.stretch, remains, late })
+}
+
+// The slots of work that an offer leaves undone on the ticket whose handover it books or cancels.
+fn Answer.shortfall(self) -> Int {
+  if self is :offer(offer) { offer.late?.size() else 0 } else { 0 }
 }
 
 // The more useful an answer is, the lower it ranks.

@@ -100,6 +100,8 @@ fn outcome(answer: Answer) -> Text {
   match answer {
     :offer(offer) => if offer.remains is some(left) {
       "helps, but leaves it {words.length(left.size())} short"
+    } else if offer.late is some(late) {
+      "settles it, but {clash_words.headline(late)}"
     } else {
       "settles it"
     }
