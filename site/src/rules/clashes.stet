@@ -171,6 +171,21 @@ spec fn is_exact(clashes: [Clash], week: Week, is_asked: pure fn(Trouble) -> Boo
   }
 }
 
+// No clash is listed twice, and none starts or stops while its trouble goes on.
+spec fn lists_each_whole(clashes: [Clash]) -> Bool {
+  clashes.all(it => is_whole(it, clashes)) and every j in 0..clashes.size {
+    every i in 0..j { not clashes[i].overlaps(clashes[j]) }
+  }
+}
+
+spec fn is_whole(clash: Clash, clashes: [Clash]) -> Bool {
+  every slot: Int {
+    if slot + 1 == clash.span.from or slot == clash.span.to {
+      not reports(clashes, clash.trouble, slot)
+    }
+  }
+}
+
 // All that's wrong with a week, the earliest first.
 pub fn find_clashes(week: Week) -> List<Clash> {
   claim is_exact(result, week, _ => true)
@@ -259,6 +274,7 @@ spec fn collides(
 
 // Bookings that overlap while the agent is away aren't counted, since neither of them happens.
 fn double_bookings(agent: Agent, own: Diary) -> List<Clash> {
+  claim lists_each_whole(result)
   claim every clash in result { clash.span.from < clash.span.to }
   claim every trouble: Trouble {
     every slot: Int {

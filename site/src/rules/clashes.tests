@@ -1,6 +1,6 @@
 import ./changes { changed }
 import ./clocks { Customer, TicketClock, max_allowance }
-import ./examples { block, hours, ticket, week_of }
+import ./examples { block, crowded_week, hours, ticket, week_of }
 import ./sample { sample_week }
 import ./week { Handover, Job, Kind, Leave, Ticket }
 
@@ -35,6 +35,14 @@ test "bookings clash where they overlap, and not where they touch" {
   away = changed(week, :toggle_leave(Leave { agent: :ines, day: 0 }))
   expect apart_from_phones(away)
     == [Clash { trouble: :absent(:ines, :callback(3)), span: hours(11, 13) }]
+}
+
+test "no clash of any kind is listed twice, or in pieces" (seed: u64) {
+  listed = find_clashes(crowded_week(seed))
+  for clash in listed {
+    wider = Clash { ..clash, span: Span { from: clash.span.from - 1, to: clash.span.to + 1 } }
+    expect listed.filter(it => it.overlaps(wider)) == [clash]
+  }
 }
 
 test "a callback that runs past the shift is missed, and such a phone duty leaves a gap" {

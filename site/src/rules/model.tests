@@ -187,7 +187,7 @@ fn clashes(week: Week) -> List<Clash> {
     found.push(Clash { trouble: :unbriefed(handover.to, id), span: it.span })
   }
 
-  for index, duty in booked {
+  for duty in booked {
     Duty { agent, purpose, from, to } = duty
     if purpose is :callback(_) | :handover(_) {
       found += runs(
@@ -195,15 +195,55 @@ fn clashes(week: Week) -> List<Clash> {
         slot => from <= slot < to and not is_in(week, agent, slot),
       )
     }
+  }
 
-    for later in booked[index + 1..].filter(it => it.agent == agent) {
-      found += runs(:double_booked(agent, purpose, later.purpose), slot => {
-        from <= slot < to and later.from <= slot < later.to and is_in(week, agent, slot)
+  found + Agent.all.flat_map(agent => double_bookings(week, agent))
+}
+
+// All of an agent's phone duty is one thing, and so are all their breaks.
+fn double_bookings(week: Week, agent: Agent) -> List<Clash> {
+  own = duties(week).filter(it => it.agent == agent)
+  var things = List<Purpose>(), found = List<Clash>()
+  for it in own {
+    if not things.has(it.purpose) { things.push(it.purpose) }
+  }
+
+  for index, one in things {
+    for other in things[index..] {
+      stretches = runs(:double_booked(agent, one, other), slot => {
+        now = own.filter(it => it.from <= slot < it.to).map(it => it.purpose)
+        now.has(one)
+          and now.count(it => it == other) >= (if one == other { 2 } else { 1 })
+          and is_in(week, agent, slot)
       })
+
+      for stretch in stretches {
+        is_swapped = named_first(own, one, other, stretch.span) == other
+        found.push(
+          if is_swapped {
+            Clash { ..stretch, trouble: :double_booked(agent, other, one) }
+          } else {
+            stretch
+          }
+        )
+      }
     }
   }
 
   found
+}
+
+// Of the first two duties in the diary that make this stretch clash, the earlier is named first.
+fn named_first(own: [Duty], one: Purpose, other: Purpose, span: Span) -> Purpose {
+  for index, later in own {
+    for earlier in own[..index] {
+      pair = (earlier.purpose, later.purpose)
+      meet = max(max(earlier.from, later.from), span.from) < min(min(earlier.to, later.to), span.to)
+      if meet and (pair == (one, other) or pair == (other, one)) { return earlier.purpose }
+    }
+  }
+
+  panic("a double booking needs two duties")
 }
 
 // A clash for each unbroken run of slots that has the trouble.
