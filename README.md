@@ -104,6 +104,8 @@ Those rest on the following, which are proved:
 - **The list of clashes misses nothing and makes nothing up,** for late tickets and how short they
   are, double bookings, missed callbacks and handovers, callbacks before their handover, and gaps on
   the phones. `goes_wrong` in clashes.stet says what each means.
+- **An agent's double booking of the same two things is listed once for each unbroken stretch.**
+  That's proved of each agent's double bookings, before they're sorted in with the other clashes.
 - **An agent's free time** is just their shifts, less their leave and their bookings.
 - **The forecast** covers every ticket. Between its clock's start and its deadline, a ticket gets
   each half hour that its holder has free until it's done, unless a more urgent one takes it. It
@@ -126,8 +128,8 @@ These are only tested:
   as given. The tests have them worked out by hand. Summer time is compared with the calendar's
   Sundays, in every half hour from December 2026 to January 2033.
 - What's assumed after the last board, and how much work rests on assumed shifts.
-- That each clash is listed once, unbroken and in order. The deadlines, the forecast and the whole
-  list are compared with a plain model, in model.tests, on generated weeks.
+- That the whole list has each clash once, unbroken and in order. The deadlines, the forecast and
+  the list are compared with a plain model, in model.tests, on generated weeks.
 - That, where nothing is handed over, nobody has a late ticket if another order of their work would
   get it all done. With a handover they may: an agent still works first on a ticket that they're
   about to pass on, though the colleague would have time for all of it.
@@ -221,6 +223,9 @@ These are only tested:
   and takes effect again once both are there. Meanwhile a callback isn't also listed as coming
   before it. A handover that's only double-booked takes place. An offer to plan a ticket's missed
   handover again suggests the meeting that leaves the ticket least short.
+- For double bookings, all of an agent's phone duty is one thing, and so are all their breaks. Each
+  callback and each handover is its own. Two things at once are one clash for each unbroken stretch,
+  and so are two phone duties, or two breaks. Offers and the trial's counts go by the whole clash.
 - A callback counts as missed if any part of it is outside working time. The clash covers that part,
   so it gets worse as more is lost.
 - Anybody can answer the phones, and covering them needs no handover. A colleague is offered for the

@@ -307,7 +307,94 @@ fn double_bookings(agent: Agent, own: Diary) -> List<Clash> {
     }
   }
 
+  joined(found)
+}
+
+// Makes one clash of the pieces of a double booking that touch or overlap. They come from separate
+// phone duties or breaks, which count as one thing.
+fn joined(pieces: [Clash]) -> List<Clash> {
+  proved require every it in pieces {
+    it.span.from < it.span.to and it.trouble is :double_booked(_, _, _)
+  }
+
+  claim lists_each_whole(result)
+  claim every clash in result { clash.span.from < clash.span.to }
+  claim every trouble: Trouble {
+    every slot: Int {
+      reports(result, trouble, slot) == reports(pieces, trouble, slot)
+    }
+  }
+
+  var found = List<Clash>()
+  for at, piece in pieces {
+    invariant every it in found { is_stretch_of(pieces, it) }
+    invariant every j in 0..found.size {
+      every i in 0..j { not found[i].overlaps(found[j]) }
+    }
+
+    invariant every seen in pieces[..at] { not seen.is_new(found) }
+
+    if not piece.is_new(found) { continue }
+    whole = widened(piece, pieces)
+    prove every it in found { not it.overlaps(whole) } by { is_one_stretch(pieces, it, whole) }
+    found.push(whole)
+  }
+
   found
+}
+
+// The pieces tell of this double booking all through its span, and not just before or after it.
+spec fn is_stretch_of(pieces: [Clash], clash: Clash) -> Bool {
+  clash.trouble is :double_booked(_, _, _)
+    and clash.span.from < clash.span.to
+    and is_whole(clash, pieces)
+    and every slot in clash.span.from..clash.span.to { reports(pieces, clash.trouble, slot) }
+}
+
+proof fn is_one_stretch(pieces: [Clash], first: Clash, second: Clash) {
+  require is_stretch_of(pieces, first) and is_stretch_of(pieces, second)
+  claim if first.overlaps(second) { second.is_part_of(first) }
+
+  if first.overlaps(second) {
+    prove every slot: Int {
+      reports(pieces, first.trouble, slot) == reports(pieces, second.trouble, slot)
+    }
+
+    if second.span.from < first.span.from {
+      prove reports(pieces, second.trouble, first.span.from - 1)
+    }
+
+    if first.span.to < second.span.to { prove reports(pieces, second.trouble, first.span.to) }
+  }
+}
+
+fn widened(piece: Clash, pieces: [Clash]) -> Clash {
+  proved require pieces.has(piece) and piece.trouble is :double_booked(_, _, _)
+  proved require piece.span.from < piece.span.to
+  claim piece.is_part_of(result) and is_stretch_of(pieces, result)
+
+  var from = piece.span.from, to = piece.span.to
+  while goes_on(pieces, piece.trouble, from - 1) {
+    invariant from <= piece.span.from
+    invariant every slot in from..to { reports(pieces, piece.trouble, slot) }
+
+    from -= 1
+  }
+
+  while goes_on(pieces, piece.trouble, to) {
+    invariant to >= piece.span.to
+    invariant every slot in from..to { reports(pieces, piece.trouble, slot) }
+
+    to += 1
+  }
+
+  Clash { ..piece, span: Span { from, to } }
+}
+
+fn goes_on(clashes: [Clash], trouble: Trouble, slot: Int) -> Bool {
+  claim result == reports(clashes, trouble, slot)
+
+  not Clash { trouble, span: Span { from: slot, to: slot + 1 } }.is_new(clashes)
 }
 
 fn Clash.parts_where(self, holds: pure fn(Int) -> Bool) -> List<Clash> {
