@@ -59,3 +59,58 @@ testInForcedColors("every entry of the legend has its mark", async (page) => {
     assert.notEqual((await drawing(page, box)).trim(), "", `entry ${index + 1}`);
   }
 });
+
+// Draws an empty copy of the first match below the board, so that any two can be compared.
+async function specimen(page, selector) {
+  await page.run((it) => {
+    const original = document.querySelector(it);
+    const copy = Object.assign(original.cloneNode(), { id: "specimen" });
+    copy.style.cssText =
+      "position: fixed; inset: 1170px auto auto 10px; width: 24px; height: 12px; border-radius: 0";
+    original.after(copy);
+  }, selector);
+
+  const box = { x: 5, y: 1165, width: 34, height: 22 };
+  const [rows, look] = [await drawing(page, box), JSON.stringify(await pixels(page, box))];
+  await page.run(() => document.getElementById("specimen").remove());
+  assert.notEqual(rows.trim(), "", `${selector} doesn't show`);
+  return look;
+}
+
+// Adds a handover, a day off and an offer to the board.
+async function fillBoard(page) {
+  const buttons = [
+    "[aria-label^='Marta is double-booked']",
+    ".offer.tomas:has(select) button",
+    "[aria-label='Leo off on Monday']",
+    "[aria-label^='Nobody is on the phones, Fri']",
+  ];
+  for (const button of buttons) {
+    await page.run(async (it) => {
+      document.querySelector(it).click();
+      await new Promise(requestAnimationFrame);
+    }, button);
+  }
+}
+
+testInForcedColors("every kind of bar on the board shows", async (page) => {
+  await fillBoard(page);
+  const kinds = await page.run(() =>
+    [...new Set([...document.querySelectorAll(".track .bar")].map((it) => it.className))]);
+  assert.ok(["handover", "leave", "offered"].every((it) => kinds.join(" ").includes(it)));
+  for (const classes of kinds) await specimen(page, `[class="${classes}"]`);
+});
+
+testInForcedColors("each mark in the legend is the board's, and no two are alike", async (page) => {
+  await fillBoard(page);
+  const bars = { ticking: "held", paused: "thread" };
+  const keys = await page.run(() =>
+    [...document.querySelectorAll(".legend i")].map((it) => it.className.match(/key-(\w+)/)[1]));
+  const seen = new Map();
+  for (const key of keys) {
+    const look = await specimen(page, `.key-${key}`);
+    assert.ok(look === (await specimen(page, `.bar.${bars[key] ?? key}`)), `${key} differs`);
+    assert.ok(!seen.has(look), `${key} looks like ${seen.get(look)}`);
+    seen.set(look, key);
+  }
+});
