@@ -245,6 +245,9 @@ These are only tested:
   free time and there are many tickets: about 4 s for three lists of 200 times and 114 tickets.
 - A new ticket's number is one more than the highest that's open, so a number may be used again.
   Close #414, and the next ticket is #414. The same goes for tickets that close as you move on.
+- In a high-contrast theme, a clock is an outlined bar while it ticks and a dotted line while it's
+  paused, and work is a solid bar. A callback is solid, and a break is dashed. The legend has the
+  same marks. test/forced_colors.mjs checks that by the pixels, since a page test can't.
 - The plan is kept in the browser's local storage, so a crash of the browser may lose the last
   minute.
 

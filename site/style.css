@@ -75,3 +75,24 @@ aside { position: sticky; top: 10px; display: grid; gap: 10px; max-height: calc(
   :root { --names: 126px }
   .name { padding: 0 4px 0 10px }
 }
+
+/* A high-contrast theme drops shadows and gradients, and any fill that isn't one of its own colors.
+   So each mark is drawn again here, in one rule with its key in the legend. */
+@media (forced-colors: active) {
+  .board .legend i { border: 0 }
+  .board .bar:is(.piece, .handover) button { border: 0; color: inherit }
+
+  .board :is(.bar.shift, .bar.turn, .legend .key-shift) { border: 1px solid CanvasText }
+  .board :is(.bar.phones, .legend .key-phones) { background: Highlight; color: HighlightText }
+  .board :is(.bar.rest, .legend .key-rest) { border: 1px dashed CanvasText }
+  .board :is(.bar.callback, .legend .key-callback) { background: CanvasText; color: Canvas }
+  .board :is(.bar.handover, .legend .key-handover) { border: 1px solid CanvasText; background: Mark; color: MarkText }
+
+  .board .bar.ticking { border: 1px solid GrayText }
+  .board :is(.bar.held, .legend .key-ticking) { border: 2px solid LinkText }
+  .board :is(.bar.thread, .legend .key-paused) { border-top: 2px dotted LinkText }
+  .board :is(.bar.work, .legend .key-work) { background: LinkText }
+  .board :is(.bar.deadline, .legend .key-deadline) { border-right: 3px solid CanvasText }
+
+  .board :is(.bar.chosen, .ribbon.chosen .title) { outline: 2px solid Highlight; outline-offset: 1px }
+}

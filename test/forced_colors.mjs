@@ -40,7 +40,7 @@ testInForcedColors("#401's ribbon ticks, pauses and ticks again, and shows its w
   const [nothing, ticking, paused, work] = [await at(62), await at(2), await at(14), await at(4)];
   assertAllDiffer({ nothing, ticking, paused, work });
   for (const hour of [7, 26]) assert.equal(await at(hour), ticking, `hour ${hour}`);
-  for (const hour of [10.5, 22]) assert.equal(await at(hour), paused, `hour ${hour}`);
+  for (const hour of [13, 22]) assert.equal(await at(hour), paused, `hour ${hour}`);
 });
 
 testInForcedColors("Asha's callback on Tuesday differs from the break beside it", async (page) => {
