@@ -246,7 +246,9 @@ spec fn adds(before: [Clash], after: [Clash]) -> Bool {
   any left in after { not is_among(left, before) }
 }
 
-spec fn splits(clash: Clash, before: [Clash], after: [Clash]) -> Bool {
+pub spec fn splits(clash: Clash, before: [Clash], after: [Clash]) -> Bool {
+  opaque
+
   after.size > before.size
     or not (is_all_that_remains(none, clash, after)
       or any whole in after { is_all_that_remains(whole, clash, after) })

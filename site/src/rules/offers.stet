@@ -2,7 +2,7 @@
 // Each proposal is played out on a copy of the week, and is dropped if it does any harm.
 import ./answers {
   covers_most, does_no_better, ends_in, has_time, has_to_themselves, is_about, is_all_that_remains,
-  is_fair, is_moved_to, is_no_use_at, is_ruled_out, is_truthful, only_helps, tells_if_late,
+  is_fair, is_moved_to, is_no_use_at, is_ruled_out, is_truthful, only_helps, splits, tells_if_late,
 }
 import ./changes { Change, changed }
 import ./clashes { Clash, find_clashes, is_no_worse, reports_gap, reports_late }
@@ -450,6 +450,7 @@ fn replaces_missed_handover(week: Week, change: Change) -> Bool {
 fn judge(clash: Clash, proposal: Proposal, before: [Clash], after: [Clash]) -> Answer {
   claim if result is :offer(offer) { is_all_that_remains(offer.remains, clash, after) }
   claim if result is :offer(offer) { tells_if_late(offer, after) }
+  claim if result == :would_split { splits(clash, before, after) }
 
   // No customer who was being looked after is let down for the sake of another.
   claim if result is :offer(_) {

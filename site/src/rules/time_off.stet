@@ -1,6 +1,6 @@
 // Answers the lead's question for everybody at once: what would this day off cost?
 import ./changes { changed }
-import ./clashes { Clash, find_clashes, goes_wrong, is_no_worse }
+import ./clashes { Clash, Trouble, find_clashes, goes_wrong, is_no_worse }
 import ./diaries { Booking, Purpose, diary, is_at_work, is_booked, is_missed }
 import ./slots { whole_week, workdays }
 import ./team { Agent }
@@ -67,7 +67,20 @@ fn added_clashes(week: Week, leave: Leave, before: [Clash]) -> List<Clash> {
   }
 
   proof misses_more(week, away, leave)
-  find_clashes(away).filter(clash => clash.is_new(before))
+  after = find_clashes(away)
+
+  // Without this step, only the longer search finds the clash that tells of a missed meeting.
+  prove every clash in after {
+    every trouble: Trouble {
+      every slot: Int {
+        if clash.tells_of(trouble, slot) and not goes_wrong(week, trouble, slot) {
+          clash.is_new(before)
+        }
+      }
+    }
+  }
+
+  after.filter(clash => clash.is_new(before))
 }
 
 spec fn is_newly_absent(week: Week, away: Week, agent: Agent) -> Bool {
