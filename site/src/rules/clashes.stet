@@ -355,16 +355,13 @@ proof fn is_one_stretch(pieces: [Clash], first: Clash, second: Clash) {
   require is_stretch_of(pieces, first) and is_stretch_of(pieces, second)
   claim if first.overlaps(second) { second.is_part_of(first) }
 
-  if first.overlaps(second) {
-    prove every slot: Int {
-      reports(pieces, first.trouble, slot) == reports(pieces, second.trouble, slot)
-    }
+  // If either reached past the other, the other's trouble would go on beyond its end.
+  if first.overlaps(second) and second.span.from < first.span.from {
+    prove reports(pieces, second.trouble, first.span.from - 1)
+  }
 
-    if second.span.from < first.span.from {
-      prove reports(pieces, second.trouble, first.span.from - 1)
-    }
-
-    if first.span.to < second.span.to { prove reports(pieces, second.trouble, first.span.to) }
+  if first.overlaps(second) and first.span.to < second.span.to {
+    prove reports(pieces, second.trouble, first.span.to)
   }
 }
 
@@ -375,18 +372,12 @@ fn widened(piece: Clash, pieces: [Clash]) -> Clash {
 
   var from = piece.span.from, to = piece.span.to
   while goes_on(pieces, piece.trouble, from - 1) {
-    invariant from <= piece.span.from
     invariant every slot in from..to { reports(pieces, piece.trouble, slot) }
 
     from -= 1
   }
 
-  while goes_on(pieces, piece.trouble, to) {
-    invariant to >= piece.span.to
-    invariant every slot in from..to { reports(pieces, piece.trouble, slot) }
-
-    to += 1
-  }
+  while goes_on(pieces, piece.trouble, to) { to += 1 }
 
   Clash { ..piece, span: Span { from, to } }
 }

@@ -63,8 +63,8 @@ fn usual_desk_time(number: WeekNumber) -> List<List<Bool>> {
   })
 }
 
-// Usual weeks differ only in whose clocks are ahead, which is nobody's in January, and in the week
-// of 5 July is all that ever are. Working out each later week afresh would slow a drag.
+// An agent's usual week depends only on whether their office is on summer time, so one in January
+// and one in July stand for them all. Working out each later week afresh would slow a drag.
 const winter_desk_time = usual_desk_time(0)
 const summer_desk_time = usual_desk_time(25)
 

@@ -58,14 +58,6 @@ fn added_clashes(week: Week, leave: Leave, before: [Clash]) -> List<Clash> {
   claim if loses_a_meeting(week, leave) { result.any(it => it.trouble is :absent(_, _)) }
 
   away = changed(week, :toggle_leave(leave))
-  prove away.blocks == week.blocks and away.tickets == week.tickets
-  prove every agent: Agent {
-    every slot: Int {
-      is_off = agent == leave.agent and leave.span(week.number).has(slot)
-      is_at_work(away, agent, slot) == (is_at_work(week, agent, slot) and not is_off)
-    }
-  }
-
   proof misses_more(week, away, leave)
   after = find_clashes(away)
 
