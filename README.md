@@ -251,6 +251,13 @@ These are only tested:
 - The plan is kept in the browser's local storage, so a crash of the browser may lose the last
   minute.
 
+## Open points
+
+These two stay as they are for now.
+
+- An edit that changes nothing, such as picking the same owner again, gives no break a shift.
+- In forced colors, amber and red days look alike, and only their words tell them apart.
+
 ## The code
 
 In site/src, rules/ has plain functions and their claims, state/ has what's saved, selected or being
