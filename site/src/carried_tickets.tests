@@ -2,13 +2,10 @@
 import test_tabs { BrowserTab, css, open_tab }
 import ./rules/moving_on { next_week }
 import ./rules/sample { sample_week }
-import ./views/reading {
-  add_ticket, headlines, heading, move_on, open_week, overdue, previewed, select_clash,
-}
+import ./support/reading { clash_lines, heading, headlines, overdue, previewed }
+import ./support/steps { add_ticket, move_on, open_week, select_clash }
 
 with test_tabs
-
-fn clashes(tab: BrowserTab) -> List<Text> { tab.texts(css(".clash :is(.headline, .detail)")) }
 
 // Moves on, and returns what the preview said of the tickets that were carried.
 fn carry(tab: BrowserTab) -> List<Text> {
@@ -38,7 +35,7 @@ test "the board and the preview both warn of a promise that Monday's phones will
   expect previewed(tab, "carried")[2..] == ["#415 Wrong total", "Due Mon 09:30 · Asha · 3 h left"]
   expect previewed(tab, "warnings") == warning
   tab.click("Confirm")
-  expect clashes(tab) == warning
+  expect clash_lines(tab) == warning
   tab.click("#415 Wrong total, in Asha’s lane")
   expect tab.texts(css(".inspector dd"))[2..]
     == ["15 h from Fri 15 January at 03:30", "6½ h before the board"]
@@ -58,7 +55,8 @@ test "a ticket is carried by whoever held it at the end, with no handover and no
   tab.click("Keep changes")
 
   expect carry(tab).last() == "Due Mon 04:30 · {owner} · {left} left"
-  expect clashes(tab) == ["#415 runs out {short} short", "Due Mon 04:30 · {owner} · Wrong total"]
+  expect clash_lines(tab)
+    == ["#415 runs out {short} short", "Due Mon 04:30 · {owner} · Wrong total"]
   expect tab.count(css(".lane :is(.handover, .leave)")) == 0
 }
 
@@ -80,7 +78,7 @@ test "the longest promises are carried until they're done or overdue" {
   expect carry(tab)[1..] == ["Due Tue 22:00 · Leo · 30 h left", "Due Tue 22:00 · Leo · 5 h left"]
   expect headlines(tab) == late
   move_on(tab)
-  expect heading(tab) == "8–12 February 2027" and clashes(tab) == []
+  expect heading(tab) == "8–12 February 2027" and clash_lines(tab) == []
   since = "Overdue since Tue 2 February at 22:00 · Leo · Wrong total"
   expect overdue(tab) == [
     "#411 has 1½ h of work left",
@@ -109,7 +107,8 @@ test "a ticket that was due as the board starts is overdue in every zone" {
     ("Toronto", "Sun 17 January at 19:00"),
   ] {
     tab.click(city)
-    expect overdue(tab).last() == "Overdue since {due} · Tomás · Wrong total" and clashes(tab) == []
+    expect overdue(tab).last() == "Overdue since {due} · Tomás · Wrong total"
+      and clash_lines(tab) == []
   }
 }
 
@@ -122,7 +121,7 @@ test "one that's due half an hour later is a clash in every zone" {
     ("Toronto", "Sun 17 January at 19:30"),
   ] {
     tab.click(city)
-    expect clashes(tab) == ["#415 runs out 2 h short", "Due {due} · Tomás · Wrong total"]
+    expect clash_lines(tab) == ["#415 runs out 2 h short", "Due {due} · Tomás · Wrong total"]
     expect tab.is_visible("1 overdue")
   }
 }
@@ -145,7 +144,7 @@ test "deadlines stay put over the weekend on which Toronto's clocks go forward" 
   tab.click("Keep changes")
   expect carry(tab)[1..] == ["Due Mon 11:00 · Leo · 1 h left", "Due Mon 13:00 · Marta · 1 h left"]
   tab.click("Lisbon")
-  expect tab.texts(css(".when")) == ["17:00", "15:00"] and clashes(tab) == []
+  expect tab.texts(css(".when")) == ["17:00", "15:00"] and clash_lines(tab) == []
 }
 
 test "the phones are assumed at their time in UTC, after Lisbon's clocks go forward" {
@@ -161,7 +160,7 @@ test "the phones are assumed at their time in UTC, after Lisbon's clocks go forw
 
 test "in Lisbon's summer, the shifts follow their own clocks and the phones don't" {
   tab = open_after(11)
-  expect heading(tab) == "29 March–2 April 2027" and clashes(tab) == []
+  expect heading(tab) == "29 March–2 April 2027" and clash_lines(tab) == []
   for block in [
     "Asha’s phone duty, Wed 06:00–09:30", "Leo’s phone duty, Wed 16:30–20:00",
     "Asha’s shift, Wed 04:30–12:30", "Tomás’s shift, Wed 08:30–16:30",

@@ -1,12 +1,9 @@
 // Tickets that fall due after the week on the board.
-import test_tabs { BrowserTab, css, open_tab }
-import ./views/reading { add_ticket, headlines, move_on }
+import test_tabs { css, open_tab }
+import ./support/reading { headlines, new_clashes }
+import ./support/steps { add_ticket, move_on }
 
 with test_tabs
-
-fn new_clashes(tab: BrowserTab) -> List<Text> {
-  tab.texts(css(".clash:has(.badge) :is(.headline, .detail)"))
-}
 
 test "a Friday off is red if it breaks a promise on Monday, in any zone" {
   tab = open_tab("/")

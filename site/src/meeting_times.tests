@@ -1,28 +1,21 @@
 import json
 import test_tabs { BrowserTab, css, open_tab }
-import ./rules/sample { sample_week }
 import ./rules/changes { changed }
 import ./rules/clocks { TicketClock }
 import ./rules/examples { block, ticket, week_of }
 import ./rules/plan { Plan }
-import ./rules/week { Handover, Ticket, Week }
-import ./views/reading { add_ticket, heading, headlines, move_on, open_week, select_clash }
+import ./rules/sample { sample_week }
+import ./rules/week { Handover, Ticket }
+import ./support/reading { heading, headlines, outcomes, picked, saved_plan, saved_text }
+import ./support/steps {
+  add_ticket, move_block, move_on, open_week, pick, save_elsewhere, select_clash,
+}
 
 with test_tabs
 
 const late_router = "#411 runs out 1½ h short"
 
 fn times(tab: BrowserTab, agent: Str) -> List<Text> { tab.texts(css(".offer.{agent} option")) }
-
-// The text of the option that the agent's list is on.
-fn picked(tab: BrowserTab, agent: Str) -> Text {
-  slot = tab.value(css(".offer.{agent} select"))
-  tab.texts(css(".offer.{agent} option[value='{slot}']"))[0]
-}
-
-fn pick(tab: BrowserTab, agent: Str, time: Str) { tab.type(css(".offer.{agent} select"), time) }
-
-fn outcomes(tab: BrowserTab) -> List<Text> { tab.texts(css(".offer .outcome")) }
 
 test "a handover is booked at the picked time, as one step of undo" {
   tab = open_tab("/")
@@ -35,7 +28,7 @@ test "a handover is booked at the picked time, as one step of undo" {
   expect tab.texts(css(".offer > small"))
     == ["Both are free Wed 15:00–17:00. They’d meet at 15:00 for 30 min."]
   expect tab.is_visible("What if?") and tab.is_disabled("Undo")
-  expect tab.stored(:local, "plan") is none
+  expect saved_text(tab) is none
 
   tab.click("Hand to Marta")
   expect tab.is_visible("Marta’s handover of #411, Wed 15:00–15:30")
@@ -45,7 +38,7 @@ test "a handover is booked at the picked time, as one step of undo" {
   expect tab.is_visible("Keep changes")
   tab.click("Undo")
   expect headlines(tab) == before and tab.is_disabled("Undo")
-  expect tab.stored(:local, "plan") == json.encode(Plan(sample_week()))
+  expect saved_text(tab) == json.encode(Plan(sample_week()))
 }
 
 test "a pick stays when the zone is switched, and is booked at the same moment" {
@@ -128,8 +121,7 @@ test "a card for a missed handover says if the ticket would be late, and the lea
 test "so does a card for one that's double-booked" {
   set_time_limit(120s)
   tab = hand_over_at_ten()
-  tab.press_in("Tomás’s break, Wed 15:30–16:30", "enter")
-  tab.type("Starts", "Wed 09:30")
+  move_block(tab, "Tomás’s break, Wed 15:30–16:30", ["Wed 09:30"])
   tab.click("Tomás is double-booked, Wed 10:00–10:30")
   expect outcomes(tab) == ["Marta settles it, but #415 runs out 30 min short"]
   tab.click("Hand to Marta")
@@ -240,10 +232,6 @@ test "if that leaves only one time, there's no list" {
   ]
 }
 
-fn saved_week(tab: BrowserTab) -> Week {
-  json.decode<Plan>(tab.stored(:local, "plan") else panic("nothing was saved")).week()
-}
-
 test "in every zone, what's booked is the moment on the card, and nothing else changes" {
   set_time_limit(120s)
   (city, shown) = each(
@@ -261,7 +249,7 @@ test "in every zone, what's booked is the moment on the card, and nothing else c
 
     // Wednesday at 15:00 UTC is slot 126.
     handover = Handover { to: :marta, at: 126 + index }
-    expect saved_week(tab) == changed(sample_week(), :hand_over(:ticket(411), handover))
+    expect saved_plan(tab).week() == changed(sample_week(), :hand_over(:ticket(411), handover))
     tab.click("Undo")
   }
 }
@@ -271,12 +259,12 @@ test "picking leaves a trial and its history as they were, and isn't saved" {
   tab.click("Asha off on Friday")
   tab.click("Ravi off on Wednesday")
   tab.click("Undo")
-  (saved, listed) = (tab.stored(:local, "plan"), headlines(tab))
+  (saved, listed) = (saved_text(tab), headlines(tab))
   select_clash(tab, late_router)
   for time in times(tab, "marta").reversed() { pick(tab, "marta", time) }
 
   expect picked(tab, "marta") == "Wed 15:00"
-  expect tab.stored(:local, "plan") == saved and headlines(tab) == listed
+  expect saved_text(tab) == saved and headlines(tab) == listed
   expect not tab.is_disabled("Redo")
   tab.reload()
   select_clash(tab, late_router)
@@ -307,10 +295,10 @@ test "a picked time that another tab has just spoiled isn't booked, and nor is a
   select_clash(tab, late_router)
   pick(tab, "marta", "Wed 15:00")
   elsewhere = changed(sample_week(), :add_block(block(:marta, :rest, 63, 64)))
-  tab.store(:local, "plan", json.encode(Plan(elsewhere)), is_heard: false)
+  save_elsewhere(tab, Plan(elsewhere))
   tab.click("Hand to Marta")
   expect tab.is_visible("That offer doesn’t fit the week as it stands, so it wasn’t taken.")
-  expect saved_week(tab) == elsewhere
+  expect saved_plan(tab).week() == elsewhere
 }
 
 test "the list works by keyboard, and fits a phone even with dates in it" {

@@ -4,7 +4,8 @@ import ./rules/changes { changed }
 import ./rules/examples { ticket }
 import ./rules/sample { sample_week }
 import ./rules/week { Week }
-import ./views/reading { add_ticket, drawn_hours, headlines, open_week, overdue }
+import ./support/reading { drawn_hours, headlines, overdue }
+import ./support/steps { add_ticket, open_week }
 
 with test_tabs
 

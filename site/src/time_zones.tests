@@ -4,7 +4,8 @@ import ./rules/clashes { find_clashes }
 import ./rules/examples { already_open, crowded_week, moved_to }
 import ./rules/plan { Plan }
 import ./rules/week { Leave, Week }
-import ./views/reading { headlines, open_week, select_clash }
+import ./support/reading { headlines, saved_text }
+import ./support/steps { open_plan, open_week, select_clash }
 
 with test_tabs
 
@@ -36,16 +37,14 @@ test "in a crowded week on trial, another zone only renames the times" {
   var plan = Plan(crowded_week(u64(each(0..6))))
   plan.try_out(:toggle_leave(Leave { agent: :noor, day: 0 }))
   (week, clashes) = (plan.week(), find_clashes(plan.week()))
-  tab = open_tab("/")
-  tab.store(:local, "plan", json.encode(plan))
-  tab.reload()
+  tab = open_plan(plan)
   wording = css(".clash .headline, .badge")
   (worded, drawn) = (tab.texts(wording), deadlines_and_marks(tab, week))
   expect drawn.sum(it => it.size) >= clashes.size
 
   for (city, ahead) in cities {
     tab.click(city)
-    expect tab.stored(:local, "plan") == json.encode(plan)
+    expect saved_text(tab) == json.encode(plan)
     expect tab.texts(wording) == worded and deadlines_and_marks(tab, week) == drawn
     for id, ticket in week.tickets {
       due = local_time(ticket.clock.deadline(), ahead)
@@ -99,7 +98,7 @@ fn plan_made_in(tab: BrowserTab, shown: [Str]) -> Text? {
     }
   }
 
-  tab.stored(:local, "plan")
+  saved_text(tab)
 }
 
 test "the same steps make the same plan, whichever zones they're taken in" {

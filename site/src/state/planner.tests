@@ -1,7 +1,7 @@
-import json
-import test_tabs { BrowserTab, css, open_tab, role }
-import ../rules/plan { Plan }
+import test_tabs { BrowserTab, css, open_tab }
 import ../rules/week { Leave }
+import ../support/reading { saved_plan }
+import ../support/steps { open_saved, save_elsewhere }
 
 with test_tabs
 
@@ -39,16 +39,12 @@ test "two tabs add to one trial, and neither can undo the other's work" {
 
 const noors_monday = Leave { agent: :noor, day: 0 }
 
-fn saved_plan(tab: BrowserTab) -> Plan {
-  json.decode<Plan>(tab.stored(:local, "plan") else panic("nothing was saved"))
-}
-
 // Another tab agrees to some leave, and this one hasn't heard of it yet.
 fn agree_elsewhere(tab: BrowserTab) {
   var theirs = saved_plan(tab)
   theirs.try_out(:toggle_leave(noors_monday))
   theirs.keep()
-  tab.store(:local, "plan", json.encode(theirs), is_heard: false)
+  save_elsewhere(tab, theirs)
 }
 
 test "undo doesn't erase what another tab has only just saved" {
@@ -93,9 +89,7 @@ test "starting over asks first" {
 }
 
 test "a saved week that can't be read is reported" {
-  tab = open_tab("/")
-  tab.store(:local, "plan", `{"agreed":{"leave":[{"agent":"ines","day":9}]}}`)
-  tab.reload()
+  tab = open_saved(`{"agreed":{"leave":[{"agent":"ines","day":9}]}}`)
   expect tab.has_text(css(".alert"), "couldn’t be read") and tab.is_visible("3 clashes")
 }
 
@@ -111,9 +105,7 @@ test "planning goes on when the browser's storage is full" {
 const plan_with_no_week: [u8] = embed "plan_with_no_week.json"
 
 test "a plan that was saved with no week opens as that of 11 January, with its trial" {
-  tab = open_tab("/")
-  tab.store(:local, "plan", plan_with_no_week.utf8_lossy())
-  tab.reload()
+  tab = open_saved(plan_with_no_week.utf8_lossy())
   expect tab.is_visible("11–15 January 2027") and tab.is_visible("6 clashes")
   expect tab.texts(css(".trial .changes")) == ["Inês off Wed"]
   expect saved_plan(tab).agreed == sample_week()

@@ -1,6 +1,7 @@
 import test_tabs { css, open_tab }
 import ../rules/week { Week }
-import ./reading { drawn_hours, open_week }
+import ../support/reading { drawn_hours }
+import ../support/steps { open_week }
 
 with test_tabs
 

@@ -1,5 +1,5 @@
 import test_tabs { BrowserTab, css, open_tab }
-import ./reading { drawn_hours, headlines }
+import ../support/reading { drawn_hours, headlines }
 
 with test_tabs
 

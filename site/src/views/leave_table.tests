@@ -1,5 +1,5 @@
 import test_tabs { css, open_tab }
-import ./reading { headlines }
+import ../support/reading { headlines }
 
 with test_tabs
 

@@ -1,5 +1,6 @@
 import test_tabs { css, open_tab }
-import ./reading { headlines }
+import ../support/reading { headlines }
+import ../support/steps { fill_in_booking }
 
 with test_tabs
 
@@ -31,11 +32,7 @@ test "a form that's left half filled adds nothing, and starts afresh" {
 
 test "an extra shift gives a late ticket its time" {
   tab = open_tab("/")
-  tab.click("Add booking")
-  tab.click(css("dialog button", text: "Shift"))
-  tab.type("Owner", "Noor")
-  tab.type("Starts", "Thu 21:00")
-  tab.type("Lasts", "1 h")
+  fill_in_booking(tab, "Shift", "Noor", "Thu 21:00", "1 h")
   expect tab.texts(css("dialog b")) == ["Thu 16:00–17:00."]
   tab.click("Add to trial")
   expect headlines(tab).has("#411 runs out 30 min short")

@@ -1,10 +1,11 @@
 import json
-import test_tabs { BrowserTab, css, open_tab }
+import test_tabs { css, open_tab }
 import ../rules/changes { changed }
 import ../rules/plan { Plan }
 import ../rules/rota { usual_week }
 import ../rules/sample { sample_week }
-import ./reading { headlines, heading, move_on, open_week, overdue, previewed }
+import ../support/reading { heading, headlines, overdue, previewed, saved_text }
+import ../support/steps { move_on, open_week, save_elsewhere }
 
 with test_tabs
 
@@ -24,7 +25,7 @@ test "the preview closes 13 of the sample's tickets and carries one, and canceli
 
   tab.click("Cancel")
   expect heading(tab) == "11–15 January 2027" and tab.count(css("dialog")) == 0
-  expect tab.is_disabled("Undo") and tab.stored(:local, "plan") is none
+  expect tab.is_disabled("Undo") and saved_text(tab) is none
 }
 
 test "confirming is saved, and is one step of undo" {
@@ -79,11 +80,11 @@ test "two tabs that both have the preview open move on only once" {
 test "a preview isn't acted on if another tab has only just changed the plan" {
   tab = open_tab("/")
   tab.click("Start next week")
-  theirs = json.encode(Plan(changed(sample_week(), :estimate(411, 20))))
-  tab.store(:local, "plan", theirs, is_heard: false)
+  theirs = Plan(changed(sample_week(), :estimate(411, 20)))
+  save_elsewhere(tab, theirs)
   tab.click("Confirm")
   expect tab.is_visible("The plan has changed since that preview, so nothing was started.")
-  expect tab.stored(:local, "plan") == theirs and tab.is_disabled("Undo")
+  expect saved_text(tab) == json.encode(theirs) and tab.is_disabled("Undo")
 }
 
 test "the preview fits a phone, and a trial says there why the button is unavailable" {

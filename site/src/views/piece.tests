@@ -1,5 +1,6 @@
 import test_tabs { BrowserTab, css, open_tab }
-import ./reading { drawn_hours, headlines }
+import ../support/reading { drawn_hours, headlines }
+import ../support/steps { add_booking }
 
 with test_tabs
 
@@ -105,11 +106,7 @@ test "a click that slips by two pixels selects a shift, and doesn't move it" {
 test "an extra shift that slides leaves the lunch of the shift under it" {
   set_time_limit(120s)
   tab = open_wide()
-  tab.click("Add booking")
-  tab.click(css("dialog button", text: "Shift"))
-  tab.type("Starts", "Mon 08:00")
-  tab.type("Lasts", "5 h")
-  tab.click("Add to trial")
+  add_booking(tab, "Shift", "Asha", "Mon 08:00", "5 h")
   press_and_move(tab, "Asha’s shift, Mon 08:00–13:00", [x_of(tab, 3.5)])
   expect tab.is_visible("Asha’s shift, Mon 11:30–16:30")
   expect tab.is_visible("Asha’s break, Mon 08:30–09:30")

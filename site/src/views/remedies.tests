@@ -1,21 +1,21 @@
-import json
 import test_tabs { css, open_tab }
 import ../rules/changes { changed }
 import ../rules/clashes { find_clashes }
 import ../rules/examples { crowded_week }
 import ../rules/model
-import ../rules/offers { find_remedies }
+import ../rules/offers { Offer, find_remedies, meeting_choices }
 import ../rules/plan { Plan }
 import ../rules/sample { sample_week }
 import ../rules/week { Leave, Week }
-import ./reading { drawn_hours, headlines, select_clash }
+import ../support/reading { drawn_hours, headlines, outcomes }
+import ../support/steps { save_elsewhere, select_clash }
 
 with test_tabs
 
 test "a late ticket is handed to a colleague, and its clock doesn't move" {
   tab = open_tab("/")
   select_clash(tab, "#411 runs out 1½ h short")
-  expect tab.texts(css(".offer .outcome")) == ["Marta settles it"]
+  expect outcomes(tab) == ["Marta settles it"]
 
   // Marta is back from lunch at 15:00, and Noor goes to hers at 17:00.
   expect tab.is_visible("Both are free Wed 15:00–17:00. They’d meet at 16:30 for 30 min.")
@@ -73,12 +73,12 @@ test "the offers follow the week, and what's left of the clash" {
     "Inês helps, but leaves it 30 min short",
     "Tomás helps, but leaves it 30 min short",
   ]
-  expect tab.texts(css(".offer .outcome")) == ["Noor settles it"] + halves
+  expect outcomes(tab) == ["Noor settles it"] + halves
   tab.click("Noor off on Friday")
-  expect tab.texts(css(".offer .outcome")) == halves
+  expect outcomes(tab) == halves
   tab.click("Put Inês on the phones")
   expect tab.texts(css(".open .detail")) == ["Fri 16:00–16:30"]
-  expect tab.texts(css(".offer .outcome")) == ["Tomás settles it"]
+  expect outcomes(tab) == ["Tomás settles it"]
   tab.click("Tomás off on Friday")
   tab.click("Nobody is on the phones, Fri 16:00–16:30")
   expect tab.count(css(".offer")) == 0 and tab.count(css(".stuck")) == 1
@@ -127,7 +127,7 @@ test "nor can one that another tab has just spoiled" {
   before = headlines(tab)
   select_clash(tab, "#411 runs out 1½ h short")
   elsewhere = Plan(changed(sample_week(), :toggle_leave(Leave { agent: :marta, day: 2 })))
-  tab.store(:local, "plan", json.encode(elsewhere), is_heard: false)
+  save_elsewhere(tab, elsewhere)
   tab.click("Hand to Marta")
   expect headlines(tab) == before
   expect tab.is_visible("That offer doesn’t fit the week as it stands, so it wasn’t taken.")

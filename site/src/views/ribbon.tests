@@ -1,5 +1,6 @@
 import test_tabs { css, open_tab }
-import ./reading { add_ticket, drawn_hours }
+import ../support/reading { drawn_hours }
+import ../support/steps { add_ticket }
 
 with test_tabs
 

@@ -1,5 +1,6 @@
 import test_tabs { css, open_tab, role, wait }
-import ./reading { drawn_hours, headlines, select_clash }
+import ../support/reading { drawn_hours, headlines }
+import ../support/steps { select_clash }
 
 with test_tabs
 
