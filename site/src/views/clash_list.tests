@@ -1,5 +1,9 @@
 import test_tabs { BrowserTab, css, open_tab }
-import ../support/reading { drawn_hours, headlines }
+import ../rules/changes { changed }
+import ../rules/examples { ticket }
+import ../rules/sample { sample_week }
+import ../support/reading { drawn_hours, headlines, new_clashes, overdue }
+import ../support/steps { add_ticket, open_week }
 
 with test_tabs
 
@@ -44,4 +48,44 @@ test "another zone gives the same deadlines and clashes other names" {
       gap,
     ]
   }
+}
+
+test "next week too, the ticket that's due first goes first, and lunch takes an hour" {
+  tab = open_tab("/")
+  add_ticket(tab, "Kranich Bikes", "Tomás", "Fri 18:00", "8 h", "5 h")
+  add_ticket(tab, "Kranich Bikes", "Tomás", "Fri 18:00", "4 h", "2 h")
+  expect new_clashes(tab)
+    == ["#415 runs out 30 min short", "Due Mon 18 January at 16:00 · Tomás · Wrong total"]
+  expect tab.texts(css(".outlook b")) == ["Due Mon 18 January at 12:00."]
+}
+
+test "the longest promises are followed into February" {
+  set_time_limit(120s)
+  tab = open_tab("/")
+  for work in ["40 h", "40 h", "5 h"] {
+    add_ticket(tab, "Prairie Seeds", "Leo", "Fri 22:00", "96 h", work)
+  }
+
+  due = "Due Tue 2 February at 22:00 · Leo · Wrong total"
+  expect new_clashes(tab) == ["#416 runs out 20½ h short", due, "#417 runs out 5 h short", due]
+  for id in 415..=417 {
+    expect tab.attribute(css("[data-ticket='{id}']"), "data-tip")
+      == "Prairie Seeds · Due Tue 2 February at 22:00"
+  }
+}
+
+test "an overdue ticket is in its lane and its own list, and can be changed or closed" {
+  tab = open_week(changed(sample_week(), :open_ticket(ticket(:ines, -72, -56, 3))))
+  since = "Overdue since Fri 8 January at 16:00"
+  expect overdue(tab) == ["#415 has 3 h of work left", "{since} · Inês · No signal"]
+  expect tab.texts(css(".ines .earlier")) == ["{since} · 3 h left"] and headlines(tab).size == 3
+
+  tab.click(css(".overdue-ticket button"))
+  expect tab.texts(css(".outlook")) == ["{since}. 3 h of work is left."]
+  tab.type("Owner", "Marta")
+  tab.type("Work needed", "40 h")
+  tab.click("Thu")
+  expect tab.texts(css(".marta .earlier")) == ["{since} · 40 h left"] and headlines(tab).size == 3
+  tab.click("Close ticket")
+  expect overdue(tab) == [] and tab.count(css(".earlier")) == 0
 }

@@ -25,9 +25,3 @@ test "spare time is what's left after breaks, phones, callbacks and tickets" {
   tab.click("Who can be off?")
   expect tab.texts(css(".spare")) == ["16 h", "11½ h", "11½ h", "11 h", "16½ h", "17½ h", "10 h"]
 }
-
-test "a day under a name tells its cost too" {
-  tab = open_tab("/")
-  expect tab.attribute("Inês off on Tuesday", "data-tip") == "Inês off on Tuesday: 2 clocks"
-  expect tab.texts(css(".lane.ines .risk-clear")) == ["F"]
-}

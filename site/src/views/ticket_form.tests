@@ -1,28 +1,34 @@
-// Tickets whose clocks started before the board.
 import test_tabs { BrowserTab, css, open_tab }
-import ./rules/changes { changed }
-import ./rules/examples { ticket }
-import ./rules/sample { sample_week }
-import ./rules/week { Week }
-import ./support/reading { drawn_hours, headlines, overdue }
-import ./support/steps { add_ticket, open_week }
+import ../rules/week { Week }
+import ../support/reading { drawn_hours, headlines, overdue }
+import ../support/steps { add_ticket, open_week }
 
 with test_tabs
 
-test "an overdue ticket is in its lane and its own list, and can be changed or closed" {
-  tab = open_week(changed(sample_week(), :open_ticket(ticket(:ines, -72, -56, 3))))
-  since = "Overdue since Fri 8 January at 16:00"
-  expect overdue(tab) == ["#415 has 3 h of work left", "{since} · Inês · No signal"]
-  expect tab.texts(css(".ines .earlier")) == ["{since} · 3 h left"] and headlines(tab).size == 3
+test "a new ticket needs a title, and goes to someone with the skill" {
+  tab = open_tab("/")
+  tab.click("Add ticket")
+  tab.type("Title", "  ")
+  expect tab.is_disabled("Add to trial")
+  tab.type("Title", "Switch is down")
+  tab.type("Skill", "Network")
+  tab.type("Promised within", "2 h")
+  expect tab.texts(css("dialog b")) == ["Due Mon 10:00."]
+  tab.click("Add to trial")
+  expect tab.is_visible("#415 Switch is down, in Ravi’s lane")
+  expect tab.texts(css(".outlook")) == ["Due Mon 10:00. The work is done by Mon 07:00."]
+  tab.click("Abandon trial")
+  expect tab.count(css(".ribbon")) == 14 and tab.count(css(".inspector")) == 0
+}
 
-  tab.click(css(".overdue-ticket button"))
-  expect tab.texts(css(".outlook")) == ["{since}. 3 h of work is left."]
-  tab.type("Owner", "Marta")
-  tab.type("Work needed", "40 h")
-  tab.click("Thu")
-  expect tab.texts(css(".marta .earlier")) == ["{since} · 40 h left"] and headlines(tab).size == 3
-  tab.click("Close ticket")
-  expect overdue(tab) == [] and tab.count(css(".earlier")) == 0
+test "a form that's left half filled adds nothing, and starts afresh" {
+  tab = open_tab("/")
+  tab.click("Add ticket")
+  tab.type("Title", "Half a thought")
+  tab.click("Cancel")
+  expect tab.is_visible("What if?")
+  tab.click("Add ticket")
+  expect tab.value("Title") == ""
 }
 
 fn add_kranichs_ticket(tab: BrowserTab, within: Str) {

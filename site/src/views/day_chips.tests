@@ -1,9 +1,14 @@
-// Tickets that fall due after the week on the board.
 import test_tabs { css, open_tab }
-import ./support/reading { headlines, new_clashes }
-import ./support/steps { add_ticket, move_on }
+import ../support/reading { headlines, new_clashes }
+import ../support/steps { add_ticket, move_on }
 
 with test_tabs
+
+test "a day under a name tells its cost too" {
+  tab = open_tab("/")
+  expect tab.attribute("Inês off on Tuesday", "data-tip") == "Inês off on Tuesday: 2 clocks"
+  expect tab.texts(css(".lane.ines .risk-clear")) == ["F"]
+}
 
 test "a Friday off is red if it breaks a promise on Monday, in any zone" {
   tab = open_tab("/")
@@ -41,28 +46,4 @@ test "it's green if Monday has room for the work" {
   expect tab.texts(css(".lane.asha .risk-clear")).has("F")
   tab.click("Asha off on Friday")
   expect headlines(tab).size == 3
-}
-
-test "next week too, the ticket that's due first goes first, and lunch takes an hour" {
-  tab = open_tab("/")
-  add_ticket(tab, "Kranich Bikes", "Tomás", "Fri 18:00", "8 h", "5 h")
-  add_ticket(tab, "Kranich Bikes", "Tomás", "Fri 18:00", "4 h", "2 h")
-  expect new_clashes(tab)
-    == ["#415 runs out 30 min short", "Due Mon 18 January at 16:00 · Tomás · Wrong total"]
-  expect tab.texts(css(".outlook b")) == ["Due Mon 18 January at 12:00."]
-}
-
-test "the longest promises are followed into February" {
-  set_time_limit(120s)
-  tab = open_tab("/")
-  for work in ["40 h", "40 h", "5 h"] {
-    add_ticket(tab, "Prairie Seeds", "Leo", "Fri 22:00", "96 h", work)
-  }
-
-  due = "Due Tue 2 February at 22:00 · Leo · Wrong total"
-  expect new_clashes(tab) == ["#416 runs out 20½ h short", due, "#417 runs out 5 h short", due]
-  for id in 415..=417 {
-    expect tab.attribute(css("[data-ticket='{id}']"), "data-tip")
-      == "Prairie Seeds · Due Tue 2 February at 22:00"
-  }
 }
