@@ -20,18 +20,6 @@ test "random use doesn't break the page" {
   open_tab("/").run_random_steps(120)
 }
 
-test "the times on shifts, ribbons, offers and details all follow the zone" {
-  tab = open_tab("/")
-  tab.click("Bengaluru")
-  tab.click("Thu")
-  expect tab.texts(css(".lane.noor .hours")) == ["18:30–02:30"]
-  expect tab.texts(css(".ribbon.late .when")) == ["04:30 · 1½ h short"]
-  tab.click("#411 Ward router swap, in Noor’s lane")
-  expect tab.is_visible("24 h from Thu 04:30") and tab.is_visible("Due Fri 04:30.")
-  tab.click("Find help")
-  expect tab.is_visible("Both are free Wed 20:30–22:30. They’d meet at 22:00 for 30 min.")
-}
-
 test "the keyboard reaches everything that has a tooltip" {
   set_time_limit(120s)
   tab = open_tab("/")

@@ -1,7 +1,9 @@
+import json
 import test_tabs { BrowserTab, css, open_tab }
+import ../rules/examples { block }
 import ../rules/week { Leave }
 import ../support/reading { saved_plan }
-import ../support/steps { open_saved, save_elsewhere }
+import ../support/steps { move_block, open_saved, save_elsewhere }
 
 with test_tabs
 
@@ -109,4 +111,29 @@ test "a plan that was saved with no week opens as that of 11 January, with its t
   expect tab.is_visible("11–15 January 2027") and tab.is_visible("6 clashes")
   expect tab.texts(css(".trial .changes")) == ["Inês off Wed"]
   expect saved_plan(tab).agreed == sample_week()
+}
+
+// A week as it was saved before breaks belonged to shifts. The oldest shift is listed last.
+fn old_week_text(break_from: Int) -> Text {
+  blocks = [
+    (3, block(:noor, :shift, 12, 20)),
+    (4, block(:noor, :rest, break_from, break_from + 1)),
+    (1, block(:leo, :shift, 10, 22)),
+    (2, block(:noor, :shift, 14, 18)),
+  ]
+  "\{\"number\":1,\"blocks\":{json.encode(Map.of(blocks, it => it))}}"
+}
+
+test "in an older plan and its trial, each break gets its owner's oldest shift that covers it" {
+  set_time_limit(120s)
+  tab = open_saved("\{\"agreed\":{old_week_text(15)},\"trial\":{old_week_text(19)}}")
+  expect tab.is_visible("18–22 January 2027")
+  move_block(tab, "Noor’s shift, Mon 12:00–20:00", ["Mon 13:00"])
+  expect tab.is_visible("Noor’s break, Mon 20:00–21:00")
+
+  tab.click("Abandon trial")
+  move_block(tab, "Noor’s shift, Mon 12:00–20:00", ["Mon 13:00"])
+  expect tab.is_visible("Noor’s break, Mon 15:00–16:00")
+  move_block(tab, "Noor’s shift, Mon 14:00–18:00", ["Mon 16:00"])
+  expect tab.is_visible("Noor’s break, Mon 17:00–18:00")
 }

@@ -22,7 +22,12 @@ pub fn overdue(tab: BrowserTab) -> List<Text> { tab.texts(css(".overdue-ticket :
 // The first line of each offer's card.
 pub fn outcomes(tab: BrowserTab) -> List<Text> { tab.texts(css(".offer .outcome")) }
 
-// The time that Meet at is on, in the card of the agent with this class.
+// The times under Meet at, in the card of the agent with this class.
+pub fn meeting_times(tab: BrowserTab, agent: Str) -> List<Text> {
+  tab.texts(css(".offer.{agent} option"))
+}
+
+// The one that the list is on.
 pub fn picked(tab: BrowserTab, agent: Str) -> Text {
   slot = tab.value(css(".offer.{agent} select"))
   tab.texts(css(".offer.{agent} option[value='{slot}']"))[0]

@@ -1,5 +1,7 @@
-import test_tabs { css, open_tab }
+import test_tabs { BrowserTab, css, open_tab }
+import ../rules/examples { block, week_of }
 import ../support/reading { headlines }
+import ../support/steps { move_block, open_week }
 
 with test_tabs
 
@@ -60,4 +62,52 @@ test "a time that's picked in another zone lands on the same moment" {
   expect tab.is_visible("Wed 10:00–10:30 in Lisbon") and headlines(tab).size == 2
   tab.click("Remove")
   expect tab.count(css(".lane.marta .callback")) == 0 and tab.count(css(".inspector")) == 0
+}
+
+fn expect_breaks(tab: BrowserTab, periods: [Str]) {
+  expect tab.count(css(".lane.noor .rest")) == 5
+  for period in periods { expect tab.count("Noor’s break, {period}") == 1 }
+}
+
+test "a shift that slides onto another and back leaves both lunches, and hides no late ticket" {
+  set_time_limit(120s)
+  tab = open_tab("/")
+  tab.click("#411 Ward router swap, in Noor’s lane")
+  tab.type("Work needed", "4 h")
+  tab.click("Keep changes")
+  (own, other) = each(("Wed", "Thu"), ("Thu", "Wed"))
+  move_block(tab, "Noor’s shift, {own} 13:00–21:00", ["{other} 13:00", "{own} 13:00"])
+  expect_breaks(tab, ["Wed 17:00–18:00", "Thu 19:00–20:00"])
+  expect headlines(tab).has("#411 runs out 30 min short") and tab.is_visible("What if?")
+}
+
+test "so it does if the first slide is kept, and the page is reloaded" {
+  set_time_limit(120s)
+  tab = open_tab("/")
+  (own, other, place) = each(("Wed", "Thu", 3), ("Thu", "Wed", 4))
+  move_block(tab, "Noor’s shift, {own} 13:00–21:00", ["{other} 13:00"])
+  tab.click("Keep changes")
+  tab.reload()
+  tab.press_in(css(".lane.noor :nth-child({place} of .shift) button"), "enter")
+  tab.type("Starts", "{own} 13:00")
+  expect_breaks(tab, ["Wed 17:00–18:00", "Thu 19:00–20:00"])
+}
+
+test "a break that's moved into another shift slides with that one alone" {
+  set_time_limit(120s)
+  tab = open_tab("/")
+  move_block(tab, "Noor’s break, Wed 17:00–18:00", ["Thu 14:00"])
+  move_block(tab, "Noor’s shift, Thu 13:00–21:00", ["Thu 14:00"])
+  expect_breaks(tab, ["Thu 15:00–16:00", "Thu 20:00–21:00"])
+  move_block(tab, "Noor’s shift, Wed 13:00–21:00", ["Thu 13:00", "Wed 13:00"])
+  expect_breaks(tab, ["Thu 15:00–16:00", "Thu 20:00–21:00"])
+}
+
+test "a break with no shift isn't taken by one that slides over it, even after a reload" {
+  set_time_limit(120s)
+  tab = open_week(week_of([block(:noor, :shift, 13, 16), block(:noor, :rest, 17, 18)], []))
+  move_block(tab, "Noor’s shift, Mon 13:00–16:00", ["Mon 16:00"])
+  tab.reload()
+  move_block(tab, "Noor’s shift, Mon 16:00–19:00", ["Mon 13:00"])
+  expect tab.is_visible("Noor’s break, Mon 17:00–18:00") and tab.is_visible("What if?")
 }

@@ -1,4 +1,4 @@
-import test_tabs { css, open_tab }
+import test_tabs { BrowserTab, css, open_tab }
 import ../rules/changes { changed }
 import ../rules/clashes { find_clashes }
 import ../rules/examples { crowded_week }
@@ -7,8 +7,8 @@ import ../rules/offers { Offer, find_remedies, meeting_choices }
 import ../rules/plan { Plan }
 import ../rules/sample { sample_week }
 import ../rules/week { Leave, Week }
-import ../support/reading { drawn_hours, headlines, outcomes }
-import ../support/steps { save_elsewhere, select_clash }
+import ../support/reading { drawn_hours, headlines, meeting_times, outcomes, picked }
+import ../support/steps { add_ticket, move_block, pick, save_elsewhere, select_clash }
 
 with test_tabs
 
@@ -165,6 +165,67 @@ test "if they could spare either end of it, they're offered for the earlier" {
   expect tab.texts(css(".offer.ines > small")) == ["Free Tue 08:30–10:00."]
   tab.click("Put Inês on the phones")
   expect tab.texts(css(".open .detail")) == ["Tue 10:00–12:00"] and headlines(tab) == before
+}
+
+test "the card says how short each time leaves the ticket" {
+  tab = open_tab("/")
+  add_ticket(tab, "Azulejo Hotels", "Tomás", "Wed 11:00", "4 h", "3 h")
+  select_clash(tab, "#415 runs out 2 h short")
+  expect meeting_times(tab, "marta") == ["Wed 10:00", "Wed 10:30", "Wed 11:00", "Wed 11:30"]
+  expect picked(tab, "marta") == "Wed 10:30"
+  expect tab.texts(css(".offer.marta .outcome")) == ["Marta settles it"]
+  for (time, outcome) in [
+    ("Wed 10:00", "Marta settles it"),
+    ("Wed 11:00", "Marta helps, but leaves it 30 min short"),
+    ("Wed 11:30", "Marta helps, but leaves it 30 min short"),
+  ] {
+    pick(tab, "marta", time)
+    expect tab.texts(css(".offer.marta .outcome")) == [outcome]
+  }
+
+  tab.click("Hand to Marta")
+  expect headlines(tab).has("#415 runs out 30 min short")
+}
+
+// Before the deadline, Tomás has an hour at his desk for 3½ hours of work. Marta has 3 before
+// lunch.
+fn hand_over_at_ten() -> BrowserTab {
+  tab = open_tab("/")
+  add_ticket(tab, "Azulejo Hotels", "Tomás", "Wed 11:00", "4 h", "3½ h")
+  select_clash(tab, "#415 runs out 2½ h short")
+  pick(tab, "marta", "Wed 10:00")
+  tab.click("Hand to Marta")
+  tab
+}
+
+test "a card for a missed handover says if the ticket would be late, and the least late is first" {
+  set_time_limit(120s)
+  tab = hand_over_at_ten()
+  tab.press_in("Marta’s shift, Wed 10:00–18:00", "right")
+  select_clash(tab, "Marta misses a handover")
+  expect picked(tab, "marta") == "Wed 10:30"
+  for (time, outcome) in [
+    ("Wed 10:30", "Marta settles it"),
+    ("Wed 11:00", "Marta settles it, but #415 runs out 30 min short"),
+    ("Wed 11:30", "Marta settles it, but #415 runs out 30 min short"),
+  ] {
+    pick(tab, "marta", time)
+    expect outcomes(tab)[..2] == [outcome, "Tomás settles it, but #415 runs out 2½ h short"]
+  }
+
+  tab.click("Hand to Marta")
+  expect headlines(tab).has("#415 runs out 30 min short")
+}
+
+test "so does a card for one that's double-booked" {
+  set_time_limit(120s)
+  tab = hand_over_at_ten()
+  move_block(tab, "Tomás’s break, Wed 15:30–16:30", ["Wed 09:30"])
+  tab.click("Tomás is double-booked, Wed 10:00–10:30")
+  expect outcomes(tab) == ["Marta settles it, but #415 runs out 30 min short"]
+  tab.click("Hand to Marta")
+  expect tab.is_visible("Marta’s handover of #415, Wed 10:30–11:00")
+  expect headlines(tab).has("#415 runs out 30 min short")
 }
 
 // By the model, the slots of work that a ticket has no time for once the offer is taken.

@@ -1,6 +1,6 @@
 import test_tabs { css, open_tab }
-import ./support/reading { headlines }
-import ./support/steps { select_clash }
+import ../support/reading { headlines }
+import ../support/steps { select_clash }
 
 with test_tabs
 

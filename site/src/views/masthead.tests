@@ -1,11 +1,12 @@
+// The buttons that choose the time zone, which rename every time and change nothing else.
 import json
 import test_tabs { BrowserTab, css, open_tab }
-import ./rules/clashes { find_clashes }
-import ./rules/examples { already_open, crowded_week, moved_to }
-import ./rules/plan { Plan }
-import ./rules/week { Leave, Week }
-import ./support/reading { headlines, saved_text }
-import ./support/steps { open_plan, open_week, select_clash }
+import ../rules/clashes { find_clashes }
+import ../rules/examples { already_open, crowded_week, moved_to }
+import ../rules/plan { Plan }
+import ../rules/week { Leave, Week }
+import ../support/reading { headlines, saved_text }
+import ../support/steps { open_plan, open_week, select_clash }
 
 with test_tabs
 
@@ -127,4 +128,16 @@ test "a clock that runs out at the weekend is a clash in every zone, even where 
     expect headlines(tab).last() == "#415 runs out 2 h short"
     expect tab.texts(css(".clash .detail")).last() == "Due {due} · Asha · Pager is silent"
   }
+}
+
+test "the times on shifts, ribbons, offers and details all follow the zone" {
+  tab = open_tab("/")
+  tab.click("Bengaluru")
+  tab.click("Thu")
+  expect tab.texts(css(".lane.noor .hours")) == ["18:30–02:30"]
+  expect tab.texts(css(".ribbon.late .when")) == ["04:30 · 1½ h short"]
+  tab.click("#411 Ward router swap, in Noor’s lane")
+  expect tab.is_visible("24 h from Thu 04:30") and tab.is_visible("Due Fri 04:30.")
+  tab.click("Find help")
+  expect tab.is_visible("Both are free Wed 20:30–22:30. They’d meet at 22:00 for 30 min.")
 }

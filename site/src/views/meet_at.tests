@@ -1,27 +1,25 @@
 import json
-import test_tabs { BrowserTab, css, open_tab }
-import ./rules/changes { changed }
-import ./rules/clocks { TicketClock }
-import ./rules/examples { block, ticket, week_of }
-import ./rules/plan { Plan }
-import ./rules/sample { sample_week }
-import ./rules/week { Handover, Ticket }
-import ./support/reading { heading, headlines, outcomes, picked, saved_plan, saved_text }
-import ./support/steps {
-  add_ticket, move_block, move_on, open_week, pick, save_elsewhere, select_clash,
+import test_tabs { css, open_tab }
+import ../rules/changes { changed }
+import ../rules/clocks { TicketClock }
+import ../rules/examples { block, ticket, week_of }
+import ../rules/plan { Plan }
+import ../rules/sample { sample_week }
+import ../rules/week { Handover, Ticket }
+import ../support/reading {
+  heading, headlines, meeting_times, outcomes, picked, saved_plan, saved_text,
 }
+import ../support/steps { add_ticket, move_on, open_week, pick, save_elsewhere, select_clash }
 
 with test_tabs
 
 const late_router = "#411 runs out 1½ h short"
 
-fn times(tab: BrowserTab, agent: Str) -> List<Text> { tab.texts(css(".offer.{agent} option")) }
-
 test "a handover is booked at the picked time, as one step of undo" {
   tab = open_tab("/")
   before = headlines(tab)
   select_clash(tab, late_router)
-  expect times(tab, "marta") == ["Wed 15:00", "Wed 15:30", "Wed 16:00", "Wed 16:30"]
+  expect meeting_times(tab, "marta") == ["Wed 15:00", "Wed 15:30", "Wed 16:00", "Wed 16:30"]
   expect picked(tab, "marta") == "Wed 16:30"
   tab.type("Meet at", "Wed 15:00")
   expect outcomes(tab) == ["Marta settles it"]
@@ -46,7 +44,7 @@ test "a pick stays when the zone is switched, and is booked at the same moment" 
   select_clash(tab, late_router)
   pick(tab, "marta", "Wed 15:30")
   tab.click("Bengaluru")
-  expect times(tab, "marta") == ["Wed 20:30", "Wed 21:00", "Wed 21:30", "Wed 22:00"]
+  expect meeting_times(tab, "marta") == ["Wed 20:30", "Wed 21:00", "Wed 21:30", "Wed 22:00"]
   expect picked(tab, "marta") == "Wed 21:00"
   expect tab.is_visible("Both are free Wed 20:30–22:30. They’d meet at 21:00 for 30 min.")
   tab.click("Hand to Marta")
@@ -57,7 +55,7 @@ test "a pick stays when the zone is switched, and is booked at the same moment" 
 test "a callback's handover has a list too, and phone cover has none" {
   tab = open_tab("/")
   select_clash(tab, "Marta is double-booked")
-  expect times(tab, "tomas") == ["Mon 10:00", "Mon 10:30", "Mon 11:00", "Mon 11:30"]
+  expect meeting_times(tab, "tomas") == ["Mon 10:00", "Mon 10:30", "Mon 11:00", "Mon 11:30"]
   expect picked(tab, "tomas") == "Mon 11:30"
   labels = tab.texts(css(".offer:not(:has(select)) button"))
   expect not labels.is_empty() and labels.all(it => it.ends_with("on the phones"))
@@ -66,67 +64,6 @@ test "a callback's handover has a list too, and phone cover has none" {
   tab.click("Hand to Tomás")
   expect tab.is_visible("Tomás’s handover of the callback to Kranich Bikes, Mon 10:00–10:30")
   expect tab.is_visible("Tomás’s callback to Kranich Bikes, Tue 14:00–15:00")
-}
-
-test "the card says how short each time leaves the ticket" {
-  tab = open_tab("/")
-  add_ticket(tab, "Azulejo Hotels", "Tomás", "Wed 11:00", "4 h", "3 h")
-  select_clash(tab, "#415 runs out 2 h short")
-  expect times(tab, "marta") == ["Wed 10:00", "Wed 10:30", "Wed 11:00", "Wed 11:30"]
-  expect picked(tab, "marta") == "Wed 10:30"
-  expect tab.texts(css(".offer.marta .outcome")) == ["Marta settles it"]
-  for (time, outcome) in [
-    ("Wed 10:00", "Marta settles it"),
-    ("Wed 11:00", "Marta helps, but leaves it 30 min short"),
-    ("Wed 11:30", "Marta helps, but leaves it 30 min short"),
-  ] {
-    pick(tab, "marta", time)
-    expect tab.texts(css(".offer.marta .outcome")) == [outcome]
-  }
-
-  tab.click("Hand to Marta")
-  expect headlines(tab).has("#415 runs out 30 min short")
-}
-
-// Before the deadline, Tomás has an hour at his desk for 3½ hours of work. Marta has 3 before
-// lunch.
-fn hand_over_at_ten() -> BrowserTab {
-  tab = open_tab("/")
-  add_ticket(tab, "Azulejo Hotels", "Tomás", "Wed 11:00", "4 h", "3½ h")
-  select_clash(tab, "#415 runs out 2½ h short")
-  pick(tab, "marta", "Wed 10:00")
-  tab.click("Hand to Marta")
-  tab
-}
-
-test "a card for a missed handover says if the ticket would be late, and the least late is first" {
-  set_time_limit(120s)
-  tab = hand_over_at_ten()
-  tab.press_in("Marta’s shift, Wed 10:00–18:00", "right")
-  select_clash(tab, "Marta misses a handover")
-  expect picked(tab, "marta") == "Wed 10:30"
-  for (time, outcome) in [
-    ("Wed 10:30", "Marta settles it"),
-    ("Wed 11:00", "Marta settles it, but #415 runs out 30 min short"),
-    ("Wed 11:30", "Marta settles it, but #415 runs out 30 min short"),
-  ] {
-    pick(tab, "marta", time)
-    expect outcomes(tab)[..2] == [outcome, "Tomás settles it, but #415 runs out 2½ h short"]
-  }
-
-  tab.click("Hand to Marta")
-  expect headlines(tab).has("#415 runs out 30 min short")
-}
-
-test "so does a card for one that's double-booked" {
-  set_time_limit(120s)
-  tab = hand_over_at_ten()
-  move_block(tab, "Tomás’s break, Wed 15:30–16:30", ["Wed 09:30"])
-  tab.click("Tomás is double-booked, Wed 10:00–10:30")
-  expect outcomes(tab) == ["Marta settles it, but #415 runs out 30 min short"]
-  tab.click("Hand to Marta")
-  expect tab.is_visible("Marta’s handover of #415, Wed 10:30–11:00")
-  expect headlines(tab).has("#415 runs out 30 min short")
 }
 
 test "each card has its own pick, and keeps its place" {
@@ -177,7 +114,7 @@ test "a pick is booked at the same moment in summer time" {
   add_ticket(tab, "Azulejo Hotels", "Tomás", "Wed 10:00", "8 h", "5 h")
   select_clash(tab, "#412 runs out 3 h short")
   tab.click("Toronto")
-  expect times(tab, "marta") == ["Wed 05:00", "Wed 05:30", "Wed 06:00", "Wed 06:30"]
+  expect meeting_times(tab, "marta") == ["Wed 05:00", "Wed 05:30", "Wed 06:00", "Wed 06:30"]
   expect picked(tab, "marta") == "Wed 05:00"
   pick(tab, "marta", "Wed 06:30")
   tab.click("Hand to Marta")
@@ -192,7 +129,7 @@ test "a time that would make another ticket late isn't listed, and the card says
   select_clash(tab, "Ravi misses a callback")
 
   // From noon Ravi needs all his time for ticket 404.
-  expect times(tab, "marta") == ["Wed 10:00", "Wed 10:30", "Wed 11:00", "Wed 11:30"]
+  expect meeting_times(tab, "marta") == ["Wed 10:00", "Wed 10:30", "Wed 11:00", "Wed 11:30"]
   expect tab.texts(css(".offer.marta > small")) == [
     "Both are free Wed 10:00–13:00. They’d meet at 11:30 for 30 min.",
     "The rest of that stretch would cause a clash, or wouldn’t help.",
@@ -210,7 +147,7 @@ test "the list waits for a drag to be let go, and then starts afresh" {
   expect tab.texts(css(".offer > :is(small, label)"))
     == ["Both are free Wed 18:00–21:00. They’d meet at 20:30 for 30 min."]
   tab.pointer_up()
-  expect times(tab, "marta").first() == "Wed 18:00" and picked(tab, "marta") == "Wed 20:30"
+  expect meeting_times(tab, "marta").first() == "Wed 18:00" and picked(tab, "marta") == "Wed 20:30"
 }
 
 test "if that leaves only one time, there's no list" {
@@ -261,7 +198,7 @@ test "picking leaves a trial and its history as they were, and isn't saved" {
   tab.click("Undo")
   (saved, listed) = (saved_text(tab), headlines(tab))
   select_clash(tab, late_router)
-  for time in times(tab, "marta").reversed() { pick(tab, "marta", time) }
+  for time in meeting_times(tab, "marta").reversed() { pick(tab, "marta", time) }
 
   expect picked(tab, "marta") == "Wed 15:00"
   expect saved_text(tab) == saved and headlines(tab) == listed
@@ -309,7 +246,7 @@ test "the list works by keyboard, and fits a phone even with dates in it" {
   tab.resize(320, 700)
   tab.click("Toronto")
   select_clash(tab, "#1 runs out 2 h short")
-  expect times(tab, "marta")
+  expect meeting_times(tab, "marta")
     == ["Sun 10 January at 23:00", "Sun 10 January at 23:30", "Mon 00:00", "Mon 00:30"]
   (card, list) = (tab.bounding_box(css(".offer")), tab.bounding_box(css(".offer select")))
   expect list.x + list.width <= card.x + card.width and not tab.overflows_horizontally(css("html"))
