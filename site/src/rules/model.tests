@@ -270,7 +270,7 @@ test "any clock runs out when the model's does" (clock: TicketClock) {
   expect clock.deadline() == deadline(clock)
 }
 
-test "so does each that starts from Friday to Sunday when the clocks change" {
+test "a clock that starts just as summer time begins or ends runs out when the model's does" {
   (customer, week) = (Customer.all[each(0..7)], each(8, 10, 41, 42))
   for starts in week * 336 + 4 * 48..(week + 1) * 336 {
     for allowance in [1, 17, 48, 192] {
@@ -286,25 +286,25 @@ test "a crowded week has the model's forecast and clashes" (seed: u32) {
   }
 }
 
-test "so has a Friday whose tickets fall due in later weeks" (seed: u64) {
+test "a Friday with tickets due in later weeks has the model's forecast and clashes" (seed: u64) {
   expect_agreement(busy_friday(seed))
 }
 
-test "so has the sample week, whoever takes whichever day off" {
+test "the sample week has the model's forecast and clashes, whoever takes whichever day off" {
   leave = Leave { agent: Agent.all[each(0..7)], day: each(0..5) }
   expect_agreement(Week { ..sample_week(), leave: Set.of([leave]) })
 }
 
-test "so have such weeks just before and after the clocks change" (seed: u64) {
+test "a week near a change of the clocks has the model's forecast and clashes" (seed: u64) {
   number = week_near_a_change(seed)
   expect_agreement(moved_to(crowded_week(seed), number))
   expect_agreement(moved_to(busy_friday(seed), number))
 }
 
-test "so has the last Friday, though no board follows it" (seed: u64) {
+test "the last Friday of 2032 has the model's forecast and clashes" (seed: u64) {
   expect_agreement(moved_to(busy_friday(seed), last_week))
 }
 
-test "so has a week that opens with tickets under way or overdue" (seed: u64) {
+test "a week with tickets under way or overdue has the model's forecast and clashes" (seed: u64) {
   expect_agreement(already_open(seed))
 }

@@ -72,16 +72,16 @@ fn choices_if_marta_stays(until: Int, others: List<Ticket>) -> List<(Int, Int)> 
   meeting_choices(week, clash, offer).map(((at, it)) => (Int(at), it.remains?.size() else 0))
 }
 
-test "each time in the stretch has its own outcome" {
+test "each meeting time in the stretch has its own outcome" {
   // From 11, the meeting takes half an hour from the work.
   expect choices_if_marta_stays(28, []) == [(20, 0), (21, 0), (22, 1), (23, 1), (24, 1), (25, 1)]
 }
 
-test "a time that wouldn't help is left out" {
+test "a meeting time that wouldn't help is left out" {
   expect choices_if_marta_stays(27, []) == [(20, 1), (21, 1)]
 }
 
-test "so is one that would make another ticket late, even in the middle of the stretch" {
+test "a meeting time that would make another ticket late is left out, even in mid-stretch" {
   expect choices_if_marta_stays(32, [ticket(:marta, 11, 12, 1)])
     == [(20, 0), (21, 0), (24, 0), (25, 0)]
 }
@@ -105,7 +105,7 @@ fn answer_for_double_booking(bookings: List<Block>, selected: Span) -> Answer {
   ask(week, clash, :phones(selected), :marta)
 }
 
-test "nor if it would split one clash while it settles another" {
+test "phone cover isn't offered if it would split one clash while it settles another" {
   bookings: List<Block> = [
     block(:ines, :callback(:maple, :network), 10, 14),
     block(:ines, :rest, 11, 12),
@@ -113,7 +113,7 @@ test "nor if it would split one clash while it settles another" {
   expect answer_for_double_booking(bookings, hours(10, 14)) == :would_split
 }
 
-test "what's said to be left is the whole of it, and not a shorter clash inside it" {
+test "what cover leaves of a clash is told whole, and not as a shorter clash inside it" {
   breaks: List<Block> = [block(:ines, :rest, 12, 13), block(:ines, :rest, 11, 15)]
   expect answer_for_double_booking(breaks, hours(11, 15)) is :offer(offer)
     and offer.remains?.span == hours(12, 15)
@@ -230,17 +230,17 @@ test "no offer does any harm in a crowded week" (seed: u64) {
   expect_harmless_offers(crowded_week(seed))
 }
 
-test "nor to a ticket that's due in a later week" (seed: u64) {
+test "no offer does any harm to a ticket that's due in a later week" (seed: u64) {
   set_time_limit(120s)
   expect_harmless_offers(busy_friday(seed))
 }
 
-test "nor to one that was open before the board" (seed: u64) {
+test "no offer does any harm to a ticket that was open before the board" (seed: u64) {
   set_time_limit(120s)
   expect_harmless_offers(already_open(seed))
 }
 
-test "nor when the clocks change" (seed: u64) {
+test "no offer does any harm in a week when the clocks change" (seed: u64) {
   set_time_limit(120s)
   expect_harmless_offers(moved_to(busy_friday(seed), week_near_a_change(seed)))
 }
@@ -256,7 +256,7 @@ fn expect_harmless_offers(week: Week) {
   }
 }
 
-test "nor at any other time that she could pick" (seed: u64) {
+test "no handover does any harm at any time that Meet at lists" (seed: u64) {
   set_time_limit(120s)
   week = [crowded_week(seed), busy_friday(seed), already_open(seed)][Int(seed % 3)]
   before = harms(week)
@@ -307,7 +307,7 @@ test "cover is for the longest part that's allowed, and the earliest of those" (
   expect_longest_cover(crowded_week(seed))
 }
 
-test "so it is in the sample week, whoever takes whichever day off" {
+test "cover in the sample week is the longest allowed, whoever takes whichever day off" {
   set_time_limit(120s)
   leave = Leave { agent: Agent.all[each(0..7)], day: each(0..5) }
   expect_longest_cover(changed(sample_week(), :toggle_leave(leave)))

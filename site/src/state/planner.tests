@@ -57,7 +57,7 @@ test "undo doesn't erase what another tab has only just saved" {
   expect saved_plan(tab).agreed.leave.has(noors_monday)
 }
 
-test "nor does any other control that saves without asking" {
+test "no control that saves without asking erases what another tab has only just saved" {
   set_time_limit(120s)
   tab = open_tab("/")
   tab.click("Asha off on Friday")

@@ -50,7 +50,7 @@ test "another zone gives the same deadlines and clashes other names" {
   }
 }
 
-test "next week too, the ticket that's due first goes first, and lunch takes an hour" {
+test "in an assumed week, the ticket that's due first goes first, and lunch takes an hour" {
   tab = open_tab("/")
   add_ticket(tab, "Kranich Bikes", "Tomás", "Fri 18:00", "8 h", "5 h")
   add_ticket(tab, "Kranich Bikes", "Tomás", "Fri 18:00", "4 h", "2 h")

@@ -4,7 +4,7 @@ import ../support/steps { add_ticket, move_on }
 
 with test_tabs
 
-test "a day under a name tells its cost too" {
+test "a day under a name has its cost as a tooltip" {
   tab = open_tab("/")
   expect tab.attribute("Inês off on Tuesday", "data-tip") == "Inês off on Tuesday: 2 clocks"
   expect tab.texts(css(".lane.ines .risk-clear")) == ["F"]
@@ -24,7 +24,7 @@ test "a Friday off is red if it breaks a promise on Monday, in any zone" {
   expect new_clashes(tab) == ["#415 runs out 4 h short", "Due Sun 23:30 · Asha · Wrong total"]
 }
 
-test "so it is if Monday's phone duty leaves no room, and moving on changes nothing" {
+test "a Friday off is red if Monday's phones leave no room, and next week opens with that clash" {
   set_time_limit(120s)
   tab = open_tab("/")
   add_ticket(tab, "Kranich Bikes", "Asha", "Thu 16:00", "16 h", "7 h")
@@ -39,7 +39,7 @@ test "so it is if Monday's phone duty leaves no room, and moving on changes noth
   expect headlines(tab) == ["#415 runs out 3½ h short"]
 }
 
-test "it's green if Monday has room for the work" {
+test "a Friday off is green if Monday has room for the work" {
   tab = open_tab("/")
   add_ticket(tab, "Orchid Freight", "Asha", "Fri 03:30", "10 h", "1 h")
   tab.click("Keep changes")

@@ -81,7 +81,7 @@ test "a shift that slides onto another and back leaves both lunches, and hides n
   expect headlines(tab).has("#411 runs out 30 min short") and tab.is_visible("What if?")
 }
 
-test "so it does if the first slide is kept, and the page is reloaded" {
+test "a shift that's kept on top of another slides back with its own lunch after a reload" {
   set_time_limit(120s)
   tab = open_tab("/")
   (own, other, place) = each(("Wed", "Thu", 3), ("Thu", "Wed", 4))

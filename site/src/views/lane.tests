@@ -29,7 +29,7 @@ test "a ticket stays with its owner for as long as its handover would be missed"
   expect tab.has_text(css(".inspector"), "Goes to Marta on Wed 16:30.")
 }
 
-test "so does a callback" {
+test "a callback stays with its owner while its handover would be missed" {
   tab = open_tab("/")
   select_clash(tab, "Marta is double-booked")
   tab.click("Hand to Tomás")

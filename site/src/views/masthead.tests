@@ -64,7 +64,7 @@ test "in a crowded week on trial, another zone only renames the times" {
   }
 }
 
-test "nor does it change a clash or what's overdue in a week next to a change of the clocks" {
+test "near a change of the clocks, another zone changes no clash or overdue ticket" {
   set_time_limit(120s)
   (seed, number) = each((u64(1), 8), (u64(4), 42))
   week = moved_to(already_open(seed), number)

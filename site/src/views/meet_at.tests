@@ -150,7 +150,7 @@ test "the list waits for a drag to be let go, and then starts afresh" {
   expect meeting_times(tab, "marta").first() == "Wed 18:00" and picked(tab, "marta") == "Wed 20:30"
 }
 
-test "if that leaves only one time, there's no list" {
+test "Meet at isn't shown if only one time in the stretch would do" {
   // Marta needs all but her first half hour for a ticket of her own, which is due at noon.
   own = ticket(:marta, 10, 12, 1)
   tab = open_week(

@@ -29,7 +29,7 @@ test "the preview closes 13 of the sample's tickets and carries one, and canceli
   expect tab.is_disabled("Undo") and saved_text(tab) is none
 }
 
-test "confirming is saved, and is one step of undo" {
+test "moving on is saved, and is one step of undo" {
   set_time_limit(120s)
   tab = open_tab("/")
   move_on(tab)
@@ -208,7 +208,7 @@ test "a ticket that was due as the board starts is overdue in every zone" {
   }
 }
 
-test "one that's due half an hour later is a clash in every zone" {
+test "a ticket that's due half an hour into the board is a clash in every zone" {
   set_time_limit(120s)
   tab = carry_harbors_ticket("52½ h")
   for (city, due) in [

@@ -122,7 +122,7 @@ test "an offer that relies on a drag can't be taken before that's let go" {
   expect headlines(tab) == before
 }
 
-test "nor can one that another tab has just spoiled" {
+test "an offer that another tab has just spoiled can't be taken" {
   tab = open_tab("/")
   before = headlines(tab)
   select_clash(tab, "#411 runs out 1½ h short")
@@ -157,7 +157,7 @@ test "a colleague who needs some of their free time for a ticket is offered for 
   expect tab.texts(css(".open .detail")) == ["Fri 08:30–10:00"]
 }
 
-test "if they could spare either end of it, they're offered for the earlier" {
+test "a colleague who could spare either end of a gap is offered for the earlier" {
   tab = open_tab("/")
   tab.click("Tomás off on Tuesday")
   before = headlines(tab)
@@ -217,7 +217,7 @@ test "a card for a missed handover says if the ticket would be late, and the lea
   expect headlines(tab).has("#415 runs out 30 min short")
 }
 
-test "so does a card for one that's double-booked" {
+test "a card for a double-booked handover says if the ticket would be late" {
   set_time_limit(120s)
   tab = hand_over_at_ten()
   move_block(tab, "Tomás’s break, Wed 15:30–16:30", ["Wed 09:30"])

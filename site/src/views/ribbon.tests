@@ -36,7 +36,7 @@ test "a ribbon that runs off the week shows its deadline and any shortfall at th
   expect drawn_hours(tab, ".asha .later").1 >= 119.5
 }
 
-test "so does one that runs off a day, but not one that ends at the edge or hasn't begun" {
+test "a day's edge shows a later deadline, but not one at the edge or whose clock hasn't begun" {
   tab = open_tab("/")
   add_ticket(tab, "Harbor Clinic", "Leo", "Wed 20:00", "4 h", "1 h")
   tab.click("Wed")

@@ -58,7 +58,7 @@ fn day_colors(tab: BrowserTab) -> List<List<Text>> {
   ["clear", "phones", "promises"].map(level => tab.texts(css(".chips .risk-{level}")))
 }
 
-test "with a shorter promise it's overdue, which changes no clash or color" {
+test "a ticket from last week that's already overdue changes no clash or color" {
   tab = open_tab("/")
   sample = (headlines(tab), day_colors(tab))
   add_kranichs_ticket(tab, "11 h")

@@ -57,7 +57,7 @@ test "a clash that only moves a little isn't settled, and stays selected" {
   expect tab.texts(css(".open :is(.headline, .badge)")) == ["Marta is double-booked", "Moved"]
 }
 
-test "so does one that gets worse" {
+test "a clash that gets worse stays selected" {
   tab = open_tab("/")
   select_clash(tab, "#411 runs out 1½ h short")
   tab.click("Noor off on Thursday")
