@@ -111,3 +111,15 @@ test "a break with no shift isn't taken by one that slides over it, even after a
   move_block(tab, "Noor’s shift, Mon 16:00–19:00", ["Mon 13:00"])
   expect tab.is_visible("Noor’s break, Mon 17:00–18:00") and tab.is_visible("What if?")
 }
+
+test "a break is left behind by a shift that's cut short, and goes along once it's covered again" {
+  set_time_limit(120s)
+  tab = open_tab("/")
+  tab.press_in("Noor’s shift, Wed 13:00–21:00", "enter")
+  tab.type("Lasts", "3 h")
+  tab.type("Starts", "Wed 14:00")
+  expect_breaks(tab, ["Wed 17:00–18:00"])
+  tab.type("Lasts", "8 h")
+  tab.type("Starts", "Wed 15:00")
+  expect_breaks(tab, ["Wed 18:00–19:00"])
+}

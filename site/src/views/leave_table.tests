@@ -25,3 +25,14 @@ test "spare time is what's left after breaks, phones, callbacks and tickets" {
   tab.click("Who can be off?")
   expect tab.texts(css(".spare")) == ["16 h", "11½ h", "11½ h", "11 h", "16½ h", "17½ h", "10 h"]
 }
+
+test "the table sorts by spare time, least first" {
+  tab = open_tab("/")
+  tab.click("Who can be off?")
+  tab.click("Spare time")
+  for index, name in ["leo", "tomas", "ravi", "ines", "asha", "marta", "noor"] {
+    expect tab.count(css("tbody tr:nth-child({index + 1}) .who.{name}")) == 1
+  }
+
+  expect tab.texts(css(".spare")) == ["10 h", "11 h", "11½ h", "11½ h", "16 h", "16½ h", "17½ h"]
+}

@@ -29,6 +29,33 @@ test "the preview closes 13 of the sample's tickets and carries one, and canceli
   expect tab.is_disabled("Undo") and saved_text(tab) is none
 }
 
+test "once the sample's clashes are settled, every ticket closes and none is carried" {
+  set_time_limit(120s)
+  tab = open_tab("/")
+  for (headline, offer) in [
+    ("Marta is double-booked", "Hand to Tomás"),
+    ("#411 runs out 1½ h short", "Hand to Marta"),
+    ("Nobody is on the phones", "Put Noor on the phones"),
+  ] {
+    select_clash(tab, headline)
+    tab.click(offer)
+  }
+
+  expect tab.texts(css(".all-clear")) == ["Every promise is kept, and the phones are covered."]
+  tab.click("Keep changes")
+  tab.click("Start next week")
+  expect tab.texts(css("dialog h3"))
+    == ["0 tickets are carried", "It opens with 0 clashes", "14 tickets close"]
+}
+
+test "the preview words its times in the zone on display" {
+  tab = open_tab("/")
+  tab.click("Bengaluru")
+  tab.click("Start next week")
+  expect previewed(tab, "carried")
+    == ["#411 Ward router swap", "Overdue since Fri 15 January at 04:30 · Noor · 1½ h left"]
+}
+
 test "moving on is saved, and is one step of undo" {
   set_time_limit(120s)
   tab = open_tab("/")

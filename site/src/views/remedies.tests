@@ -7,8 +7,8 @@ import ../rules/offers { Offer, find_remedies, meeting_choices }
 import ../rules/plan { Plan }
 import ../rules/sample { sample_week }
 import ../rules/week { Leave, Week }
-import ../support/reading { drawn_hours, headlines, meeting_times, outcomes, picked }
-import ../support/steps { add_ticket, move_block, pick, save_elsewhere, select_clash }
+import ../support/reading { drawn_hours, headlines, meeting_times, new_clashes, outcomes, picked }
+import ../support/steps { add_booking, add_ticket, move_block, pick, save_elsewhere, select_clash }
 
 with test_tabs
 
@@ -51,6 +51,67 @@ test "all of the sample week's clashes can be settled" {
   expect tab.count("Noor’s phone duty, Fri 15:30–16:30") == 1
   expect tab.is_visible("No clashes")
   expect tab.texts(css(".trial .badge")) == ["0 new or worse", "3 settled"]
+}
+
+// The offers and refusals under one heading, in the order that they're shown.
+fn answers_under(tab: BrowserTab, heading: Str) -> List<Text> {
+  lines = tab.texts(css(".remedies :is(h3, .outcome, .refusal)"))
+  headings = tab.texts(css(".remedies h3"))
+  rest = lines[(lines.find(heading) else panic("the heading should show")) + 1..]
+  rest[..rest.find_where(line => headings.has(line)) else rest.size]
+}
+
+test "offers of cover come first, then whoever would cause a clash, and then those who aren't free" {
+  tab = open_tab("/")
+  select_clash(tab, "Marta is double-booked")
+  expect answers_under(tab, "Cover the phones") == [
+    "Tomás settles it",
+    "Noor settles it",
+    "Inês could, but then #406 runs out 1 h short",
+    "Asha isn’t free then",
+    "Ravi isn’t free then",
+    "Leo isn’t free then",
+  ]
+}
+
+test "a callback's refusals end with those who lack its skill" {
+  tab = open_tab("/")
+  tab.click("Ravi off on Thursday")
+  select_clash(tab, "Ravi misses a callback")
+  expect answers_under(tab, "Hand over the callback to Monsoon Tea") == [
+    "Marta settles it",
+    "Inês could, but then Inês is double-booked",
+    "Noor isn’t free then",
+    "Asha doesn’t do Network",
+    "Tomás doesn’t do Network",
+    "Leo doesn’t do Network",
+  ]
+}
+
+test "a handover that clashes with the phones can be moved when nobody is free to cover" {
+  set_time_limit(120s)
+  tab = open_tab("/")
+  select_clash(tab, "#411 runs out 1½ h short")
+  tab.click("Hand to Marta")
+  add_booking(tab, "Phone duty", "Marta", "Wed 16:30", "30 min")
+  expect new_clashes(tab)
+    == ["Marta is double-booked", "Wed 16:30–17:00 · phone duty and handover of #411"]
+  tab.click("Marta is double-booked, Wed 16:30–17:00")
+  expect answers_under(tab, "Cover the phones")
+    == ["Asha", "Ravi", "Inês", "Tomás", "Noor", "Leo"].map(name => "{name} isn’t free then")
+  answers = answers_under(tab, "Hand over #411")
+  expect answers[0] == "Marta settles it" and picked(tab, "marta") == "Wed 16:00"
+  expect answers.has("Noor could, but then #411 runs out 1½ h short")
+}
+
+test "two breaks at once are a clash that no colleague is asked about" {
+  tab = open_tab("/")
+  add_booking(tab, "Break", "Noor", "Wed 17:30", "1 h")
+  expect new_clashes(tab) == ["Noor is double-booked", "Wed 17:30–18:00 · break and break"]
+  select_clash(tab, "Noor is double-booked")
+  expect tab.texts(css(".remedies > *")) == [
+    "Nobody can take this on as things stand. Try moving or lengthening a shift, or moving the booking.",
+  ]
 }
 
 test "a handover that leave has spoiled can be planned again" {
