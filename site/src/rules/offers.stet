@@ -1,47 +1,17 @@
 // Looks for colleagues who could take something over to settle a clash. The search only proposes.
 // Each proposal is played out on a copy of the week, and is dropped if it does any harm.
-import ./answers {
-  covers_most, does_no_better, ends_in, has_time, has_to_themselves, is_about, is_all_that_remains,
-  is_fair, is_moved_to, is_no_use_at, is_ruled_out, is_truthful, only_helps, splits, tells_if_late,
-}
+import ./answers { Answer, Need, Offer, Proposal, Remedy }
 import ./changes { Change, changed }
 import ./clashes { Clash, find_clashes, is_no_worse, reports_gap, reports_late }
 import ./diaries { Diary, Purpose, attended, diary }
-import ./slots { Period, Slot, Span, week_end }
-import ./team { Agent, Skill, has_skill }
-import ./week { Handover, Job, Week }
-
-// The phones have no history to pass on, so covering them needs no meeting.
-pub type Need = job(Job) | phones(Span)
-
-// `stretch` is the free working time that the two people share, or else the time on the phones.
-// Leaving a job with its owner needs none. `remains` is what would be left of the clash. If the
-// offer books or cancels a ticket's handover, `late` is how that ticket would run out, if it would.
-pub data Offer { change: Change, stretch: Span?, remains: Clash?, late: Clash? = none }
-
-pub type Answer =
-  | offer(Offer)
-  | lacks_skill(Skill)
-  | no_shared_time
-  | not_free
-  | too_little_time
-  | would_cause(Clash)
-  | would_split
-
-// One way to settle a clash, with each colleague's answer, the most useful first.
-pub data Remedy { need: Need, answers: List<(Agent, Answer)> }
-
-pub fn Remedy.offers(self) -> List<(Agent, Offer)> {
-  claim every found: (Agent, Offer) {
-    result.has(found) == @answers.has((found.0, :offer(found.1)))
-  }
-
-  @answers.filter_map(((colleague, answer)) => if answer is :offer(offer) {
-    some((colleague, offer))
-  } else {
-    none
-  })
+import ./offer_specs {
+  cannot_be_offered, covers_most, does_no_better, ends_in, has_time, has_to_themselves, is_about,
+  is_all_that_remains, is_fair, is_moved_to, is_no_use_at, is_ruled_out, is_truthful, only_helps,
+  splits, tells_if_late, turn_on_phones,
 }
+import ./slots { Period, Slot, Span, week_end }
+import ./team { Agent, has_skill }
+import ./week { Handover, Job, Week }
 
 pub fn find_remedies(week: Week, clash: Clash) -> List<Remedy> {
   claim every remedy in result {
@@ -231,8 +201,6 @@ fn ask(week: Week, clash: Clash, need: Need, colleague: Agent) -> Answer {
   }
 }
 
-pub data Proposal { change: Change, stretch: Span? }
-
 fn ask_to_keep(week: Week, clash: Clash, job: Job) -> Answer {
   best_of(week, clash, [Proposal { change: :hand_over(job, none), stretch: none }])
 }
@@ -376,7 +344,7 @@ fn ask_to_cover(week: Week, clash: Clash, span: Span, colleague: Agent) -> Answe
       proposal = cover(clash, colleague, part)
       answer = judge(clash, proposal, before, find_clashes(changed(week, proposal.change)))
       prove if answer is :offer(_) { is_no_worse(changed(week, proposal.change), week) }
-      prove answer is :offer(_) or does_no_better(week, clash, proposal.change, :would_split)
+      prove answer is :offer(_) or cannot_be_offered(week, clash, proposal.change)
       if answer is :offer(_) { return answer }
     }
   }
@@ -385,7 +353,9 @@ fn ask_to_cover(week: Week, clash: Clash, span: Span, colleague: Agent) -> Answe
   best_of(week, clash, free.map(stretch => cover(clash, colleague, stretch)))
 }
 
-pub fn cover(clash: Clash, colleague: Agent, stretch: Period) -> Proposal {
+fn cover(clash: Clash, colleague: Agent, stretch: Period) -> Proposal {
+  claim result.change == turn_on_phones(clash, colleague, stretch)
+
   // In a gap, anybody who has the duty isn't there to do it.
   relieved: List<Agent> = if clash.trouble is :double_booked(agent, _, _) {
     [agent]
@@ -480,19 +450,4 @@ fn judge(clash: Clash, proposal: Proposal, before: [Clash], after: [Clash]) -> A
       and job == :ticket(id)
   )
   :offer(Offer { change: proposal.change, stretch: proposal.stretch, remains, late })
-}
-
-// The slots of work that an offer leaves undone on the ticket whose handover it books or cancels.
-fn Answer.shortfall(self) -> Int {
-  if self is :offer(offer) { offer.late?.size() else 0 } else { 0 }
-}
-
-// The more useful an answer is, the lower it ranks.
-fn Answer.rank(self) -> (Int, Int) {
-  match self {
-    :offer(offer) => (0, offer.remains?.size() else 0)
-    :would_cause(_) | :would_split => (1, 0)
-    :too_little_time | :no_shared_time | :not_free => (2, 0)
-    :lacks_skill(_) => (3, 0)
-  }
 }

@@ -2,10 +2,10 @@
 import storage
 import extra/undo
 import widgets/toasts
+import ../rules/answers { Offer }
 import ../rules/changes { Change, changed }
 import ../rules/clashes { Clash, find_clashes }
 import ../rules/moving_on { Preview }
-import ../rules/offers { Offer }
 import ../rules/plan { Plan }
 import ../rules/sample { sample_week }
 import ../rules/time_off

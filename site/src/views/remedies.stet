@@ -1,7 +1,8 @@
 // The colleagues who could settle the selected clash, and why the others can't.
 import avatar { Avatar }
 import ../clash_words
-import ../rules/offers { Answer, Offer, Remedy, meeting_choices }
+import ../rules/answers { Answer, Offer, Remedy }
+import ../rules/offers { meeting_choices }
 import ../rules/team { Agent }
 import ../state/dragging
 import ../state/planner
