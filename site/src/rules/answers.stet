@@ -40,17 +40,19 @@ pub fn Remedy.offers(self) -> List<(Agent, Offer)> {
   })
 }
 
-// The slots of work that an offer leaves undone on the ticket whose handover it books or cancels.
-pub fn Answer.shortfall(self) -> Int {
-  if self is :offer(offer) { offer.late?.size() else 0 } else { 0 }
-}
-
-// The more useful an answer is, the lower it ranks.
-pub fn Answer.rank(self) -> (Int, Int) {
+// The one order of answers, in which the more useful ranks lower. It goes by the kind of answer,
+// then by how much of the clash an offer leaves, and then, if that counts, by how short it leaves
+// the ticket whose handover it books or cancels.
+pub fn Answer.rank(self, counts_lateness: Bool) -> (Int, Int, Int) {
   match self {
-    :offer(offer) => (0, offer.remains?.size() else 0)
-    :would_cause(_) | :would_split => (1, 0)
-    :too_little_time | :no_shared_time | :not_free => (2, 0)
-    :lacks_skill(_) => (3, 0)
+    :offer(offer) => {
+      short = if counts_lateness { offer.late?.size() else 0 } else { 0 }
+      (0, offer.remains?.size() else 0, short)
+    }
+    :would_cause(_) | :would_split => (1, 0, 0)
+    :too_little_time | :no_shared_time | :not_free => (2, 0, 0)
+    :lacks_skill(_) => (3, 0, 0)
   }
 }
+
+pub const best_rank = (0, 0, 0)

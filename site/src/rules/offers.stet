@@ -1,7 +1,7 @@
 // Looks for colleagues who could take something over to settle a clash. The search only proposes.
 // Each proposal is played out on a copy of the week, and is dropped if it does any harm.
-import ./answers { Answer, Need, Offer, Proposal, Remedy }
-import ./changes { Change, changed }
+import ./answers { Answer, Need, Offer, Proposal, Remedy, best_rank }
+import ./changes { changed }
 import ./clashes { Clash, find_clashes, is_no_worse, reports_gap, reports_late }
 import ./diaries { Diary, Purpose, attended, diary }
 import ./offer_specs {
@@ -53,7 +53,7 @@ pub fn find_remedies(week: Week, clash: Clash) -> List<Remedy> {
 
   needs(clash).map(need => {
     answers = colleagues(week, clash, need).map(it => (it, ask(week, clash, need, it)))
-    Remedy { need, answers: answers.sorted_by(it => (it.1.rank(), it.1.shortfall())) }
+    Remedy { need, answers: answers.sorted_by(it => it.1.rank(counts_lateness: true)) }
   })
 }
 
@@ -100,8 +100,7 @@ fn rescheduled(week: Week, clash: Clash, offer: Offer, at: Slot, before: [Clash]
   stretch = try offer.stretch
   if not stretch.has(at) { return none }
   proposal = Proposal { change: :hand_over(job, Handover { ..suggested, at }), stretch }
-  answer = judge(clash, proposal, before, find_clashes(changed(week, proposal.change)))
-  if answer is :offer(choice) { choice } else { none }
+  if judge(week, clash, proposal, before) is :offer(choice) { choice } else { none }
 }
 
 // Whether this is one of the clash's offers, as it's suggested or at another time in its list.
@@ -202,7 +201,8 @@ fn ask(week: Week, clash: Clash, need: Need, colleague: Agent) -> Answer {
 }
 
 fn ask_to_keep(week: Week, clash: Clash, job: Job) -> Answer {
-  best_of(week, clash, [Proposal { change: :hand_over(job, none), stretch: none }])
+  proposal = Proposal { change: :hand_over(job, none), stretch: none }
+  judge(week, clash, proposal, find_clashes(week))
 }
 
 fn ask_to_take(week: Week, clash: Clash, job: Job, colleague: Agent) -> Answer {
@@ -237,7 +237,16 @@ fn ask_to_take(week: Week, clash: Clash, job: Job, colleague: Agent) -> Answer {
   prove 0 <= shared[0].from < week_end
   prove not proposals.is_empty()
   prove every it in proposals { is_fair(week, :job(job), colleague, it.change, it.stretch) }
-  best_of(week, clash, proposals)
+
+  // A meeting is wanted near the time that the job comes up. But one that replaces a missed
+  // handover should first do what that was for, and get the ticket done.
+  best_of(week, clash, proposals, counts_lateness: has_missed_handover(week, job))
+}
+
+fn has_missed_handover(week: Week, job: Job) -> Bool {
+  :ticket(id) = job else return false
+  ticket = week.tickets[id]
+  attended(week, ticket.owner, ticket.handover) != ticket.handover
 }
 
 // A handover is never booked on a shift that's only assumed, however late the deadline is.
@@ -341,16 +350,18 @@ fn ask_to_cover(week: Week, clash: Clash, span: Span, colleague: Agent) -> Answe
 
       part = Span { from, to: from + length }
       if not own.is_at_desk_through(part) { continue }
-      proposal = cover(clash, colleague, part)
-      answer = judge(clash, proposal, before, find_clashes(changed(week, proposal.change)))
-      prove if answer is :offer(_) { is_no_worse(changed(week, proposal.change), week) }
-      prove answer is :offer(_) or cannot_be_offered(week, clash, proposal.change)
+      answer = judge(week, clash, cover(clash, colleague, part), before)
       if answer is :offer(_) { return answer }
     }
   }
 
   // No part will do, so the reason that's given is about a whole stretch.
-  best_of(week, clash, free.map(stretch => cover(clash, colleague, stretch)))
+  best_of(
+    week,
+    clash,
+    free.map(stretch => cover(clash, colleague, stretch)),
+    counts_lateness: false,
+  )
 }
 
 fn cover(clash: Clash, colleague: Agent, stretch: Period) -> Proposal {
@@ -366,9 +377,8 @@ fn cover(clash: Clash, colleague: Agent, stretch: Period) -> Proposal {
   Proposal { change: :cover_phones(colleague, stretch, relieved), stretch }
 }
 
-// Offers the first harmless proposal that settles the clash, or else the one that leaves least. One
-// that replaces a missed handover should also do what that was for, and get the ticket done.
-fn best_of(week: Week, clash: Clash, proposals: [Proposal]) -> Answer {
+// The answer that ranks best, and the first of those if there's a tie.
+fn best_of(week: Week, clash: Clash, proposals: [Proposal], counts_lateness: Bool) -> Answer {
   claim if result is :offer(offer) { only_helps(week, clash, offer) }
   claim if result is :offer(offer) {
     proposals.any(it => it.change == offer.change and it.stretch == offer.stretch)
@@ -381,7 +391,7 @@ fn best_of(week: Week, clash: Clash, proposals: [Proposal]) -> Answer {
     or every it in proposals { does_no_better(week, clash, it.change, result) }
 
   before = find_clashes(week)
-  var best = Answer.too_little_time, least_short = 0
+  var best = Answer.too_little_time
   for at, proposal in proposals {
     invariant if at == 0 {
       best == :too_little_time
@@ -393,31 +403,35 @@ fn best_of(week: Week, clash: Clash, proposals: [Proposal]) -> Answer {
       or every it in proposals[..at] { does_no_better(week, clash, it.change, best) }
     invariant if best is :offer(offer) { only_helps(week, clash, offer) }
 
-    tried = changed(week, proposal.change)
-    after = find_clashes(tried)
-    answer = judge(clash, proposal, before, after)
-    prove if answer is :offer(_) { is_no_worse(tried, week) }
-    prove answer is :offer(_) or ends_in(week, clash, proposal.change, answer)
-    prove answer is :offer(_) or does_no_better(week, clash, proposal.change, answer)
-    short = if replaces_missed_handover(week, proposal.change) { answer.shortfall() } else { 0 }
-    if answer.rank() < best.rank() or (answer.rank() == best.rank() and short < least_short) {
-      best = answer
-      least_short = short
-    }
-
-    if best is :offer(offer) and offer.remains is none and least_short == 0 { break }
+    answer = judge(week, clash, proposal, before)
+    if answer.rank(counts_lateness) < best.rank(counts_lateness) { best = answer }
+    if best.rank(counts_lateness) == best_rank { break }
   }
 
   best
 }
 
-fn replaces_missed_handover(week: Week, change: Change) -> Bool {
-  :hand_over(:ticket(id), _) = change else return false
-  ticket = week.tickets[id]
-  attended(week, ticket.owner, ticket.handover) != ticket.handover
+// Plays a proposal out on a copy of the week. Every offer comes from here. The caller passes the
+// week's own clashes, so that a search finds them only once.
+fn judge(week: Week, clash: Clash, proposal: Proposal, before: [Clash]) -> Answer {
+  proved require before == find_clashes(week)
+  claim if result is :offer(offer) {
+    only_helps(week, clash, offer)
+      and offer.change == proposal.change
+      and offer.stretch == proposal.stretch
+  }
+
+  claim result is :offer(_) or ends_in(week, clash, proposal.change, result)
+  claim result is :offer(_) or cannot_be_offered(week, clash, proposal.change)
+  claim result is :offer(_) or does_no_better(week, clash, proposal.change, result)
+
+  tried = changed(week, proposal.change)
+  answer = verdict(clash, proposal, before, find_clashes(tried))
+  prove if answer is :offer(_) { is_no_worse(tried, week) }
+  answer
 }
 
-fn judge(clash: Clash, proposal: Proposal, before: [Clash], after: [Clash]) -> Answer {
+fn verdict(clash: Clash, proposal: Proposal, before: [Clash], after: [Clash]) -> Answer {
   claim if result is :offer(offer) { is_all_that_remains(offer.remains, clash, after) }
   claim if result is :offer(offer) { tells_if_late(offer, after) }
   claim if result == :would_split { splits(clash, before, after) }

@@ -22,7 +22,7 @@ fn answer_for_late_ticket(colleague: Agent, from: Int, to: Int, others: List<Tic
 }
 
 test "a colleague with the skill is offered, at the start of the shared time" {
-  change = Change.hand_over(:ticket(1), Handover { to: :marta, at: 20 })
+  change = changes.Change.hand_over(:ticket(1), Handover { to: :marta, at: 20 })
   expect answer_for_late_ticket(:marta, 10, 18, [])
     == :offer(Offer { change, stretch: hours(10, 12), remains: none })
 }
@@ -33,7 +33,7 @@ test "a ticket that was open before the board is handed over as early as it can 
     [ticket(:ines, -30, 20, 5)],
   )
   clash = Clash { trouble: :late(1, 2), span: Span { from: 39, to: 40 } }
-  change = Change.hand_over(:ticket(1), Handover { to: :marta, at: 20 })
+  change = changes.Change.hand_over(:ticket(1), Handover { to: :marta, at: 20 })
   expect is_on_offer(week, clash, Offer { change, stretch: hours(10, 12), remains: none })
 }
 
@@ -284,7 +284,7 @@ fn longest_allowed(week: Week, clash: Clash, colleague: Agent) -> Span? {
       part = Span { from, to }
       proposal = Proposal { change: :cover_phones(colleague, part, relieved), stretch: part }
       if part.length() <= (longest?.length() else 0) { continue }
-      if best_of(week, clash, [proposal]) is :offer(_) { longest = part }
+      if judge(week, clash, proposal, find_clashes(week)) is :offer(_) { longest = part }
     }
   }
 
