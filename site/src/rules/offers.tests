@@ -1,14 +1,20 @@
-import ./clashes { Trouble }
+import ./accepting { is_on_offer }
+import ./answers { Offer, Proposal }
+import ./changes { Change, changed }
+import ./clashes { Trouble, find_clashes }
+import ./diaries { diary }
 import ./examples {
   already_open, block, busy_friday, crowded_week, hours, moved_to, ticket, week_near_a_change,
   week_of,
 }
+import ./judging { judge }
+import ./meeting_times { meeting_choices }
 import ./model
 import ./sample { sample_week }
 import ./slots { week_end, whole_week }
 import ./stretching { pulled }
 import ./team { is_line_open }
-import ./week { Block, Leave, Ticket }
+import ./week { Block, Handover, Leave, Ticket }
 
 // Inês works from 8 to 12, and has 5 hours to do by 20.
 fn answer_for_late_ticket(colleague: Agent, from: Int, to: Int, others: List<Ticket>) -> Answer {
@@ -22,7 +28,7 @@ fn answer_for_late_ticket(colleague: Agent, from: Int, to: Int, others: List<Tic
 }
 
 test "a colleague with the skill is offered, at the start of the shared time" {
-  change = changes.Change.hand_over(:ticket(1), Handover { to: :marta, at: 20 })
+  change = Change.hand_over(:ticket(1), Handover { to: :marta, at: 20 })
   expect answer_for_late_ticket(:marta, 10, 18, [])
     == :offer(Offer { change, stretch: hours(10, 12), remains: none })
 }
@@ -33,7 +39,7 @@ test "a ticket that was open before the board is handed over as early as it can 
     [ticket(:ines, -30, 20, 5)],
   )
   clash = Clash { trouble: :late(1, 2), span: Span { from: 39, to: 40 } }
-  change = changes.Change.hand_over(:ticket(1), Handover { to: :marta, at: 20 })
+  change = Change.hand_over(:ticket(1), Handover { to: :marta, at: 20 })
   expect is_on_offer(week, clash, Offer { change, stretch: hours(10, 12), remains: none })
 }
 

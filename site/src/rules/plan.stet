@@ -1,10 +1,10 @@
 import json { Json }
+import ./accepting { is_on_offer }
 import ./answers { Offer }
 import ./changes { Change, changed, ticket_after }
 import ./clashes { Clash, find_clashes, is_no_worse }
 import ./moving_on { Preview, next_week, preview }
 import ./offer_specs { only_helps }
-import ./offers { is_on_offer }
 import ./slots { last_week }
 import ./week { Week }
 import ./workload { forecast }

@@ -2,7 +2,7 @@
 import avatar { Avatar }
 import ../clash_words
 import ../rules/answers { Answer, Offer, Remedy }
-import ../rules/offers { meeting_choices }
+import ../rules/meeting_times { meeting_choices }
 import ../rules/team { Agent }
 import ../state/dragging
 import ../state/planner

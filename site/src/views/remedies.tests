@@ -3,7 +3,7 @@ import ../rules/changes { changed }
 import ../rules/clashes { find_clashes }
 import ../rules/examples { crowded_week }
 import ../rules/model
-import ../rules/offers { Offer, find_remedies, meeting_choices }
+import ../rules/offers { find_remedies }
 import ../rules/plan { Plan }
 import ../rules/sample { sample_week }
 import ../rules/week { Leave, Week }
