@@ -3,7 +3,9 @@ import ./answers { Answer, Proposal }
 import ./clashes { Clash, find_clashes }
 import ./diaries { diary }
 import ./judging { best_of, judge }
-import ./offer_specs { covers_most, has_time, is_fair, is_ruled_out, is_truthful, only_helps, turn_on_phones }
+import ./offer_specs {
+  covers_most, has_time, is_fair, is_ruled_out, is_truthful, only_helps, turn_on_phones,
+}
 import ./slots { Period, Span }
 import ./team { Agent }
 import ./week { Week }
