@@ -66,3 +66,20 @@ test "a missed handover is planned again for when it saves the most of its ticke
   expect ask_to_take(week_of(shifts, [missed]), clash, :ticket(1), :marta) is :offer(offer)
     and offer.change == :hand_over(:ticket(1), Handover { to: :marta, at: 17 })
 }
+
+test "a double-booked handover is planned again near the clock's start, though earlier saves more" {
+  booked = Ticket { ..ticket(:ines, 12, 20, 5), handover: Handover { to: :marta, at: 25 } }
+  span = Span { from: 25, to: 26 }
+  blocks: List<Block> = [
+    block(:ines, :shift, 8, 13),
+    block(:marta, :shift, 8, 9),
+    block(:marta, :shift, 12, 16),
+    Block { owner: :ines, kind: :rest, span },
+  ]
+  clash = Clash { trouble: :double_booked(:ines, :rest, :handover(:ticket(1))), span }
+
+  // A meeting at 08:30 would leave the ticket two slots short, and not three.
+  expect ask_to_take(week_of(blocks, [booked]), clash, :ticket(1), :marta) is :offer(offer)
+    and offer.change == :hand_over(:ticket(1), Handover { to: :marta, at: 24 })
+    and offer.late?.size() == 3
+}

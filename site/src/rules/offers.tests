@@ -62,25 +62,30 @@ fn harms(week: Week) -> List<Text> {
   found
 }
 
+// After the offer there's no new harm, and less than `before`, which is the week's own harms.
+fn expect_only_help(week: Week, offer: answers.Offer, before: [Text]) {
+  after = harms(changed(week, offer.change))
+  expect after.filter(harm => not before.has(harm)) == []
+  expect after.size < before.size
+}
+
+fn offers_for(week: Week, clash: Clash) -> List<answers.Offer> {
+  find_remedies(week, clash).flat_map(remedy => remedy.offers()).map(it => it.1)
+}
+
+fn expect_harmless_offers(week: Week) {
+  before = harms(week)
+  for clash in find_clashes(week) {
+    for offer in offers_for(week, clash) { expect_only_help(week, offer, before) }
+  }
+}
+
 test "whoever takes whichever day off, no offer does any harm" {
   set_time_limit(120s)
-  week =
-    changed(sample_week(), :toggle_leave(Leave { agent: Agent.all[each(0..7)], day: each(0..5) }))
-  before = harms(week)
-  var offers = 0
-  for clash in find_clashes(week) {
-    for need in needs(clash) {
-      for colleague in colleagues(week, clash, need) {
-        :offer(offer) = ask(week, clash, need, colleague) else continue
-        offers += 1
-        after = harms(changed(week, offer.change))
-        expect after.filter(harm => not before.has(harm)) == []
-        expect after.size < before.size
-      }
-    }
-  }
-
-  expect offers > 0
+  leave = Leave { agent: Agent.all[each(0..7)], day: each(0..5) }
+  week = changed(sample_week(), :toggle_leave(leave))
+  expect find_clashes(week).any(clash => not offers_for(week, clash).is_empty())
+  expect_harmless_offers(week)
 }
 
 test "no offer does any harm in a crowded week" (seed: u64) {
@@ -103,30 +108,15 @@ test "no offer does any harm in a week when the clocks change" (seed: u64) {
   expect_harmless_offers(moved_to(busy_friday(seed), week_near_a_change(seed)))
 }
 
-fn expect_harmless_offers(week: Week) {
-  before = harms(week)
-  for clash in find_clashes(week) {
-    for (_, offer) in find_remedies(week, clash).flat_map(it => it.offers()) {
-      after = harms(changed(week, offer.change))
-      expect after.filter(harm => not before.has(harm)) == []
-      expect after.size < before.size
-    }
-  }
-}
-
 test "no handover does any harm at any time that Meet at lists" (seed: u64) {
   set_time_limit(120s)
   week = [crowded_week(seed), busy_friday(seed), already_open(seed)][Int(seed % 3)]
   before = harms(week)
   for clash in find_clashes(week) {
-    for (_, offer) in find_remedies(week, clash).flat_map(it => it.offers()) {
+    for offer in offers_for(week, clash) {
       choices = meeting_choices(week, clash, offer)
       expect choices.any(it => it.1 == offer) == (offer.change is :hand_over(_, some(_)))
-      for (_, choice) in choices {
-        after = harms(changed(week, choice.change))
-        expect after.filter(harm => not before.has(harm)) == []
-        expect after.size < before.size
-      }
+      for (_, choice) in choices { expect_only_help(week, choice, before) }
     }
   }
 }
@@ -183,10 +173,10 @@ test "offers stay harmless as leave, drags and earlier offers pile up" (steps: [
         clashes = find_clashes(week)
         if clashes.is_empty() { continue }
         clash = clashes[Int(which_clash) % clashes.size]
-        offers = find_remedies(week, clash).flat_map(it => it.offers())
+        offers = offers_for(week, clash)
         if offers.is_empty() { continue }
         before = harms(week)
-        week = changed(week, offers[Int(which_offer) % offers.size].1.change)
+        week = changed(week, offers[Int(which_offer) % offers.size].change)
         expect harms(week).filter(harm => not before.has(harm)) == []
       }
     }
