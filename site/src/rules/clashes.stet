@@ -29,14 +29,14 @@ pub spec fn goes_wrong(week: Week, trouble: Trouble, slot: Int) -> Bool {
       progress.id == id and slot == progress.deadline - 1 and max(short, 1) <= missing
     }
     :double_booked(agent, first, second) => is_at_work(week, agent, slot) and any one: Booking {
-      is_booked(week, agent, one) and is_for(one, first, slot) and any other: Booking {
-        other != one and is_booked(week, agent, other) and is_for(other, second, slot)
+      is_booked(week, agent, one) and is_booking_of(one, first, slot) and any other: Booking {
+        other != one and is_booked(week, agent, other) and is_booking_of(other, second, slot)
       }
     }
     :absent(agent, purpose) => purpose is :callback(_) | :handover(_)
       and not is_at_work(week, agent, slot)
       and any promise: Booking {
-        is_booked(week, agent, promise) and is_for(promise, purpose, slot)
+        is_booked(week, agent, promise) and is_booking_of(promise, purpose, slot)
       }
     :unbriefed(agent, id) => week.blocks.get(id) is some(block)
       and block.span.has(slot)
@@ -77,7 +77,7 @@ pub proof fn puts_no_ticket_behind(after: Week, before: Week) {
   }
 }
 
-spec fn is_for(booking: Booking, purpose: Purpose, slot: Int) -> Bool {
+spec fn is_booking_of(booking: Booking, purpose: Purpose, slot: Int) -> Bool {
   booking.purpose == purpose and booking.span.has(slot)
 }
 
@@ -154,14 +154,6 @@ pub fn Clash.is_settled(self, later: [Clash]) -> Bool {
   not later.any(other => @overlaps(other))
 }
 
-pub spec fn reports_late(clashes: [Clash], ticket_id: Int) -> Bool {
-  any clash in clashes { clash.trouble is :late(id, _) and id == ticket_id }
-}
-
-pub spec fn reports_gap(clashes: [Clash], slot: Int) -> Bool {
-  any clash in clashes { clash.trouble == :uncovered and clash.span.has(slot) }
-}
-
 // Of the troubles that are asked about, none is missed and none is made up.
 spec fn is_exact(clashes: [Clash], week: Week, is_asked: pure fn(Trouble) -> Bool) -> Bool {
   (every clash in clashes { clash.span.from < clash.span.to }) and every trouble: Trouble {
@@ -205,11 +197,8 @@ pub fn find_clashes(week: Week) -> List<Clash> {
 
 fn late_tickets(week: Week) -> List<Clash> {
   claim is_exact(result, week, it => it is :late(_, _))
-  claim every progress in forecast(week) {
-    if progress.is_late() { reports_late(result, progress.id) }
-  }
 
-  // Only a ticket that's late is called late, and it's just as short as is said.
+  // is_exact would allow a second clash that understates a ticket's shortfall, and this doesn't.
   claim every clash in result {
     clash.trouble is :late(id, short) and short > 0 and any progress in forecast(week) {
       progress.id == id
@@ -228,10 +217,6 @@ fn late_tickets(week: Week) -> List<Clash> {
 
 fn phone_gaps(week: Week) -> List<Clash> {
   claim is_exact(result, week, it => it == :uncovered)
-  claim every slot in 0..week_end {
-    is_answered = Agent.all.any(agent => diary(week, agent).is_on_phones(slot))
-    reports_gap(result, slot) == (is_line_open(slot) and not is_answered)
-  }
 
   diaries = Agent.all.map(agent => diary(week, agent))
   gaps = whole_week.parts_where(
@@ -408,7 +393,7 @@ fn absences(agent: Agent, own: Diary) -> List<Clash> {
           and who == agent
           and purpose is :callback(_) | :handover(_)
           and not own.is_working(slot)
-          and any promise in own.bookings { is_for(promise, purpose, slot) })
+          and any promise in own.bookings { is_booking_of(promise, purpose, slot) })
     }
   }
 

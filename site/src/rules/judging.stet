@@ -1,8 +1,11 @@
 // The check on every offer. A search only proposes, and a proposal that does any harm is refused.
 import ./answers { Answer, Offer, Proposal, best_rank }
 import ./changes { changed }
-import ./clashes { Clash, find_clashes, is_no_worse, reports_gap, reports_late }
-import ./offer_specs { cannot_be_offered, does_no_better, ends_in, is_all_that_remains, only_helps, splits, tells_if_late }
+import ./clashes { Clash, find_clashes, is_no_worse }
+import ./offer_specs {
+  cannot_be_offered, does_no_better, ends_in, is_all_that_remains, only_helps, splits,
+  tells_if_late,
+}
 import ./week { Week }
 
 // Plays a proposal out on a copy of the week. Every offer comes from here. The caller passes the
@@ -29,19 +32,6 @@ fn verdict(clash: Clash, proposal: Proposal, before: [Clash], after: [Clash]) ->
   claim if result is :offer(offer) { is_all_that_remains(offer.remains, clash, after) }
   claim if result is :offer(offer) { tells_if_late(offer, after) }
   claim if result == :would_split { splits(clash, before, after) }
-
-  // No customer who was being looked after is let down for the sake of another.
-  claim if result is :offer(_) {
-    every id: Int {
-      if reports_late(after, id) { reports_late(before, id) }
-    }
-  }
-
-  claim if result is :offer(_) {
-    every slot: Int {
-      if reports_gap(after, slot) { reports_gap(before, slot) }
-    }
-  }
 
   if after.any(left => clash.is_part_of(left)) { return :too_little_time }
   if after.first_where(left => left.is_new(before)) is some(harm) { return :would_cause(harm) }

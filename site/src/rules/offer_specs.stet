@@ -2,7 +2,7 @@
 // these, so they call none of it.
 import ./answers { Answer, Need, Offer, Proposal }
 import ./changes { Change, changed }
-import ./clashes { Clash, find_clashes, is_no_worse, reports_late }
+import ./clashes { Clash, find_clashes, is_no_worse }
 import ./diaries { Purpose, is_at_work, is_free }
 import ./slots { Period, Slot, Span }
 import ./team { Agent, has_skill }
@@ -11,14 +11,14 @@ import ./week { Handover, Job, Week }
 pub spec fn is_about(clash: Clash, job: Job) -> Bool {
   match clash.trouble {
     :late(id, _) => job == :ticket(id)
-    :double_booked(_, first, second) => is_for(first, job) or is_for(second, job)
-    :absent(_, purpose) => is_for(purpose, job)
+    :double_booked(_, first, second) => names_job(first, job) or names_job(second, job)
+    :absent(_, purpose) => names_job(purpose, job)
     :unbriefed(_, id) => job == :block(id)
     :uncovered => false
   }
 }
 
-spec fn is_for(purpose: Purpose, job: Job) -> Bool {
+spec fn names_job(purpose: Purpose, job: Job) -> Bool {
   purpose == :handover(job) or (job is :block(id) and purpose == :callback(id))
 }
 
@@ -59,6 +59,10 @@ pub spec fn tells_if_late(offer: Offer, after: [Clash]) -> Bool {
   :hand_over(:ticket(id), _) = offer.change else return offer.late is none
   told = offer.late else return not reports_late(after, id)
   after.has(told) and told.trouble is :late(told_id, _) and told_id == id
+}
+
+spec fn reports_late(clashes: [Clash], ticket_id: Int) -> Bool {
+  any clash in clashes { clash.trouble is :late(id, _) and id == ticket_id }
 }
 
 // Nobody is given work that they can't do, and all of the stretch that's shown is really free.
@@ -238,7 +242,8 @@ pub spec fn ends_in(week: Week, clash: Clash, change: Change, refusal: Answer) -
   }
 }
 
-// Whatever the reason, the change is no good. It leaves the clash as it was, adds one or splits one.
+// Whatever the reason, the change is no good. It leaves the clash as it was, adds one or splits
+// one.
 pub spec fn cannot_be_offered(week: Week, clash: Clash, change: Change) -> Bool {
   opaque
 

@@ -1,3 +1,4 @@
+import ./answers { Offer }
 import ./changes { changed }
 import ./clashes { Trouble, find_clashes }
 import ./examples { already_open, busy_friday, crowded_week, hours, moved_to, week_near_a_change }
@@ -63,13 +64,13 @@ fn harms(week: Week) -> List<Text> {
 }
 
 // After the offer there's no new harm, and less than `before`, which is the week's own harms.
-fn expect_only_help(week: Week, offer: answers.Offer, before: [Text]) {
+fn expect_only_help(week: Week, offer: Offer, before: [Text]) {
   after = harms(changed(week, offer.change))
   expect after.filter(harm => not before.has(harm)) == []
   expect after.size < before.size
 }
 
-fn offers_for(week: Week, clash: Clash) -> List<answers.Offer> {
+fn offers_for(week: Week, clash: Clash) -> List<Offer> {
   find_remedies(week, clash).flat_map(remedy => remedy.offers()).map(it => it.1)
 }
 
