@@ -1,6 +1,7 @@
 // The check on an offer as it's taken, since the week may have changed after it was made.
 import ./answers { Need, Offer }
-import ./clashes { Clash, find_clashes }
+import ./clash_finder { find_clashes }
+import ./clashes { Clash }
 import ./meeting_times { meeting_choices, rescheduled }
 import ./offer_specs { is_fair, only_helps }
 import ./offers { find_remedies }

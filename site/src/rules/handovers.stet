@@ -1,7 +1,8 @@
 // Looks for a time at which a ticket or a callback could be handed to a colleague.
 import ./answers { Answer, Proposal }
 import ./changes { changed }
-import ./clashes { Clash, find_clashes }
+import ./clash_finder { find_clashes }
+import ./clashes { Clash }
 import ./diaries { Diary, attended, diary }
 import ./judging { best_of, judge }
 import ./offer_specs { has_time, is_fair, is_truthful, only_helps }

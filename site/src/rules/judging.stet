@@ -1,11 +1,13 @@
 // The check on every offer. A search only proposes, and a proposal that does any harm is refused.
 import ./answers { Answer, Offer, Proposal, best_rank }
 import ./changes { changed }
-import ./clashes { Clash, find_clashes, is_no_worse }
+import ./clash_finder { find_clashes }
+import ./clashes { Clash }
 import ./offer_specs {
   cannot_be_offered, does_no_better, ends_in, is_all_that_remains, only_helps, splits,
   tells_if_late,
 }
+import ./troubles { is_no_worse }
 import ./week { Week }
 
 // Plays a proposal out on a copy of the week. Every offer comes from here. The caller passes the

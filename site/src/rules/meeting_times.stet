@@ -1,6 +1,7 @@
 // The other times at which an offer's handover could be held, which Meet at lists.
 import ./answers { Offer, Proposal }
-import ./clashes { Clash, find_clashes }
+import ./clash_finder { find_clashes }
+import ./clashes { Clash }
 import ./judging { judge }
 import ./offer_specs { is_moved_to, is_no_use_at, only_helps }
 import ./slots { Slot }

@@ -1,13 +1,15 @@
 // A slow, plain reading of the rules, which goes through a week half an hour at a time. Of the code
 // that it checks, it uses only the types, the tables and the sample week.
 import time { Date }
-import ./clashes { Clash, Trouble, find_clashes }
+import ./clash_finder { find_clashes }
+import ./clashes { Clash }
 import ./clocks { Customer, TicketClock }
 import ./diaries { Purpose }
 import ./examples { already_open, busy_friday, crowded_week, moved_to, week_near_a_change }
 import ./sample { sample_week }
 import ./slots { Span, last_week }
 import ./team { Agent }
+import ./troubles { Trouble }
 import ./week { Handover, Job, Kind, Leave, Ticket, Week }
 import ./workload { forecast }
 import ./zones { Zone }

@@ -1,5 +1,6 @@
 // Ends one week's board and starts the next, with the clocks still running.
-import ./clashes { Clash, find_clashes }
+import ./clash_finder { find_clashes }
+import ./clashes { Clash }
 import ./diaries { is_missed }
 import ./rota { usual_week }
 import ./slots { last_week, slots_per_week, week_end }

@@ -2,10 +2,12 @@
 // these, so they call none of it.
 import ./answers { Answer, Need, Offer, Proposal }
 import ./changes { Change, changed }
-import ./clashes { Clash, find_clashes, is_no_worse }
+import ./clash_finder { find_clashes }
+import ./clashes { Clash }
 import ./diaries { Purpose, is_at_work, is_free }
 import ./slots { Period, Slot, Span }
 import ./team { Agent, has_skill }
+import ./troubles { is_no_worse }
 import ./week { Handover, Job, Week }
 
 pub spec fn is_about(clash: Clash, job: Job) -> Bool {

@@ -1,6 +1,6 @@
 import ./answers { Offer }
 import ./changes { changed }
-import ./clashes { Trouble, find_clashes }
+import ./clash_finder { find_clashes }
 import ./examples { already_open, busy_friday, crowded_week, hours, moved_to, week_near_a_change }
 import ./meeting_times { meeting_choices }
 import ./model
@@ -8,6 +8,7 @@ import ./sample { sample_week }
 import ./slots { week_end, whole_week }
 import ./stretching { pulled }
 import ./team { is_line_open }
+import ./troubles { Trouble }
 import ./week { Leave }
 
 fn needs_of(trouble: Trouble) -> List<Need> { needs(Clash { trouble, span: hours(9, 10) }) }

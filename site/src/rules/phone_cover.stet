@@ -1,6 +1,7 @@
 // Looks for a turn on the phones that a colleague could take.
 import ./answers { Answer, Proposal }
-import ./clashes { Clash, find_clashes }
+import ./clash_finder { find_clashes }
+import ./clashes { Clash }
 import ./diaries { diary }
 import ./judging { best_of, judge }
 import ./offer_specs {

@@ -2,10 +2,12 @@ import json { Json }
 import ./accepting { is_on_offer }
 import ./answers { Offer }
 import ./changes { Change, changed, ticket_after }
-import ./clashes { Clash, find_clashes, is_no_worse }
+import ./clash_finder { find_clashes }
+import ./clashes { Clash }
 import ./moving_on { Preview, next_week, preview }
 import ./offer_specs { only_helps }
 import ./slots { last_week }
+import ./troubles { is_no_worse }
 import ./week { Week }
 import ./workload { forecast }
 

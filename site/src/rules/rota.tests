@@ -1,7 +1,6 @@
-import ./clashes { find_clashes }
-import ./diaries { diary }
+import ./clash_finder { find_clashes }
 import ./model
-import ./slots { last_week, slots_per_week }
+import ./slots { last_week }
 import ./week { Kind }
 
 // An agent's blocks on a day, in slots from its midnight in UTC.

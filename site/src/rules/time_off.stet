@@ -1,9 +1,11 @@
 // Answers the lead's question for everybody at once: what would this day off cost?
 import ./changes { changed }
-import ./clashes { Clash, Trouble, find_clashes, goes_wrong, is_no_worse }
+import ./clash_finder { find_clashes }
+import ./clashes { Clash }
 import ./diaries { Booking, Purpose, diary, is_at_work, is_booked, is_missed }
 import ./slots { whole_week, workdays }
 import ./team { Agent }
+import ./troubles { Trouble, goes_wrong, is_no_worse }
 import ./week { Leave, Week }
 import ./workload { forecast }
 

@@ -4,7 +4,8 @@ import extra/undo
 import widgets/toasts
 import ../rules/answers { Offer }
 import ../rules/changes { Change, changed }
-import ../rules/clashes { Clash, find_clashes }
+import ../rules/clash_finder { find_clashes }
+import ../rules/clashes { Clash }
 import ../rules/moving_on { Preview }
 import ../rules/plan { Plan }
 import ../rules/sample { sample_week }

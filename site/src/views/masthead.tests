@@ -1,7 +1,7 @@
 // The buttons that choose the time zone, which rename every time and change nothing else.
 import json
 import test_tabs { BrowserTab, css, open_tab }
-import ../rules/clashes { find_clashes }
+import ../rules/clash_finder { find_clashes }
 import ../rules/examples { already_open, crowded_week, moved_to }
 import ../rules/plan { Plan }
 import ../rules/week { Leave, Week }

@@ -1,6 +1,6 @@
 import test_tabs { BrowserTab, css, open_tab }
 import ../rules/changes { changed }
-import ../rules/clashes { find_clashes }
+import ../rules/clash_finder { find_clashes }
 import ../rules/examples { crowded_week }
 import ../rules/model
 import ../rules/offers { find_remedies }
