@@ -92,10 +92,20 @@ fn absences(agent: Agent, own: Diary) -> List<Clash> {
 
   promises = own.bookings.filter(it => it.purpose is :callback(_) | :handover(_))
   promises.flat_map(it => {
-    Clash { trouble: :absent(agent, it.purpose), span: it.span }.parts_where(
-      slot => not own.is_working(slot)
-    )
+    missed = Clash { trouble: :absent(agent, it.purpose), span: it.span }
+    parts_where(missed, slot => not own.is_working(slot))
   })
+}
+
+fn parts_where(clash: Clash, holds: pure fn(Int) -> Bool) -> List<Clash> {
+  claim every part in result { part.span.from < part.span.to }
+  claim every trouble: Trouble {
+    every slot: Int {
+      reports(result, trouble, slot) == (clash.tells_of(trouble, slot) and holds(slot))
+    }
+  }
+
+  clash.span.parts_where(holds).map(span => Clash { ..clash, span })
 }
 
 fn unbriefed_callbacks(week: Week) -> List<Clash> {

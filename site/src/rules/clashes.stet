@@ -74,14 +74,3 @@ pub fn Clash.is_settled(self, later: [Clash]) -> Bool {
 
   not later.any(other => @overlaps(other))
 }
-
-pub fn Clash.parts_where(self, holds: pure fn(Int) -> Bool) -> List<Clash> {
-  claim every part in result { part.span.from < part.span.to }
-  claim every trouble: Trouble {
-    every slot: Int {
-      reports(result, trouble, slot) == (@tells_of(trouble, slot) and holds(slot))
-    }
-  }
-
-  @span.parts_where(holds).map(span => Clash { ..self, span })
-}

@@ -83,4 +83,25 @@ pub fn Span.parts_where(self, holds: pure fn(Int) -> Bool) -> List<Span> {
   stretches(slots)
 }
 
+// This span, and all the unbroken time on each side of it in which `holds` is true.
+pub fn Span.widened(self, holds: pure fn(Int) -> Bool) -> Span {
+  claim result.covers(self) and not holds(result.from - 1) and not holds(result.to)
+  claim every slot in result.from..result.to { @has(slot) or holds(slot) }
+
+  var from = @from, to = @to
+  while holds(from - 1) {
+    invariant from <= @from and every slot in from..@from { holds(slot) }
+
+    from -= 1
+  }
+
+  while holds(to) {
+    invariant @to <= to and every slot in @to..to { holds(slot) }
+
+    to += 1
+  }
+
+  Span { from, to }
+}
+
 pub Span is Json
