@@ -1,12 +1,52 @@
-// Follows a run of edits with a plain model of which shift each break belongs to.
 import random
-import ./changes { Change, changed, unused_id }
-import ./slots { Span }
-import ./team { Agent }
-import ./week { Block, Kind, Week }
+import ./changes { Change, apply, changed, unused_id }
+import ./examples { block, hours, monday, week_of }
+import ./week { Kind }
 
-// `shifts` has each break's shift, if it has one. Removing a block can free its id, so `added`
-// keeps the blocks in order of age.
+fn spans(week: Week) -> List<Span> { week.blocks.map((_, it) => it.span) }
+
+test "a shift that slides takes its own break along, and nothing else" {
+  week = changed(monday(), :place_block(1, hours(10, 18)))
+  expect spans(week) == [hours(10, 18), hours(14, 15), hours(9, 12), hours(12, 13)]
+}
+
+test "a shift that's resized leaves its break" {
+  week = changed(monday(), :place_block(1, hours(10, 16)))
+  expect spans(week) == [hours(10, 16), hours(12, 13), hours(9, 12), hours(12, 13)]
+}
+
+type Hour = Int where 8 <= it <= 14
+type Step = add(is_marta: Bool, from: Hour) | remove(index: u8)
+
+// Removing a shift reorders the blocks and can free an id, so the test keeps its own order.
+test "a break that needs a shift gets the oldest of its owner's that cover it" (steps: [Step; 8]) {
+  var week = week_of([block(:ines, :rest, 12, 13)], []), added = List<Int>()
+  for step in steps {
+    match step {
+      :add(is_marta, from) => {
+        added.push(unused_id(week.blocks))
+        owner: Agent = if is_marta { :marta } else { :ines }
+        apply(edit week, :add_block(block(owner, :shift, from, from + 4)))
+      }
+      :remove(index) => if not added.is_empty() {
+        apply(edit week, :remove(:block(added.remove(Int(index) % added.size))))
+      }
+    }
+  }
+
+  first = added.first_where(
+    id => week.blocks[id].owner == :ines and week.blocks[id].span.covers(hours(12, 13))
+  )
+  for id in added {
+    span = week.blocks[id].span
+    slid = changed(week, :place_block(id, Span { from: span.from + 2, to: span.to + 2 }))
+    expect slid.blocks[1].span == if id == first { hours(13, 14) } else { hours(12, 13) }
+  }
+}
+
+// A plain model of which shift each break belongs to, which follows a run of edits. `shifts` has
+// each break's shift, if it has one. Removing a block can free its id, so `added` keeps the blocks
+// in order of age.
 type Model { shifts: Map<Int, Int> = Map(), added: List<Int> = [] }
 
 fn Model.find_shifts(edit self, week: Week, agents: [Agent]) {

@@ -1,5 +1,5 @@
 // Every edit that the planner can make is one of these changes, and goes through `apply`.
-import ./breaks { has_breaks_in_place, shifts_of_breaks }
+import ./breaks { follow_edit, has_breaks_in_place }
 import ./slots { Period, Span }
 import ./team { Agent }
 import ./week { Block, Effort, Handover, Job, Leave, Ticket, Week }
@@ -95,44 +95,22 @@ pub fn apply(edit week: Week, change: Change) {
       or (change is :cover_phones(_, _, _) and block.kind == :phones)
   }
 
-  agents = rearranged(week, change)
   match change {
     :toggle_leave(leave) => {
       if week.leave.has(leave) { week.leave.swap_remove(leave) } else { week.leave.add(leave) }
     }
-    :add_block(block) => week.blocks[unused_id(week.blocks)] = block
-    :place_block(id, span) => place(edit week, id, span)
+    :add_block(block) => set_block(edit week, unused_id(week.blocks), block)
+    :place_block(id, span) => if week.blocks.get(id) is some(block) {
+      set_block(edit week, id, Block { ..block, span })
+    }
     :cover_phones(agent, span, relieved) => cover_phones(edit week.blocks, agent, span, relieved)
     :open_ticket(ticket) => week.tickets[unused_id(week.tickets)] = ticket
     :estimate(id, effort) => if edit week.tickets.get(id) is some(ticket) { ticket.effort = effort }
     :reassign(job, owner) => assign(edit week, job, owner, none)
     :hand_over(job, handover) => assign(edit week, job, week.owner_of(job) else return, handover)
     :remove(:ticket(id)) => _ = week.tickets.swap_remove(id)
-    :remove(:block(id)) => _ = week.blocks.swap_remove(id)
+    :remove(:block(id)) => set_block(edit week, id, none)
   }
-
-  if not agents.is_empty() { week.shift_of = shifts_of_breaks(week, agents) }
-}
-
-// The agents whose shifts or breaks a change alters, other than by sliding a shift.
-fn rearranged(week: Week, change: Change) -> List<Agent> {
-  block = match change {
-    :add_block(added) => added
-    :place_block(id, _) | :reassign(:block(id), _) | :remove(:block(id)) =>
-      week.blocks.get(id) else return []
-    else => return []
-  }
-
-  if block.kind is not (:shift | :rest) { return [] }
-  match change {
-    :place_block(_, span) if span == block.span or is_slide(block, span) => []
-    :reassign(_, owner) => if owner == block.owner { [] } else { [block.owner, owner] }
-    else => [block.owner]
-  }
-}
-
-fn is_slide(block: Block, span: Period) -> Bool {
-  block.kind == :shift and span.length() == block.span.length()
 }
 
 pub fn changed(week: Week, change: Change) -> Week {
@@ -147,6 +125,20 @@ pub proof fn slides_back(week: Week, id: Int, shift: Block, away: Period) {
   require away.length() == shift.span.length()
   claim if changed(week, :place_block(id, away)) returns there {
     if changed(there, :place_block(id, shift.span)) returns back { back == week }
+  }
+
+  prove if changed(week, :place_block(id, away)) returns there {
+    there.shift_of == week.shift_of and there.blocks.get(id) == Block { ..shift, span: away }
+  }
+
+  prove if changed(week, :place_block(id, away)) returns there {
+    if changed(there, :place_block(id, shift.span)) returns back { back.shift_of == week.shift_of }
+  }
+
+  prove if changed(week, :place_block(id, away)) returns there {
+    if changed(there, :place_block(id, shift.span)) returns back {
+      every other: Int { back.blocks.get(other) == week.blocks.get(other) }
+    }
   }
 }
 
@@ -167,46 +159,17 @@ fn assign(edit week: Week, job: Job, owner: Agent, handover: Handover?) {
       ticket.owner = owner
       ticket.handover = handover
     }
-    :block(id) => if edit week.blocks.get(id) is some(block) {
-      block.owner = owner
-      block.handover = handover
+    :block(id) => if week.blocks.get(id) is some(block) {
+      set_block(edit week, id, Block { ..block, owner, handover })
     }
   }
 }
 
-// A shift that slides takes its own breaks along. Phone duty and callbacks are promises to other
-// people, so they stay where they are.
-fn place(edit week: Week, id: Int, span: Period) {
-  claim identical(week, Week { ..old week, blocks: week.blocks })
-  claim every other: Int { week.blocks.has(other) == (old week.blocks).has(other) }
-  claim every other, block in old week.blocks {
-    week.blocks.get(other) == block_after(old week, :place_block(id, span), other, block)
-  }
-
-  before = copy week.blocks
-  placed = before.get(id) else return
-  week.blocks[id] = Block { ..placed, span }
-  if not is_slide(placed, span) { return }
-
-  distance = span.from - placed.span.from
-  for rest_id, rest in before {
-    invariant identical(week, Week { ..old week, blocks: week.blocks })
-    invariant every other: Int { week.blocks.has(other) == before.has(other) }
-    invariant every other, was in before {
-      if _rest.has(other) and other != id {
-        week.blocks.get(other) == was
-      } else {
-        week.blocks.get(other) == block_after(old week, :place_block(id, span), other, was)
-      }
-    }
-
-    if rest_id != id and week.shift_of.get(rest_id) == id {
-      week.blocks[rest_id].span = Span {
-        from: rest.span.from + distance,
-        to: rest.span.to + distance,
-      }
-    }
-  }
+// Adds, replaces or removes a block, and lets the breaks follow.
+fn set_block(edit week: Week, id: Int, now: Block?) {
+  was = copy week.blocks.get(id)
+  if now is some(block) { week.blocks[id] = block } else { _ = week.blocks.swap_remove(id) }
+  follow_edit(edit week, id, was, now)
 }
 
 // Those who are relieved lose this span of their phone duty, and keep the rest.

@@ -1,57 +1,6 @@
 import ./diaries { holder_of }
-import ./examples { block, crowded_week, hours, ticket, week_of }
+import ./examples { block, crowded_week, hours, monday, ticket, week_of }
 import ./workload { forecast }
-
-fn monday() -> Week {
-  week_of(
-    [
-      block(:ines, :shift, 8, 16), block(:ines, :rest, 12, 13), block(:ines, :phones, 9, 12),
-      block(:marta, :rest, 12, 13),
-    ],
-    [ticket(:ines, 0, 20, 2)],
-  )
-}
-
-fn spans(week: Week) -> List<Span> { week.blocks.map((_, it) => it.span) }
-
-test "a shift that slides takes its own break along, and nothing else" {
-  week = changed(monday(), :place_block(1, hours(10, 18)))
-  expect spans(week) == [hours(10, 18), hours(14, 15), hours(9, 12), hours(12, 13)]
-}
-
-type Hour = Int where 8 <= it <= 14
-type Step = add(is_marta: Bool, from: Hour) | remove(index: u8)
-
-// Removing a shift reorders the blocks and can free an id, so the test keeps its own order.
-test "a break moves with the first shift added of its owner's that cover it" (steps: [Step; 8]) {
-  var week = week_of([block(:ines, :rest, 12, 13)], []), added = List<Int>()
-  for step in steps {
-    match step {
-      :add(is_marta, from) => {
-        added.push(unused_id(week.blocks))
-        owner: Agent = if is_marta { :marta } else { :ines }
-        apply(edit week, :add_block(block(owner, :shift, from, from + 4)))
-      }
-      :remove(index) => if not added.is_empty() {
-        apply(edit week, :remove(:block(added.remove(Int(index) % added.size))))
-      }
-    }
-  }
-
-  first = added.first_where(
-    id => week.blocks[id].owner == :ines and week.blocks[id].span.covers(hours(12, 13))
-  )
-  for id in added {
-    span = week.blocks[id].span
-    slid = changed(week, :place_block(id, Span { from: span.from + 2, to: span.to + 2 }))
-    expect slid.blocks[1].span == if id == first { hours(13, 14) } else { hours(12, 13) }
-  }
-}
-
-test "a shift that's resized leaves its break" {
-  week = changed(monday(), :place_block(1, hours(10, 16)))
-  expect spans(week) == [hours(10, 16), hours(12, 13), hours(9, 12), hours(12, 13)]
-}
 
 test "cover in the middle of a phone duty splits it" {
   week = changed(monday(), :cover_phones(:tomas, hours(10, 11), [:ines]))

@@ -116,3 +116,15 @@ pub fn moved_to(week: Week, number: WeekNumber) -> Week {
 
   moved
 }
+
+// Inês has a shift, which is block 1, with a break, phone duty and a ticket. Marta has only a
+// break.
+pub fn monday() -> Week {
+  week_of(
+    [
+      block(:ines, :shift, 8, 16), block(:ines, :rest, 12, 13), block(:ines, :phones, 9, 12),
+      block(:marta, :rest, 12, 13),
+    ],
+    [ticket(:ines, 0, 20, 2)],
+  )
+}
