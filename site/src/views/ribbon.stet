@@ -13,8 +13,7 @@ pub view Ribbon(agent: Agent, progress: Progress) {
   (ticket, due) = (progress.ticket, progress.deadline)
   window = ticket.clock.window(planner.week_number)
   held = window.parts_where(slot => progress.holder_at(slot) == agent)
-  is_dated = words.needs_date(viewing.calendar, due)
-  shortfall: Text = if progress.is_late() { " · {words.length(progress.left())} short" } else { "" }
+  place = deadline_place(progress, window)
 
   <button
     class="plain line ribbon"
@@ -43,29 +42,54 @@ pub view Ribbon(agent: Agent, progress: Progress) {
           <Bar over={work} class="work"/>
         }
         <Bar over={Span { from: due - 1, to: due }} class="deadline">
-          room_needed = if progress.is_late() { 14.0 } else { 4.5 }
-          if not is_dated {
-            <span
-              class="when"
-              class.past-middle={viewing.position(due) > 55.0}
-              class.inward={viewing.position(due) + room_needed > 100.0}
-            >
-              "{words.time(viewing.calendar, due)}{shortfall}"
-            </span>
-          }
+          if place == :flag { <Flag progress={progress}/> }
         </Bar>
       </span>
-      if progress.is_overdue() {
-        <span class="caption earlier">
-          "{words.due(viewing.calendar, due)} · {words.length(progress.left())} left"
+      if place is :earlier | :later | :dated {
+        <span class="caption {place.name}">
+          "{words.due(viewing.calendar, due)}{undone(progress)}"
         </span>
-      } else if window.from < viewing.visible.to < due {
-        <span class="caption later">"{words.due(viewing.calendar, due)}{shortfall}"</span>
-      } else if is_dated and viewing.visible.has(due - 1) {
-        <span class="caption dated">"{words.due(viewing.calendar, due)}{shortfall}"</span>
       }
     </span>
   </button>
+}
+
+// Where a deadline is put into words. One that's in view gets a flag, which takes its day from the
+// ruler. The others get a caption: at the left edge if it's overdue, at the right if the ribbon
+// runs off there, and below the ribbon if it's in view but needs a date.
+type Place = flag | earlier | later | dated | nowhere
+
+fn deadline_place(progress: Progress, window: Span) -> Place {
+  due = progress.deadline
+  if progress.is_overdue() { return :earlier }
+  if window.from < viewing.visible.to < due { return :later }
+  if not viewing.visible.has(due - 1) { return :nowhere }
+  if words.needs_date(viewing.calendar, due) { :dated } else { :flag }
+}
+
+// These are percentages of the board's width. A flag goes to the right of its deadline, and turns
+// inward if it has no room there. On a phone, so does any flag that's past the middle.
+const flag_width = 4.5
+const late_flag_width = 14.0
+const phone_middle = 55.0
+
+view Flag(progress: Progress) {
+  position = viewing.position(progress.deadline)
+  width = if progress.is_late() { late_flag_width } else { flag_width }
+
+  <span
+    class="when"
+    class.past-middle={position > phone_middle}
+    class.inward={position + width > 100.0}
+  >
+    "{words.time(viewing.calendar, progress.deadline)}{undone(progress)}"
+  </span>
+}
+
+// What follows a deadline if there's work that it leaves undone.
+fn undone(progress: Progress) -> Text {
+  if progress.is_overdue() { return " · {words.length(progress.left())} left" }
+  if progress.is_late() { " · {words.length(progress.left())} short" } else { "" }
 }
 
 fn is_chosen(ticket_id: Int) -> Bool {
