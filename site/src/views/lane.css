@@ -3,6 +3,7 @@
 .person b { color: var(--ink) }
 .person small { color: var(--muted-foreground); font-size: 11px }
 .person p { display: flex; align-items: baseline; gap: 5px; margin: 2px 0 0; white-space: nowrap }
+.chips { display: flex; gap: 2px }
 
 .leave {
   inset-block: 2px;

@@ -1,11 +1,13 @@
 import avatar { Avatar }
 import icons { Icon }
 import ../rules/diaries { holder_of }
+import ../rules/slots { workdays }
 import ../rules/team { Agent, Skill, has_skill }
+import ../rules/week { Leave }
 import ../state/planner
 import ./bar { Bar }
 import ./clash_mark { ClashMark }
-import ./day_chips { DayChips }
+import ./leave_button { LeaveButton }
 import ./meetings { Meetings }
 import ./piece { Piece }
 import ./ribbon { Ribbon }
@@ -49,7 +51,14 @@ view Person(agent: Agent) {
     <Avatar name={agent.label}/>
     <div>
       <p><b>{agent.label}</b><small>{skills.join(", ")}</small></p>
-      <p><DayChips agent={agent}/><small>{agent.office.city}</small></p>
+      <p>
+        <span class="chips">
+          for day in 0..workdays {
+            <LeaveButton leave={Leave { agent, day }} is_chip={true}/>
+          }
+        </span>
+        <small>{agent.office.city}</small>
+      </p>
     </div>
   </div>
 }

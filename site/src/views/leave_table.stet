@@ -1,13 +1,13 @@
 import avatar { Avatar }
 import fields
 import extra/data_table { column }
-import ../clash_words
 import ../rules/slots { Day }
 import ../rules/team { Agent }
-import ../rules/time_off { risk, spare_time }
+import ../rules/time_off { spare_time }
 import ../rules/week { Leave }
 import ../state/planner
 import ../words
+import ./leave_button { LeaveButton }
 
 pub data Row { agent: Agent, spare: Int }
 pub Row is fields.Fields
@@ -32,7 +32,7 @@ pub view LeaveTable() {
     >
       view cell(row, field) {
         if field.to_int() is some(day) {
-          <Cost leave={Leave { agent: row.agent, day }}/>
+          <LeaveButton leave={Leave { agent: row.agent, day }}/>
         } else if field == "spare" {
           <span class="spare">{words.length(row.spare)}</span>
         } else {
@@ -43,18 +43,4 @@ pub view LeaveTable() {
       }
     </data_table.Table>
   </div>
-}
-
-view Cost(leave: Leave) {
-  level = risk(planner.leave_costs.get(leave))
-  verdict = clash_words.cost_of_leave(planner.leave_costs.get(leave))
-
-  <button
-    class="plain cost risk-{level.name}"
-    aria-label="{words.leave_name(leave)}: {verdict}"
-    aria-pressed={level == :given}
-    on.click={planner.try_out(:toggle_leave(leave))}
-  >
-    {verdict}
-  </button>
 }
