@@ -16,21 +16,14 @@ pub view TimePicker(
   // In half a row, a date would push the time out of sight.
   <label class.whole-row={words.needs_date(viewing.calendar, earliest)}>
     {label}
-    <select value={chosen} on.change={on.pick(value)}>
-      for slot in earliest..=latest {
-        <option value="{slot}">{time_option(slot)}</option>
-      }
-    </select>
+    <TimeList chosen={chosen} times={List.filled_by(latest + 1 - earliest, index => earliest + index)} on.pick={on.pick(value)}/>
   </label>
 }
 
-pub view MeetingPicker(chosen: Int, times: [Int], on.pick: Int) {
-  <label>
-    "Meet at"
-    <select value={chosen} on.change={on.pick(value)}>
-      for slot in times { <option value="{slot}">{time_option(slot)}</option> }
-    </select>
-  </label>
+pub view TimeList(chosen: Int, times: [Int], on.pick: Int) {
+  <select value={chosen} on.change={on.pick(value)}>
+    for slot in times { <option value="{slot}">{time_option(slot)}</option> }
+  </select>
 }
 
 // When the clocks go back, an hour's times come round twice.

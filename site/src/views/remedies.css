@@ -7,7 +7,7 @@ h3:first-child { margin-top: 0 }
 .offer :global(.avatar) { grid-row: span 3 }
 .offer :global(label) { display: flex; flex-wrap: wrap; align-items: center; gap: 2px 8px; margin-top: 4px }
 .offer :global(select) { width: auto }
-.offer small { color: var(--muted-foreground) }
+.offer :global(small) { color: var(--muted-foreground) }
 .offer button { justify-self: start; margin-top: 4px; border-color: transparent; background: var(--ink); color: var(--card) }
 
 .refusal { color: var(--muted-foreground); font-size: 12px; line-height: 1.25 }

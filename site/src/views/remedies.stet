@@ -9,7 +9,7 @@ import ../state/planner
 import ../state/selection
 import ../state/viewing
 import ../words
-import ./pickers { MeetingPicker }
+import ./meet_at { MeetAt }
 
 pub view Remedies() {
   <div class="remedies">
@@ -64,18 +64,7 @@ view OfferCard(colleague: Agent, suggested: Offer) {
     <Avatar name={colleague.label}/>
     <p class="outcome"><b>{colleague.label}</b>" {outcome(:offer(@offer))}"</p>
     <small>{terms}</small>
-    if @offer.change is :hand_over(_, some(handover)) and @offer.stretch is some(stretch) {
-      if @choices.size > 1 {
-        <MeetingPicker
-          chosen={handover.at}
-          times={@choices.map(it => Int(it.0))}
-          on.pick={@pick = value}
-        />
-      }
-      if 0 < @choices.size < stretch.length() {
-        <small>"The rest of that stretch would cause a clash, or wouldn’t help."</small>
-      }
-    }
+    <MeetAt offer={@offer} times={@choices.map(it => Int(it.0))} on.pick={@pick = value}/>
     <button class="small" on.click={accept(@offer, event)}>{label}</button>
   </div>
 }
