@@ -5,14 +5,17 @@ import ./rules/workload { Progress }
 import ./rules/zones { Calendar }
 import ./words
 
-pub fn headline(clash: Clash) -> Text {
+pub fn headline(clash: Clash) -> Text { words.capitalized(clause(clash)) }
+
+// What's wrong, as it's said in the middle of a sentence.
+pub fn clause(clash: Clash) -> Text {
   match clash.trouble {
     :late(id, short) => "#{id} runs out {words.length(short)} short"
     :double_booked(agent, _, _) => "{agent.label} is double-booked"
     :absent(agent, :handover(_)) => "{agent.label} misses a handover"
     :absent(agent, _) => "{agent.label} misses a callback"
     :unbriefed(agent, _) => "{agent.label} calls back before the handover"
-    :uncovered => "Nobody is on the phones"
+    :uncovered => "nobody is on the phones"
   }
 }
 
@@ -22,8 +25,7 @@ pub fn detail(week: Week, work: [Progress], calendar: Calendar, clash: Clash) ->
     :late(id, _) => {
       progress =
         work.first_where(it => it.id == id) else panic("a clash names a ticket that's gone")
-      holder = progress.holder_at(clash.span.from)
-      "{words.due(calendar, clash.span.to)} · {holder.label} · {progress.ticket.title}"
+      words.due_line(calendar, progress, progress.ticket.title)
     }
     :double_booked(_, first, second) => {
       "{when} · {purpose_name(week, first)} and {purpose_name(week, second)}"

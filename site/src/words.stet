@@ -4,6 +4,7 @@ import ./rules/clocks { Customer }
 import ./rules/diaries { holder_of }
 import ./rules/slots { Span, slots_per_hour, workdays }
 import ./rules/week { Block, Kind, Leave, Week }
+import ./rules/workload { Progress }
 import ./rules/zones { Calendar }
 
 const weekdays: List<Text> = [
@@ -15,6 +16,11 @@ const first_monday = Date { year: 2027, month: 1, day: 11 }
 pub fn day_name(day: Int) -> Text { weekdays[day] }
 
 pub fn short_day(day: Int) -> Text { weekdays[day].first_bytes(3) }
+
+pub fn capitalized(text: Str) -> Text {
+  initial = text.first_bytes(1)
+  initial.upper_ascii() + text[initial.size..]
+}
 
 pub fn time(calendar: Calendar, slot: Int) -> Text {
   since_midnight = calendar.time_of_day(slot)
@@ -62,6 +68,12 @@ pub fn length(slots: Int) -> Text {
 
 pub fn due(calendar: Calendar, deadline: Int) -> Text {
   "{if deadline <= 0 { "Overdue since" } else { "Due" }} {moment(calendar, deadline)}"
+}
+
+// A ticket's deadline, whoever has it in its last half hour, and then `rest`.
+pub fn due_line(calendar: Calendar, progress: Progress, rest: Str) -> Text {
+  holder = progress.holder_at(progress.deadline - 1)
+  "{due(calendar, progress.deadline)} · {holder.label} · {rest}"
 }
 
 pub fn support_hours(customer: Customer) -> Text {

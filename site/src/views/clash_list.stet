@@ -83,7 +83,7 @@ pub view OverdueList() {
             <span class="text">
               <b>"#{id} has {words.length(progress.left())} of work left"</b>
               <small class="detail">
-                "{words.due(viewing.calendar, progress.deadline)} · {ticket.owner.label} · {ticket.title}"
+                {words.due_line(viewing.calendar, progress, ticket.title)}
               </small>
             </span>
           </button>

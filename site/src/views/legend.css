@@ -1,3 +1,5 @@
+/* The class `agent` gives the marks a lane's colors. Any hue would do, and this one is blue. */
+.legend { --hue: 245 }
 .legend { display: flex; flex-wrap: wrap; gap: 2px 16px; margin: 0; padding: 8px 14px; border-top: 1px solid var(--border); color: var(--muted-foreground); font-size: 11px }
 li { display: flex; align-items: center; gap: 4px; margin: 0 }
 i { width: 14px; height: 11px; border-radius: 3px }

@@ -1,7 +1,7 @@
 import ../state/viewing
 
 pub view Legend() {
-  <ul class="legend agent noor" aria-label="Key">
+  <ul class="legend agent" aria-label="Key">
     <li><i class="key-shift"></i>"Shift"</li>
     <li><i class="key-phones"></i>"Phones"</li>
     <li><i class="key-rest"></i>"Break"</li>

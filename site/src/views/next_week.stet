@@ -59,9 +59,7 @@ view PreviewDialog(shown: Preview, on.close) {
         ticket = progress.ticket
         <li class.overdue={progress.is_overdue()}>
           <b>"#{progress.id} {ticket.title}"</b>
-          <small>
-            "{words.due(calendar, progress.deadline)} · {ticket.owner.label} · {words.length(ticket.effort)} left"
-          </small>
+          <small>{words.due_line(calendar, progress, "{words.length(ticket.effort)} left")}</small>
         </li>
       }
     </Part>

@@ -16,7 +16,11 @@ pub view TimePicker(
   // In half a row, a date would push the time out of sight.
   <label class.whole-row={words.needs_date(viewing.calendar, earliest)}>
     {label}
-    <TimeList chosen={chosen} times={List.filled_by(latest + 1 - earliest, index => earliest + index)} on.pick={on.pick(value)}/>
+    <TimeList
+      chosen={chosen}
+      times={List.filled_by(latest + 1 - earliest, index => earliest + index)}
+      on.pick={on.pick(value)}
+    />
   </label>
 }
 

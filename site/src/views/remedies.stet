@@ -91,7 +91,7 @@ fn outcome(answer: Answer) -> Text {
     :offer(offer) => if offer.remains is some(left) {
       "helps, but leaves it {words.length(left.size())} short"
     } else if offer.late is some(late) {
-      "settles it, but {clash_words.headline(late)}"
+      "settles it, but {clash_words.clause(late)}"
     } else {
       "settles it"
     }
@@ -100,7 +100,6 @@ fn outcome(answer: Answer) -> Text {
     :not_free => "isn’t free then"
     :too_little_time => "hasn’t enough time to help"
     :would_split => "could, but that would split a clash in two"
-    :would_cause(clash) =>
-      "could, but then {clash_words.headline(clash).replace("Nobody", "nobody")}"
+    :would_cause(clash) => "could, but then {clash_words.clause(clash)}"
   }
 }

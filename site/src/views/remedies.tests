@@ -1,7 +1,8 @@
 import test_tabs { BrowserTab, css, open_tab }
 import ../rules/changes { changed }
 import ../rules/clash_finder { find_clashes }
-import ../rules/examples { crowded_week }
+import ../rules/clashes { Clash }
+import ../rules/examples { crowded_week, hours }
 import ../rules/model
 import ../rules/offers { find_remedies }
 import ../rules/plan { Plan }
@@ -323,4 +324,9 @@ test "each card for a ticket says how short it leaves it, and the least short is
       }
     }
   }
+}
+
+test "a refusal words a gap on the phones with no capital" {
+  gap = Clash { trouble: :uncovered, span: hours(9, 10) }
+  expect outcome(:would_cause(gap)) == "could, but then nobody is on the phones"
 }
