@@ -1,6 +1,31 @@
 import test_tabs { css, open_tab }
+import ./support/reading { clash_lines, headlines, outcomes }
+import ./support/steps { select_clash }
 
 with test_tabs
+
+test "README.md's example gives Inês her Wednesday, and leaves only the sample's clashes" {
+  set_time_limit(120s)
+  tab = open_tab("/")
+  sample = clash_lines(tab)
+  expect headlines(tab).size == 3 and tab.texts(css(".lane.ines .risk-promises")).has("W")
+  tab.click("Inês off on Wednesday")
+  expect tab.is_visible("3 new or worse")
+
+  tab.click(css(".detail", text: "Wed 08:30–12:00"))
+  expect tab.texts(css(".open .headline")) == ["Nobody is on the phones"]
+  expect outcomes(tab)[0] == "Tomás settles it"
+  tab.click("Put Tomás on the phones")
+  select_clash(tab, "Inês misses a callback")
+  tab.click("Hand to Noor")
+  select_clash(tab, "#406 runs out 2½ h short")
+  tab.click("Hand to Ravi")
+  expect tab.is_visible("0 new or worse")
+
+  tab.click("Keep changes")
+  expect clash_lines(tab) == sample and tab.is_visible("What if?")
+  expect tab.texts(css(".lane.ines .risk-given")) == ["W"]
+}
 
 test "every view fits a phone, with the trial's buttons in reach" {
   set_time_limit(120s)
