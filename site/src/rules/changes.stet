@@ -127,6 +127,7 @@ pub proof fn slides_back(week: Week, id: Int, shift: Block, away: Period) {
     if changed(there, :place_block(id, shift.span)) returns back { back == week }
   }
 
+  // Neither slide gives a break another shift, so the same breaks go there and come back.
   prove if changed(week, :place_block(id, away)) returns there {
     there.shift_of == week.shift_of and there.blocks.get(id) == Block { ..shift, span: away }
   }

@@ -49,22 +49,13 @@ pub fn find_double_bookings(agent: Agent, own: Diary) -> List<Clash> {
 
   var found = List<Clash>()
   for j, second in own.bookings {
-    invariant are_apart(found) and every it in found { is_stretch(agent, own, it) }
-    invariant every b in 0..j {
-      every a in 0..b {
-        has_pair(found, agent, own, own.bookings[a], own.bookings[b])
-      }
-    }
-
-    for i, first in own.bookings[..j] {
-      invariant are_apart(found) and every it in found { is_stretch(agent, own, it) }
+    for first in own.bookings[..j] {
+      // Each booking before `second` has been compared with all those before it.
       invariant every b in 0..j {
         every a in 0..b {
           has_pair(found, agent, own, own.bookings[a], own.bookings[b])
         }
       }
-
-      invariant every a in 0..i { has_pair(found, agent, own, own.bookings[a], second) }
 
       if first.span.meets(second.span) { add_pair(edit found, agent, own, first, second) }
     }
@@ -86,7 +77,6 @@ fn add_pair(edit found: List<Clash>, agent: Agent, own: Diary, first: Booking, s
   parts = shared.parts_where(slot => own.is_working(slot))
   for at, span in parts {
     invariant are_apart(found) and every it in found { is_stretch(agent, own, it) }
-    invariant every it in old found { found.has(it) }
     invariant every seen in parts[..at] { not Clash { trouble, span: seen }.is_new(found) }
 
     if not Clash { trouble, span }.is_new(found) { continue }

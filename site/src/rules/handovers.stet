@@ -46,6 +46,12 @@ pub fn ask_to_take(week: Week, clash: Clash, job: Job, colleague: Agent) -> Answ
   prove shared[0].has(shared[0].from)
   prove 0 <= shared[0].from < week_end
   prove not proposals.is_empty()
+
+  // Without this step, only the longer search finds that each meeting is fair.
+  prove every stretch in shared {
+    every slot in stretch.from..stretch.to { has_time(week, :job(job), colleague, slot) }
+  }
+
   prove every it in proposals { is_fair(week, :job(job), colleague, it.change, it.stretch) }
 
   // A meeting is wanted near the time that the job comes up. But one that replaces a missed

@@ -76,7 +76,6 @@ pub fn best_of(week: Week, clash: Clash, proposals: [Proposal], counts_lateness:
 
     invariant best is :offer(_)
       or every it in proposals[..at] { does_no_better(week, clash, it.change, best) }
-    invariant if best is :offer(offer) { only_helps(week, clash, offer) }
 
     answer = judge(week, clash, proposal, before)
     if answer.rank(counts_lateness) < best.rank(counts_lateness) { best = answer }

@@ -89,17 +89,9 @@ pub fn Span.widened(self, holds: pure fn(Int) -> Bool) -> Span {
   claim every slot in result.from..result.to { @has(slot) or holds(slot) }
 
   var from = @from, to = @to
-  while holds(from - 1) {
-    invariant from <= @from and every slot in from..@from { holds(slot) }
+  while holds(from - 1) { from -= 1 }
 
-    from -= 1
-  }
-
-  while holds(to) {
-    invariant @to <= to and every slot in @to..to { holds(slot) }
-
-    to += 1
-  }
+  while holds(to) { to += 1 }
 
   Span { from, to }
 }
