@@ -38,8 +38,10 @@ There's more that you can do:
 ### Trials and saving
 
 - Every change is a trial, and never touches the agreed week until you keep it. Abandoning a trial
-  leaves the week exactly as it was. Undo takes back either choice.
-- A change alters no ticket, block or leave that it isn't about.
+  leaves the week exactly as it was. Undo takes back either choice. It replaces the whole plan, as
+  starting over does.
+- A change alters no ticket, block or leave that it isn't about. Reassigning a ticket or a callback,
+  or booking or canceling its handover, changes only its owner and its handover.
 - A trial counts a clash as settled only if no half hour of it is left.
 - The plan is saved in the browser's local storage, so a crash of the browser may lose the last
   minute. A plan that was saved with no week opens as the first week, with any trial.
@@ -56,8 +58,9 @@ There's more that you can do:
 - Toronto and Chicago are an hour ahead from 02:00 local time on March's second Sunday to 02:00
   local time on November's first. Lisbon and Berlin are from 01:00 UTC on March's last Sunday to
   01:00 UTC on October's last. Bengaluru and Singapore never change.
-- The heading names the week. A time outside its Monday to Sunday, in the displayed zone, shows its
-  date, and its year if that isn't the Monday's. Each time uses the offset in force at that moment.
+- The heading names the week. Any time outside its Monday to Sunday, in the displayed zone, shows
+  its date, and its year if that isn't the Monday's. Each time uses the offset in force at that
+  moment.
 
 ### Tickets and their clocks
 
@@ -70,8 +73,8 @@ There's more that you can do:
   deadline.
 - A ticket is *overdue* if its deadline is at or before the board's start. It shows in its owner's
   lane and in a list of its own, with its deadline and the work left. It isn't a clash, takes
-  nobody's time and colors no day. It can be reassigned or re-estimated, and stays until it's
-  closed.
+  nobody's time and colors no day. It can be reassigned or re-estimated, and is carried every week
+  until it's closed.
 - A new ticket's number is one more than the highest that's open, so a number may be used again.
 - A ribbon that runs off the right edge of the week or the day shows its deadline and any shortfall
   there. Any other flag takes its day from the ruler above it, unless it needs a date.
@@ -114,7 +117,8 @@ Whether a ticket is late, on time or finished always goes by the forecast.
   duty and callbacks stay where they were promised.
 - After any other change to an agent's shifts or breaks, each of their breaks keeps its shift if
   that's still theirs and still covers it. Otherwise it gets the oldest of their shifts that covers
-  it, if there is one. So does each break in a plan that was saved before breaks had shifts.
+  it, and with none, it slides with none. In a plan that was saved before breaks had shifts, each
+  gets its owner's oldest shift that covers it.
 
 ### Handovers
 
@@ -149,15 +153,15 @@ Whether a ticket is late, on time or finished always goes by the forecast.
 ### Meet at
 
 - A handover's card has a list, **Meet at**, of the half hours in its stretch that the rules for
-  offers allow, earliest first, in the displayed zone. It starts on the suggested time, and isn't
-  shown if that's the only one. The card says if any are left out, as when someone needs that time
-  for another ticket.
+  offers allow, earliest first, with their day and time in the displayed zone. It starts on the
+  suggested time, and isn't shown if that's the only one. The card says if any are left out, as when
+  someone needs that time for another ticket.
 - A pick updates its own card's time and outcome, and the cards keep their order. While the week is
   unchanged, **Hand to …** books just that moment, in the trial, as one step of undo.
 - A pick alone starts no trial, isn't saved and isn't a step of undo. It stays when you switch zones
   or days. It's forgotten when you leave the clash, or when anything in the week on show changes,
-  even by undo, in another tab or during a drag. The lists are hidden during a drag, to keep it
-  quick.
+  even by undo, in another tab or during a drag. The lists are hidden until a drag is let go, to
+  keep it quick.
 
 ### Moving on to the next week
 
@@ -205,8 +209,8 @@ The proofs are about the code in site/src/rules, and hold in every week. They sa
 are right, and not that it always gives one. Everything that the page draws and says, its controls,
 undo, starting over and saving are only tested. So is the example above, in app.tests.
 
-- **Trials.** The rules for changes, abandoning and settled clashes are proved. The trial's counts
-  are only tested.
+- **Trials.** It's proved what a change may touch, that abandoning restores the week, and that a
+  settled clash has nothing left. The trial's counts are only tested.
 - **Time.** The proofs take the tables of support hours, offsets, offices, skills and phone hours as
   given. Tests check those by hand, and check summer time against the calendar in every half hour
   from December 2026 to January 2033. That the displayed zone changes nothing is only tested, though
